@@ -1,0 +1,28 @@
+// The tables.
+import server/db
+import server/idempotency_sql
+import server/owned
+
+pub type Migrations {}
+
+// At startup the server runs any of these that it hasn't run before. To change a table, add a step
+// at the end, and never edit one that has run.
+pub Migrations is db.Schema {
+  steps = [
+    db.app_id("62e569b05adde9b7"),
+    idempotency_sql.create_table,
+    db.step(
+      "create_account",
+      """
+        create table account (
+          id bigserial primary key,
+          name text not null,
+          role text not null,
+          token_hash bytea unique);
+        insert into account (name, role) values ('admin', 'staff')
+        """,
+    ),
+    owned.create_memberships_table,
+    db.step("create_game", "create table game (id text primary key, title text not null)"),
+  ]
+}
