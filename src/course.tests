@@ -1,0 +1,31 @@
+fn clear(next: [Size]) -> Stage { Stage { is_tested: true, barriers: [], next: copy next } }
+fn untested(next: [Size]) -> Stage { Stage { ..clear(next), is_tested: false } }
+
+fn barred(removed_by: [Size], next: [Size]) -> Stage {
+  Stage {
+    ..clear(next),
+    barriers: [Barrier { ability: "hearing", removed_by: BitSet.of(removed_by) }],
+  }
+}
+
+test "a barrier stops the route until one of its options is on" {
+  course = Course([clear([1]), barred([2, 3], [2]), clear([3])])
+  expect course.best_way(BitSet.of([0, 1])).route == [0, 1]
+  expect course.best_way(BitSet.of([3])).route == [0, 1, 2, 3]
+}
+
+test "a route goes around a barrier" {
+  course = Course([clear([1, 2]), barred([], [3]), clear([3])])
+  expect course.best_way(BitSet()).route == [0, 2, 3]
+}
+
+test "a long tested route is better than a short untested one" {
+  course = Course([clear([1, 2]), untested([4]), clear([3]), clear([4])])
+  expect course.best_way(BitSet())
+    == Way { route: [0, 2, 3, 4], score: Score { stop: 4, unknowns: 0 } }
+}
+
+test "untested scenes that can't be avoided are counted" {
+  course = Course([untested([1]), untested([2]), barred([], [3])])
+  expect course.best_way(BitSet()).score == Score { stop: 2, unknowns: 2 }
+}
