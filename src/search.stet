@@ -1,0 +1,180 @@
+// Finds the compatible settings that get a player furthest.
+//
+// Turning on an option that suits the player never closes a route. So the best route with all of
+// them on is a bound. If the options that this route needs are compatible, it's the answer. If not,
+// the search splits on one of them, and tries again both with it and without it.
+
+import bitset { BitSet }
+import ./course { Course, Score, Way }
+
+// The options that suit the player, and for each of the game's options, those that it can't be on
+// together with.
+pub data Menu { suitable: BitSet, rivals: List<BitSet> }
+
+pub fn Menu.clashes(self, option: Size, settings: BitSet) -> Bool {
+  option < @rivals.size and @rivals[option].has_any(settings)
+}
+
+pub spec fn Menu.is_compatible(self, settings: BitSet) -> Bool {
+  every option: Size {
+    if settings.has(option) { not @clashes(option, settings) }
+  }
+}
+
+pub spec fn is_within(part: BitSet, whole: BitSet) -> Bool {
+  every option: Int {
+    if part.has(option) { whole.has(option) }
+  }
+}
+
+pub data Plan { settings: BitSet, way: Way }
+
+pub spec fn Plan.works(self, course: Course, menu: Menu) -> Bool {
+  is_within(@settings, menu.suitable)
+    and menu.is_compatible(@settings)
+    and course.is_route(@way.route, @settings)
+    and course.is_score(@way.score, @way.route)
+}
+
+// No compatible choice from `allowed` opens a route with a better score.
+pub spec fn is_best(score: Score, course: Course, menu: Menu, allowed: BitSet) -> Bool {
+  every settings: BitSet {
+    if is_within(settings, allowed) and menu.is_compatible(settings) {
+      course.is_unbeaten(score, settings)
+    }
+  }
+}
+
+pub fn best_plan(course: Course, menu: Menu) -> Plan {
+  claim result.works(course, menu)
+  claim is_best(result.way.score, course, menu, menu.suitable)
+
+  var search = Search { best: Plan { settings: BitSet(), way: course.best_way(BitSet()) } }
+  search.explore(course, menu, menu.suitable)
+  without_spare_options(search.best, course, menu)
+}
+
+// `splits` counts how often the search has split on each option.
+type Search { best: Plan, splits: Map<Size, Int> = Map() }
+
+fn Search.explore(edit self, course: Course, menu: Menu, allowed: BitSet) {
+  proved require @best.works(course, menu) and is_within(allowed, menu.suitable)
+  claim @best.works(course, menu) and not (old @best).way.score.beats(@best.way.score)
+  claim is_best(@best.way.score, course, menu, allowed)
+
+  way = course.best_way(allowed)
+  proof fewer_options_do_no_better(course, menu, way.score, allowed)
+  if not way.score.beats(@best.way.score) { return }
+
+  settings = options_for(way.route, course, menu, allowed)
+  clashing = settings.list().filter(option => menu.clashes(option, settings))
+
+  // A clash that can't be resolved comes up in every branch. Taking the commonest first finds that
+  // out once, and not once for each way of resolving the unrelated ones.
+  option = clashing.max_by(each => @splits.get(each) else 0) else {
+    @best = Plan { settings, way }
+    return
+  }
+
+  @splits.increment(option)
+  var without_rivals = copy allowed, without_option = copy allowed
+  without_rivals.remove_all(menu.rivals[option])
+  without_option.remove(option)
+  @explore(course, menu, without_rivals)
+  @explore(course, menu, without_option)
+  prove every other: BitSet {
+    if is_within(other, allowed) and menu.is_compatible(other) {
+      is_within(other, without_rivals) or is_within(other, without_option)
+    }
+  } by {
+    cases other.has(option)
+  }
+}
+
+// Picks an option for each barrier that the route passes. They may clash, though it tries not to.
+fn options_for(route: [Size], course: Course, menu: Menu, allowed: BitSet) -> BitSet {
+  proved require course.is_route(route, allowed)
+  claim is_within(result, allowed) and course.is_route(route, result)
+
+  var settings = BitSet()
+  for k in 0..route.size - 1 {
+    invariant is_within(settings, allowed)
+    invariant every done in 0..k { course.is_open(route[done], settings) }
+
+    spec before = settings
+    prove course.is_open(route[k + 1 - 1], allowed)
+    open_scene(route[k], edit settings, course, menu, allowed)
+    prove every done in 0..k { course.is_open(route[done], settings) } by {
+      stays_open(course, route[done], before, settings)
+    }
+  }
+
+  settings
+}
+
+fn open_scene(at: Size, edit settings: BitSet, course: Course, menu: Menu, allowed: BitSet) {
+  proved require course.is_open(at, allowed) and is_within(settings, allowed)
+  claim course.is_open(at, settings)
+  claim is_within(old settings, settings) and is_within(settings, allowed)
+
+  barriers = course.stages[at].barriers
+  for k, barrier in barriers {
+    invariant is_within(old settings, settings) and is_within(settings, allowed)
+    invariant every done in 0..k { barriers[done].removed_by.has_any(settings) }
+
+    if barrier.removed_by.has_any(settings) { continue }
+
+    choices = barrier.removed_by.list().filter(option => allowed.has(option))
+    choice = choices.first_where(option => not menu.clashes(option, settings)) else choices.first()
+    settings.add(choice else panic("the allowed options open the scene"))
+  }
+}
+
+// An option that was picked for one barrier may have been made needless by a later one.
+fn without_spare_options(plan: Plan, course: Course, menu: Menu) -> Plan {
+  proved require plan.works(course, menu)
+  claim result.works(course, menu) and result.way == plan.way
+
+  route = plan.way.route
+  var settings = copy plan.settings
+  for option in plan.settings.list() {
+    invariant is_within(settings, plan.settings) and course.is_route(route, settings)
+
+    var fewer = copy settings
+    fewer.remove(option)
+    if route[..route.size - 1].all(at => course.is_open(at, fewer)) { settings = fewer }
+  }
+
+  Plan { settings, way: plan.way }
+}
+
+// ## Lemmas
+
+proof fn stays_open(course: Course, at: Size, fewer: BitSet, more: BitSet) {
+  require is_within(fewer, more) and course.is_open(at, fewer)
+  claim course.is_open(at, more)
+}
+
+proof fn stays_a_route(course: Course, route: [Size], fewer: BitSet, more: BitSet) {
+  require is_within(fewer, more) and course.is_route(route, fewer)
+  claim course.is_route(route, more)
+
+  prove every k in 1..route.size { course.is_open(route[k - 1], more) } by {
+    stays_open(course, route[k - 1], fewer, more)
+  }
+}
+
+proof fn fewer_options_do_no_better(course: Course, menu: Menu, score: Score, allowed: BitSet) {
+  require course.is_unbeaten(score, allowed)
+  claim is_best(score, course, menu, allowed)
+
+  prove every settings: BitSet {
+    if is_within(settings, allowed) { course.is_unbeaten(score, settings) }
+  } by {
+    prove every route: List<Size> {
+      if course.is_route(route, settings) { course.is_route(route, allowed) }
+    } by {
+      stays_a_route(course, route, settings, allowed)
+    }
+  }
+}

@@ -1,0 +1,56 @@
+import ./course { Barrier, Stage }
+
+fn barred(removed_by: [Size], next: [Size]) -> Stage {
+  barrier = Barrier { ability: "hearing", removed_by: BitSet.of(removed_by) }
+  Stage { is_tested: true, barriers: [barrier], next: copy next }
+}
+
+fn menu_of(options: Size, clashes: [(Size, Size)]) -> Menu {
+  var rivals = List.filled(options, BitSet())
+  for (a, b) in clashes {
+    rivals[a].add(b)
+    rivals[b].add(a)
+  }
+
+  Menu { suitable: BitSet().complement(options), rivals }
+}
+
+test "an early choice is undone for the sake of a later scene" {
+  plan = best_plan(Course([barred([0, 1], [1]), barred([2], [2])]), menu_of(3, [(0, 2)]))
+  expect plan.settings.list() == [1, 2] and plan.way.route == [0, 1, 2]
+}
+
+test "two scenes that need rival options stop the player at the second" {
+  plan = best_plan(Course([barred([0], [1]), barred([1], [2])]), menu_of(2, [(0, 1)]))
+  expect plan.settings.list() == [0] and plan.way.route == [0, 1]
+}
+
+test "an option that doesn't suit the player isn't used" {
+  menu = Menu { ..menu_of(2, []), suitable: BitSet.of([1]) }
+  expect best_plan(Course([barred([0], [1])]), menu).way.route == [0]
+}
+
+test "an option that a later one makes needless is left out" {
+  plan = best_plan(Course([barred([0, 1], [1]), barred([1], [2])]), menu_of(2, []))
+  expect plan.settings.list() == [1]
+}
+
+// Trying every combination would take 2^60 steps.
+test "a clash that can't be resolved is found behind sixty that can" {
+  var stages = List<Stage>(), clashes = List<(Size, Size)>()
+  for fork in 0..60 {
+    // Each of two rivals opens one of two scenes, and either may be left for a way that needs 122.
+    (at, a, b) = (fork * 5, fork * 2, fork * 2 + 1)
+    stages.push(barred([122], [at + 1, at + 2]))
+    stages.push(barred([a], [at + 3, at + 4]))
+    stages.push(barred([122], [at + 3, at + 4]))
+    stages.push(barred([b], [at + 5]))
+    stages.push(barred([122], [at + 5]))
+    clashes.push((a, b))
+  }
+
+  stages.push(barred([120], [301]))
+  stages.push(barred([121], [302]))
+  clashes.push((120, 121))
+  expect best_plan(Course(stages), menu_of(123, clashes)).way.score.stop == 301
+}
