@@ -1,0 +1,194 @@
+// What a build of a game demands, what its options change, and what a player can do.
+
+import bitset { BitSet }
+import ./course { Barrier, Course, Stage }
+import ./search { Menu }
+
+// How much of an ability is demanded, or is had. A higher level is always harder.
+pub type Level = Int where it >= 0
+
+// Levels by the name of their ability.
+pub type Levels = Map<Text, Level>
+
+pub data Player { abilities: Levels }
+
+// A player has none of an ability that their profile doesn't mention.
+pub fn Player.level(self, ability: Str) -> Level { @abilities.get(ability) else 0 }
+
+pub fn Player.meets(self, ability: Str, level: Level) -> Bool {
+  claim result == (level == 0 or (@abilities.get(ability) is some(own) and own >= level))
+
+  @level(ability) >= level
+}
+
+// `demands` is none until the scene has been tested in this build. `next` has the positions of the
+// scenes that may follow it, where the number of scenes stands for the end of the game.
+pub data Scene { chapter: Text, name: Text, demands: Levels?, next: List<Size> }
+
+// `only_in` is none if the option works in every scene.
+pub data Option {
+  name: Text,
+  replaces: Set<Text>,
+  introduces: Levels = Map(),
+  excludes: Set<Text> = Set(),
+  only_in: Set<Text>? = none,
+}
+
+pub fn Option.suits(self, player: Player) -> Bool {
+  claim result == every ability, level in @introduces { player.meets(ability, level) }
+
+  @introduces.all((ability, level) => player.meets(ability, level))
+}
+
+pub fn Option.replaces_in(self, scene: Scene, ability: Str) -> Bool {
+  claim result
+    == (@replaces.has(ability) and not (@only_in is some(scenes) and not scenes.has(scene.name)))
+
+  if not @replaces.has(ability) { return false }
+  scenes = @only_in else return true
+  scenes.has(scene.name)
+}
+
+// It's enough for either one to name the other.
+pub fn Option.is_rival_of(self, other: Option) -> Bool {
+  @excludes.has(other.name) or other.excludes.has(@name)
+}
+
+// A scene's demand, and the barrier that it is to a player who doesn't meet it.
+data Challenge { level: Level, barrier: Barrier }
+
+// The scenes are those of the required chapters, in order. `challenges` and `rivals` are worked out
+// once, since they're the same for every player.
+pub type Build {
+  pub readonly scenes: List<Scene>,
+  pub readonly options: List<Option>,
+  challenges: List<List<Challenge>>,
+  rivals: List<BitSet>,
+}
+  claim are_linked(@scenes)
+  claim @challenges.size == @scenes.size
+    and every at, scene in @scenes { are_challenges(@challenges[at], scene, @options) }
+  claim @rivals.size == @options.size and every a, option in @options {
+    every b: Int {
+      @rivals[a].has(b) == (0 <= b < @options.size and option.is_rival_of(@options[b]))
+    }
+  }
+
+fn are_linked(scenes: [Scene]) -> Bool {
+  every at, scene in scenes {
+    scene.next.size > 0 and scene.next.all(to => at < to <= scenes.size)
+  }
+}
+
+pub fn Build.new(take scenes: List<Scene>, take options: List<Option>) -> Build {
+  require are_linked(scenes)
+  claim identical(result.scenes, old scenes) and identical(result.options, old options)
+
+  challenges = scenes.map(scene => challenges_of(scene, options))
+  rivals = options.map(option => options_where(options, other => option.is_rival_of(other)))
+  Build { scenes, options, challenges, rivals }
+}
+
+fn options_where(options: [Option], is_wanted: pure fn(Option) -> Bool) -> BitSet {
+  claim every at: Int {
+    result.has(at) == (0 <= at < options.size and is_wanted(options[at]))
+  }
+
+  var wanted = BitSet()
+  for at, option in options {
+    invariant every i: Int { wanted.has(i) == (0 <= i < at and is_wanted(options[i])) }
+
+    if is_wanted(option) { wanted.add(at) }
+  }
+
+  wanted
+}
+
+fn challenges_of(scene: Scene, options: [Option]) -> List<Challenge> {
+  claim are_challenges(result, scene, options)
+
+  demands = scene.demands else return []
+  demands.entry_list().map(demand => {
+    removed_by = options_where(options, option => option.replaces_in(scene, demand.key))
+    Challenge { level: demand.value, barrier: Barrier { ability: demand.key, removed_by } }
+  })
+}
+
+spec fn are_challenges(challenges: [Challenge], scene: Scene, options: [Option]) -> Bool {
+  demands = scene.demands else return challenges.is_empty()
+  challenges.size == demands.size and every k, demand in demands.entry_list() {
+    challenges[k].level == demand.value
+      and challenges[k].barrier.ability == demand.key
+      and every at: Int {
+        challenges[k].barrier.removed_by.has(at)
+          == (0 <= at < options.size and options[at].replaces_in(scene, demand.key))
+      }
+  }
+}
+
+// ## The rules, in the game's own terms
+
+// Every option is one of this build's and suits the player, and no two exclude each other.
+pub spec fn Build.is_safe(self, settings: BitSet, player: Player) -> Bool {
+  (every a: Int {
+    if settings.has(a) { 0 <= a < @options.size and @options[a].suits(player) }
+  })
+    and every a, first in @options {
+      every b, second in @options {
+        if settings.has(a) and settings.has(b) { not first.excludes.has(second.name) }
+      }
+    }
+}
+
+// The scene is known to demand something that the player can't do, and no setting replaces it.
+pub spec fn Build.blocks(self, scene: Scene, player: Player, settings: BitSet) -> Bool {
+  scene.demands is some(demands) and any demand in demands.entry_list() {
+    not player.meets(demand.key, demand.value) and not any at, option in @options {
+      settings.has(at) and option.replaces_in(scene, demand.key)
+    }
+  }
+}
+
+// ## The same, as the search sees them
+
+pub fn Build.menu_for(self, player: Player) -> Menu {
+  claim every settings: BitSet {
+    @is_safe(settings, player)
+      == (search.is_within(settings, result.suitable) and result.is_compatible(settings))
+  }
+
+  Menu { suitable: options_where(@options, option => option.suits(player)), rivals: @rivals }
+}
+
+pub spec fn Build.is_seen_as(self, seen: Course, player: Player) -> Bool {
+  seen.stages.size == @scenes.size
+    and every at, scene in @scenes { @is_stage(seen.stages[at], scene, player) }
+}
+
+pub spec fn Build.is_stage(self, stage: Stage, scene: Scene, player: Player) -> Bool {
+  stage.next == scene.next
+    and stage.is_tested == (scene.demands is not none)
+    and every settings: BitSet {
+      @blocks(scene, player, settings)
+        == any barrier in stage.barriers { not barrier.removed_by.has_any(settings) }
+    }
+}
+
+pub fn Build.course_for(self, player: Player) -> Course {
+  claim @is_seen_as(result, player)
+
+  Course(List.filled_by(@scenes.size, at => @stage_for(at, player)))
+}
+
+fn Build.stage_for(self, at: Size, player: Player) -> Stage {
+  require at < @scenes.size
+  claim @is_stage(result, @scenes[at], player)
+
+  scene = @scenes[at]
+  unmet = @challenges[at].filter(each => not player.meets(each.barrier.ability, each.level))
+  Stage {
+    is_tested: scene.demands is not none,
+    barriers: unmet.map(each => each.barrier),
+    next: scene.next,
+  }
+}
