@@ -69,7 +69,7 @@ pub data Way { route: List<Size>, score: Score }
 // Returns the route that gets furthest, and of those, one with the fewest untested scenes.
 pub fn Course.best_way(self, settings: BitSet) -> Way {
   claim @is_route(result.route, settings) and @is_score(result.score, result.route)
-  claim @is_unbeaten(result.score, settings)
+  claim @is_unbeaten(result.score, settings) and not @is_open(result.score.stop, settings)
 
   arrivals = @arrivals(settings)
   var stop = @stages.size
@@ -87,6 +87,10 @@ pub fn Course.best_way(self, settings: BitSet) -> Way {
     } by {
       every_route_is_covered(self, settings, arrivals, route)
     }
+  }
+
+  prove not @is_open(stop, settings) by {
+    prove if stop < @stages.size { @is_followed(arrivals, settings, stop) and stop < @stages[stop].next[0] }
   }
 
   Way { route: @route_to(stop, arrivals, settings), score }

@@ -1,4 +1,4 @@
-fn player(abilities: [(Text, Level)]) -> Player { Player { abilities: Map.of_pairs(abilities) } }
+import ./samples { player }
 
 fn captions() -> Option {
   Option {

@@ -34,6 +34,7 @@ pub spec fn Plan.works(self, course: Course, menu: Menu) -> Bool {
     and menu.is_compatible(@settings)
     and course.is_route(@way.route, @settings)
     and course.is_score(@way.score, @way.route)
+    and not course.is_open(@way.score.stop, @settings)
 }
 
 // No compatible choice from `allowed` opens a route with a better score.

@@ -1,0 +1,28 @@
+// Small builds and players for tests.
+import ./game { Build, Level, Option, Player, Scene }
+
+pub fn player(abilities: [(Text, Level)]) -> Player { Player { abilities: Map.of_pairs(abilities) } }
+
+pub fn scene(name: Str, demands: [(Text, Level)]) -> Scene {
+  Scene { chapter: "one", name, demands: Map.of_pairs(demands), next: [] }
+}
+
+pub fn untested(name: Str) -> Scene { Scene { chapter: "one", name, demands: none, next: [] } }
+
+pub fn option(name: Str, replaces: Str, introduces: [(Text, Level)] = [], excludes: [Text] = []) -> Option {
+  Option {
+    name,
+    replaces: Set.of([replaces]),
+    introduces: Map.of_pairs(introduces),
+    excludes: Set.of(excludes),
+  }
+}
+
+// A scene that has no links is given one to the scene after it.
+pub fn build(take scenes: List<Scene>, options: [Option] = []) -> Build {
+  for at, edit each in scenes {
+    if each.next.is_empty() { each.next.push(at + 1) }
+  }
+
+  Build(scenes, copy options)
+}
