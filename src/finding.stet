@@ -1,0 +1,123 @@
+// Advice as its reader gets it: by name, and with the reasons that a player is blocked.
+
+import bitset { BitSet }
+import json { Json }
+import ./advice { Advice, Verdict }
+import ./game { Build, Level, Option, Player, Scene }
+
+// `unknown_scenes` has every untested scene of the build, whether or not it's on the route.
+pub data Finding is Json {
+  verdict: Verdict,
+  settings: List<Text>,
+  route: List<Step>,
+  first_blocking_scene: Block?,
+  unknown_scenes: List<Text>,
+}
+
+pub data Step { chapter: Text, scene: Text, status: Status }
+pub type Status = passable | unknown | blocked
+
+pub data Block { chapter: Text, scene: Text, barriers: List<Barrier> }
+pub data Barrier { ability: Text, demanded: Level, player_has: Level, options: List<RuledOut> }
+
+// An option that would replace a barrier's demand, and why it can't be used: the abilities that it
+// demands too much of, and the options that it can't be on together with.
+pub data RuledOut { option: Text, demands_too_much: List<Text>, clashes_with: List<Text> }
+
+pub fn find(build: Build, player: Player) -> Finding {
+  claim reports(result, advice.advise(build, player), build)
+
+  // What's wrong to call passable isn't called that.
+  claim every k, step in result.route {
+    given = advice.advise(build, player)
+    scene = build.scenes[given.route[k]]
+    if step.status is :passable {
+      scene.demands is not none and not build.blocks(scene, player, given.settings)
+    }
+  }
+
+  given = advice.advise(build, player)
+  stop = given.route[given.route.size - 1]
+  passed = given.route[..given.route.size - 1]
+  var route = passed.map(at => passed_step(build.scenes[at]))
+  blocking = build.scenes.get(stop)
+  if blocking is some(scene) {
+    route.push(Step { chapter: scene.chapter, scene: scene.name, status: :blocked })
+  }
+
+  Finding {
+    verdict: given.verdict,
+    settings: given.settings.list().map(at => build.options[at].name),
+    route,
+    first_blocking_scene: blocking.map(scene => explain(scene, build, player, given.settings)),
+    unknown_scenes: build.scenes.filter(scene => scene.demands is none).map(scene => scene.name),
+  }
+}
+
+fn passed_step(scene: Scene) -> Step {
+  status = if scene.demands is none { Status.unknown } else { Status.passable }
+  Step { chapter: scene.chapter, scene: scene.name, status }
+}
+
+// The finding names the advice's own options and scenes, and shows each untested one as unknown.
+spec fn reports(finding: Finding, given: Advice, build: Build) -> Bool {
+  finding.verdict == given.verdict
+    and finding.settings.size == given.settings.list().size
+    and (every k, at in given.settings.list() {
+      at < build.options.size and finding.settings[k] == build.options[at].name
+    })
+    and finding.route.size == given.route.size - if given.verdict is :blocked { 0 } else { 1 }
+    and (every k, step in finding.route {
+      given.route[k] < build.scenes.size
+        and step.scene == build.scenes[given.route[k]].name
+        and (step.status is :unknown) == (build.scenes[given.route[k]].demands is none)
+    })
+    and every scene in build.scenes {
+      if scene.demands is none { finding.unknown_scenes.has(scene.name) }
+    }
+}
+
+// Lists the scene's unmet demands, apart from those that an option could replace at no cost.
+fn explain(scene: Scene, build: Build, player: Player, settings: BitSet) -> Block {
+  demands = scene.demands else panic("only a tested scene blocks a player")
+  unmet = demands.keys().filter(ability => not player.meets(ability, demands[ability])).sorted()
+
+  var barriers = List<Barrier>()
+  for ability in unmet {
+    // The options that are wanted for the way here, or for the scene's other demands.
+    others = unmet.filter(other => other != ability)
+    var wanted = List<Option>()
+    for at, option in build.options {
+      helps = option.suits(player) and others.any(other => option.replaces_in(scene, other))
+      if settings.has(at) or helps { wanted.push(option) }
+    }
+
+    remedies = build.options.filter(option => option.replaces_in(scene, ability))
+    is_removed = settings.list().any(at => build.options[at].replaces_in(scene, ability))
+    options = remedies.map(option => rule_out(option, player, wanted))
+    if is_removed or options.any(is_free) { continue }
+
+    barriers.push(Barrier {
+      ability,
+      demanded: demands[ability],
+      player_has: player.level(ability),
+      options,
+    })
+  }
+
+  Block { chapter: scene.chapter, scene: scene.name, barriers }
+}
+
+fn rule_out(option: Option, player: Player, wanted: [Option]) -> RuledOut {
+  too_much =
+    option.introduces.entry_list().filter(demand => not player.meets(demand.key, demand.value))
+  RuledOut {
+    option: option.name,
+    demands_too_much: too_much.map(demand => demand.key).sorted(),
+    clashes_with: wanted.filter(other => option.is_rival_of(other)).map(other => other.name),
+  }
+}
+
+fn is_free(option: RuledOut) -> Bool {
+  option.demands_too_much.is_empty() and option.clashes_with.is_empty()
+}
