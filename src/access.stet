@@ -1,6 +1,7 @@
 // Who is calling, and which rows they may reach. A statement takes each table from one of these
 // functions, and the library adds the owner's condition, so a handler can't forget it.
 
+import error
 import json { Json }
 import keys
 import sql { Row }
@@ -9,7 +10,8 @@ import server/db { Tx }
 import server/http { SignedIn, Staff }
 import server/owned
 import server/row_ids
-import server/tables
+import server/tables { Admits, OfTenant }
+import server/verbs
 
 // ## Callers
 
@@ -39,6 +41,31 @@ pub fn sign_in(request: http.SignInRequest, admin_token: keys.Key) -> auth.SignI
   })
 }
 
+// What a member does on one game. A viewer changes nothing, and a producer may do everything.
+pub type GameRole = viewer | tester | designer | producer
+pub GameRole is Json
+pub GameRole is Row
+
+data Membership is Row { role: GameRole }
+pub type Seats = tables.Seats<Membership>
+
+// Someone who belongs to the game in the path. Anyone else gets 404.
+pub check Member { game: owned.Tenant, role: GameRole, pub readonly account: Text }
+
+data InGame { game: Text }
+
+pub Member is verbs.Caller<Text> {
+  checks = ["member"]
+  fn admit(take by: SignedIn<Text>, given: InGame, edit tx: Tx) -> Member {
+    (game, found) = Seats.admit_in(edit tx, by.owner(), given.game)
+    Member { game, role: found.role, account: by.id }
+  }
+}
+
+fn Member.must_be(self, roles: [GameRole]) {
+  if not roles.has(@role) { fail error.forbidden("a {@role} may not do that") }
+}
+
 // ## Tables
 
 pub type Accounts {}
@@ -66,5 +93,30 @@ pub fn accounts_for_staff(staff: Staff<Text>) -> sql.Writable<Accounts, sql.Ever
 
 // Whoever adds a game is its first producer. Returns the place for the game's own row.
 pub fn new_game(edit tx: Tx, user: SignedIn<Text>) -> sql.Writable<Games> {
-  Games.writable(owned.create_tenant(edit tx, user.owner(), "producer"))
+  Games.writable(owned.create_tenant(edit tx, user.owner(), GameRole.producer.name))
+}
+
+// Tells only whether there's such an account, so that a seat isn't kept for whoever gets its id.
+pub fn account_exists(edit tx: Tx, member: Member, id: Int) -> Bool {
+  member.must_be([:producer])
+  tx.one<Int>("select id from {Accounts.whole().any_owner_read<AccountId>("id = {id}")}")
+    is not none
+}
+
+data AccountId is Row { id: Int }
+
+pub fn games_of(user: SignedIn<Text>) -> sql.Rows<Games> {
+  Games.readable_in(Seats.tenants_of(user.owner()))
+}
+
+pub fn editable_game(member: Member) -> sql.Writable<Games> {
+  member.must_be([:producer])
+  Games.writable(member.game)
+}
+
+pub fn seats(member: Member) -> sql.Rows<Seats> { Seats.readable(member.game) }
+
+pub fn editable_seats(member: Member) -> sql.Writable<Seats> {
+  member.must_be([:producer])
+  Seats.writable(member.game)
 }

@@ -90,7 +90,9 @@ pub fn Course.best_way(self, settings: BitSet) -> Way {
   }
 
   prove not @is_open(stop, settings) by {
-    prove if stop < @stages.size { @is_followed(arrivals, settings, stop) and stop < @stages[stop].next[0] }
+    prove if stop < @stages.size {
+      @is_followed(arrivals, settings, stop) and stop < @stages[stop].next[0]
+    }
   }
 
   Way { route: @route_to(stop, arrivals, settings), score }

@@ -1,6 +1,7 @@
 // These tests run the real server beside an empty database, on a simulated network and clock.
 import json
 import keys { FakeKeys }
+import tasks
 import server/db { Schema }
 import server/scenarios { Reply, TestClient, anonymous, as_user }
 import server/test_db
@@ -33,6 +34,21 @@ fn post_game(client: TestClient, title: Str = "Lighthouse") -> Reply {
   client.post("/games", json.object().text("title", title).finish())
 }
 
+// Returns the new game's path.
+fn add_game(producer: TestClient, title: Str = "Lighthouse") -> Text {
+  "/games/{post_game(producer, title).text_at("id")}"
+}
+
+fn seat(producer: TestClient, game: Str, user: User, role: Str) -> Reply {
+  producer.put("{game}/members/{user.id}", json.object().text("role", role).finish())
+}
+
+fn add_member(producer: TestClient, game: Str, name: Str, role: Str) -> User {
+  user = add_user(name)
+  expect seat(producer, game, user, role).status() == 204
+  user
+}
+
 // ## Accounts and games
 
 test "only staff hand out tokens, and a new token ends the last one" {
@@ -51,5 +67,42 @@ test "a retry doesn't add a game twice, even if a reply is lost" {
     _ = simulate(only: [:lost_reply], () => post_game(ann))
     expect post_game(ann).text_at("title") == "Lighthouse"
     expect test_db.rows("select title from game").size == 1
+  })
+}
+
+test "a game is seen only while its producer lets you in" {
+  with_server(() => {
+    (ann, bo) = (add_user("ann").client, add_user("bo"))
+    game = add_game(ann)
+    expect bo.client.get("{game}/members").status() == 404
+    expect bo.client.get("/games").int_at("items.size") == 0
+
+    expect seat(ann, game, bo, "tester").status() == 204
+    expect bo.client.get("{game}/members").json_at("items.1") == `{"account":3,"role":"tester"}`
+    expect bo.client.get("/games").text_at("items.0.title") == "Lighthouse"
+    expect seat(bo.client, game, bo, "producer").status() == 403
+    expect bo.client.delete(game).status() == 403
+
+    expect ann.delete("{game}/members/{bo.id}").status() == 204
+    expect bo.client.get("{game}/members").status() == 404
+    expect ann.put("{game}/members/99", `{"role":"tester"}`).status() == 404
+
+    expect ann.delete(game).status() == 204
+    expect ann.get("/games").int_at("items.size") == 0 and ann.get("{game}/members").status() == 404
+  })
+}
+
+test "a game keeps a producer, even if two remove each other at once" {
+  with_server(() => {
+    ann = add_user("ann")
+    game = add_game(ann.client)
+    both = [ann, add_member(ann.client, game, "bo", "producer")]
+    expect ann.client.delete("{game}/members/{ann.id}").status() == 409
+    expect seat(ann.client, game, ann, "viewer").status() == 409
+
+    statuses =
+      tasks.map_index(2, i => both[i].client.delete("{game}/members/{both[1 - i].id}").status())
+    expect statuses.sorted() == [204, 404]
+    expect test_db.rows("select who from st_seat where role = 'producer'").size == 1
   })
 }

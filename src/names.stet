@@ -3,8 +3,9 @@
 
 const name_characters = ascii_set("abcdefghijklmnopqrstuvwxyz0123456789._-")
 
-pub type Name = Text where is_name(it),
-  "must be 1 to 64 of a-z, 0-9, '.', '_' and '-', and begin with a letter or a digit"
+pub type Name = Text
+  where is_name(it),
+    "must be 1 to 64 of a-z, 0-9, '.', '_' and '-', and begin with a letter or a digit"
 
 fn is_name(text: Str) -> Bool {
   1 <= text.size <= 64

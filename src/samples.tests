@@ -1,7 +1,9 @@
 // Small builds and players for tests.
 import ./game { Build, Level, Option, Player, Scene }
 
-pub fn player(abilities: [(Text, Level)]) -> Player { Player { abilities: Map.of_pairs(abilities) } }
+pub fn player(abilities: [(Text, Level)]) -> Player {
+  Player { abilities: Map.of_pairs(abilities) }
+}
 
 pub fn scene(name: Str, demands: [(Text, Level)]) -> Scene {
   Scene { chapter: "one", name, demands: Map.of_pairs(demands), next: [] }
@@ -9,7 +11,12 @@ pub fn scene(name: Str, demands: [(Text, Level)]) -> Scene {
 
 pub fn untested(name: Str) -> Scene { Scene { chapter: "one", name, demands: none, next: [] } }
 
-pub fn option(name: Str, replaces: Str, introduces: [(Text, Level)] = [], excludes: [Text] = []) -> Option {
+pub fn option(
+  name: Str,
+  replaces: Str,
+  introduces: [(Text, Level)] = [],
+  excludes: [Text] = [],
+) -> Option {
   Option {
     name,
     replaces: Set.of([replaces]),
