@@ -87,6 +87,15 @@ pub Games is row_ids.Table {
   fn column() -> row_ids.Column { Games.whole().ids_in("id") }
 }
 
+pub type Abilities {}
+
+Abilities is tables.OfTenant {
+  name = "ability"
+  tenant_column = "game_id"
+}
+
+// ## Who reaches which rows
+
 pub fn accounts_for_staff(staff: Staff<Text>) -> sql.Writable<Accounts, sql.Everyone> {
   Accounts.whole().for_staff(staff)
 }
@@ -119,4 +128,11 @@ pub fn seats(member: Member) -> sql.Rows<Seats> { Seats.readable(member.game) }
 pub fn editable_seats(member: Member) -> sql.Writable<Seats> {
   member.must_be([:producer])
   Seats.writable(member.game)
+}
+
+pub fn abilities(member: Member) -> sql.Rows<Abilities> { Abilities.readable(member.game) }
+
+pub fn editable_abilities(member: Member) -> sql.Writable<Abilities> {
+  member.must_be([:tester, :designer, :producer])
+  Abilities.writable(member.game)
 }

@@ -24,5 +24,15 @@ pub Migrations is db.Schema {
     ),
     owned.create_memberships_table,
     db.step("create_game", "create table game (id text primary key, title text not null)"),
+    db.step(
+      "create_ability",
+      """
+        create table ability (
+          game_id text not null references game on delete cascade,
+          name text not null,
+          description text not null,
+          primary key (game_id, name))
+        """,
+    ),
   ]
 }

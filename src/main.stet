@@ -8,6 +8,7 @@ import system
 import server/config
 import server/db { Db, Tx }
 import server/http
+import ./abilities
 import ./access { Role }
 import ./accounts
 import ./database
@@ -16,6 +17,7 @@ import ./games
 fn add_routes(edit router: http.Router<Text>) {
   accounts.add_routes(edit router)
   games.add_routes(edit router)
+  abilities.add_routes(edit router)
   router.health("/healthz", () => true)
 }
 

@@ -106,3 +106,26 @@ test "a game keeps a producer, even if two remove each other at once" {
     expect test_db.rows("select who from st_seat where role = 'producer'").size == 1
   })
 }
+
+// ## Abilities
+
+fn put_ability(
+  client: TestClient,
+  game: Str,
+  name: Str,
+  description: Str = "1 is a little",
+) -> Reply {
+  client.put("{game}/abilities/{name}", json.object().text("description", description).finish())
+}
+
+test "an ability is added, and then reworded" {
+  with_server(() => {
+    ann = add_user("ann").client
+    game = add_game(ann)
+    expect put_ability(ann, game, "hearing").status() == 204
+    expect put_ability(ann, game, "hearing", "1 is a loud cue").status() == 204
+    expect ann.get("{game}/abilities").body == `{"hearing":{"description":"1 is a loud cue"}}`
+    expect put_ability(ann, game, "Hearing").status() == 404
+    expect put_ability(add_member(ann, game, "bo", "viewer").client, game, "sight").status() == 403
+  })
+}
