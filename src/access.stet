@@ -94,6 +94,20 @@ Abilities is tables.OfTenant {
   tenant_column = "game_id"
 }
 
+pub type Builds {}
+
+Builds is tables.OfTenant {
+  name = "build"
+  tenant_column = "game_id"
+}
+
+pub type Scenes {}
+
+Scenes is tables.OfTenant {
+  name = "scene"
+  tenant_column = "game_id"
+}
+
 // ## Who reaches which rows
 
 pub fn accounts_for_staff(staff: Staff<Text>) -> sql.Writable<Accounts, sql.Everyone> {
@@ -135,4 +149,17 @@ pub fn abilities(member: Member) -> sql.Rows<Abilities> { Abilities.readable(mem
 pub fn editable_abilities(member: Member) -> sql.Writable<Abilities> {
   member.must_be([:tester, :designer, :producer])
   Abilities.writable(member.game)
+}
+
+pub fn builds(member: Member) -> sql.Rows<Builds> { Builds.readable(member.game) }
+pub fn scenes(member: Member) -> sql.Rows<Scenes> { Scenes.readable(member.game) }
+
+pub fn editable_layouts(member: Member) -> (sql.Writable<Builds>, sql.Writable<Scenes>) {
+  member.must_be([:designer, :producer])
+  (Builds.writable(member.game), Scenes.writable(member.game))
+}
+
+pub fn deletable_builds(member: Member) -> sql.Writable<Builds> {
+  member.must_be([:producer])
+  Builds.writable(member.game)
 }

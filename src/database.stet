@@ -34,5 +34,26 @@ pub Migrations is db.Schema {
           primary key (game_id, name))
         """,
     ),
+    db.step(
+      "create_build",
+      """
+        create table build (
+          game_id text not null references game on delete cascade,
+          name text not null,
+          created_at timestamptz not null default now(),
+          primary key (game_id, name));
+        create table scene (
+          game_id text not null,
+          build text not null,
+          name text not null,
+          position int not null,
+          chapter text not null,
+          required boolean not null,
+          next text[] not null,
+          primary key (game_id, build, name),
+          unique (game_id, build, position),
+          foreign key (game_id, build) references build on delete cascade)
+        """,
+    ),
   ]
 }

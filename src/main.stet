@@ -11,6 +11,7 @@ import server/http
 import ./abilities
 import ./access { Role }
 import ./accounts
+import ./builds
 import ./database
 import ./games
 
@@ -18,6 +19,7 @@ fn add_routes(edit router: http.Router<Text>) {
   accounts.add_routes(edit router)
   games.add_routes(edit router)
   abilities.add_routes(edit router)
+  builds.add_routes(edit router)
   router.health("/healthz", () => true)
 }
 

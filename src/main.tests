@@ -129,3 +129,45 @@ test "an ability is added, and then reworded" {
     expect put_ability(add_member(ann, game, "bo", "viewer").client, game, "sight").status() == 403
   })
 }
+
+// ## Builds
+
+// From the dock, either the bell or the cave leads to the lamp. The race is optional.
+const lighthouse: Str = `
+  {"chapters": [
+    {"name": "shore", "scenes": [
+      {"name": "dock", "next": ["bell", "cave"]}, {"name": "bell", "next": []}, {"name": "cave"}]},
+    {"name": "bonus", "required": false, "scenes": [{"name": "race"}]},
+    {"name": "tower", "scenes": [{"name": "lamp"}]}]}
+  `
+
+const one_scene: Str = `{"chapters": [{"name": "shore", "scenes": [{"name": "dock"}]}]}`
+
+test "a designer adds a build, whose layout then stays as it is" {
+  with_server(() => {
+    ann = add_user("ann").client
+    game = add_game(ann)
+    (dee, build) = (add_member(ann, game, "dee", "designer").client, "{game}/builds/1.0")
+    expect dee.put(build, `{"chapters": []}`).text_at("field") == "chapters"
+    expect dee.get("{build}/scenes").status() == 404
+
+    expect dee.put(build, lighthouse).status() == 204 and dee.put(build, lighthouse).status() == 204
+    expect dee.put(build, one_scene).text_at("code") == "build_exists"
+    expect dee.get("{game}/builds").text_at("items.0.name") == "1.0"
+    scenes = dee.get("{build}/scenes")
+    expect scenes.json_at("0.next") == `["bell","cave"]` and scenes.json_at("3.required") == "false"
+
+    expect dee.delete(build).status() == 403 and ann.delete(build).status() == 204
+    expect test_db.rows("select name from scene").is_empty()
+  })
+}
+
+test "when two layouts are sent for one build at once, one is kept whole" {
+  with_server(() => {
+    ann = add_user("ann").client
+    (build, layouts) = ("{add_game(ann)}/builds/1.0", [lighthouse, one_scene])
+    statuses = tasks.map_index(2, i => ann.put(build, layouts[i]).status())
+    expect statuses.sorted() == [204, 409]
+    expect ann.get("{build}/scenes").int_at("size") == if statuses[0] == 204 { 5 } else { 1 }
+  })
+}
