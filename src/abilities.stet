@@ -39,6 +39,14 @@ fn set_ability(member: Member, edit tx: Tx, ability: Name, new: Ability) {
     """)
 }
 
+// Fails with 400 unless each name that was sent in `field` is one of the game's abilities.
+pub fn must_be_known(edit tx: Tx, member: Member, field: Str, given: [Text]) {
+  known = known_names(edit tx, member)
+  name = given.first_where(each => not known.has(each)) else return
+  unknown = error.bad_request("isn't one of this game's abilities", code: "unknown_ability")
+  fail error.with_field(unknown, "{field}.{name}")
+}
+
 fn known_names(edit tx: Tx, member: Member) -> Set<Text> {
   Set.of(tx.all<Text>("select name from {access.abilities(member)}"))
 }

@@ -108,6 +108,13 @@ Scenes is tables.OfTenant {
   tenant_column = "game_id"
 }
 
+pub type Playtests {}
+
+Playtests is tables.OfTenant {
+  name = "playtest"
+  tenant_column = "game_id"
+}
+
 // ## Who reaches which rows
 
 pub fn accounts_for_staff(staff: Staff<Text>) -> sql.Writable<Accounts, sql.Everyone> {
@@ -162,4 +169,11 @@ pub fn editable_layouts(member: Member) -> (sql.Writable<Builds>, sql.Writable<S
 pub fn deletable_builds(member: Member) -> sql.Writable<Builds> {
   member.must_be([:producer])
   Builds.writable(member.game)
+}
+
+pub fn playtests(member: Member) -> sql.Rows<Playtests> { Playtests.readable(member.game) }
+
+pub fn editable_playtests(member: Member) -> sql.Writable<Playtests> {
+  member.must_be([:tester, :producer])
+  Playtests.writable(member.game)
 }

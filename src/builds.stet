@@ -12,7 +12,6 @@ import ./names { Name }
 
 pub fn add_routes(edit router: http.Router<Text>) {
   router.query("GET /games/:game/builds", list_builds)
-  router.query("GET /games/:game/builds/:build/scenes", list_scenes)
   router.change("DELETE /games/:game/builds/:build", delete_build)
   router.with(http.Options { max_body: 4 << 20 }, large => {
     large.change("PUT /games/:game/builds/:build", add_build)
@@ -45,19 +44,6 @@ fn add_build(member: Member, edit tx: Tx, build: Name, new: NewBuild) {
 // All that's recorded about the build goes with its row.
 fn delete_build(member: Member, edit tx: Tx, build: Name) {
   tx.must_change("delete from {access.deletable_builds(member)} where name = {build}")
-}
-
-data SceneView is Json { name: Text, chapter: Text, required: Bool, next: List<Text> }
-
-fn list_scenes(member: Member, edit tx: Tx, build: Name) -> List<SceneView> {
-  layout_of(edit tx, member, build).map(scene => {
-    SceneView {
-      name: scene.name,
-      chapter: scene.chapter,
-      required: scene.required,
-      next: scene.next,
-    }
-  })
 }
 
 fn exists(edit tx: Tx, member: Member, build: Str) -> Bool {

@@ -55,5 +55,19 @@ pub Migrations is db.Schema {
           foreign key (game_id, build) references build on delete cascade)
         """,
     ),
+    db.step(
+      "create_playtest",
+      """
+        create table playtest (
+          game_id text not null,
+          build text not null,
+          scene text not null,
+          demands jsonb not null,
+          tester text not null,
+          tested_at timestamptz not null default now(),
+          primary key (game_id, build, scene),
+          foreign key (game_id, build, scene) references scene on delete cascade)
+        """,
+    ),
   ]
 }

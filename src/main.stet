@@ -14,12 +14,14 @@ import ./accounts
 import ./builds
 import ./database
 import ./games
+import ./playtests
 
 fn add_routes(edit router: http.Router<Text>) {
   accounts.add_routes(edit router)
   games.add_routes(edit router)
   abilities.add_routes(edit router)
   builds.add_routes(edit router)
+  playtests.add_routes(edit router)
   router.health("/healthz", () => true)
 }
 

@@ -171,3 +171,54 @@ test "when two layouts are sent for one build at once, one is kept whole" {
     expect ann.get("{build}/scenes").int_at("size") == if statuses[0] == 204 { 5 } else { 1 }
   })
 }
+
+// ## Playtests
+
+// Returns the paths of a new game with three abilities, and of its build of the lighthouse.
+fn add_lighthouse(producer: TestClient, title: Str = "Lighthouse") -> (Text, Text) {
+  game = add_game(producer, title)
+  for name in ["hearing", "reading", "sight"] {
+    expect put_ability(producer, game, name, "as in {title}").status() == 204
+  }
+
+  expect producer.put("{game}/builds/1.0", lighthouse).status() == 204
+  (game, "{game}/builds/1.0")
+}
+
+fn put_test(client: TestClient, build: Str, scene: Str, demands: Str = `{}`) -> Reply {
+  client.put("{build}/scenes/{scene}/test", `{"demands":` + demands + "}")
+}
+
+test "a tester records a scene's demands, corrects them and withdraws them" {
+  with_server(() => {
+    ann = add_user("ann").client
+    (game, build) = add_lighthouse(ann)
+    tess = add_member(ann, game, "tess", "tester")
+    expect ann.get("{build}/scenes").text_at("1.status") == "unknown"
+
+    expect put_test(ann, build, "bell", `{"sight":1}`).status() == 204
+    expect put_test(tess.client, build, "bell", `{"hearing":2}`).status() == 204
+    scenes = ann.get("{build}/scenes")
+    expect scenes.text_at("1.status") == "tested" and scenes.text_at("0.status") == "unknown"
+    expect scenes.json_at("1.test.demands") == `{"hearing":2}`
+      and scenes.int_at("1.test.tester") == tess.id
+
+    expect tess.client.delete("{build}/scenes/bell/test").status() == 204
+    expect ann.get("{build}/scenes").text_at("1.status") == "unknown"
+  })
+}
+
+test "a record that could understate a scene's demands is refused" {
+  with_server(() => {
+    ann = add_user("ann").client
+    (_, build) = add_lighthouse(ann)
+    expect ann.put("{build}/scenes/bell/test", `{}`).status() == 400
+    for demands in ["null", `{"hearing":-1}`, `{"hearing":null}`, `{"hearing":2,"hearing":0}`] {
+      expect put_test(ann, build, "bell", demands).status() == 400
+    }
+
+    expect put_test(ann, build, "bell", `{"heering":1}`).text_at("field") == "demands.heering"
+    expect put_test(ann, build, "attic").status() == 404
+    expect ann.get("{build}/scenes").text_at("1.status") == "unknown"
+  })
+}

@@ -1,0 +1,89 @@
+// Testers record what each scene demands. A record belongs to one build, and no other inherits it.
+import error
+import json { Json }
+import sql { Row }
+import server/db { Tx }
+import server/http
+import server/verbs { Verbs }
+import ./abilities
+import ./access { Member }
+import ./builds
+import ./game { Levels }
+import ./names { Name }
+
+pub fn add_routes(edit router: http.Router<Text>) {
+  router.query("GET /games/:game/builds/:build/scenes", list_scenes)
+  router.change("PUT /games/:game/builds/:build/scenes/:scene/test", record_test)
+  router.change("DELETE /games/:game/builds/:build/scenes/:scene/test", withdraw_test)
+}
+
+const max_demands = 30
+
+// `demands` has no default, so that a scene only counts as undemanding if a tester says so.
+data NewTest is Json { demands: Levels }
+
+fn record_test(member: Member, edit tx: Tx, build: Name, scene: Name, new: NewTest) {
+  playtests = access.editable_playtests(member)
+  _ = tx.one<Text>(
+    "select name from {access.scenes(member)} where build = {build} and name = {scene}"
+  ) else fail error.not_found("there's no such scene")
+
+  if new.demands.size > max_demands {
+    fail error.with_field(error.bad_request("may name at most {max_demands} abilities"), "demands")
+  }
+
+  abilities.must_be_known(edit tx, member, "demands", new.demands.keys())
+  tx.execute("""
+    insert into {playtests} (build, scene, demands, tester)
+    values ({build}, {scene}, {json.AsText(new.demands)}, {member.account})
+    on conflict (game_id, build, scene) do update
+    set demands = excluded.demands, tester = excluded.tester, tested_at = now()
+    """)
+}
+
+// The scene is unknown again.
+fn withdraw_test(member: Member, edit tx: Tx, build: Name, scene: Name) {
+  playtests = access.editable_playtests(member)
+  tx.must_change("delete from {playtests} where build = {build} and scene = {scene}")
+}
+
+pub data Playtest { demands: Levels, tester: Int, tested_at: Moment }
+data Stored is Row { scene: Text, demands: json.AsText<Levels>, tester: Int, tested_at: Moment }
+
+// Returns the build's records, by the name of their scene.
+pub fn of_build(edit tx: Tx, member: Member, build: Str) -> Map<Text, Playtest> {
+  rows = tx.all<Stored>("""
+    select scene, demands, tester::bigint, tested_at from {access.playtests(member)}
+    where build = {build}
+    """)
+  Map.of(rows, row => {
+    (
+      row.scene,
+      Playtest { demands: row.demands.value, tester: row.tester, tested_at: row.tested_at },
+    )
+  })
+}
+
+type Status = tested | unknown
+
+data SceneView is Json {
+  name: Text,
+  chapter: Text,
+  required: Bool,
+  next: List<Text>,
+  status: Status,
+  test: Playtest?,
+}
+
+fn list_scenes(member: Member, edit tx: Tx, build: Name) -> List<SceneView> {
+  scenes = builds.layout_of(edit tx, member, build)
+  playtests = of_build(edit tx, member, build)
+  scenes.map(scene => SceneView {
+    name: scene.name,
+    chapter: scene.chapter,
+    required: scene.required,
+    next: scene.next,
+    status: if playtests.has(scene.name) { :tested } else { :unknown },
+    test: playtests.get(scene.name),
+  })
+}
