@@ -115,6 +115,14 @@ Playtests is tables.OfTenant {
   tenant_column = "game_id"
 }
 
+pub type Options {}
+
+Options is tables.OfTenant {
+  name = "build_option"
+  tenant_column = "game_id"
+  outlives = ["name"]  // It has the same type as a build's or an ability's, but refers to neither.
+}
+
 // ## Who reaches which rows
 
 pub fn accounts_for_staff(staff: Staff<Text>) -> sql.Writable<Accounts, sql.Everyone> {
@@ -176,4 +184,11 @@ pub fn playtests(member: Member) -> sql.Rows<Playtests> { Playtests.readable(mem
 pub fn editable_playtests(member: Member) -> sql.Writable<Playtests> {
   member.must_be([:tester, :producer])
   Playtests.writable(member.game)
+}
+
+pub fn options(member: Member) -> sql.Rows<Options> { Options.readable(member.game) }
+
+pub fn editable_options(member: Member) -> sql.Writable<Options> {
+  member.must_be([:designer, :producer])
+  Options.writable(member.game)
 }

@@ -69,5 +69,20 @@ pub Migrations is db.Schema {
           foreign key (game_id, build, scene) references scene on delete cascade)
         """,
     ),
+    db.step(
+      "create_build_option",
+      """
+        create table build_option (
+          game_id text not null,
+          build text not null,
+          name text not null,
+          replaces text[] not null,
+          introduces jsonb not null,
+          excludes text[] not null,
+          only_in text[],
+          primary key (game_id, build, name),
+          foreign key (game_id, build) references build on delete cascade)
+        """,
+    ),
   ]
 }

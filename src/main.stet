@@ -14,7 +14,9 @@ import ./accounts
 import ./builds
 import ./database
 import ./games
+import ./options
 import ./playtests
+import ./reports
 
 fn add_routes(edit router: http.Router<Text>) {
   accounts.add_routes(edit router)
@@ -22,6 +24,8 @@ fn add_routes(edit router: http.Router<Text>) {
   abilities.add_routes(edit router)
   builds.add_routes(edit router)
   playtests.add_routes(edit router)
+  options.add_routes(edit router)
+  reports.add_routes(edit router)
   router.health("/healthz", () => true)
 }
 
@@ -35,7 +39,7 @@ fn main() {
     fail config.invalid("ADMIN_TOKEN", "it's under 16 bytes, so it could be guessed")
   }
 
-  http_config = http.Config { max_body: 65_536, staff_role: Int(Role.staff) }
+  http_config = http.Config { max_body: 256 << 10, staff_role: Int(Role.staff) }
 
   // Check the settings first, since a migration can't be undone.
   http_config.validate(host)

@@ -3,7 +3,7 @@ import json
 import keys { FakeKeys }
 import tasks
 import server/db { Schema }
-import server/scenarios { Reply, TestClient, anonymous, as_user }
+import server/scenarios { Reply, TestClient, anonymous, as_user, kill, start }
 import server/test_db
 
 with scenarios
@@ -220,5 +220,141 @@ test "a record that could understate a scene's demands is refused" {
     expect put_test(ann, build, "bell", `{"heering":1}`).text_at("field") == "demands.heering"
     expect put_test(ann, build, "attic").status() == 404
     expect ann.get("{build}/scenes").text_at("1.status") == "unknown"
+  })
+}
+
+// ## Options
+
+const captions: Str = `{"replaces":["hearing"],"introduces":{"reading":2},"excludes":[]}`
+
+const zoom: Str =
+  `{"replaces":["sight"],"introduces":{},"excludes":["captions"],"only_in":["lamp"]}`
+
+test "a designer records options, which can be read back as they were sent" {
+  with_server(() => {
+    ann = add_user("ann").client
+    (game, build) = add_lighthouse(ann)
+    dee = add_member(ann, game, "dee", "designer").client
+    expect dee.put("{build}/options/captions", captions).status() == 204
+    expect dee.put("{build}/options/zoom", zoom).status() == 204
+    options = ann.get("{build}/options")
+    expect options.json_at("captions") == captions and options.json_at("zoom") == zoom
+
+    expect dee.delete("{build}/options/captions").text_at("code") == "still_excluded"
+    expect dee.delete("{build}/options/zoom").status() == 204
+    expect dee.delete("{build}/options/captions").status() == 204
+    expect ann.get("{build}/options").body == `{}`
+    expect ann.get("{game}/builds/2.0/options").status() == 404
+    expect dee.put("{game}/builds/2.0/options/captions", captions).status() == 404
+  })
+}
+
+test "an option may only name what exists, and has to say what it introduces" {
+  with_server(() => {
+    ann = add_user("ann").client
+    (_, build) = add_lighthouse(ann)
+    path = "{build}/options/zoom"
+    expect ann.put(path, zoom).text_at("field") == "excludes"
+    expect ann.put("{build}/options/captions", captions).status() == 204
+    expect ann.put("{build}/options/captions", zoom).text_at("field") == "excludes"
+    expect ann.put(path, zoom.replace("lamp", "lump")).text_at("field") == "only_in"
+    expect ann.put(path, zoom.replace("sight", "site")).text_at("field") == "replaces.site"
+    expect ann.put(path, captions.replace("reading", "reeding")).text_at("field")
+      == "introduces.reeding"
+    expect ann.put(path, `{"replaces":["sight"]}`).text_at("field") == "introduces"
+  })
+}
+
+test "an option isn't deleted while another is being made to exclude it" {
+  with_server(() => {
+    ann = add_user("ann").client
+    (_, build) = add_lighthouse(ann)
+    expect ann.put("{build}/options/captions", captions).status() == 204
+    statuses = tasks.map_index(2, i => {
+      reply = if i == 0 {
+        ann.put("{build}/options/zoom", zoom)
+      } else {
+        ann.delete("{build}/options/captions")
+      }
+
+      reply.status()
+    })
+
+    expect statuses == [204, 409] or statuses == [400, 204]
+  })
+}
+
+// ## Checking a player
+
+// Tests every required scene. The bell and the cave both need hearing, and the lamp needs sight.
+fn test_lighthouse(client: TestClient, build: Str) {
+  expect put_test(client, build, "dock").status() == 204
+  expect put_test(client, build, "bell", `{"hearing":1}`).status() == 204
+  expect put_test(client, build, "cave", `{"hearing":2,"sight":2}`).status() == 204
+  expect put_test(client, build, "lamp", `{"sight":1}`).status() == 204
+  expect client.put("{build}/options/captions", captions).status() == 204
+  expect client.put("{build}/options/zoom", zoom).status() == 204
+}
+
+fn check_player(client: TestClient, build: Str, abilities: Str) -> Reply {
+  client.post("{build}/check", `{"abilities":` + abilities + "}")
+}
+
+test "a player is given settings and a route, or else the scene that blocks them" {
+  with_server(() => {
+    ann = add_user("ann").client
+    (game, build) = add_lighthouse(ann)
+    test_lighthouse(ann, build)
+    pat = add_member(ann, game, "pat", "viewer").client
+
+    deaf = check_player(pat, build, `{"reading":2,"sight":1}`)
+    expect deaf.text_at("verdict") == "can_finish" and deaf.json_at("settings") == `["captions"]`
+    expect [0, 1, 2].map(at => deaf.text_at("route.{at}.scene")) == ["dock", "bell", "lamp"]
+    expect deaf.json_at("route.2") == `{"chapter":"tower","scene":"lamp","status":"passable"}`
+    expect deaf.json_at("unknown_scenes") == `["race"]`
+
+    slow_reader = check_player(pat, build, `{"reading":1,"sight":1}`)
+    expect slow_reader.text_at("verdict") == "blocked" and slow_reader.json_at("settings") == "[]"
+    expect slow_reader.json_at("first_blocking_scene.barriers.0.options")
+      == `[{"option":"captions","demands_too_much":["reading"],"clashes_with":[]}]`
+
+    deafblind = check_player(pat, build, `{"reading":2}`)
+    expect deafblind.text_at("first_blocking_scene.scene") == "lamp"
+    expect deafblind.json_at("settings") == `["captions"]`
+
+    expect check_player(pat, build, `{"smell":1}`).text_at("field") == "abilities.smell"
+    expect check_player(pat, "{game}/builds/2.0", `{}`).status() == 404
+  })
+}
+
+test "what was tested in one build counts for nothing in another" {
+  with_server(() => {
+    ann = add_user("ann").client
+    (game, build) = add_lighthouse(ann)
+    test_lighthouse(ann, build)
+    (next, able) = ("{game}/builds/1.1", `{"hearing":9,"sight":9}`)
+    expect ann.put(next, lighthouse).status() == 204
+
+    untried = check_player(ann, next, able)
+    expect untried.text_at("verdict") == "unknown" and not untried.contains("passable")
+    expect untried.int_at("unknown_scenes.size") == 5 and ann.get("{next}/options").body == `{}`
+    expect check_player(ann, build, able).text_at("verdict") == "can_finish"
+
+    // Nor does a build inherit anything from a deleted one of the same name.
+    expect ann.delete(build).status() == 204 and ann.put(build, lighthouse).status() == 204
+    expect check_player(ann, build, able).body == untried.body
+  })
+}
+
+test "a recorded barrier outlasts a restart, and a withdrawn test is unknown again" {
+  with_server(() => {
+    ann = add_user("ann").client
+    (_, build) = add_lighthouse(ann)
+    test_lighthouse(ann, build)
+    kill()
+    start([])
+    expect check_player(ann, build, `{"reading":2}`).text_at("verdict") == "blocked"
+    expect ann.delete("{build}/scenes/lamp/test").status() == 204
+    expect check_player(ann, build, `{"reading":2}`).text_at("verdict") == "unknown"
   })
 }
