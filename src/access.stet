@@ -123,6 +123,14 @@ Options is tables.OfTenant {
   outlives = ["name"]  // It has the same type as a build's or an ability's, but refers to neither.
 }
 
+pub type Profiles {}
+
+Profiles is tables.OfTenant {
+  name = "profile"
+  tenant_column = "game_id"
+  outlives = ["name"]  // As for an option.
+}
+
 // ## Who reaches which rows
 
 pub fn accounts_for_staff(staff: Staff<Text>) -> sql.Writable<Accounts, sql.Everyone> {
@@ -191,4 +199,9 @@ pub fn options(member: Member) -> sql.Rows<Options> { Options.readable(member.ga
 pub fn editable_options(member: Member) -> sql.Writable<Options> {
   member.must_be([:designer, :producer])
   Options.writable(member.game)
+}
+
+pub fn profiles(member: Member) -> sql.Writable<Profiles> {
+  member.must_be([:producer])
+  Profiles.writable(member.game)
 }

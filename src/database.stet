@@ -84,5 +84,15 @@ pub Migrations is db.Schema {
           foreign key (game_id, build) references build on delete cascade)
         """,
     ),
+    db.step(
+      "create_profile",
+      """
+        create table profile (
+          game_id text not null references game on delete cascade,
+          name text not null,
+          abilities jsonb not null,
+          primary key (game_id, name))
+        """,
+    ),
   ]
 }

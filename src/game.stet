@@ -1,6 +1,7 @@
 // What a build of a game demands, what its options change, and what a player can do.
 
 import bitset { BitSet }
+import json { Json }
 import ./course { Barrier, Course, Stage }
 import ./search { Menu }
 
@@ -10,7 +11,7 @@ pub type Level = Int where it >= 0
 // Levels by the name of their ability.
 pub type Levels = Map<Text, Level>
 
-pub data Player { abilities: Levels }
+pub data Player is Json { abilities: Levels }
 
 // A player has none of an ability that their profile doesn't mention.
 pub fn Player.level(self, ability: Str) -> Level { @abilities.get(ability) else 0 }

@@ -16,6 +16,7 @@ import ./database
 import ./games
 import ./options
 import ./playtests
+import ./profiles
 import ./reports
 
 fn add_routes(edit router: http.Router<Text>) {
@@ -25,6 +26,7 @@ fn add_routes(edit router: http.Router<Text>) {
   builds.add_routes(edit router)
   playtests.add_routes(edit router)
   options.add_routes(edit router)
+  profiles.add_routes(edit router)
   reports.add_routes(edit router)
   router.health("/healthz", () => true)
 }

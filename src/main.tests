@@ -358,3 +358,42 @@ test "a recorded barrier outlasts a restart, and a withdrawn test is unknown aga
     expect check_player(ann, build, `{"reading":2}`).text_at("verdict") == "unknown"
   })
 }
+
+// ## Profiles
+
+fn put_profile(client: TestClient, game: Str, name: Str, abilities: Str) -> Reply {
+  client.put("{game}/profiles/{name}", `{"abilities":` + abilities + "}")
+}
+
+test "a producer keeps profiles, and checks one against a build" {
+  with_server(() => {
+    ann = add_user("ann").client
+    (game, build) = add_lighthouse(ann)
+    test_lighthouse(ann, build)
+    expect put_profile(ann, game, "deaf", `{}`).status() == 204
+    expect put_profile(ann, game, "deaf", `{"sight":1,"reading":2}`).status() == 204
+    expect put_profile(ann, game, "odd", `{"smell":1}`).text_at("field") == "abilities.smell"
+    expect ann.get("{game}/profiles").body == `{"deaf":{"abilities":{"sight":1,"reading":2}}}`
+    expect ann.get("{build}/check/deaf").body
+      == check_player(ann, build, `{"sight":1,"reading":2}`).body
+
+    expect ann.delete("{game}/profiles/deaf").status() == 204
+    expect ann.get("{build}/check/deaf").status() == 404
+  })
+}
+
+test "all that was recorded about a game is deleted with it" {
+  with_server(() => {
+    ann = add_user("ann").client
+    (game, build) = add_lighthouse(ann)
+    test_lighthouse(ann, build)
+    expect put_profile(ann, game, "deaf", `{}`).status() == 204
+    expect ann.delete(game).status() == 204
+    left = test_db.rows("""
+      select name from ability union all select name from build union all select name from scene
+      union all select scene from playtest union all select name from build_option
+      union all select name from profile union all select who from st_seat
+      """)
+    expect left.is_empty()
+  })
+}

@@ -1,6 +1,6 @@
 // The routes that ask about a build. Each reads the records as they were at one moment, and gives
 // its connection back before it starts to search.
-import json { Json }
+import error
 import server/db { Tx }
 import server/http
 import server/verbs { Verbs }
@@ -8,17 +8,19 @@ import ./abilities
 import ./access { Member }
 import ./builds
 import ./finding { Finding }
-import ./game { Build, Levels, Option, Player, Scene }
+import ./game { Build, Option, Player, Scene }
 import ./layout
 import ./names { Name }
 import ./options
 import ./playtests
+import ./profiles
 
 pub fn add_routes(edit router: http.Router<Text>) {
   // Rival options can make a search long. It then gives way to other requests, and ends at the
   // server's time limit with an error, and never with a guess.
   router.with(http.Options { slow: :cut }, searches => {
     searches.read("POST /games/:game/builds/:build/check", check_player)
+    searches.read("GET /games/:game/builds/:build/check/:profile", check_profile)
   })
 }
 
@@ -33,15 +35,21 @@ fn read_records(edit tx: Tx, member: Member, build: Str) -> Records {
   }
 }
 
-data Asking is Json { abilities: Levels }
-
 // What the player says of themselves isn't saved.
-fn check_player(member: Member, request: http.Request, build: Name, asking: Asking) -> Finding {
+fn check_player(member: Member, request: http.Request, build: Name, player: Player) -> Finding {
   records = db.snapshot(tx => {
-    abilities.must_be_known(edit tx, member, "abilities", asking.abilities.keys())
+    abilities.must_be_known(edit tx, member, "abilities", player.abilities.keys())
     read_records(edit tx, member, build)
   })
 
-  player = Player { abilities: asking.abilities }
+  request.compute(() => finding.find(Build(records.scenes, records.options), player))
+}
+
+fn check_profile(member: Member, request: http.Request, build: Name, profile: Name) -> Finding {
+  (players, records) = db.snapshot(tx => {
+    (profiles.of_game(edit tx, member), read_records(edit tx, member, build))
+  })
+
+  player = players.get(profile) else fail error.not_found("there's no such profile")
   request.compute(() => finding.find(Build(records.scenes, records.options), player))
 }
