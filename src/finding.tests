@@ -1,3 +1,6 @@
+import random
+import ./layout
+import ./model { Attempt, Outcome }
 import ./samples { build, option, player, scene, untested }
 
 fn barriers(finding: Finding) -> List<Barrier> {
@@ -39,4 +42,34 @@ test "two demands of one scene are both barriers if their options are rivals" {
 test "a demand that a usable option replaces isn't listed as a barrier" {
   stormy = build([scene("storm", [("sight", 1), ("hearing", 1)])], [option("captions", "hearing")])
   expect barriers(find(stormy, player([]))).map(barrier => barrier.ability) == ["sight"]
+}
+
+test "a finding agrees with trying every choice of options on every route" (seed: u64) {
+  var rng = random.new(seed)
+  (world, abilities) = (model.some_world(edit rng), model.some_levels(edit rng, 2))
+  scenes = layout.join(layout.place(world.chapters), world.tested)
+  found = find(Build(scenes, world.options), Player { abilities })
+
+  blocked_at = found.first_blocking_scene.map(block => block.scene)
+  expect Outcome { verdict: found.verdict.name, blocked_at } == world.outcome(abilities)
+  expect blocked_at is none or not barriers(found).is_empty()
+
+  // The route can be played with the settings, and with none of them left out.
+  settings = world.options.filter(each => found.settings.has(each.name))
+  played = Attempt {
+    scenes: found.route.map(step => step.scene),
+    is_blocked: blocked_at is not none,
+  }
+
+  expect model.may_recommend(settings, abilities)
+    and world.attempts(abilities, settings).has(played)
+  for name in found.settings {
+    expect not world.attempts(abilities, settings.filter(each => each.name != name)).has(played)
+  }
+
+  for chapter in world.chapters {
+    for each in chapter.scenes {
+      expect found.unknown_scenes.has(each.name) == not world.tested.has(each.name)
+    }
+  }
 }

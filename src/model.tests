@@ -1,0 +1,146 @@
+// A slow, plain version of the spec, which tries every choice of options on every route. It works
+// on chapters as a designer sends them, and calls none of the code that it checks.
+import random
+import ./game { Levels, Option }
+import ./layout { Chapter, SceneOutline }
+
+pub data World { chapters: List<Chapter>, tested: Map<Text, Levels>, options: List<Option> }
+
+pub const ability_names: List<Text> = ["hearing", "reaction", "sight"]
+
+fn can_do(abilities: Levels, ability: Str, level: Int) -> Bool {
+  (abilities.get(ability) else 0) >= level
+}
+
+pub fn may_recommend(settings: [Option], abilities: Levels) -> Bool {
+  settings.all(option => {
+    option.introduces.all((ability, level) => can_do(abilities, ability, level))
+      and not settings.any(other => option.excludes.has(other.name))
+  })
+}
+
+fn World.is_barred(self, scene: Str, abilities: Levels, settings: [Option]) -> Bool {
+  demands = @tested.get(scene) else return false
+  working = settings.filter(option => option.only_in.map(scenes => scenes.has(scene)) else true)
+  demands.any((ability, level) => {
+    not can_do(abilities, ability, level) and not working.any(each => each.replaces.has(ability))
+  })
+}
+
+// Every way through the required chapters, whatever it demands.
+pub fn World.playthroughs(self) -> List<List<Text>> {
+  var all: List<List<Text>> = [[]]
+  for chapter in @chapters.filter(each => each.required) {
+    ways = ways_from(chapter.scenes)
+    all = all.flat_map(before => ways.map(way => before + way))
+  }
+
+  all
+}
+
+fn ways_from(scenes: [SceneOutline]) -> List<List<Text>> {
+  var ways = List<List<Text>>()
+  here: List<Text> = [scenes[0].name]
+  for at in 1..scenes.size {
+    is_linked = scenes[0].next.map(next => next.has(scenes[at].name)) else (at == 1)
+    if is_linked { ways.append(ways_from(scenes[at..]).map(rest => here + rest)) }
+  }
+
+  if ways.is_empty() { [here] } else { ways }
+}
+
+// The scenes played, including the one that blocked the player, if one did.
+pub data Attempt { scenes: List<Text>, is_blocked: Bool }
+
+pub fn World.attempts(self, abilities: Levels, settings: [Option]) -> List<Attempt> {
+  @playthroughs().map(scenes => {
+    match scenes.find_where(scene => @is_barred(scene, abilities, settings)) {
+      some(at) => Attempt { scenes: copy scenes[..at + 1], is_blocked: true }
+      none => Attempt { scenes: copy scenes, is_blocked: false }
+    }
+  })
+}
+
+// Scenes are named in the order that they're listed, so a later one has a greater name.
+pub data Outcome { verdict: Text, blocked_at: Text? }
+
+pub fn World.outcome(self, abilities: Levels) -> Outcome {
+  var choices: List<List<Option>> = [[]]
+  for option in @options { choices += choices.map(others => others + [option]) }
+
+  allowed = choices.filter(settings => may_recommend(settings, abilities))
+  attempts = allowed.flat_map(settings => @attempts(abilities, settings))
+  through = attempts.filter(attempt => not attempt.is_blocked)
+  if through.any(attempt => attempt.scenes.all(scene => @tested.has(scene))) {
+    return Outcome { verdict: "can_finish", blocked_at: none }
+  }
+
+  if not through.is_empty() { return Outcome { verdict: "unknown", blocked_at: none } }
+  stops = attempts.map(attempt => attempt.scenes[attempt.scenes.size - 1])
+  Outcome { verdict: "blocked", blocked_at: stops.sorted().last() }
+}
+
+// ## Random worlds
+
+// Names each ability with a chance of one in `odds`.
+pub fn some_levels(edit rng: random.Rng, odds: Int) -> Levels {
+  var levels = Levels()
+  for ability in ability_names {
+    if rng.below(odds) == 0 { levels[ability] = 1 + rng.below(2) }
+  }
+
+  levels
+}
+
+fn some_of(edit rng: random.Rng, names: [Text]) -> Set<Text> {
+  var chosen = Set<Text>()
+  for name in names {
+    if rng.below(2) == 0 { chosen.add(name) }
+  }
+
+  chosen
+}
+
+fn some_chapter(edit rng: random.Rng, number: Int, required: Bool) -> Chapter {
+  size = 1 + rng.below(4)
+  var scenes = List.filled_by(size, at => SceneOutline { name: "s{number}{at}", next: some([]) })
+  for to in 1..size {
+    parent = rng.below(to)
+    for from in 0..to {
+      if from != parent and rng.below(4) > 0 { continue }
+      if edit scenes[from].next is some(next) { next.push("s{number}{to}") }
+    }
+  }
+
+  if rng.below(4) == 0 {
+    for edit scene in scenes { scene.next = none }
+  }
+
+  Chapter { name: "c{number}", required, scenes }
+}
+
+pub fn some_world(edit rng: random.Rng) -> World {
+  var world = World { chapters: [], tested: Map(), options: [] }, scenes = List<Text>()
+  surely_required = rng.below(3)
+  for number in 0..3 {
+    chapter = some_chapter(edit rng, number, number == surely_required or rng.below(3) > 0)
+    for scene in chapter.scenes {
+      scenes.push(scene.name)
+      if rng.below(8) > 0 { world.tested[scene.name] = some_levels(edit rng, 3) }
+    }
+
+    world.chapters.push(chapter)
+  }
+
+  for number in 0..rng.below(6) {
+    world.options.push(Option {
+      name: "o{number}",
+      replaces: some_of(edit rng, ability_names),
+      introduces: some_levels(edit rng, 6),
+      excludes: some_of(edit rng, world.options.map(option => option.name)),
+      only_in: if rng.below(3) == 0 { some_of(edit rng, scenes) } else { none },
+    })
+  }
+
+  world
+}
