@@ -10,8 +10,21 @@ pub data Barrier { ability: Text, removed_by: BitSet }
 // known barriers, so routes may run through it, but they're charged for it (see Score).
 pub data Stage { is_tested: Bool, barriers: List<Barrier>, next: List<Size> }
 
-// Play begins at scene 0, and `stages.size` stands for the end of the game.
-pub type Course { pub readonly stages: List<Stage> }
+// A change that the game's makers could make. `drop_demand` takes one demand out of one scene,
+// `skip_scene` lets players skip a scene, and `drop_everywhere` takes a demand out of every scene.
+pub type Fix = drop_demand(Size, Text) | skip_scene(Size) | drop_everywhere(Text)
+
+fn Fix.removes(self, at: Size, barrier: Barrier) -> Bool {
+  match self {
+    :drop_demand(scene, ability) => scene == at and ability == barrier.ability
+    :skip_scene(scene) => scene == at
+    :drop_everywhere(ability) => ability == barrier.ability
+  }
+}
+
+// Play begins at scene 0, and `stages.size` stands for the end of the game. While `supposed` has a
+// fix, the course is as it would be after that fix.
+pub type Course { pub readonly stages: List<Stage>, pub supposed: Fix? = none }
   claim leads_onward(@stages)
 
 pub spec fn leads_onward(stages: [Stage]) -> Bool {
@@ -28,7 +41,11 @@ pub fn Course.new(take stages: List<Stage>) -> Course {
 
 // Returns true if `at` is a scene with no known barrier that the settings leave in place.
 pub fn Course.is_open(self, at: Size, settings: BitSet) -> Bool {
-  at < @stages.size and @stages[at].barriers.all(barrier => barrier.removed_by.has_any(settings))
+  at < @stages.size and @stages[at].barriers.all(barrier => @is_removed(at, barrier, settings))
+}
+
+pub fn Course.is_removed(self, at: Size, barrier: Barrier, settings: BitSet) -> Bool {
+  barrier.removed_by.has_any(settings) or (@supposed is some(fix) and fix.removes(at, barrier))
 }
 
 pub fn Course.is_unknown(self, at: Size) -> Bool { at < @stages.size and not @stages[at].is_tested }
@@ -67,11 +84,12 @@ pub spec fn Course.is_unbeaten(self, score: Score, settings: BitSet) -> Bool {
 pub data Way { route: List<Size>, score: Score }
 
 // Returns the route that gets furthest, and of those, one with the fewest untested scenes.
-pub fn Course.best_way(self, settings: BitSet) -> Way {
+// Adds to `walls` each scene that the player can get to and can't pass.
+pub fn Course.best_way(self, settings: BitSet, edit walls: BitSet) -> Way {
   claim @is_route(result.route, settings) and @is_score(result.score, result.route)
   claim @is_unbeaten(result.score, settings) and not @is_open(result.score.stop, settings)
 
-  arrivals = @arrivals(settings)
+  arrivals = @arrivals(settings, edit walls)
   var stop = @stages.size
   while arrivals[stop] is none {
     invariant stop <= @stages.size and every at in stop + 1..arrivals.size { arrivals[at] is none }
@@ -107,7 +125,7 @@ fn Course.toll(self, at: Size) -> Size {
 
 // Returns the best arrival at each scene and at the end, or none where the player can't get there.
 // Links only lead onward, so one pass settles them all.
-fn Course.arrivals(self, settings: BitSet) -> List<Arrival?> {
+fn Course.arrivals(self, settings: BitSet, edit walls: BitSet) -> List<Arrival?> {
   claim @are_real(result, settings)
   claim every at in 0..@stages.size { @is_followed(result, settings, at) }
 
@@ -121,7 +139,10 @@ fn Course.arrivals(self, settings: BitSet) -> List<Arrival?> {
     }
 
     here = arrivals[at] else continue
-    if not @is_open(at, settings) { continue }
+    if not @is_open(at, settings) {
+      walls.add(at)
+      continue
+    }
 
     for k, to in stage.next {
       invariant @are_real(arrivals, settings) and arrivals[at] == some(here)

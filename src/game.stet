@@ -162,7 +162,8 @@ pub fn Build.menu_for(self, player: Player) -> Menu {
 }
 
 pub spec fn Build.is_seen_as(self, seen: Course, player: Player) -> Bool {
-  seen.stages.size == @scenes.size
+  seen.supposed is none
+    and seen.stages.size == @scenes.size
     and every at, scene in @scenes { @is_stage(seen.stages[at], scene, player) }
 }
 

@@ -43,7 +43,9 @@ fn ways_from(scenes: [SceneOutline]) -> List<List<Text>> {
   here: List<Text> = [scenes[0].name]
   for at in 1..scenes.size {
     is_linked = scenes[0].next.map(next => next.has(scenes[at].name)) else (at == 1)
-    if is_linked { ways.append(ways_from(scenes[at..]).map(rest => here + rest)) }
+    if is_linked {
+      ways.append(ways_from(scenes[at..]).map(rest => here + rest))
+    }
   }
 
   if ways.is_empty() { [here] } else { ways }

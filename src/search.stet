@@ -50,20 +50,36 @@ pub fn best_plan(course: Course, menu: Menu) -> Plan {
   claim result.works(course, menu)
   claim is_best(result.way.score, course, menu, menu.suitable)
 
-  var search = Search { best: Plan { settings: BitSet(), way: course.best_way(BitSet()) } }
-  search.explore(course, menu, menu.suitable)
-  without_spare_options(search.best, course, menu)
+  without_spare_options(run(course, menu).best, course, menu)
 }
 
+// `walls` has each scene that the search ran into. Removing barriers from other scenes alone can't
+// improve on `best`, since it would change none of the bounds that the search stopped at.
 // `splits` counts how often the search has split on each option.
-type Search { best: Plan, splits: Map<Size, Int> = Map() }
+pub type Search {
+  pub readonly best: Plan,
+  pub readonly walls: BitSet,
+  splits: Map<Size, Int> = Map(),
+}
+
+pub fn run(course: Course, menu: Menu) -> Search {
+  claim result.best.works(course, menu)
+  claim is_best(result.best.way.score, course, menu, menu.suitable)
+
+  // This is only a plan to beat. It's no bound, so its walls don't count.
+  var unaided_walls = BitSet()
+  unaided = Plan { settings: BitSet(), way: course.best_way(BitSet(), edit unaided_walls) }
+  var search = Search { best: unaided, walls: BitSet() }
+  search.explore(course, menu, menu.suitable)
+  search
+}
 
 fn Search.explore(edit self, course: Course, menu: Menu, allowed: BitSet) {
   proved require @best.works(course, menu) and is_within(allowed, menu.suitable)
   claim @best.works(course, menu) and not (old @best).way.score.beats(@best.way.score)
   claim is_best(@best.way.score, course, menu, allowed)
 
-  way = course.best_way(allowed)
+  way = course.best_way(allowed, edit @walls)
   proof fewer_options_do_no_better(course, menu, way.score, allowed)
   if not way.score.beats(@best.way.score) { return }
 
@@ -121,9 +137,9 @@ fn open_scene(at: Size, edit settings: BitSet, course: Course, menu: Menu, allow
   barriers = course.stages[at].barriers
   for k, barrier in barriers {
     invariant is_within(old settings, settings) and is_within(settings, allowed)
-    invariant every done in 0..k { barriers[done].removed_by.has_any(settings) }
+    invariant every done in 0..k { course.is_removed(at, barriers[done], settings) }
 
-    if barrier.removed_by.has_any(settings) { continue }
+    if course.is_removed(at, barrier, settings) { continue }
 
     choices = barrier.removed_by.list().filter(option => allowed.has(option))
     choice = choices.first_where(option => not menu.clashes(option, settings)) else choices.first()
