@@ -166,10 +166,14 @@ fn Course.route_to(self, at: Size, arrivals: [Arrival?], settings: BitSet) -> Li
   proved require @are_real(arrivals, settings) and at < arrivals.size and arrivals[at] is not none
   claim @is_route(result, settings) and result[result.size - 1] == at
   claim arrivals[at] is some(own) and own.unknowns == result.count(scene => @is_unknown(scene))
+  claim terminates
+  decreases at
 
   if at == 0 { return [0] }
 
   arrival = arrivals[at] else panic("a route only leads to an arrival")
+
+  // allow(deep-input): each call is for an earlier scene, and a build has a limited number.
   var route = @route_to(arrival.previous, arrivals, settings)
   route.push(at)
   route

@@ -158,7 +158,7 @@ pub fn Build.menu_for(self, player: Player) -> Menu {
       == (search.is_within(settings, result.suitable) and result.is_compatible(settings))
   }
 
-  Menu { suitable: options_where(@options, option => option.suits(player)), rivals: @rivals }
+  Menu(options_where(@options, option => option.suits(player)), @rivals)
 }
 
 pub spec fn Build.is_seen_as(self, seen: Course, player: Player) -> Bool {

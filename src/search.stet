@@ -9,7 +9,18 @@ import ./course { Course, Score, Way }
 
 // The options that suit the player, and for each of the game's options, those that it can't be on
 // together with.
-pub data Menu { suitable: BitSet, rivals: List<BitSet> }
+pub type Menu { pub readonly suitable: BitSet, pub readonly rivals: List<BitSet> }
+  claim every option: Int {
+    if @suitable.has(option) { 0 <= option < @rivals.size }
+  }
+
+pub fn Menu.new(take suitable: BitSet, take rivals: List<BitSet>) -> Menu {
+  proved require every option: Int {
+    if suitable.has(option) { 0 <= option < rivals.size }
+  }
+
+  Menu { suitable, rivals }
+}
 
 pub fn Menu.clashes(self, option: Size, settings: BitSet) -> Bool {
   option < @rivals.size and @rivals[option].has_any(settings)
@@ -78,6 +89,8 @@ fn Search.explore(edit self, course: Course, menu: Menu, allowed: BitSet) {
   proved require @best.works(course, menu) and is_within(allowed, menu.suitable)
   claim @best.works(course, menu) and not (old @best).way.score.beats(@best.way.score)
   claim is_best(@best.way.score, course, menu, allowed)
+  claim terminates
+  decreases count_among(menu, allowed)
 
   way = course.best_way(allowed, edit @walls)
   proof fewer_options_do_no_better(course, menu, way.score, allowed)
@@ -97,6 +110,10 @@ fn Search.explore(edit self, course: Course, menu: Menu, allowed: BitSet) {
   var without_rivals = copy allowed, without_option = copy allowed
   without_rivals.remove_all(menu.rivals[option])
   without_option.remove(option)
+  proof one_fewer(menu, without_rivals, allowed)
+  proof one_fewer(menu, without_option, allowed)
+
+  // allow(deep-input): each call has fewer options, and a build has a limited number.
   @explore(course, menu, without_rivals)
   @explore(course, menu, without_option)
   prove every other: BitSet {
@@ -194,4 +211,14 @@ proof fn fewer_options_do_no_better(course: Course, menu: Menu, score: Score, al
       stays_a_route(course, route, settings, allowed)
     }
   }
+}
+
+spec fn count_among(menu: Menu, chosen: BitSet) -> Int {
+  range_list(0, menu.rivals.size).count(option => chosen.has(option))
+}
+
+proof fn one_fewer(menu: Menu, fewer: BitSet, more: BitSet) {
+  require is_within(fewer, more)
+  require any option in 0..menu.rivals.size { more.has(option) and not fewer.has(option) }
+  claim 0 <= count_among(menu, fewer) < count_among(menu, more)
 }
