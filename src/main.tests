@@ -397,3 +397,32 @@ test "all that was recorded about a game is deleted with it" {
     expect left.is_empty()
   })
 }
+
+// ## The report
+
+test "a producer sees who is blocked where, and the best fix works when it's made" {
+  with_server(() => {
+    ann = add_user("ann").client
+    (game, build) = add_lighthouse(ann)
+    test_lighthouse(ann, build)
+    expect ann.get("{build}/report").body
+      == `{"profiles":[],"fixes":[],"unknown_scenes":[{"scene":"race","on_routes":0}]}`
+
+    expect put_profile(ann, game, "deaf", `{"reading":2,"sight":2}`).status() == 204
+    expect put_profile(ann, game, "deaf-child", `{"reading":1,"sight":2}`).status() == 204
+    expect put_profile(ann, game, "deafblind", `{"reading":2}`).status() == 204
+    report = ann.get("{build}/report?fixes=1")
+    expect report.json_at("profiles.0") == `{"profile":"deaf","verdict":"can_finish"}`
+    expect report.text_at("profiles.2.first_blocking_scene") == "lamp"
+    expect report.int_at("fixes.size") == 1 and report.text_at("fixes.0.kind") == "drop_demand"
+    expect report.text_at("fixes.0.scene") == "bell"
+      and report.text_at("fixes.0.ability") == "hearing"
+    expect report.json_at("fixes.0.would_finish") == `["deaf-child","deafblind"]`
+    expect ann.get("{build}/report?fixes=-1").status() == 400
+
+    expect put_test(ann, build, "bell").status() == 204
+    after = ann.get("{build}/report")
+    expect [0, 1, 2].all(at => after.text_at("profiles.{at}.verdict") == "can_finish")
+    expect after.json_at("fixes") == "[]"
+  })
+}

@@ -12,6 +12,7 @@ import ./game { Build, Option, Player, Scene }
 import ./layout
 import ./names { Name }
 import ./options
+import ./overview { Overview }
 import ./playtests
 import ./profiles
 
@@ -21,6 +22,7 @@ pub fn add_routes(edit router: http.Router<Text>) {
   router.with(http.Options { slow: :cut }, searches => {
     searches.read("POST /games/:game/builds/:build/check", check_player)
     searches.read("GET /games/:game/builds/:build/check/:profile", check_profile)
+    searches.read("GET /games/:game/builds/:build/report", report)
   })
 }
 
@@ -52,4 +54,16 @@ fn check_profile(member: Member, request: http.Request, build: Name, profile: Na
 
   player = players.get(profile) else fail error.not_found("there's no such profile")
   request.compute(() => finding.find(Build(records.scenes, records.options), player))
+}
+
+data Wanted is http.Query { fixes: Size = 20 }
+
+fn report(member: Member, request: http.Request, build: Name, wanted: Wanted) -> Overview {
+  (players, records) = db.snapshot(tx => {
+    (profiles.of_game(edit tx, member), read_records(edit tx, member, build))
+  })
+
+  request.compute(
+    () => overview.overview(Build(records.scenes, records.options), players, wanted.fixes)
+  )
 }

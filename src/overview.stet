@@ -1,0 +1,152 @@
+// The producers' report: where each profile stands in a build, and what to fix or test next.
+
+import bitset { BitSet }
+import json { Json }
+import ./advice { Verdict }
+import ./course { Course, Fix }
+import ./game { Build, Player }
+import ./search { Menu, Search }
+
+pub data Overview is Json {
+  profiles: List<Standing>,
+  fixes: List<RankedFix>,
+  unknown_scenes: List<Untested>,
+}
+
+pub data Standing { profile: Text, verdict: Verdict, first_blocking_scene: Text? }
+
+// A profile is in one of the lists at most. `would_be_unknown` has those that are blocked now, and
+// would only have untested scenes between them and the end.
+pub data RankedFix {
+  kind: FixKind,
+  scene: Text?,
+  ability: Text?,
+  would_finish: List<Text>,
+  would_be_unknown: List<Text>,
+  would_get_further: List<Text>,
+}
+
+pub type FixKind = drop_demand | skip_scene | drop_everywhere
+
+// `on_routes` counts the profiles whose best route has this scene.
+pub data Untested { scene: Text, on_routes: Int }
+
+// Lists the best `max_fixes` of the fixes that would help any profile, each taken by itself.
+pub fn overview(build: Build, players: Map<Text, Player>, max_fixes: Size) -> Overview {
+  names = players.keys()
+  var profiles = List<Standing>(), helped = Map<Fix, Helped>()
+  var on_routes = List.filled(build.scenes.size + 1, 0)
+  for number, name in names {
+    var seen = build.course_for(players[name])
+    menu = build.menu_for(players[name])
+    today = search.run(seen, menu)
+    way = today.best.way
+    verdict = advice.verdict_of(way.score, seen)
+    first_blocking_scene = build.scenes.get(way.score.stop).map(scene => scene.name)
+    profiles.push(Standing { profile: name, verdict, first_blocking_scene })
+    for at in way.route { on_routes[at] += 1 }
+
+    for fix, gain in helpful_fixes(edit seen, menu, today) {
+      helped.get_or_insert(fix, Helped {}).add(number, gain)
+    }
+  }
+
+  ranked = helped.entry_list().sorted_by(entry => (entry.value.rank(), tie_breaker(entry.key)))
+  var unknown_scenes = List<Untested>()
+  for at, scene in build.scenes {
+    if scene.demands is none {
+      unknown_scenes.push(Untested { scene: scene.name, on_routes: on_routes[at] })
+    }
+  }
+
+  Overview {
+    profiles,
+    fixes: ranked.first_items(max_fixes)
+      .map(entry => describe(entry.key, entry.value, build, names)),
+    unknown_scenes: unknown_scenes.sorted_by(untested => -untested.on_routes),
+  }
+}
+
+// ## Which fixes help one player
+
+type Gain = finishes | becomes_unknown | gets_further
+
+// Only a fix at one of the search's walls can help. Dropping a demand from a scene helps no more
+// than skipping the scene, so it's only tried where that does.
+fn helpful_fixes(edit seen: Course, menu: Menu, today: Search) -> Map<Fix, Gain> {
+  var gains = Map<Fix, Gain>(), abilities = Set<Text>()
+  if advice.verdict_of(today.best.way.score, seen) is :can_finish { return gains }
+
+  for at in today.walls.iter() {
+    barring = seen.stages[at].barriers.map(barrier => barrier.ability)
+    abilities.extend(barring)
+    gains[:skip_scene(at)] = gain_from(:skip_scene(at), edit seen, menu, today) else continue
+    for ability in barring {
+      fix = Fix.drop_demand(at, ability)
+      gains[fix] = gain_from(fix, edit seen, menu, today) else continue
+    }
+  }
+
+  for ability in abilities {
+    fix = Fix.drop_everywhere(ability)
+    gains[fix] = gain_from(fix, edit seen, menu, today) else continue
+  }
+
+  gains
+}
+
+fn gain_from(fix: Fix, edit seen: Course, menu: Menu, today: Search) -> Gain? {
+  seen.supposed = fix
+  after = search.run(seen, menu).best.way.score
+  seen.supposed = none
+
+  is_further = after.stop > today.best.way.score.stop
+  match advice.verdict_of(after, seen) {
+    :can_finish => :finishes
+    :unknown if is_further => :becomes_unknown
+    :blocked if is_further => :gets_further
+    :unknown | :blocked => none
+  }
+}
+
+// ## Ranking
+
+// The profiles that a fix helps, by their positions.
+type Helped { finish: BitSet = BitSet(), unknown: BitSet = BitSet(), further: BitSet = BitSet() }
+
+fn Helped.add(edit self, profile: Size, gain: Gain) {
+  match gain {
+    :finishes => @finish.add(profile)
+    :becomes_unknown => @unknown.add(profile)
+    :gets_further => @further.add(profile)
+  }
+}
+
+// The better fix has the lower rank.
+fn Helped.rank(self) -> (Int, Int, Int) { (-@finish.count(), -@unknown.count(), -@further.count()) }
+
+// Of fixes that help equally, the smaller goes first, and then the one that's earlier in the game.
+fn tie_breaker(fix: Fix) -> (Int, Size, Text) {
+  match fix {
+    :drop_demand(at, ability) => (0, at, ability)
+    :skip_scene(at) => (1, at, "")
+    :drop_everywhere(ability) => (2, 0, ability)
+  }
+}
+
+fn describe(fix: Fix, helped: Helped, build: Build, names: [Text]) -> RankedFix {
+  (kind, scene, ability): (FixKind, Text?, Text?) = match fix {
+    :drop_demand(at, dropped) => (:drop_demand, build.scenes[at].name, dropped)
+    :skip_scene(at) => (:skip_scene, build.scenes[at].name, none)
+    :drop_everywhere(dropped) => (:drop_everywhere, none, dropped)
+  }
+
+  RankedFix {
+    kind,
+    scene,
+    ability,
+    would_finish: helped.finish.list().map(number => names[number]),
+    would_be_unknown: helped.unknown.list().map(number => names[number]),
+    would_get_further: helped.further.list().map(number => names[number]),
+  }
+}
