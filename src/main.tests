@@ -2,6 +2,7 @@
 import json
 import keys { FakeKeys }
 import tasks
+import server/access_test { Customer }
 import server/db { Schema }
 import server/scenarios { Reply, TestClient, anonymous, as_user, kill, start }
 import server/test_db
@@ -425,4 +426,74 @@ test "a producer sees who is blocked where, and the best fix works when it's mad
     expect [0, 1, 2].all(at => after.text_at("profiles.{at}.verdict") == "can_finish")
     expect after.json_at("fixes") == "[]"
   })
+}
+
+// ## Access
+
+// Returns what each route answers to a member in this role, in a new game.
+fn statuses_for(role: Str) -> List<Int> {
+  ann = add_user("ann").client
+  (game, build) = add_lighthouse(ann)
+  test_lighthouse(ann, build)
+  expect put_profile(ann, game, "deaf", `{}`).status() == 204
+  (them, other) = (add_member(ann, game, "bo", role).client, add_user("cy"))
+  replies = [
+    check_player(them, build, `{}`),
+    put_ability(them, game, "grip"),
+    put_test(them, build, "race"),
+    them.delete("{build}/scenes/dock/test"),
+    them.put("{game}/builds/2.0", one_scene),
+    them.put("{build}/options/signs", captions),
+    them.delete("{build}/options/zoom"),
+    them.get("{game}/profiles"),
+    them.get("{build}/check/deaf"),
+    them.get("{build}/report"),
+    put_profile(them, game, "blind", `{}`),
+    them.delete("{game}/profiles/deaf"),
+    seat(them, game, other, "viewer"),
+    them.delete("{game}/members/{other.id}"),
+    them.delete(build),
+    them.delete(game),
+  ]
+  replies.map(reply => reply.status())
+}
+
+test "each role may do its own part and no more" {
+  with_server(() => {
+    refused = List.filled(9, 403)
+    expect statuses_for("viewer") == [200, 403, 403, 403, 403, 403, 403] + refused
+    expect statuses_for("tester") == [200, 204, 204, 204, 403, 403, 403] + refused
+    expect statuses_for("designer") == [200, 204, 403, 403, 204, 204, 204] + refused
+    expect statuses_for("producer")
+      == [200] + List.filled(6, 204) + [200, 200, 200] + List.filled(6, 204)
+  })
+}
+
+fn set_up_studio(name: Str) -> Customer {
+  producer = add_user(name).client
+  (game, build) = add_lighthouse(producer, name)
+  test_lighthouse(producer, build)
+  expect producer.put("{game}/builds/{name}", one_scene.replace("shore", name)).status() == 204
+  expect producer.put("{game}/builds/{name}/options/{name}", captions).status() == 204
+  picky = `{"replaces":["sight"],"introduces":{},"excludes":["captions","zoom"],"only_in":["dock","bell"]}`
+  expect producer.put("{build}/options/{name}", picky).status() == 204
+  expect put_profile(producer, game, name, `{"reading":2}`).status() == 204
+  expect producer.get("{build}/check/{name}").status() == 200
+  expect check_player(producer, build, `{"reading":2}`).status() == 200
+
+  viewer = add_member(producer, game, "{name}-viewer", "viewer").client
+  spare = add_member(producer, game, "{name}-spare", "producer")
+  Customer {
+    people: [producer, viewer],
+    leavers: [(spare.client, producer.new_request("DELETE", "{game}/members/{spare.id}", ""))],
+  }
+}
+
+// This finds each route by itself, and fails if one game's members can see or change another's.
+test "each route keeps games apart" {
+  set_time_limit(5m)
+  access_test.run(with_server, set_up_studio, [
+    :shared_input("PUT /games/:game/members/:account", "account"),  // Any account may be let in.
+    :untested("/accounts/*"),                                       // Only staff can call these.
+  ])
 }
