@@ -11,13 +11,14 @@ pub data Barrier { ability: Text, removed_by: BitSet }
 pub data Stage { is_tested: Bool, barriers: List<Barrier>, next: List<Size> }
 
 // A change that the game's makers could make. `drop_demand` takes one demand out of one scene,
-// `skip_scene` lets players skip a scene, and `drop_everywhere` takes a demand out of every scene.
-pub type Fix = drop_demand(Size, Text) | skip_scene(Size) | drop_everywhere(Text)
+// `skip_scenes` lets players skip each scene from the first to the last, and `drop_everywhere`
+// takes a demand out of every scene.
+pub type Fix = drop_demand(Size, Text) | skip_scenes(Size, Size) | drop_everywhere(Text)
 
 fn Fix.removes(self, at: Size, barrier: Barrier) -> Bool {
   match self {
     :drop_demand(scene, ability) => scene == at and ability == barrier.ability
-    :skip_scene(scene) => scene == at
+    :skip_scenes(first, last) => first <= at <= last
     :drop_everywhere(ability) => ability == barrier.ability
   }
 }

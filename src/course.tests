@@ -45,7 +45,7 @@ test "a supposed fix opens just what it names" {
   var course = Course([barred([], [1]), barred([], [2])])
   course.supposed = :drop_demand(0, "sight")
   expect way(course, BitSet()).score.stop == 0
-  course.supposed = each(Fix.drop_demand(0, "hearing"), Fix.skip_scene(0))
+  course.supposed = each(Fix.drop_demand(0, "hearing"), Fix.skip_scenes(0, 0))
   expect way(course, BitSet()).score.stop == 1
   course.supposed = :drop_everywhere("hearing")
   expect way(course, BitSet()).score.stop == 2

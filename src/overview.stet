@@ -71,28 +71,49 @@ pub fn overview(build: Build, players: Map<Text, Player>, max_fixes: Size) -> Ov
 
 type Gain = finishes | becomes_unknown | gets_further
 
-// Only a fix at one of the search's walls can help. Dropping a demand from a scene helps no more
-// than skipping the scene, so it's only tried where that does.
+// Only a fix at one of the search's walls can help.
 fn helpful_fixes(edit seen: Course, menu: Menu, today: Search) -> Map<Fix, Gain> {
-  var gains = Map<Fix, Gain>(), abilities = Set<Text>()
+  var gains = Map<Fix, Gain>()
   if advice.verdict_of(today.best.way.score, seen) is :can_finish { return gains }
 
-  for at in today.walls.iter() {
-    barring = seen.stages[at].barriers.map(barrier => barrier.ability)
-    abilities.extend(barring)
-    gains[:skip_scene(at)] = gain_from(:skip_scene(at), edit seen, menu, today) else continue
-    for ability in barring {
-      fix = Fix.drop_demand(at, ability)
-      gains[fix] = gain_from(fix, edit seen, menu, today) else continue
-    }
-  }
-
-  for ability in abilities {
+  walls = today.walls.list()
+  add_scene_fixes(edit gains, walls, edit seen, menu, today)
+  for ability in Set.of(walls.flat_map(at => abilities_at(at, seen))) {
     fix = Fix.drop_everywhere(ability)
     gains[fix] = gain_from(fix, edit seen, menu, today) else continue
   }
 
   gains
+}
+
+// If skipping a whole run of scenes doesn't help, then no fix within it does. So this halves the
+// walls until it has single scenes, which are the only skips that it reports.
+fn add_scene_fixes(
+  edit gains: Map<Fix, Gain>,
+  walls: [Size],
+  edit seen: Course,
+  menu: Menu,
+  today: Search,
+) {
+  first = walls.first() else return
+  skip = Fix.skip_scenes(first, walls[walls.size - 1])
+  gain = gain_from(skip, edit seen, menu, today) else return
+  if walls.size > 1 {
+    // allow(may-not-terminate): each call has half as many walls.
+    add_scene_fixes(edit gains, walls[..walls.size / 2], edit seen, menu, today)
+    add_scene_fixes(edit gains, walls[walls.size / 2..], edit seen, menu, today)
+    return
+  }
+
+  gains[skip] = gain
+  for ability in abilities_at(first, seen) {
+    fix = Fix.drop_demand(first, ability)
+    gains[fix] = gain_from(fix, edit seen, menu, today) else continue
+  }
+}
+
+fn abilities_at(at: Size, seen: Course) -> List<Text> {
+  seen.stages[at].barriers.map(barrier => barrier.ability)
 }
 
 fn gain_from(fix: Fix, edit seen: Course, menu: Menu, today: Search) -> Gain? {
@@ -129,7 +150,7 @@ fn Helped.rank(self) -> (Int, Int, Int) { (-@finish.count(), -@unknown.count(), 
 fn tie_breaker(fix: Fix) -> (Int, Size, Text) {
   match fix {
     :drop_demand(at, ability) => (0, at, ability)
-    :skip_scene(at) => (1, at, "")
+    :skip_scenes(at, _) => (1, at, "")
     :drop_everywhere(ability) => (2, 0, ability)
   }
 }
@@ -137,7 +158,7 @@ fn tie_breaker(fix: Fix) -> (Int, Size, Text) {
 fn describe(fix: Fix, helped: Helped, build: Build, names: [Text]) -> RankedFix {
   (kind, scene, ability): (FixKind, Text?, Text?) = match fix {
     :drop_demand(at, dropped) => (:drop_demand, build.scenes[at].name, dropped)
-    :skip_scene(at) => (:skip_scene, build.scenes[at].name, none)
+    :skip_scenes(at, _) => (:skip_scene, build.scenes[at].name, none)
     :drop_everywhere(dropped) => (:drop_everywhere, none, dropped)
   }
 
