@@ -41,7 +41,8 @@ fn main() {
     fail config.invalid("ADMIN_TOKEN", "it's under 16 bytes, so it could be guessed")
   }
 
-  http_config = http.Config { max_body: 256 << 10, staff_role: Int(Role.staff) }
+  // An option may name every scene, and just reading the largest build takes a fifth of a second.
+  http_config = http.Config { max_body: 256 << 10, cpu: 2s, staff_role: Int(Role.staff) }
 
   // Check the settings first, since a migration can't be undone.
   http_config.validate(host)

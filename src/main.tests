@@ -176,13 +176,17 @@ test "when two layouts are sent for one build at once, one is kept whole" {
 // ## Playtests
 
 // Returns the paths of a new game with three abilities, and of its build of the lighthouse.
-fn add_lighthouse(producer: TestClient, title: Str = "Lighthouse") -> (Text, Text) {
+fn add_lighthouse(
+  producer: TestClient,
+  title: Str = "Lighthouse",
+  chapters: Str = lighthouse,
+) -> (Text, Text) {
   game = add_game(producer, title)
   for name in ["hearing", "reading", "sight"] {
     expect put_ability(producer, game, name, "as in {title}").status() == 204
   }
 
-  expect producer.put("{game}/builds/1.0", lighthouse).status() == 204
+  expect producer.put("{game}/builds/1.0", chapters).status() == 204
   (game, "{game}/builds/1.0")
 }
 
@@ -471,7 +475,7 @@ test "each role may do its own part and no more" {
 
 fn set_up_studio(name: Str) -> Customer {
   producer = add_user(name).client
-  (game, build) = add_lighthouse(producer, name)
+  (game, build) = add_lighthouse(producer, name, lighthouse.replace("race", name))
   test_lighthouse(producer, build)
   expect producer.put("{game}/builds/{name}", one_scene.replace("shore", name)).status() == 204
   expect producer.put("{game}/builds/{name}/options/{name}", captions).status() == 204

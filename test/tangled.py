@@ -1,0 +1,77 @@
+#!/usr/bin/env python3
+"""Asks about builds that are hard to search."""
+import random
+import time
+from concurrent.futures import ThreadPoolExecutor
+
+from support.service import add_game, call, put, running, timed
+
+rng = random.Random(1)
+
+
+def add_forks(game):
+    """250 forks with a barred side each, rival options, and two late scenes that bar most."""
+    build, scenes, demands = f"{game}/builds/forks", [], {}
+    for fork in range(250):
+        start, side, aside, way = (f"{kind}{fork}" for kind in ["start", "side", "aside", "way"])
+        onward = [f"start{fork + 1}"] if fork < 249 else []
+        scenes += [
+            {"name": start, "next": [side, way]},
+            {"name": side},
+            {"name": aside, "next": onward},
+            {"name": way, "next": onward},
+        ]
+        demands[start] = {f"a{number}": 1 for number in rng.sample(range(40), 5)}
+        demands[side] = {f"a{number}": 1 for number in rng.sample(range(40, 60), 3)}
+        demands[aside] = {}
+        demands[way] = {f"a{number}": 1 for number in rng.sample(range(40), 5)}
+    demands["start249"] = {"a40": 1, "a41": 1}
+    demands["start240"] = {"a60": 1, "a61": 1}
+
+    put(build, {"chapters": [{"name": "one", "scenes": scenes}]})
+    for scene, levels in demands.items():
+        put(f"{build}/scenes/{scene}/test", {"demands": levels})
+    for number in [*range(40), 60, 61]:
+        ability = f"a{number}"
+        rivals = [f"a{number - 1}-full"] if number % 2 and not 20 < number < 60 else []
+        path, design = f"{build}/options/{ability}", {"replaces": [ability], "introduces": {}}
+        put(f"{path}-full", design | {"excludes": rivals})
+        if number < 20:
+            put(f"{path}-light", design | {"introduces": {"a62": 1}})
+    return build
+
+
+def add_pigeonholes(game):
+    """14 scenes that each need one of 13 spare buttons, and no two can share one."""
+    build = f"{game}/builds/pigeonholes"
+    put(build, {"chapters": [{"name": "one", "scenes": [{"name": f"s{at}"} for at in range(14)]}]})
+    for at in range(14):
+        put(f"{build}/scenes/s{at}/test", {"demands": {f"a{at}": 1}})
+        for button in range(13):
+            rivals = [f"a{earlier}-on-{button}" for earlier in range(at)]
+            design = {"replaces": [f"a{at}"], "introduces": {}, "excludes": rivals}
+            put(f"{build}/options/a{at}-on-{button}", design)
+    return build
+
+
+with running():
+    game = add_game([f"a{number}" for number in range(63)])
+    for number in range(500):
+        able = {f"a{each}": 1 for each in range(62) if rng.random() < 0.5}
+        put(f"{game}/profiles/p{number}", {"abilities": able | {"a62": int(number % 10 > 0)}})
+
+    build = add_forks(game)
+    report = timed("GET", f"{build}/report")
+    stops = {each["profile"]: each.get("first_blocking_scene") for each in report["profiles"]}
+    assert {None, "start240", "start249"} <= set(stops.values())
+    best = report["fixes"][0]
+    assert (best["kind"], best["scene"]) == ("skip_scene", "start249")
+    assert best["would_finish"] == [name for name, stop in stops.items() if stop == "start249"]
+
+    build = add_pigeonholes(game)
+    with ThreadPoolExecutor() as pool:
+        hopeless = pool.submit(call, "POST", f"{build}/check", {"abilities": {}})
+        time.sleep(1)
+        timed("GET", f"{game}/builds/forks/check/p1")
+        assert not hopeless.done()  # Others are served meanwhile.
+        assert hopeless.result() == (504, {"error": "the request took too long"})
