@@ -15,3 +15,20 @@
 5. If some settings would let me finish, I'm told so. If I'm blocked, no settings would get me further.
 6. A fix is credited with exactly the profiles that it would help.
 7. Only a game's members see its builds and its players' profiles, and each changes only what their role allows.
+
+## Other rules
+- Names of builds, chapters, scenes, abilities, options and profiles are 1 to 64 of `a-z 0-9 . _ -`, and begin with a letter or a digit. A path with any other name gets 404.
+- Demands, options and profiles may only name the game's abilities. An ability can be reworded, but not deleted.
+- A build needs a required chapter. Its scenes' names are unique, and each scene but a chapter's first needs a link to it.
+- A build's layout never changes. Sending the same one again does nothing, and another gets 409.
+- A new build starts with no tests and no options. Each value in one build's list of options can be sent as it is to another.
+- A scene has one test record in a build, and the latest replaces the last. A record has to give `demands`, and an option `introduces`, even if they're empty.
+- An exclusion counts both ways, and may only name an option that's already recorded. An option can't be deleted while another names it.
+- An option is only recommended if the route needs it. Of the routes that get furthest, the one given has the fewest untested scenes.
+- A player is `blocked` by a known barrier even if an untested scene comes before it.
+- Optional chapters never affect a verdict, but their untested scenes are listed as unknown.
+- Fixes are judged one at a time. They rank by `would_finish`, then `would_be_unknown`, then `would_get_further`, and then the smaller change comes first.
+- The abilities sent to `check` aren't saved.
+- A producer can't change or remove their own seat, so a game always has one. Deleting a game or a build deletes all that was recorded about it.
+- A game has at most 200 abilities and 500 profiles. A build has at most 1,000 scenes and 200 options, and a scene at most 30 demands and 50 links.
+- A search that takes over 30 s gets 504, and never a guess. That takes a dense web of exclusions, such as 14 actions that compete for 13 buttons.
