@@ -473,6 +473,17 @@ test "each role may do its own part and no more" {
   })
 }
 
+test "two games' builds of the same name share nothing" {
+  with_server(() => {
+    (ann, bo) = (add_user("ann").client, add_user("bo").client)
+    ((_, anns), (_, bos)) = (add_lighthouse(ann), add_lighthouse(bo))
+    before = bo.get("{bos}/scenes").body
+    test_lighthouse(ann, anns)
+    expect bo.get("{anns}/scenes").status() == 404 and bo.get("{bos}/scenes").body == before
+    expect check_player(bo, bos, `{"hearing":9,"sight":9}`).text_at("verdict") == "unknown"
+  })
+}
+
 fn set_up_studio(name: Str) -> Customer {
   producer = add_user(name).client
   (game, build) = add_lighthouse(producer, name, lighthouse.replace("race", name))
