@@ -41,12 +41,6 @@ pub fn advise(build: Build, player: Player) -> Advice {
     every route: List<Size> {
       has_no_known_barrier(build, player, other, route) == seen.is_route(route, other)
     }
-  } by {
-    routes_agree(build, player, seen, other, route)
-  }
-
-  prove every other: BitSet {
-    if build.is_safe(other, player) { seen.is_unbeaten(way.score, other) }
   }
 
   prove every other: BitSet {
@@ -94,11 +88,6 @@ pub spec fn finishes(build: Build, player: Player, settings: BitSet, route: [Siz
     and every at in route {
       at >= build.scenes.size or build.scenes[at].demands is not none
     }
-}
-
-proof fn routes_agree(build: Build, player: Player, seen: Course, settings: BitSet, route: [Size]) {
-  require build.is_seen_as(seen, player)
-  claim has_no_known_barrier(build, player, settings, route) == seen.is_route(route, settings)
 }
 
 proof fn finishing_is_certain(

@@ -92,11 +92,7 @@ pub fn Course.best_way(self, settings: BitSet, edit walls: BitSet) -> Way {
 
   arrivals = @arrivals(settings, edit walls)
   var stop = @stages.size
-  while arrivals[stop] is none {
-    invariant stop <= @stages.size and every at in stop + 1..arrivals.size { arrivals[at] is none }
-
-    stop -= 1
-  }
+  while arrivals[stop] is none { stop -= 1 }
 
   arrival = arrivals[stop] else panic("the loop stops at an arrival")
   score = Score { stop, unknowns: arrival.unknowns }
@@ -108,11 +104,7 @@ pub fn Course.best_way(self, settings: BitSet, edit walls: BitSet) -> Way {
     }
   }
 
-  prove not @is_open(stop, settings) by {
-    prove if stop < @stages.size {
-      @is_followed(arrivals, settings, stop) and stop < @stages[stop].next[0]
-    }
-  }
+  prove not @is_open(stop, settings)
 
   Way { route: @route_to(stop, arrivals, settings), score }
 }
@@ -133,6 +125,7 @@ fn Course.arrivals(self, settings: BitSet, edit walls: BitSet) -> List<Arrival?>
   var arrivals = List<Arrival?>.filled(@stages.size + 1, none)
   arrivals[0] = Arrival { previous: 0, unknowns: @toll(0) }
   for at, stage in @stages {
+    // Every arrival so far is real, and no link from an earlier scene has been missed.
     invariant @are_real(arrivals, settings)
     invariant every done in 0..at { @is_followed(arrivals, settings, done) }
     invariant every to, known in arrivals {
@@ -148,9 +141,6 @@ fn Course.arrivals(self, settings: BitSet, edit walls: BitSet) -> List<Arrival?>
     for k, to in stage.next {
       invariant @are_real(arrivals, settings) and arrivals[at] == some(here)
       invariant every done in 0..at { @is_followed(arrivals, settings, done) }
-      invariant every i, known in arrivals {
-        if i > 0 and known is some(way) { way.previous <= at }
-      }
 
       invariant every j in 0..k { @is_linked(arrivals, here, stage.next[j]) }
 

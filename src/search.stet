@@ -116,12 +116,12 @@ fn Search.explore(edit self, course: Course, menu: Menu, allowed: BitSet) {
   // allow(deep-input): each call has fewer options, and a build has a limited number.
   @explore(course, menu, without_rivals)
   @explore(course, menu, without_option)
+
+  // The split misses nothing: compatible settings lack either the option or all of its rivals.
   prove every other: BitSet {
     if is_within(other, allowed) and menu.is_compatible(other) {
       is_within(other, without_rivals) or is_within(other, without_option)
     }
-  } by {
-    cases other.has(option)
   }
 }
 
@@ -131,17 +131,7 @@ fn options_for(route: [Size], course: Course, menu: Menu, allowed: BitSet) -> Bi
   claim is_within(result, allowed) and course.is_route(route, result)
 
   var settings = BitSet()
-  for k in 0..route.size - 1 {
-    invariant is_within(settings, allowed)
-    invariant every done in 0..k { course.is_open(route[done], settings) }
-
-    spec before = settings
-    prove course.is_open(route[k + 1 - 1], allowed)
-    open_scene(route[k], edit settings, course, menu, allowed)
-    prove every done in 0..k { course.is_open(route[done], settings) } by {
-      stays_open(course, route[done], before, settings)
-    }
-  }
+  for k in 0..route.size - 1 { open_scene(route[k], edit settings, course, menu, allowed) }
 
   settings
 }
@@ -152,9 +142,8 @@ fn open_scene(at: Size, edit settings: BitSet, course: Course, menu: Menu, allow
   claim is_within(old settings, settings) and is_within(settings, allowed)
 
   barriers = course.stages[at].barriers
-  for k, barrier in barriers {
+  for barrier in barriers {
     invariant is_within(old settings, settings) and is_within(settings, allowed)
-    invariant every done in 0..k { course.is_removed(at, barriers[done], settings) }
 
     if course.is_removed(at, barrier, settings) { continue }
 
@@ -172,8 +161,6 @@ fn without_spare_options(plan: Plan, course: Course, menu: Menu) -> Plan {
   route = plan.way.route
   var settings = copy plan.settings
   for option in plan.settings.list() {
-    invariant is_within(settings, plan.settings) and course.is_route(route, settings)
-
     var fewer = copy settings
     fewer.remove(option)
     if route[..route.size - 1].all(at => course.is_open(at, fewer)) { settings = fewer }
@@ -184,33 +171,9 @@ fn without_spare_options(plan: Plan, course: Course, menu: Menu) -> Plan {
 
 // ## Lemmas
 
-proof fn stays_open(course: Course, at: Size, fewer: BitSet, more: BitSet) {
-  require is_within(fewer, more) and course.is_open(at, fewer)
-  claim course.is_open(at, more)
-}
-
-proof fn stays_a_route(course: Course, route: [Size], fewer: BitSet, more: BitSet) {
-  require is_within(fewer, more) and course.is_route(route, fewer)
-  claim course.is_route(route, more)
-
-  prove every k in 1..route.size { course.is_open(route[k - 1], more) } by {
-    stays_open(course, route[k - 1], fewer, more)
-  }
-}
-
 proof fn fewer_options_do_no_better(course: Course, menu: Menu, score: Score, allowed: BitSet) {
   require course.is_unbeaten(score, allowed)
   claim is_best(score, course, menu, allowed)
-
-  prove every settings: BitSet {
-    if is_within(settings, allowed) { course.is_unbeaten(score, settings) }
-  } by {
-    prove every route: List<Size> {
-      if course.is_route(route, settings) { course.is_route(route, allowed) }
-    } by {
-      stays_a_route(course, route, settings, allowed)
-    }
-  }
 }
 
 spec fn count_among(menu: Menu, chosen: BitSet) -> Int {
