@@ -1,12 +1,5 @@
 # Notes
 
-## Open questions about the spec
-- **May one option make up for the demand that another introduces?** Taken as no. A player who can't read is never given captions, even beside an option that replaces reading.
-- **Do settings change during play?** Taken as no. One set of settings has to last the whole game.
-- **What about an ability that a profile doesn't mention?** Taken as one that the player lacks.
-- **Which scene blocks first, where the game branches or settings compete?** Taken as the one that ends the furthest route, over all compatible settings. "Furthest" goes by the order in which the build lists its scenes.
-- **What does it mean for a fix to help?** Taken as letting a profile finish, or moving its first blocking scene later. Fixes that let more profiles finish rank first.
-
 ## Rules that must always hold
 1. I'm never given an option that demands something I can't do.
 2. I'm never given two options that can't be on together.
@@ -24,9 +17,14 @@
 - A new build starts with no tests and no options. Each value in one build's list of options can be sent as it is to another.
 - A scene has one test record in a build, and the latest replaces the last. A record has to give `demands`, and an option `introduces`, even if they're empty.
 - An exclusion counts both ways, and may only name an option that's already recorded. An option can't be deleted while another names it.
+- One option never makes up for the demand that another introduces. A player who can't read is never given captions, even beside an option that replaces reading.
+- One set of settings has to last the whole game.
+- A player lacks any ability that their profile doesn't mention.
+- The first blocking scene is the one that ends the furthest route, over all compatible settings. "Furthest" goes by the order in which the build lists its scenes.
 - An option is only recommended if the route needs it. Of the routes that get furthest, the one given has the fewest untested scenes.
 - A player is `blocked` by a known barrier even if an untested scene comes before it.
 - Optional chapters never affect a verdict, but their untested scenes are listed as unknown.
+- A fix helps a profile if it lets them finish, or moves their first blocking scene later.
 - Fixes are judged one at a time. They rank by `would_finish`, then `would_be_unknown`, then `would_get_further`, and then the smaller change comes first.
 - The abilities sent to `check` aren't saved.
 - A producer can't change or remove their own seat, so a game always has one. Deleting a game or a build deletes all that was recorded about it.
