@@ -32,11 +32,77 @@ test "a barrier says which setting its option clashes with" {
     == [RuledOut { option: "zoom", demands_too_much: [], clashes_with: ["captions"] }]
 }
 
-test "two demands of one scene are both barriers if their options are rivals" {
+// Each barrier's ability and options, for a player with no abilities who's blocked at the end.
+fn last_barriers(scenes: [Scene], options: [Option]) -> List<(Text, List<RuledOut>)> {
+  finding = find(build(copy scenes, options), player([]))
+  expect finding.verdict == :blocked
+  expect finding.first_blocking_scene?.scene == scenes.last()?.name
+  barriers(finding).map(barrier => (barrier.ability, barrier.options))
+}
+
+fn clashing(name: Str, rival: Str) -> RuledOut {
+  RuledOut { option: name, demands_too_much: [], clashes_with: [rival] }
+}
+
+fn modes(easy_replaces: [Text]) -> List<Option> {
+  [
+    Option { name: "easy-mode", replaces: Set.of(easy_replaces) },
+    Option {
+      name: "story-mode",
+      replaces: Set.of(["reaction", "mashing"]),
+      excludes: Set.of(["easy-mode"]),
+    },
+  ]
+}
+
+test "an option isn't ruled out by a rival that it makes needless" {
+  boss = scene("boss", [("hearing", 1), ("mashing", 1), ("reaction", 1)])
+  expect last_barriers([boss], modes(["reaction"])) == [("hearing", [])]
+}
+
+test "an option isn't ruled out by a setting that it can stand in for on the way" {
+  scenes = [scene("chase", [("reaction", 1)]), scene("boss", [("hearing", 1), ("mashing", 1)])]
+  expect last_barriers(scenes, modes(["reaction"])) == [("hearing", [])]
+}
+
+test "an option is ruled out by a setting that the way there can't do without" {
+  scenes = [
+    scene("chase", [("reaction", 1), ("sight", 1)]),
+    scene("boss", [("hearing", 1), ("mashing", 1)]),
+  ]
+  expect last_barriers(scenes, modes(["reaction", "sight"]))
+    == [("hearing", []), ("mashing", [clashing("story-mode", "easy-mode")])]
+}
+
+test "of two demands whose options are rivals, the later name is the barrier" {
   options = [option("captions", "hearing"), option("zoom", "sight", excludes: ["captions"])]
-  finding = find(build([scene("storm", [("sight", 1), ("hearing", 1)])], options), player([]))
-  expect barriers(finding).map(barrier => barrier.options[0].clashes_with)
-    == [["zoom"], ["captions"]]
+  expect last_barriers([scene("storm", [("sight", 1), ("hearing", 1)])], options)
+    == [("sight", [clashing("zoom", "captions")])]
+}
+
+test "an option that demands too much also names its rival for a later demand" {
+  options = [
+    option("captions", "hearing", [("reading", 1)]),
+    option("zoom", "sight", excludes: ["captions"]),
+  ]
+  captions = RuledOut { ..clashing("captions", "zoom"), demands_too_much: ["reading"] }
+  expect last_barriers([scene("storm", [("hearing", 1), ("sight", 1)])], options)
+    == [("hearing", [captions])]
+}
+
+test "an option isn't ruled out by a setting that another route does without" {
+  scenes = [
+    Scene { ..scene("fork", []), next: [1, 2] },
+    Scene { ..scene("cliff", [("sight", 1)]), next: [3] },
+    scene("cave", [("hearing", 1)]),
+    scene("boss", [("mashing", 1), ("reading", 1)]),
+  ]
+  options = [
+    option("auto-mash", "mashing", excludes: ["zoom"]),
+    option("captions", "hearing"),
+    option("zoom", "sight"),
+  ]
+  expect last_barriers(scenes, options) == [("reading", [])]
 }
 
 test "a demand that a usable option replaces isn't listed as a barrier" {

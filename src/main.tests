@@ -387,6 +387,23 @@ test "a producer keeps profiles, and checks one against a build" {
   })
 }
 
+test "both kinds of check list only the barriers that have to go" {
+  with_server(() => {
+    ann = add_user("ann").client
+    (game, build) = add_lighthouse(ann)
+    test_lighthouse(ann, build)
+    expect put_test(ann, build, "bell").status() == 204
+    expect put_test(ann, build, "lamp", `{"sight":1,"hearing":1}`).status() == 204
+    expect put_profile(ann, game, "deafblind", `{"reading":2}`).status() == 204
+
+    for reply in [ann.get("{build}/check/deafblind"), check_player(ann, build, `{"reading":2}`)] {
+      expect reply.json_at("first_blocking_scene.barriers")
+        == `[{"ability":"sight","demanded":1,"player_has":0,"options":`
+          + `[{"option":"zoom","demands_too_much":[],"clashes_with":["captions"]}]}]`
+    }
+  })
+}
+
 test "all that was recorded about a game is deleted with it" {
   with_server(() => {
     ann = add_user("ann").client
