@@ -1,6 +1,7 @@
 import random
 import ./layout
-import ./model { Attempt, Outcome }
+import ./game { Levels }
+import ./model { Attempt, Outcome, World }
 import ./samples { build, option, player, scene, untested }
 
 fn barriers(finding: Finding) -> List<Barrier> {
@@ -138,4 +139,73 @@ test "a finding agrees with trying every choice of options on every route" (seed
       expect found.unknown_scenes.has(each.name) == not world.tested.has(each.name)
     }
   }
+}
+
+// Calls `check` with each of some random games that blocks its player.
+fn with_blocked_players(seed: u64, check: fn(World, Levels, Block)) {
+  var rng = random.new(seed)
+  for round in 0..10 {
+    world = if round < 2 { model.some_world(edit rng) } else { model.some_boss_fight(edit rng) }
+    abilities = model.some_levels(edit rng, 4)
+    scenes = layout.join(layout.place(world.chapters), world.tested)
+    found = find(Build(scenes, world.options), Player { abilities })
+    if found.first_blocking_scene is some(block) { check(world, abilities, block) }
+  }
+}
+
+test "dropping all the barriers lets the player past, and keeping any one doesn't" (seed: u64) {
+  with_blocked_players(seed, (world, abilities, block) => {
+    listed = block.barriers.map(barrier => barrier.ability)
+    expect world.passes_without(abilities, block.scene, listed)
+    for kept in listed {
+      expect not world.passes_without(abilities, block.scene, listed.filter(each => each != kept))
+    }
+  })
+}
+
+test "the barriers are the demands that the model doesn't leave out" (seed: u64) {
+  with_blocked_players(seed, (world, abilities, block) => {
+    (demands, left_out) = (world.tested[block.scene], world.left_out(abilities, block.scene))
+    staying = model.unmet(demands, abilities).filter(ability => not left_out.has(ability))
+    expect block.barriers.map(barrier => barrier.ability) == staying
+    for barrier in block.barriers {
+      expect barrier.demanded == demands[barrier.ability]
+      expect barrier.player_has == (abilities.get(barrier.ability) else 0)
+    }
+  })
+}
+
+// What the barrier has to list, if its clashes are with these settings.
+fn reasons(options: [Option], abilities: Levels, settings: [Option]) -> List<RuledOut> {
+  options.map(one => {
+    rivals = settings.filter(other => one.excludes.has(other.name) or other.excludes.has(one.name))
+    RuledOut {
+      option: one.name,
+      demands_too_much: model.unmet(one.introduces, abilities),
+      clashes_with: rivals.map(other => other.name),
+    }
+  })
+}
+
+test "every option has a reason, and the clashes are with one set of needed settings" (seed: u64) {
+  with_blocked_players(seed, (world, abilities, block) => {
+    for ruled_out in block.barriers.flat_map(barrier => barrier.options) {
+      expect not (ruled_out.demands_too_much.is_empty() and ruled_out.clashes_with.is_empty())
+    }
+
+    left_out = world.left_out(abilities, block.scene)
+    expect world.usable_settings(abilities).any(settings => {
+      is_named = block.barriers.all(barrier => {
+        options = model.replacing(world.options, block.scene, barrier.ability)
+        barrier.options == reasons(options, abilities, settings)
+      })
+
+      is_named
+        and world.serves(settings, abilities, block.scene, left_out)
+        and settings.all(one => {
+          fewer = settings.filter(other => other.name != one.name)
+          not world.serves(fewer, abilities, block.scene, left_out)
+        })
+    })
+  })
 }

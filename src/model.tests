@@ -19,11 +19,15 @@ pub fn may_recommend(settings: [Option], abilities: Levels) -> Bool {
   })
 }
 
+pub fn replacing(options: [Option], scene: Str, ability: Str) -> List<Option> {
+  working = options.filter(option => option.only_in.map(scenes => scenes.has(scene)) else true)
+  working.filter(option => option.replaces.has(ability))
+}
+
 fn World.is_barred(self, scene: Str, abilities: Levels, settings: [Option]) -> Bool {
   demands = @tested.get(scene) else return false
-  working = settings.filter(option => option.only_in.map(scenes => scenes.has(scene)) else true)
   demands.any((ability, level) => {
-    not can_do(abilities, ability, level) and not working.any(each => each.replaces.has(ability))
+    not can_do(abilities, ability, level) and replacing(settings, scene, ability).is_empty()
   })
 }
 
@@ -66,12 +70,15 @@ pub fn World.attempts(self, abilities: Levels, settings: [Option]) -> List<Attem
 // Scenes are named in the order that they're listed, so a later one has a greater name.
 pub data Outcome { verdict: Text, blocked_at: Text? }
 
-pub fn World.outcome(self, abilities: Levels) -> Outcome {
+pub fn World.usable_settings(self, abilities: Levels) -> List<List<Option>> {
   var choices: List<List<Option>> = [[]]
   for option in @options { choices += choices.map(others => others + [option]) }
 
-  allowed = choices.filter(settings => may_recommend(settings, abilities))
-  attempts = allowed.flat_map(settings => @attempts(abilities, settings))
+  choices.filter(settings => may_recommend(settings, abilities))
+}
+
+pub fn World.outcome(self, abilities: Levels) -> Outcome {
+  attempts = @usable_settings(abilities).flat_map(settings => @attempts(abilities, settings))
   through = attempts.filter(attempt => not attempt.is_blocked)
   if through.any(attempt => attempt.scenes.all(scene => @tested.has(scene))) {
     return Outcome { verdict: "can_finish", blocked_at: none }
@@ -80,6 +87,47 @@ pub fn World.outcome(self, abilities: Levels) -> Outcome {
   if not through.is_empty() { return Outcome { verdict: "unknown", blocked_at: none } }
   stops = attempts.map(attempt => attempt.scenes[attempt.scenes.size - 1])
   Outcome { verdict: "blocked", blocked_at: stops.sorted().last() }
+}
+
+// ## Barriers
+
+// The abilities of these demands that the player doesn't meet, in order of name.
+pub fn unmet(demands: Levels, abilities: Levels) -> List<Text> {
+  demands.keys().filter(ability => not can_do(abilities, ability, demands[ability])).sorted()
+}
+
+// The settings get the player to the scene by some route, and there replace all of `demands`.
+pub fn World.serves(
+  self,
+  settings: [Option],
+  abilities: Levels,
+  scene: Str,
+  demands: [Text],
+) -> Bool {
+  demands.all(ability => not replacing(settings, scene, ability).is_empty())
+    and @attempts(abilities, settings).any(attempt => attempt.scenes.has(scene))
+}
+
+// The scene's unmet demands that aren't barriers.
+pub fn World.left_out(self, abilities: Levels, scene: Str) -> List<Text> {
+  usable = @usable_settings(abilities)
+  var left_out = List<Text>()
+  for ability in unmet(@tested[scene], abilities) {
+    if usable.any(settings => @serves(settings, abilities, scene, left_out + [ability])) {
+      left_out.push(ability)
+    }
+  }
+
+  left_out
+}
+
+// Some settings would get the player past the scene, if it no longer made these demands.
+pub fn World.passes_without(self, abilities: Levels, scene: Str, dropped: [Text]) -> Bool {
+  var eased = copy self
+  eased.tested[scene].retain((ability, _) => not dropped.has(ability))
+  eased.usable_settings(abilities).any(settings => {
+    not eased.is_barred(scene, abilities, settings) and eased.serves(settings, abilities, scene, [])
+  })
 }
 
 // ## Random worlds
@@ -141,6 +189,33 @@ pub fn some_world(edit rng: random.Rng) -> World {
       introduces: some_levels(edit rng, 6),
       excludes: some_of(edit rng, world.options.map(option => option.name)),
       only_in: if rng.below(3) == 0 { some_of(edit rng, scenes) } else { none },
+    })
+  }
+
+  world
+}
+
+// One chapter whose last scene demands everything, and many rival options that each do little.
+pub fn some_boss_fight(edit rng: random.Rng) -> World {
+  before = some_chapter(edit rng, 0, true)
+  boss = Chapter { name: "c1", scenes: [SceneOutline { name: "s10" }] }
+  scenes: List<Text> = (before.scenes + boss.scenes).map(scene => scene.name)
+  var world = World { chapters: [before, boss], tested: Map(), options: [] }
+  for scene in before.scenes {
+    if rng.below(8) > 0 { world.tested[scene.name] = some_levels(edit rng, 3) }
+  }
+
+  world.tested["s10"] = Map.of(ability_names.reversed(), ability => (ability, 2))
+  for number in 0..3 + rng.below(5) {
+    var replaces = Set<Text>()
+    for _ in 0..1 + rng.below(2) { replaces.add(ability_names[rng.below(ability_names.size)]) }
+
+    world.options.push(Option {
+      name: "o{number}",
+      replaces,
+      introduces: some_levels(edit rng, 12),
+      excludes: some_of(edit rng, world.options.map(option => option.name)),
+      only_in: if rng.below(2) == 0 { some_of(edit rng, scenes) } else { none },
     })
   }
 
