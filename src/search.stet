@@ -66,12 +66,7 @@ pub fn best_plan(course: Course, menu: Menu) -> Plan {
 
 // `walls` has each scene that the search ran into. Removing barriers from other scenes alone can't
 // improve on `best`, since it would change none of the bounds that the search stopped at.
-// `splits` counts how often the search has split on each option.
-pub type Search {
-  pub readonly best: Plan,
-  pub readonly walls: BitSet,
-  splits: Map<Size, Int> = Map(),
-}
+pub type Search { pub readonly best: Plan, pub readonly walls: BitSet, splits: Splits = Map() }
 
 pub fn run(course: Course, menu: Menu) -> Search {
   claim result.best.works(course, menu)
@@ -97,32 +92,50 @@ fn Search.explore(edit self, course: Course, menu: Menu, allowed: BitSet) {
   if not way.score.beats(@best.way.score) { return }
 
   settings = options_for(way.route, course, menu, allowed)
-  clashing = settings.list().filter(option => menu.clashes(option, settings))
-
-  // A clash that can't be resolved comes up in every branch. Taking the commonest first finds that
-  // out once, and not once for each way of resolving the unrelated ones.
-  option = clashing.max_by(each => @splits.get(each) else 0) else {
+  (without_rivals, without_option) = split(settings, menu, allowed, edit @splits) else {
     @best = Plan { settings, way }
     return
   }
 
-  @splits.increment(option)
+  // allow(deep-input): each call has fewer options, and a build has a limited number.
+  @explore(course, menu, without_rivals)
+  @explore(course, menu, without_option)
+}
+
+// How often a search has split on each option.
+type Splits = Map<Size, Int>
+
+// If one of the settings clashes with another, returns what's allowed without that option's rivals,
+// and what's allowed without the option itself.
+fn split(settings: BitSet, menu: Menu, allowed: BitSet, edit splits: Splits) -> (BitSet, BitSet)? {
+  proved require is_within(settings, allowed) and is_within(allowed, menu.suitable)
+  claim if result is none { menu.is_compatible(settings) }
+  claim if result is some((first, second)) {
+    is_smaller(menu, first, allowed) and is_smaller(menu, second, allowed)
+  }
+
+  // The split misses nothing: compatible settings lack either the option or all of its rivals.
+  claim if result is some((first, second)) {
+    every other: BitSet {
+      if is_within(other, allowed) and menu.is_compatible(other) {
+        is_within(other, first) or is_within(other, second)
+      }
+    }
+  }
+
+  clashing = settings.list().filter(option => menu.clashes(option, settings))
+
+  // A clash that can't be resolved comes up in every branch. Taking the commonest first finds that
+  // out once, and not once for each way of resolving the unrelated ones.
+  option = try clashing.max_by(each => splits.get(each) else 0)
+  splits.increment(option)
+
   var without_rivals = copy allowed, without_option = copy allowed
   without_rivals.remove_all(menu.rivals[option])
   without_option.remove(option)
   proof one_fewer(menu, without_rivals, allowed)
   proof one_fewer(menu, without_option, allowed)
-
-  // allow(deep-input): each call has fewer options, and a build has a limited number.
-  @explore(course, menu, without_rivals)
-  @explore(course, menu, without_option)
-
-  // The split misses nothing: compatible settings lack either the option or all of its rivals.
-  prove every other: BitSet {
-    if is_within(other, allowed) and menu.is_compatible(other) {
-      is_within(other, without_rivals) or is_within(other, without_option)
-    }
-  }
+  (without_rivals, without_option)
 }
 
 // Picks an option for each barrier that the route passes. They may clash, though it tries not to.
@@ -147,10 +160,17 @@ fn open_scene(at: Size, edit settings: BitSet, course: Course, menu: Menu, allow
 
     if course.is_removed(at, barrier, settings) { continue }
 
-    choices = barrier.removed_by.list().filter(option => allowed.has(option))
-    choice = choices.first_where(option => not menu.clashes(option, settings)) else choices.first()
-    settings.add(choice else panic("the allowed options open the scene"))
+    settings.add(pick(barrier.removed_by, settings, menu, allowed))
   }
+}
+
+// Returns one of the options that's allowed, and if it can, one that doesn't clash.
+fn pick(options: BitSet, settings: BitSet, menu: Menu, allowed: BitSet) -> Size {
+  claim options.has(result) and allowed.has(result)
+
+  choices = options.list().filter(option => allowed.has(option))
+  choice = choices.first_where(option => not menu.clashes(option, settings)) else choices.first()
+  choice else panic("one of the options is allowed")
 }
 
 // An option that was picked for one barrier may have been made needless by a later one.
@@ -180,8 +200,12 @@ spec fn count_among(menu: Menu, chosen: BitSet) -> Int {
   range_list(0, menu.rivals.size).count(option => chosen.has(option))
 }
 
+spec fn is_smaller(menu: Menu, fewer: BitSet, more: BitSet) -> Bool {
+  is_within(fewer, more) and 0 <= count_among(menu, fewer) < count_among(menu, more)
+}
+
 proof fn one_fewer(menu: Menu, fewer: BitSet, more: BitSet) {
   require is_within(fewer, more)
   require any option in 0..menu.rivals.size { more.has(option) and not fewer.has(option) }
-  claim 0 <= count_among(menu, fewer) < count_among(menu, more)
+  claim is_smaller(menu, fewer, more)
 }
