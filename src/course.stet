@@ -109,6 +109,16 @@ pub fn Course.best_way(self, settings: BitSet, edit walls: BitSet) -> Way {
   Way { route: @route_to(stop, arrivals, settings), score }
 }
 
+// Returns a route that stops at this scene, or none if the settings don't get the player there.
+pub fn Course.way_to(self, at: Size, settings: BitSet) -> List<Size>? {
+  require at < @stages.size
+
+  var walls = BitSet()
+  arrivals = @arrivals(settings, edit walls)
+  if arrivals[at] is none { return none }
+  @route_to(at, arrivals, settings)
+}
+
 // The best route to a scene comes from `previous`, and has this many untested scenes.
 data Arrival { previous: Size, unknowns: Size }
 

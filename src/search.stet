@@ -189,6 +189,54 @@ fn without_spare_options(plan: Plan, course: Course, menu: Menu) -> Plan {
   Plan { settings, way: plan.way }
 }
 
+// ## Settings for one scene
+
+// To get to a scene by any route, with one option on from each of `needs`.
+pub data Goal { at: Size, needs: List<BitSet> }
+
+// Returns a route to the goal's scene, or none if these settings don't meet the goal.
+fn Goal.route_with(self, settings: BitSet, course: Course) -> List<Size>? {
+  if not @needs.all(options => options.has_any(settings)) { return none }
+  course.way_to(@at, settings)
+}
+
+// Returns compatible settings from `allowed` that meet the goal, or none if there aren't any.
+pub fn Goal.settings_from(self, allowed: BitSet, course: Course, menu: Menu) -> BitSet? {
+  proved require is_within(allowed, menu.suitable)
+
+  var splits = Splits()
+  @explore(course, menu, allowed, edit splits)
+}
+
+fn Goal.explore(self, course: Course, menu: Menu, allowed: BitSet, edit splits: Splits) -> BitSet? {
+  proved require is_within(allowed, menu.suitable)
+  claim terminates
+  decreases count_among(menu, allowed)
+
+  var settings = options_for(try @route_with(allowed, course), course, menu, allowed)
+  for options in @needs {
+    if not options.has_any(settings) { settings.add(pick(options, settings, menu, allowed)) }
+  }
+
+  (without_rivals, without_option) =
+    split(settings, menu, allowed, edit splits) else return settings
+
+  // allow(deep-input): each call has fewer options, and a build has a limited number.
+  @explore(course, menu, without_rivals, edit splits)
+    else @explore(course, menu, without_option, edit splits)
+}
+
+// Leaves out each option that the goal can be met without, even if that takes another route.
+pub fn Goal.needed_of(self, settings: BitSet, course: Course) -> BitSet {
+  var needed = copy settings
+  for option in settings.list() {
+    needed.remove(option)
+    if @route_with(needed, course) is none { needed.add(option) }
+  }
+
+  needed
+}
+
 // ## Lemmas
 
 proof fn fewer_options_do_no_better(course: Course, menu: Menu, score: Score, allowed: BitSet) {
