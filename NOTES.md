@@ -8,6 +8,8 @@
 5. If some settings would let me finish, I'm told so. If I'm blocked, no settings would get me further.
 6. A fix is credited with exactly the profiles that it would help.
 7. Only a game's members see its builds and its players' profiles, and each changes only what their role allows.
+8. If the listed barriers were all dropped from the scene, I'd get past it. If any one of them stayed, I wouldn't.
+9. Each option under a barrier has at least one reason that it can't be used, and every reason is true.
 
 ## Other rules
 - Names of builds, chapters, scenes, abilities, options and profiles are 1 to 64 of `a-z 0-9 . _ -`, and begin with a letter or a digit. A path with any other name gets 404.

@@ -36,7 +36,9 @@ Then describe a game, and ask about a player:
 - **Abilities** are the game's own. A level is a whole number from 0, and a higher one is always harder, so count reaction speed and not reaction time. A player meets a demand if their level is at least as high.
 - **A build** lists chapters in order, and each is required unless it has `"required": false`. A chapter begins at its first scene. A scene leads to the one after it, unless `next` lists the later scenes of its chapter that a player can choose from. `"next": []` ends the chapter.
 - **An option** `replaces` demands on some abilities, at any level, and `introduces` others. It may name options that it `excludes`, and scenes that it works `only_in`.
-- **A verdict** is `can_finish`, `blocked`, or `unknown` if nothing is known to stop the player but every way through has an untested scene. A barrier lists the options that would replace it, and why each can't be used.
+- **A verdict** is `can_finish`, `blocked`, or `unknown` if nothing is known to stop the player but every way through has an untested scene.
+- **The barriers** of a blocking scene are the demands that would have to go: drop them all and the player gets past it, but not if any one stays. A check goes through the scene's unmet demands in order of name. It leaves one out if some suitable, compatible settings get the player there, by any route, and replace both it and all that were already left out. So where two demands' options are rivals, only the later name is listed.
+- **A barrier's options** are all those that would replace it there, each with why it can't be used. `demands_too_much` names what the player can't do. `clashes_with` names the option's rivals in one set of settings, the same for the whole answer, that gets the player there, replaces all that was left out, and has no needless option. That set may differ from `settings`, which are only for the route shown.
 - **A fix** is `drop_demand` (one demand in one scene), `skip_scene`, or `drop_everywhere` (one ability in all scenes). Each lists the profiles that `would_finish`, `would_be_unknown` or `would_get_further`. The report also says how many profiles' routes have each untested scene.
 
 ## Routes

@@ -3,6 +3,7 @@
 import bitset { BitSet }
 import json { Json }
 import ./advice { Advice, Verdict }
+import ./diagnosis
 import ./game { Build, Level, Option, Player, Scene }
 
 // `unknown_scenes` has every untested scene of the build, whether or not it's on the route.
@@ -21,7 +22,7 @@ pub data Block { chapter: Text, scene: Text, barriers: List<Barrier> }
 pub data Barrier { ability: Text, demanded: Level, player_has: Level, options: List<RuledOut> }
 
 // An option that would replace a barrier's demand, and why it can't be used: the abilities that it
-// demands too much of, and the options that it can't be on together with.
+// demands too much of, and its rivals among the diagnosis's settings.
 pub data RuledOut { option: Text, demands_too_much: List<Text>, clashes_with: List<Text> }
 
 pub fn find(build: Build, player: Player) -> Finding {
@@ -49,7 +50,7 @@ pub fn find(build: Build, player: Player) -> Finding {
     verdict: given.verdict,
     settings: given.settings.list().map(at => build.options[at].name),
     route,
-    first_blocking_scene: blocking.map(scene => explain(scene, build, player, given.settings)),
+    first_blocking_scene: blocking.map(_ => explain(stop, build, player, given.settings)),
     unknown_scenes: build.scenes.filter(scene => scene.demands is none).map(scene => scene.name),
   }
 }
@@ -77,47 +78,31 @@ spec fn reports(finding: Finding, given: Advice, build: Build) -> Bool {
     }
 }
 
-// Lists the scene's unmet demands, apart from those that an option could replace at no cost.
-fn explain(scene: Scene, build: Build, player: Player, settings: BitSet) -> Block {
+fn explain(at: Size, build: Build, player: Player, advised: BitSet) -> Block {
+  scene = build.scenes[at]
   demands = scene.demands else panic("only a tested scene blocks a player")
-  unmet = demands.keys().filter(ability => not player.meets(ability, demands[ability])).sorted()
+  found = diagnosis.diagnose(build, player, at, advised)
+  needed = found.settings.list().map(number => build.options[number])
 
-  var barriers = List<Barrier>()
-  for ability in unmet {
-    // The options that are wanted for the way here, or for the scene's other demands.
-    others = unmet.filter(other => other != ability)
-    var wanted = List<Option>()
-    for at, option in build.options {
-      helps = option.suits(player) and others.any(other => option.replaces_in(scene, other))
-      if settings.has(at) or helps { wanted.push(option) }
-    }
-
+  barriers = found.barriers.map(ability => {
     remedies = build.options.filter(option => option.replaces_in(scene, ability))
-    is_removed = settings.list().any(at => build.options[at].replaces_in(scene, ability))
-    options = remedies.map(option => rule_out(option, player, wanted))
-    if is_removed or options.any(is_free) { continue }
-
-    barriers.push(Barrier {
+    Barrier {
       ability,
       demanded: demands[ability],
       player_has: player.level(ability),
-      options,
-    })
-  }
+      options: remedies.map(option => rule_out(option, player, needed)),
+    }
+  })
 
   Block { chapter: scene.chapter, scene: scene.name, barriers }
 }
 
-fn rule_out(option: Option, player: Player, wanted: [Option]) -> RuledOut {
+fn rule_out(option: Option, player: Player, needed: [Option]) -> RuledOut {
   too_much =
     option.introduces.entry_list().filter(demand => not player.meets(demand.key, demand.value))
   RuledOut {
     option: option.name,
     demands_too_much: too_much.map(demand => demand.key).sorted(),
-    clashes_with: wanted.filter(other => option.is_rival_of(other)).map(other => other.name),
+    clashes_with: needed.filter(other => option.is_rival_of(other)).map(other => other.name),
   }
-}
-
-fn is_free(option: RuledOut) -> Bool {
-  option.demands_too_much.is_empty() and option.clashes_with.is_empty()
 }

@@ -161,6 +161,11 @@ pub fn Build.menu_for(self, player: Player) -> Menu {
   Menu(options_where(@options, option => option.suits(player)), @rivals)
 }
 
+// The options that replace this demand in the scene, whether or not they suit a player.
+pub fn Build.remedies(self, scene: Scene, ability: Str) -> BitSet {
+  options_where(@options, option => option.replaces_in(scene, ability))
+}
+
 pub spec fn Build.is_seen_as(self, seen: Course, player: Player) -> Bool {
   seen.supposed is none
     and seen.stages.size == @scenes.size
