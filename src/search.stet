@@ -26,6 +26,10 @@ pub fn Menu.clashes(self, option: Size, settings: BitSet) -> Bool {
   option < @rivals.size and @rivals[option].has_any(settings)
 }
 
+fn Menu.clashing(self, settings: BitSet) -> List<Size> {
+  settings.list().filter(option => @clashes(option, settings))
+}
+
 pub spec fn Menu.is_compatible(self, settings: BitSet) -> Bool {
   every option: Size {
     if settings.has(option) { not @clashes(option, settings) }
@@ -92,10 +96,16 @@ fn Search.explore(edit self, course: Course, menu: Menu, allowed: BitSet) {
   if not way.score.beats(@best.way.score) { return }
 
   settings = options_for(way.route, course, menu, allowed)
-  (without_rivals, without_option) = split(settings, menu, allowed, edit @splits) else {
+
+  // A clash that can't be resolved comes up in every branch. Taking the commonest first finds that
+  // out once, and not once for each way of resolving the unrelated ones.
+  option = menu.clashing(settings).max_by(each => @splits.get(each) else 0) else {
     @best = Plan { settings, way }
     return
   }
+
+  @splits.increment(option)
+  (without_rivals, without_option) = split(option, menu, allowed)
 
   // allow(deep-input): each call has fewer options, and a build has a limited number.
   @explore(course, menu, without_rivals)
@@ -105,30 +115,18 @@ fn Search.explore(edit self, course: Course, menu: Menu, allowed: BitSet) {
 // How often a search has split on each option.
 type Splits = Map<Size, Int>
 
-// If one of the settings clashes with another, returns what's allowed without that option's rivals,
-// and what's allowed without the option itself.
-fn split(settings: BitSet, menu: Menu, allowed: BitSet, edit splits: Splits) -> (BitSet, BitSet)? {
-  proved require is_within(settings, allowed) and is_within(allowed, menu.suitable)
-  claim if result is none { menu.is_compatible(settings) }
-  claim if result is some((first, second)) {
-    is_smaller(menu, first, allowed) and is_smaller(menu, second, allowed)
-  }
+// Returns what's allowed without the option's rivals, and what's allowed without the option itself.
+fn split(option: Size, menu: Menu, allowed: BitSet) -> (BitSet, BitSet) {
+  proved require allowed.has(option) and menu.clashes(option, allowed)
+  proved require is_within(allowed, menu.suitable)
+  claim is_smaller(menu, result.0, allowed) and is_smaller(menu, result.1, allowed)
 
   // The split misses nothing: compatible settings lack either the option or all of its rivals.
-  claim if result is some((first, second)) {
-    every other: BitSet {
-      if is_within(other, allowed) and menu.is_compatible(other) {
-        is_within(other, first) or is_within(other, second)
-      }
+  claim every other: BitSet {
+    if is_within(other, allowed) and menu.is_compatible(other) {
+      is_within(other, result.0) or is_within(other, result.1)
     }
   }
-
-  clashing = settings.list().filter(option => menu.clashes(option, settings))
-
-  // A clash that can't be resolved comes up in every branch. Taking the commonest first finds that
-  // out once, and not once for each way of resolving the unrelated ones.
-  option = try clashing.max_by(each => splits.get(each) else 0)
-  splits.increment(option)
 
   var without_rivals = copy allowed, without_option = copy allowed
   without_rivals.remove_all(menu.rivals[option])
@@ -213,17 +211,36 @@ fn Goal.explore(self, course: Course, menu: Menu, allowed: BitSet, edit splits: 
   claim terminates
   decreases count_among(menu, allowed)
 
-  var settings = options_for(try @route_with(allowed, course), course, menu, allowed)
-  for options in @needs {
-    if not options.has_any(settings) { settings.add(pick(options, settings, menu, allowed)) }
+  route = try @route_with(allowed, course)
+  var picks = Picks {}
+  for options in @needs { picks.cover(options, menu, allowed) }
+  for at in route[..route.size - 1] {
+    for barrier in course.stages[at].barriers { picks.cover(barrier.removed_by, menu, allowed) }
   }
 
-  (without_rivals, without_option) =
-    split(settings, menu, allowed, edit splits) else return settings
+  // As in Search.explore, a common clash goes first. So does an option with few alternatives, which
+  // shows a dead end before other choices have been piled on top of it.
+  option = menu.clashing(picks.settings).max_by(each => {
+    F64(1 + (splits.get(each) else 0)) / F64(picks.choices[each])
+  }) else return picks.settings
+
+  splits.increment(option)
+  (without_rivals, without_option) = split(option, menu, allowed)
 
   // allow(deep-input): each call has fewer options, and a build has a limited number.
   @explore(course, menu, without_rivals, edit splits)
     else @explore(course, menu, without_option, edit splits)
+}
+
+// `choices` says how many options each of the settings was picked from.
+type Picks { settings: BitSet = BitSet(), choices: Map<Size, Size> = Map() }
+
+fn Picks.cover(edit self, options: BitSet, menu: Menu, allowed: BitSet) {
+  if options.has_any(@settings) { return }
+
+  option = pick(options, @settings, menu, allowed)
+  @settings.add(option)
+  @choices[option] = options.count_shared(allowed)
 }
 
 // Leaves out each option that the goal can be met without, even if that takes another route.

@@ -41,6 +41,23 @@ def add_forks(game):
     return build
 
 
+def add_boss(game):
+    """999 scenes, and then one with 30 demands. Each of 200 options has about 16 rivals."""
+    build, draw = f"{game}/builds/boss", random.Random(5)
+    abilities, names = [f"a{number}" for number in range(60)], [f"s{at}" for at in range(1000)]
+    scenes = [{"name": name, "next": names[at + 1 : at + 3]} for at, name in enumerate(names)]
+    put(build, {"chapters": [{"name": "one", "scenes": scenes}]})
+    demands = [draw.sample(abilities[:30], 3) for _ in range(999)]
+    demands.append(draw.sample(abilities[15:], 29) + ["a62"])
+    for name, demanded in zip(names, demands):
+        put(f"{build}/scenes/{name}/test", {"demands": dict.fromkeys(demanded, 1)})
+    for number in range(200):
+        design = {"replaces": draw.sample(abilities, 2), "introduces": {}}
+        rivals = [f"o{earlier:03}" for earlier in range(number) if draw.random() < 0.08]
+        put(f"{build}/options/o{number:03}", design | {"excludes": rivals})
+    return build
+
+
 def add_pigeonholes(game):
     """14 scenes that each need one of 13 spare buttons, and no two can share one."""
     build = f"{game}/builds/pigeonholes"
@@ -67,6 +84,13 @@ with running():
     best = report["fixes"][0]
     assert (best["kind"], best["scene"]) == ("skip_scene", "start249")
     assert best["would_finish"] == [name for name, stop in stops.items() if stop == "start249"]
+
+    # Finding the barriers takes a search for each demand, and they all have to fit the time limit.
+    build = add_boss(game)
+    block = timed("POST", f"{build}/check", {"abilities": {}})["first_blocking_scene"]
+    barriers = {each["ability"]: each["options"] for each in block["barriers"]}
+    assert block["scene"] == "s999" and barriers["a62"] == []
+    assert all(option["clashes_with"] for options in barriers.values() for option in options)
 
     build = add_pigeonholes(game)
     with ThreadPoolExecutor() as pool:
