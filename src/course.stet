@@ -58,6 +58,10 @@ pub spec fn Course.is_route(self, route: [Size], settings: BitSet) -> Bool {
   }
 }
 
+pub spec fn Course.reaches(self, at: Size, settings: BitSet) -> Bool {
+  any route: List<Size> { @is_route(route, settings) and route[route.size - 1] == at }
+}
+
 // How good a route is: where it stops, and how many untested scenes it has.
 pub data Score { stop: Size, unknowns: Size }
 
@@ -112,9 +116,17 @@ pub fn Course.best_way(self, settings: BitSet, edit walls: BitSet) -> Way {
 // Returns a route that stops at this scene, or none if the settings don't get the player there.
 pub fn Course.way_to(self, at: Size, settings: BitSet) -> List<Size>? {
   require at < @stages.size
+  claim if result is some(route) { @is_route(route, settings) and route[route.size - 1] == at }
+  claim (result is not none) == @reaches(at, settings)
 
   var walls = BitSet()
   arrivals = @arrivals(settings, edit walls)
+  prove every route: List<Size> {
+    if @is_route(route, settings) { @covers(arrivals, route) }
+  } by {
+    every_route_is_covered(self, settings, arrivals, route)
+  }
+
   if arrivals[at] is none { return none }
   @route_to(at, arrivals, settings)
 }

@@ -37,12 +37,17 @@ pub fn find(build: Build, player: Player) -> Finding {
     }
   }
 
+  claim if result.first_blocking_scene is some(block) {
+    explains(block, build, player, advice.stop_of(advice.advise(build, player).route))
+  }
+
   given = advice.advise(build, player)
   stop = given.route[given.route.size - 1]
   passed = given.route[..given.route.size - 1]
   var route = passed.map(at => passed_step(build.scenes[at]))
   blocking = build.scenes.get(stop)
   if blocking is some(scene) {
+    proof diagnosis.furthest_is_blocked(build, player, given.settings, given.route)
     route.push(Step { chapter: scene.chapter, scene: scene.name, status: :blocked })
   }
 
@@ -78,7 +83,16 @@ spec fn reports(finding: Finding, given: Advice, build: Build) -> Bool {
     }
 }
 
+spec fn explains(block: Block, build: Build, player: Player, at: Size) -> Bool {
+  at < build.scenes.size
+    and block.scene == build.scenes[at].name
+    and diagnosis.are_barriers(block.barriers.map(barrier => barrier.ability), build, player, at)
+}
+
 fn explain(at: Size, build: Build, player: Player, advised: BitSet) -> Block {
+  proved require diagnosis.is_blocked_at(build, player, advised, at)
+  claim explains(result, build, player, at)
+
   scene = build.scenes[at]
   demands = scene.demands else panic("only a tested scene blocks a player")
   found = diagnosis.diagnose(build, player, at, advised)

@@ -67,6 +67,7 @@ pub type Build {
   rivals: List<BitSet>,
 }
   claim are_linked(@scenes)
+  claim @scenes.size < Size.max_items()  // So a list can hold every scene, and the end of the game.
   claim @challenges.size == @scenes.size
     and every at, scene in @scenes { are_challenges(@challenges[at], scene, @options) }
   claim @rivals.size == @options.size and every a, option in @options {
@@ -82,7 +83,7 @@ fn are_linked(scenes: [Scene]) -> Bool {
 }
 
 pub fn Build.new(take scenes: List<Scene>, take options: List<Option>) -> Build {
-  require are_linked(scenes)
+  require are_linked(scenes) and scenes.size < Size.max_items()
   claim identical(result.scenes, old scenes) and identical(result.options, old options)
 
   challenges = scenes.map(scene => challenges_of(scene, options))
@@ -150,6 +151,10 @@ pub spec fn Build.blocks(self, scene: Scene, player: Player, settings: BitSet) -
   }
 }
 
+pub spec fn Build.replaces(self, settings: BitSet, scene: Scene, ability: Str) -> Bool {
+  any at, option in @options { settings.has(at) and option.replaces_in(scene, ability) }
+}
+
 // ## The same, as the search sees them
 
 pub fn Build.menu_for(self, player: Player) -> Menu {
@@ -163,6 +168,10 @@ pub fn Build.menu_for(self, player: Player) -> Menu {
 
 // The options that replace this demand in the scene, whether or not they suit a player.
 pub fn Build.remedies(self, scene: Scene, ability: Str) -> BitSet {
+  claim every settings: BitSet {
+    result.has_any(settings) == @replaces(settings, scene, ability)
+  }
+
   options_where(@options, option => option.replaces_in(scene, ability))
 }
 

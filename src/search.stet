@@ -192,31 +192,57 @@ fn without_spare_options(plan: Plan, course: Course, menu: Menu) -> Plan {
 // To get to a scene by any route, with one option on from each of `needs`.
 pub data Goal { at: Size, needs: List<BitSet> }
 
+pub spec fn Goal.is_met(self, settings: BitSet, course: Course) -> Bool {
+  course.reaches(@at, settings) and every options in @needs { options.has_any(settings) }
+}
+
+// `found` is a compatible choice from `allowed` that meets the goal, or none if there's no such.
+pub spec fn Goal.is_answer(
+  self,
+  found: BitSet?,
+  allowed: BitSet,
+  course: Course,
+  menu: Menu,
+) -> Bool {
+  match found {
+    some(settings) =>
+      is_within(settings, allowed) and menu.is_compatible(settings) and @is_met(settings, course)
+    none => every settings: BitSet {
+      if is_within(settings, allowed) and menu.is_compatible(settings) {
+        not @is_met(settings, course)
+      }
+    }
+  }
+}
+
 // Returns a route to the goal's scene, or none if these settings don't meet the goal.
 fn Goal.route_with(self, settings: BitSet, course: Course) -> List<Size>? {
+  claim (result is not none) == @is_met(settings, course)
+  claim if result is some(route) {
+    course.is_route(route, settings) and route[route.size - 1] == @at
+  }
+
   if not @needs.all(options => options.has_any(settings)) { return none }
   course.way_to(@at, settings)
 }
 
 // Returns compatible settings from `allowed` that meet the goal, or none if there aren't any.
 pub fn Goal.settings_from(self, allowed: BitSet, course: Course, menu: Menu) -> BitSet? {
-  proved require is_within(allowed, menu.suitable)
+  proved require is_within(allowed, menu.suitable) and course.supposed is none
+  claim @is_answer(result, allowed, course, menu)
 
   var splits = Splits()
   @explore(course, menu, allowed, edit splits)
 }
 
 fn Goal.explore(self, course: Course, menu: Menu, allowed: BitSet, edit splits: Splits) -> BitSet? {
-  proved require is_within(allowed, menu.suitable)
+  proved require is_within(allowed, menu.suitable) and course.supposed is none
+  claim @is_answer(result, allowed, course, menu)
   claim terminates
   decreases count_among(menu, allowed)
 
-  route = try @route_with(allowed, course)
-  var picks = Picks {}
-  for options in @needs { picks.cover(options, menu, allowed) }
-  for at in route[..route.size - 1] {
-    for barrier in course.stages[at].barriers { picks.cover(barrier.removed_by, menu, allowed) }
-  }
+  proof more_options_do_no_worse(self, course, allowed)
+  picks = @picks_for(try @route_with(allowed, course), course, menu, allowed)
 
   // As in Search.explore, a common clash goes first. So does an option with few alternatives, which
   // shows a dead end before other choices have been piled on top of it.
@@ -235,7 +261,35 @@ fn Goal.explore(self, course: Course, menu: Menu, allowed: BitSet, edit splits: 
 // `choices` says how many options each of the settings was picked from.
 type Picks { settings: BitSet = BitSet(), choices: Map<Size, Size> = Map() }
 
+// Picks an option for each of the goal's needs, and each barrier on the way. They may clash.
+fn Goal.picks_for(self, route: [Size], course: Course, menu: Menu, allowed: BitSet) -> Picks {
+  proved require course.is_route(route, allowed) and course.supposed is none
+  claim is_within(result.settings, allowed) and course.is_route(route, result.settings)
+  claim every options in @needs { options.has_any(result.settings) }
+
+  var picks = Picks {}
+  for options in @needs { picks.cover(options, menu, allowed) }
+  for k in 0..route.size - 1 { picks.open(route[k], course, menu, allowed) }
+
+  picks
+}
+
+fn Picks.open(edit self, at: Size, course: Course, menu: Menu, allowed: BitSet) {
+  proved require at < course.stages.size and is_within(@settings, allowed)
+  claim course.is_open(at, @settings)
+  claim is_within(old @settings, @settings) and is_within(@settings, allowed)
+
+  for barrier in course.stages[at].barriers {
+    invariant is_within(old @settings, @settings) and is_within(@settings, allowed)
+
+    @cover(barrier.removed_by, menu, allowed)
+  }
+}
+
 fn Picks.cover(edit self, options: BitSet, menu: Menu, allowed: BitSet) {
+  claim options.has_any(@settings) and is_within(old @settings, @settings)
+  claim if is_within(old @settings, allowed) { is_within(@settings, allowed) }
+
   if options.has_any(@settings) { return }
 
   option = pick(options, @settings, menu, allowed)
@@ -245,10 +299,14 @@ fn Picks.cover(edit self, options: BitSet, menu: Menu, allowed: BitSet) {
 
 // Leaves out each option that the goal can be met without, even if that takes another route.
 pub fn Goal.needed_of(self, settings: BitSet, course: Course) -> BitSet {
+  proved require @is_met(settings, course)
+  claim is_within(result, settings) and @is_met(result, course)
+
   var needed = copy settings
   for option in settings.list() {
-    needed.remove(option)
-    if @route_with(needed, course) is none { needed.add(option) }
+    var fewer = copy needed
+    fewer.remove(option)
+    if @route_with(fewer, course) is not none { needed = fewer }
   }
 
   needed
@@ -259,6 +317,12 @@ pub fn Goal.needed_of(self, settings: BitSet, course: Course) -> BitSet {
 proof fn fewer_options_do_no_better(course: Course, menu: Menu, score: Score, allowed: BitSet) {
   require course.is_unbeaten(score, allowed)
   claim is_best(score, course, menu, allowed)
+}
+
+pub proof fn more_options_do_no_worse(goal: Goal, course: Course, more: BitSet) {
+  claim every fewer: BitSet {
+    if is_within(fewer, more) and goal.is_met(fewer, course) { goal.is_met(more, course) }
+  }
 }
 
 spec fn count_among(menu: Menu, chosen: BitSet) -> Int {
