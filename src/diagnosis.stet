@@ -3,7 +3,7 @@
 import bitset { BitSet }
 import ./advice
 import ./course { Course }
-import ./game { Build, Player, Scene }
+import ./game { Build, Option, Player, Scene }
 import ./search { Goal, Menu }
 
 // `barriers` names abilities, in order. `settings` get the player to the scene and replace its
@@ -16,6 +16,7 @@ pub fn diagnose(build: Build, player: Player, at: Size, advised: BitSet) -> Diag
   proved require is_blocked_at(build, player, advised, at)
   claim are_barriers(result.barriers, build, player, at)
   claim passes_without(result.barriers, build, player, result.settings, at)
+  claim every ability in result.barriers { rules_out(result.settings, ability, build, player, at) }
 
   scene = build.scenes[at]
   demands = scene.demands else panic("only a tested scene blocks a player")
@@ -63,6 +64,14 @@ pub fn diagnose(build: Build, player: Player, at: Size, advised: BitSet) -> Diag
   needed = goal.needed_of(settings, seen)
   prove is_solution(needed, goal, seen, menu)
   proof the_rest_are_barriers(barriers, left_out, build, player, needed, at)
+  prove every ability in barriers { rules_out(needed, ability, build, player, at) } by {
+    prove every n in 0..build.options.size {
+      is_ruled_out(build.options[n], needed, ability, build, player, at)
+    } by {
+      no_remedy_is_free(n, ability, barriers, build, player, needed, at)
+    }
+  }
+
   Diagnosis { barriers, settings: needed }
 }
 
@@ -91,6 +100,34 @@ pub spec fn are_barriers(listed: [Text], build: Build, player: Player, at: Size)
         }
       }
     }
+}
+
+pub spec fn rules_out(
+  settings: BitSet,
+  ability: Str,
+  build: Build,
+  player: Player,
+  at: Size,
+) -> Bool {
+  every option in build.options { is_ruled_out(option, settings, ability, build, player, at) }
+}
+
+// If the option would replace the demand, it doesn't suit the player, or has a rival in the
+// settings. One that excludes itself is left out, since it can't be recorded.
+pub spec fn is_ruled_out(
+  option: Option,
+  settings: BitSet,
+  ability: Str,
+  build: Build,
+  player: Player,
+  at: Size,
+) -> Bool {
+  if at < build.scenes.size
+      and option.replaces_in(build.scenes[at], ability)
+      and option.suits(player)
+      and not option.is_rival_of(option) {
+    any n, other in build.options { settings.has(n) and option.is_rival_of(other) }
+  }
 }
 
 // The advised settings get the player to the scene, and none get them past it.
@@ -217,6 +254,40 @@ proof fn the_rest_are_barriers(
   prove every other: BitSet {
     if passes_without(rest, build, player, other, at) { serves(left_out, build, player, other, at) }
   }
+}
+
+// An option with no reason against it could be turned on as well, and would remove the barrier.
+proof fn no_remedy_is_free(
+  n: Size,
+  kept: Text,
+  listed: [Text],
+  build: Build,
+  player: Player,
+  settings: BitSet,
+  at: Size,
+) {
+  require are_barriers(listed, build, player, at) and listed.has(kept) and n < build.options.size
+  require passes_without(listed, build, player, settings, at)
+  claim is_ruled_out(build.options[n], settings, kept, build, player, at)
+
+  if not is_ruled_out(build.options[n], settings, kept, build, player, at) {
+    more = with_option(settings, n)
+    prove build.is_safe(more, player)
+    prove every route: List<Size> {
+      if advice.has_no_known_barrier(build, player, settings, route) {
+        advice.has_no_known_barrier(build, player, more, route)
+      }
+    }
+
+    prove passes_without(listed, build, player, more, at)
+    prove build.replaces(more, build.scenes[at], kept)
+  }
+}
+
+spec fn with_option(settings: BitSet, n: Size) -> BitSet {
+  var more = copy settings
+  more.add(n)
+  more
 }
 
 // A route that passed the scene would get further than the advice does.

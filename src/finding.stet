@@ -87,6 +87,12 @@ spec fn explains(block: Block, build: Build, player: Player, at: Size) -> Bool {
   at < build.scenes.size
     and block.scene == build.scenes[at].name
     and diagnosis.are_barriers(block.barriers.map(barrier => barrier.ability), build, player, at)
+    and every barrier in block.barriers { have_reasons(barrier.options, build) }
+}
+
+spec fn have_reasons(options: [RuledOut], build: Build) -> Bool {
+  build.options.any(option => option.is_rival_of(option))
+    or every option in options { option.demands_too_much.size + option.clashes_with.size > 0 }
 }
 
 fn explain(at: Size, build: Build, player: Player, advised: BitSet) -> Block {
@@ -96,22 +102,41 @@ fn explain(at: Size, build: Build, player: Player, advised: BitSet) -> Block {
   scene = build.scenes[at]
   demands = scene.demands else panic("only a tested scene blocks a player")
   found = diagnosis.diagnose(build, player, at, advised)
-  needed = found.settings.list().map(number => build.options[number])
-
-  barriers = found.barriers.map(ability => {
-    remedies = build.options.filter(option => option.replaces_in(scene, ability))
-    Barrier {
-      ability,
-      demanded: demands[ability],
-      player_has: player.level(ability),
-      options: remedies.map(option => rule_out(option, player, needed)),
-    }
+  barriers = found.barriers.map(ability => Barrier {
+    ability,
+    demanded: demands[ability],
+    player_has: player.level(ability),
+    options: options_for(ability, found.settings, build, player, at),
   })
 
   Block { chapter: scene.chapter, scene: scene.name, barriers }
 }
 
+fn options_for(
+  ability: Str,
+  settings: BitSet,
+  build: Build,
+  player: Player,
+  at: Size,
+) -> List<RuledOut> {
+  require at < build.scenes.size
+  claim if diagnosis.rules_out(settings, ability, build, player, at) { have_reasons(result, build) }
+
+  needed = settings.list().map(number => build.options[number])
+  prove every number, option in build.options {
+    if settings.has(number) {
+      any other in needed { identical(other, option) }
+    }
+  }
+
+  remedies = build.options.filter(option => option.replaces_in(build.scenes[at], ability))
+  remedies.map(option => rule_out(option, player, needed))
+}
+
 fn rule_out(option: Option, player: Player, needed: [Option]) -> RuledOut {
+  claim result.demands_too_much.is_empty() == option.suits(player)
+  claim result.clashes_with.is_empty() == not needed.any(other => option.is_rival_of(other))
+
   too_much =
     option.introduces.entry_list().filter(demand => not player.meets(demand.key, demand.value))
   RuledOut {
