@@ -31,4 +31,4 @@
 - The abilities sent to `check` aren't saved.
 - A producer can't change or remove their own seat, so a game always has one. Deleting a game or a build deletes all that was recorded about it.
 - A game has at most 200 abilities and 500 profiles. A build has at most 1,000 scenes and 200 options, and a scene at most 30 demands and 50 links.
-- A search that takes over 30 s gets 504, and never a guess. That takes a dense web of exclusions, such as 14 actions that compete for 13 buttons.
+- A search that takes over 30 s gets 504, and never a guess. That takes a dense web of exclusions, such as 14 actions that compete for 13 buttons. Finding a blocked player's barriers counts toward that time, so such a web can end a check even where some other demand plainly blocks them.

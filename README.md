@@ -70,10 +70,13 @@ These are proved of a check, for every player and every build whose chapters hav
 - Every untested scene is listed as unknown, and none is shown as passable.
 - The route follows the game's links from its start. If the verdict is `can_finish`, it reaches the end, all its scenes are tested, and the player meets each of their demands or a recommended option replaces it there.
 - If any suitable, compatible settings would let the player finish, the verdict is `can_finish`. If it's `blocked`, the route's last scene does block them, and no such settings get further, even through untested scenes.
+- If the listed barriers were all dropped from that scene, some suitable, compatible settings would get the player past it. If any one of them stayed, none would.
+- Each option under a barrier has at least one reason against it, unless some option excludes itself, which the service refuses to record.
 
 These are only tested:
 
 - Joining the chapters, leaving out needless options, and all of the producers' report. They're compared on random games with a plain model that tries every choice of options, every route and every fix.
-- The details under `first_blocking_scene`, reading the right build's records from the database, roles, keeping games apart, simultaneous writes and the limits.
+- Which of two rival demands is the barrier, the barriers' order and levels, and that each lists all its options, with the right abilities and rivals as reasons. These are compared with the same model.
+- Reading the right build's records from the database, roles, keeping games apart, simultaneous writes and the limits.
 
 That a build's links all lead onward is checked when it's saved, and again before each search.
