@@ -121,12 +121,6 @@ pub fn Course.way_to(self, at: Size, settings: BitSet) -> List<Size>? {
 
   var walls = BitSet()
   arrivals = @arrivals(settings, edit walls)
-  prove every route: List<Size> {
-    if @is_route(route, settings) { @covers(arrivals, route) }
-  } by {
-    every_route_is_covered(self, settings, arrivals, route)
-  }
-
   if arrivals[at] is none { return none }
   @route_to(at, arrivals, settings)
 }

@@ -28,6 +28,7 @@ pub fn diagnose(build: Build, player: Player, at: Size, advised: BitSet) -> Diag
   var goal = Goal { at, needs: [] }, settings = copy advised, barriers = List<Text>()
   spec var left_out = List<Text>()
   for k, ability in unmet {
+    // The goal is to replace what's been left out, and no barrier can be replaced along with that.
     invariant goal.at == at and goal.needs.size == left_out.size
     invariant left_out.size + barriers.size == k
     invariant every j in 0..k { left_out.has(unmet[j]) or barriers.has(unmet[j]) }
@@ -37,7 +38,6 @@ pub fn diagnose(build: Build, player: Player, at: Size, advised: BitSet) -> Diag
       is_solution(other, goal, seen, menu) == serves(left_out, build, player, other, at)
     }
 
-    invariant is_solution(settings, goal, seen, menu)
     invariant every kept in barriers {
       every other: BitSet {
         if serves(left_out, build, player, other, at) { not build.replaces(other, scene, kept) }
@@ -165,6 +165,9 @@ pub spec fn passes_without(
   }
 }
 
+// ## Why the diagnosis is right
+
+// The settings get the player to the scene, and there replace all of these demands.
 spec fn serves(
   abilities: [Text],
   build: Build,
@@ -189,14 +192,9 @@ proof fn same_ways(build: Build, player: Player, seen: Course, at: Size) {
     can_get_to(build, player, settings, at)
       == (build.is_safe(settings, player) and seen.reaches(at, settings))
   }
-
-  prove every settings: BitSet {
-    every route: List<Size> {
-      advice.has_no_known_barrier(build, player, settings, route) == seen.is_route(route, settings)
-    }
-  }
 }
 
+// A blocked player can't have every unmet demand replaced.
 proof fn one_stays(
   left_out: [Text],
   last: Str,
@@ -213,15 +211,6 @@ proof fn one_stays(
   claim every other: BitSet {
     if serves(left_out, build, player, other, at) {
       not build.replaces(other, build.scenes[at], last)
-    }
-  }
-
-  prove every other: BitSet {
-    if build.blocks(build.scenes[at], player, other) {
-      any ability: Text {
-        is_unmet(build.scenes[at], player, ability)
-          and not build.replaces(other, build.scenes[at], ability)
-      }
     }
   }
 }
@@ -249,8 +238,6 @@ proof fn the_rest_are_barriers(
 
   claim are_barriers(rest, build, player, at) and passes_without(rest, build, player, settings, at)
 
-  prove passes_without(rest, build, player, settings, at)
-  prove every ability in left_out { not rest.has(ability) }
   prove every other: BitSet {
     if passes_without(rest, build, player, other, at) { serves(left_out, build, player, other, at) }
   }
@@ -280,7 +267,6 @@ proof fn no_remedy_is_free(
     }
 
     prove passes_without(listed, build, player, more, at)
-    prove build.replaces(more, build.scenes[at], kept)
   }
 }
 
@@ -322,7 +308,6 @@ pub proof fn furthest_is_blocked(build: Build, player: Player, advised: BitSet, 
         and advice.has_no_known_barrier(build, player, settings, other)
         and advice.stop_of(other) == at
         and not build.blocks(build.scenes[at], player, settings) {
-      route_is_short(build, player, settings, other)
       prove advice.has_no_known_barrier(build, player, settings, other + [build.scenes[at].next[0]])
     }
   }

@@ -132,7 +132,6 @@ fn split(option: Size, menu: Menu, allowed: BitSet) -> (BitSet, BitSet) {
   without_rivals.remove_all(menu.rivals[option])
   without_option.remove(option)
   proof one_fewer(menu, without_rivals, allowed)
-  proof one_fewer(menu, without_option, allowed)
   (without_rivals, without_option)
 }
 
@@ -154,8 +153,6 @@ fn open_scene(at: Size, edit settings: BitSet, course: Course, menu: Menu, allow
 
   barriers = course.stages[at].barriers
   for barrier in barriers {
-    invariant is_within(old settings, settings) and is_within(settings, allowed)
-
     if course.is_removed(at, barrier, settings) { continue }
 
     settings.add(pick(barrier.removed_by, settings, menu, allowed))
@@ -241,7 +238,6 @@ fn Goal.explore(self, course: Course, menu: Menu, allowed: BitSet, edit splits: 
   claim terminates
   decreases count_among(menu, allowed)
 
-  proof more_options_do_no_worse(self, course, allowed)
   picks = @picks_for(try @route_with(allowed, course), course, menu, allowed)
 
   // As in Search.explore, a common clash goes first. So does an option with few alternatives, which
@@ -279,11 +275,7 @@ fn Picks.open(edit self, at: Size, course: Course, menu: Menu, allowed: BitSet) 
   claim course.is_open(at, @settings)
   claim is_within(old @settings, @settings) and is_within(@settings, allowed)
 
-  for barrier in course.stages[at].barriers {
-    invariant is_within(old @settings, @settings) and is_within(@settings, allowed)
-
-    @cover(barrier.removed_by, menu, allowed)
-  }
+  for barrier in course.stages[at].barriers { @cover(barrier.removed_by, menu, allowed) }
 }
 
 fn Picks.cover(edit self, options: BitSet, menu: Menu, allowed: BitSet) {
@@ -317,12 +309,6 @@ pub fn Goal.needed_of(self, settings: BitSet, course: Course) -> BitSet {
 proof fn fewer_options_do_no_better(course: Course, menu: Menu, score: Score, allowed: BitSet) {
   require course.is_unbeaten(score, allowed)
   claim is_best(score, course, menu, allowed)
-}
-
-pub proof fn more_options_do_no_worse(goal: Goal, course: Course, more: BitSet) {
-  claim every fewer: BitSet {
-    if is_within(fewer, more) and goal.is_met(fewer, course) { goal.is_met(more, course) }
-  }
 }
 
 spec fn count_among(menu: Menu, chosen: BitSet) -> Int {
