@@ -501,16 +501,19 @@ test "two games' builds of the same name share nothing" {
   })
 }
 
+// A reply that only repeats what its request said isn't taken for a leak. So no text in a build may
+// be the same as the build's name, which is in the path.
 fn set_up_studio(name: Str) -> Customer {
   producer = add_user(name).client
-  (game, build) = add_lighthouse(producer, name, lighthouse.replace("race", name))
+  (game, build) = add_lighthouse(producer, name, lighthouse.replace("race", "{name}-race"))
   test_lighthouse(producer, build)
-  expect producer.put("{game}/builds/{name}", one_scene.replace("shore", name)).status() == 204
-  expect producer.put("{game}/builds/{name}/options/{name}", captions).status() == 204
+  own_scene = one_scene.replace("shore", "{name}-shore").replace("dock", "{name}-dock")
+  expect producer.put("{game}/builds/{name}", own_scene).status() == 204
+  expect producer.put("{game}/builds/{name}/options/{name}-captions", captions).status() == 204
   picky = `{"replaces":["sight"],"introduces":{},"excludes":["captions","zoom"],"only_in":["dock","bell"]}`
-  expect producer.put("{build}/options/{name}", picky).status() == 204
-  expect put_profile(producer, game, name, `{"reading":2}`).status() == 204
-  expect producer.get("{build}/check/{name}").status() == 200
+  expect producer.put("{build}/options/{name}-picky", picky).status() == 204
+  expect put_profile(producer, game, "{name}-player", `{"reading":2}`).status() == 204
+  expect producer.get("{build}/check/{name}-player").status() == 200
   expect check_player(producer, build, `{"reading":2}`).status() == 200
 
   viewer = add_member(producer, game, "{name}-viewer", "viewer").client
