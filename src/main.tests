@@ -501,6 +501,49 @@ test "two games' builds of the same name share nothing" {
   })
 }
 
+// All that a member can read about a game and its build, with a profile that may not be there.
+fn everything_seen(client: TestClient, game: Str, build: Str) -> List<(Int, Text)> {
+  paths = ["members", "abilities", "builds", "profiles"].map(rest => "{game}/{rest}")
+    + ["scenes", "options", "check/deaf", "report"].map(rest => "{build}/{rest}")
+  checks = [`{"sight":1}`, `{"grip":1}`].map(abilities => check_player(client, build, abilities))
+  replies = [client.get("/games")] + paths.map(path => client.get(path)) + checks
+  replies.map(reply => (reply.status(), reply.body))
+}
+
+// This and the next compare whole replies, so they also see a leak by a count or a refusal.
+test "nobody can tell what another game has in a build of the same name" {
+  with_server(() => {
+    (ann, bo) = (add_user("ann").client, add_user("bo").client)
+    (bos_game, bos) = add_lighthouse(bo)
+    test_lighthouse(bo, bos)
+    expect put_profile(bo, bos_game, "blind", `{"hearing":1}`).status() == 204
+    before = everything_seen(bo, bos_game, bos)
+
+    (game, build) = add_lighthouse(ann, "Sequel", lighthouse.replace("lamp", "twist"))
+    expect put_ability(ann, game, "grip").status() == 204
+    expect put_test(ann, build, "race", `{"grip":1}`).status() == 204
+    expect ann.put("{build}/options/signs", captions).status() == 204
+    expect put_profile(ann, game, "deaf", `{"grip":1}`).status() == 204
+    expect everything_seen(bo, bos_game, bos) == before
+    expect everything_seen(bo, game, build) == everything_seen(bo, "{game}0", "{game}0/builds/1.0")
+
+    expect ann.delete(build).status() == 204 and ann.delete(game).status() == 204
+    expect everything_seen(bo, bos_game, bos) == before
+  })
+}
+
+test "only a producer can tell that a game has a profile" {
+  with_server(() => {
+    ann = add_user("ann").client
+    (game, build) = add_lighthouse(ann)
+    test_lighthouse(ann, build)
+    others = ["viewer", "tester", "designer"].map(role => add_member(ann, game, role, role).client)
+    before = others.map(client => everything_seen(client, game, build))
+    expect put_profile(ann, game, "deaf", `{"reading":2}`).status() == 204
+    expect others.map(client => everything_seen(client, game, build)) == before
+  })
+}
+
 // A reply that only repeats what its request said isn't taken for a leak. So no text in a build may
 // be the same as the build's name, which is in the path.
 fn set_up_studio(name: Str) -> Customer {
