@@ -559,18 +559,31 @@ fn set_up_studio(name: Str) -> Customer {
   expect producer.get("{build}/check/{name}-player").status() == 200
   expect check_player(producer, build, `{"reading":2}`).status() == 200
 
+  designer = add_member(producer, game, "{name}-designer", "designer").client
+  tester = add_member(producer, game, "{name}-tester", "tester").client
   viewer = add_member(producer, game, "{name}-viewer", "viewer").client
   spare = add_member(producer, game, "{name}-spare", "producer")
+  id = game.trim_prefix("/games/")
   Customer {
-    people: [producer, viewer],
+    people: [producer, designer, tester, viewer],
+    never_sees: [([designer, tester, viewer], "select name from profile where game_id = {id}")],
+    never_changes: [
+      ([designer, tester, viewer], "select * from profile where game_id = {id}"),
+      ([designer, tester, viewer], "select * from st_seat where tenant = {id}"),
+      ([designer, viewer], "select * from playtest where game_id = {id}"),
+      ([tester, viewer], "select * from build_option where game_id = {id}"),
+      ([tester, viewer], "select * from scene where game_id = {id}"),
+      ([viewer], "select * from ability where game_id = {id}"),
+    ],
     leavers: [(spare.client, producer.new_request("DELETE", "{game}/members/{spare.id}", ""))],
   }
 }
 
-// This finds each route by itself, and fails if one game's members can see or change another's.
+// This finds each route by itself, and fails if one game's members can see or change another's, or
+// if a member sees or changes more than their role allows.
 test "each route keeps games apart" {
   set_time_limit(5m)
-  access_test.run(with_server, set_up_studio, [
+  access_test.run(with_server, set_up_studio, read_rows: test_db.rows, except: [
     :shared_input("PUT /games/:game/members/:account", "account"),  // Any account may be let in.
     :untested("/accounts/*"),                                       // Only staff can call these.
   ])
