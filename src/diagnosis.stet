@@ -14,7 +14,7 @@ pub data Diagnosis { barriers: List<Text>, settings: BitSet }
 // settings can get there and replace it, together with all that were left out before it.
 pub fn diagnose(build: Build, player: Player, at: Size, advised: BitSet) -> Diagnosis {
   proved require is_blocked_at(build, player, advised, at)
-  claim are_barriers(result.barriers, build, player, at)
+  claim result.barriers.size > 0 and are_barriers(result.barriers, build, player, at)
   claim passes_without(result.barriers, build, player, result.settings, at)
   claim every ability in result.barriers { rules_out(result.settings, ability, build, player, at) }
 

@@ -37,6 +37,8 @@ pub fn find(build: Build, player: Player) -> Finding {
     }
   }
 
+  // A player who's blocked is always told where and by what, and nobody else is.
+  claim (result.first_blocking_scene is not none) == (result.verdict is :blocked)
   claim if result.first_blocking_scene is some(block) {
     explains(block, build, player, advice.stop_of(advice.advise(build, player).route))
   }
@@ -75,7 +77,9 @@ spec fn reports(finding: Finding, given: Advice, build: Build) -> Bool {
     and finding.route.size == given.route.size - if given.verdict is :blocked { 0 } else { 1 }
     and (every k, step in finding.route {
       given.route[k] < build.scenes.size
+        and step.chapter == build.scenes[given.route[k]].chapter
         and step.scene == build.scenes[given.route[k]].name
+        and (step.status is :blocked) == (given.verdict is :blocked and k == finding.route.size - 1)
         and (step.status is :unknown) == (build.scenes[given.route[k]].demands is none)
     })
     and every scene in build.scenes {
@@ -85,9 +89,20 @@ spec fn reports(finding: Finding, given: Advice, build: Build) -> Bool {
 
 spec fn explains(block: Block, build: Build, player: Player, at: Size) -> Bool {
   at < build.scenes.size
+    and block.chapter == build.scenes[at].chapter
     and block.scene == build.scenes[at].name
+    and block.barriers.size > 0
     and diagnosis.are_barriers(block.barriers.map(barrier => barrier.ability), build, player, at)
-    and every barrier in block.barriers { have_reasons(barrier.options, build) }
+    and every barrier in block.barriers {
+      has_levels(barrier, build.scenes[at], player) and have_reasons(barrier.options, build)
+    }
+}
+
+spec fn has_levels(barrier: Barrier, scene: Scene, player: Player) -> Bool {
+  scene.demands is some(demands)
+    and demands.get(barrier.ability) == some(barrier.demanded)
+    and barrier.player_has == (player.abilities.get(barrier.ability) else 0)
+    and barrier.player_has < barrier.demanded
 }
 
 spec fn have_reasons(options: [RuledOut], build: Build) -> Bool {
