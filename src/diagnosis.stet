@@ -15,7 +15,7 @@ pub data Diagnosis { barriers: List<Text>, settings: BitSet }
 pub fn diagnose(build: Build, player: Player, at: Size, advised: BitSet) -> Diagnosis {
   proved require is_blocked_at(build, player, advised, at)
   claim result.barriers.size > 0 and are_barriers(result.barriers, build, player, at)
-  claim passes_without(result.barriers, build, player, result.settings, at)
+  claim are_needed(result.settings, result.barriers, build, player, at)
   claim every ability in result.barriers { rules_out(result.settings, ability, build, player, at) }
 
   scene = build.scenes[at]
@@ -100,6 +100,21 @@ pub spec fn are_barriers(listed: [Text], build: Build, player: Player, at: Size)
         }
       }
     }
+}
+
+// The settings get the player past the scene once the barriers are dropped, and no fewer would.
+pub spec fn are_needed(
+  settings: BitSet,
+  barriers: [Text],
+  build: Build,
+  player: Player,
+  at: Size,
+) -> Bool {
+  passes_without(barriers, build, player, settings, at) and every fewer: BitSet {
+    if search.is_within(fewer, settings) and passes_without(barriers, build, player, fewer, at) {
+      search.is_within(settings, fewer)
+    }
+  }
 }
 
 pub spec fn rules_out(
@@ -237,8 +252,7 @@ proof fn the_rest_are_barriers(
   }
 
   claim are_barriers(rest, build, player, at) and passes_without(rest, build, player, settings, at)
-
-  prove every other: BitSet {
+  claim every other: BitSet {
     if passes_without(rest, build, player, other, at) { serves(left_out, build, player, other, at) }
   }
 }

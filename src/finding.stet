@@ -88,13 +88,18 @@ spec fn reports(finding: Finding, given: Advice, build: Build) -> Bool {
 }
 
 spec fn explains(block: Block, build: Build, player: Player, at: Size) -> Bool {
+  listed = block.barriers.map(barrier => barrier.ability)
   at < build.scenes.size
     and block.chapter == build.scenes[at].chapter
     and block.scene == build.scenes[at].name
     and block.barriers.size > 0
-    and diagnosis.are_barriers(block.barriers.map(barrier => barrier.ability), build, player, at)
-    and every barrier in block.barriers {
-      has_levels(barrier, build.scenes[at], player) and have_reasons(barrier.options, build)
+    and diagnosis.are_barriers(listed, build, player, at)
+    and (every barrier in block.barriers { has_levels(barrier, build.scenes[at], player) })
+    and any settings: BitSet {
+      diagnosis.are_needed(settings, listed, build, player, at)
+        and every barrier in block.barriers {
+          are_options(barrier.options, barrier.ability, settings, build, player, at)
+        }
     }
 }
 
@@ -105,9 +110,45 @@ spec fn has_levels(barrier: Barrier, scene: Scene, player: Player) -> Bool {
     and barrier.player_has < barrier.demanded
 }
 
-spec fn have_reasons(options: [RuledOut], build: Build) -> Bool {
-  build.options.any(option => option.is_rival_of(option))
-    or every option in options { option.demands_too_much.size + option.clashes_with.size > 0 }
+// These are all the options that would replace the demand there, each with a reason against it. One
+// that excludes itself needs no other reason, though the service doesn't record such an option.
+spec fn are_options(
+  listed: [RuledOut],
+  ability: Str,
+  settings: BitSet,
+  build: Build,
+  player: Player,
+  at: Size,
+) -> Bool {
+  scene = build.scenes.get(at) else return false
+  remedies = build.options.filter(option => option.replaces_in(scene, ability))
+  listed.size == remedies.size and every k, option in remedies {
+    is_true_of(listed[k], option, settings, build, player)
+      and (listed[k].demands_too_much.size + listed[k].clashes_with.size > 0
+        or option.excludes.has(option.name))
+  }
+}
+
+// It names just the option's demands that the player doesn't meet, and its rivals in the settings.
+spec fn is_true_of(
+  ruled_out: RuledOut,
+  option: Option,
+  settings: BitSet,
+  build: Build,
+  player: Player,
+) -> Bool {
+  ruled_out.option == option.name
+    and (every ability: Text {
+      ruled_out.demands_too_much.has(ability)
+        == (option.introduces.get(ability) is some(level) and not player.meets(ability, level))
+    })
+    and every name: Text {
+      ruled_out.clashes_with.has(name) == any n, other in build.options {
+        settings.has(n)
+          and other.name == name
+          and (option.excludes.has(name) or other.excludes.has(option.name))
+      }
+    }
 }
 
 fn explain(at: Size, build: Build, player: Player, advised: BitSet) -> Block {
@@ -135,28 +176,34 @@ fn options_for(
   at: Size,
 ) -> List<RuledOut> {
   require at < build.scenes.size
-  claim if diagnosis.rules_out(settings, ability, build, player, at) { have_reasons(result, build) }
-
-  needed = settings.list().map(number => build.options[number])
-  prove every number, option in build.options {
-    if settings.has(number) {
-      any other in needed { identical(other, option) }
-    }
+  claim if diagnosis.rules_out(settings, ability, build, player, at) {
+    are_options(result, ability, settings, build, player, at)
   }
 
   remedies = build.options.filter(option => option.replaces_in(build.scenes[at], ability))
-  remedies.map(option => rule_out(option, player, needed))
+  remedies.map(option => rule_out(option, settings, build, player))
 }
 
-fn rule_out(option: Option, player: Player, needed: [Option]) -> RuledOut {
+fn rule_out(option: Option, settings: BitSet, build: Build, player: Player) -> RuledOut {
+  claim is_true_of(result, option, settings, build, player)
   claim result.demands_too_much.is_empty() == option.suits(player)
-  claim result.clashes_with.is_empty() == not needed.any(other => option.is_rival_of(other))
+  claim result.clashes_with.is_empty()
+    == not any n, other in build.options { settings.has(n) and option.is_rival_of(other) }
 
   too_much =
     option.introduces.entry_list().filter(demand => not player.meets(demand.key, demand.value))
+  rivals = settings.list().filter(number => option.is_rival_of(build.options[number]))
+  clashes_with = rivals.map(number => build.options[number].name)
+  prove every k, n in rivals {
+    n < build.options.size
+      and settings.has(n)
+      and option.is_rival_of(build.options[n])
+      and clashes_with[k] == build.options[n].name
+  }
+
   RuledOut {
     option: option.name,
     demands_too_much: too_much.map(demand => demand.key).sorted(),
-    clashes_with: needed.filter(other => option.is_rival_of(other)).map(other => other.name),
+    clashes_with,
   }
 }

@@ -289,15 +289,37 @@ fn Picks.cover(edit self, options: BitSet, menu: Menu, allowed: BitSet) {
   @choices[option] = options.count_shared(allowed)
 }
 
+// No choice from the settings meets the goal without this option.
+pub spec fn Goal.needs_option(self, option: Int, settings: BitSet, course: Course) -> Bool {
+  every other: BitSet {
+    if is_within(other, settings) and @is_met(other, course) { other.has(option) }
+  }
+}
+
 // Leaves out each option that the goal can be met without, even if that takes another route.
 pub fn Goal.needed_of(self, settings: BitSet, course: Course) -> BitSet {
   proved require @is_met(settings, course)
   claim is_within(result, settings) and @is_met(result, course)
+  claim every option: Int {
+    if result.has(option) { @needs_option(option, result, course) }
+  }
 
   var needed = copy settings
-  for option in settings.list() {
+  options = settings.list()
+  for k, option in options {
+    invariant is_within(needed, settings) and @is_met(needed, course)
+    invariant every j in 0..k {
+      if needed.has(options[j]) { @needs_option(options[j], needed, course) }
+    }
+
     var fewer = copy needed
     fewer.remove(option)
+    prove every other: BitSet {
+      if is_within(other, fewer) and @is_met(other, course) { @is_met(fewer, course) }
+    } by {
+      more_options_meet_it_too(self, other, fewer, course)
+    }
+
     if @route_with(fewer, course) is not none { needed = fewer }
   }
 
@@ -309,6 +331,14 @@ pub fn Goal.needed_of(self, settings: BitSet, course: Course) -> BitSet {
 proof fn fewer_options_do_no_better(course: Course, menu: Menu, score: Score, allowed: BitSet) {
   require course.is_unbeaten(score, allowed)
   claim is_best(score, course, menu, allowed)
+}
+
+proof fn more_options_meet_it_too(goal: Goal, fewer: BitSet, more: BitSet, course: Course) {
+  claim if is_within(fewer, more) and goal.is_met(fewer, course) { goal.is_met(more, course) }
+
+  prove every route: List<Size> {
+    if is_within(fewer, more) and course.is_route(route, fewer) { course.is_route(route, more) }
+  }
 }
 
 spec fn count_among(menu: Menu, chosen: BitSet) -> Int {
