@@ -89,6 +89,22 @@ pub fn World.outcome(self, abilities: Levels) -> Outcome {
   Outcome { verdict: "blocked", blocked_at: stops.sorted().last() }
 }
 
+// The scenes of each attempt that gets furthest, and of those, has the fewest untested scenes.
+pub fn World.best_routes(self, abilities: Levels) -> List<List<Text>> {
+  blocked_at = @outcome(abilities).blocked_at
+  attempts = @usable_settings(abilities).flat_map(settings => @attempts(abilities, settings))
+  furthest = attempts.filter(attempt => match blocked_at {
+    some(scene) => attempt.is_blocked and attempt.scenes.last() == some(scene)
+    none => not attempt.is_blocked
+  })
+
+  routes = furthest.map(attempt => attempt.scenes)
+  fewest = routes.map(route => @untested_in(route)).min()
+  routes.filter(route => some(@untested_in(route)) == fewest)
+}
+
+fn World.untested_in(self, route: [Text]) -> Size { route.count(scene => not @tested.has(scene)) }
+
 // ## Barriers
 
 // The abilities of these demands that the player doesn't meet, in order of name.

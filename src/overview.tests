@@ -1,4 +1,5 @@
 import random
+import ./finding
 import ./game { Levels }
 import ./layout
 import ./model { Outcome, World }
@@ -80,15 +81,38 @@ fn tried(
   fix
 }
 
-test "the report agrees with making every fix and trying everything again" (seed: u64) {
-  var rng = random.new(seed), players = Map<Text, Player>()
-  world = model.some_world(edit rng)
+// The order that NOTES.md gives. In the model's games, a later scene has a greater name.
+fn place_of(fix: RankedFix) -> (Int, Int, Int, Int, Text, Text) {
+  size = match fix.kind {
+    :drop_demand => 1
+    :skip_scene => 2
+    :drop_everywhere => 3
+  }
+
+  (
+    -fix.would_finish.size,
+    -fix.would_be_unknown.size,
+    -fix.would_get_further.size,
+    size,
+    fix.scene else "",
+    fix.ability else "",
+  )
+}
+
+fn some_players(edit rng: random.Rng) -> Map<Text, Player> {
+  var players = Map<Text, Player>()
   for name in ["ann", "bo", "cy"] {
     players[name] = Player { abilities: model.some_levels(edit rng, 2) }
   }
 
-  scenes = layout.join(layout.place(world.chapters), world.tested)
-  report = overview(Build(scenes, world.options), players, 1_000)
+  players
+}
+
+test "the report agrees with making every fix and trying everything again" (seed: u64) {
+  var rng = random.new(seed)
+  (world, players) = (model.some_world(edit rng), some_players(edit rng))
+  joined = Build(layout.join(layout.place(world.chapters), world.tested), world.options)
+  report = overview(joined, players, 1_000)
   expect report.profiles.map(each => each.profile) == players.keys()
   for standing in report.profiles {
     expect Outcome { verdict: standing.verdict.name, blocked_at: standing.first_blocking_scene }
@@ -102,11 +126,34 @@ test "the report agrees with making every fix and trying everything again" (seed
     for ability, _ in demands { all.push(tried(world, players, :drop_demand, name, ability)) }
   }
 
-  helpful = all.map(summary).filter(text => not text.ends_with(": //"))
-  expect report.fixes.map(summary).sorted() == helpful.sorted()
+  helpful = all.filter(fix => not summary(fix).ends_with(": //")).sorted_by(place_of)
+  expect report.fixes == helpful
 
-  counts = report.fixes.map(
-    fix => (fix.would_finish.size, fix.would_be_unknown.size, fix.would_get_further.size)
-  )
-  expect counts.reversed().is_sorted()
+  wanted = rng.below(helpful.size + 1)
+  expect overview(joined, players, wanted).fixes == helpful[..wanted]
+}
+
+test "an untested scene is counted once for each profile whose best route has it" (seed: u64) {
+  var rng = random.new(seed), world = model.some_world(edit rng)
+  players = some_players(edit rng)
+  for name in world.tested.keys() {
+    if rng.below(3) == 0 { _ = world.tested.swap_remove(name) }
+  }
+
+  // Several routes may be as good. The one that counts is the one that a check shows.
+  joined = Build(layout.join(layout.place(world.chapters), world.tested), world.options)
+  routes = players.values().map(one => finding.find(joined, one).route.map(step => step.scene))
+  for number, one in players.values() {
+    expect world.best_routes(one.abilities).has(routes[number])
+  }
+
+  var expected = List<Untested>()
+  for chapter in world.chapters.sorted_by(each => not each.required) {
+    for each in chapter.scenes.filter(each => not world.tested.has(each.name)) {
+      on_routes = routes.count(route => route.has(each.name))
+      expected.push(Untested { scene: each.name, on_routes })
+    }
+  }
+
+  expect overview(joined, players, 0).unknown_scenes == expected.sorted_by(each => -each.on_routes)
 }
