@@ -35,6 +35,13 @@ pub fn advise(build: Build, player: Player) -> Advice {
     }
   }
 
+  // The producers' report runs the same search, and so gets the same answer.
+  claim result.route == search.run(build.course_for(player), build.menu_for(player)).best.way.route
+  claim result.verdict == verdict_of(
+    search.run(build.course_for(player), build.menu_for(player)).best.way.score,
+    build.course_for(player),
+  )
+
   seen = build.course_for(player)
   Plan { settings, way } = search.best_plan(seen, build.menu_for(player))
   prove every other: BitSet {

@@ -2,10 +2,10 @@
 
 import bitset { BitSet }
 import json { Json }
-import ./advice { Verdict }
-import ./course { Course, Fix }
+import ./advice { Advice, Verdict }
+import ./course { Fix }
 import ./game { Build, Player }
-import ./search { Menu, Search }
+import ./trial { Gain, Trial }
 
 pub data Overview is Json {
   profiles: List<Standing>,
@@ -33,20 +33,28 @@ pub data Untested { scene: Text, on_routes: Int }
 
 // Lists the best `max_fixes` of the fixes that would help any profile, each taken by itself.
 pub fn overview(build: Build, players: Map<Text, Player>, max_fixes: Size) -> Overview {
+  // Each profile is listed, with the verdict and the blocking scene that a check gives it.
+  claim result.profiles.size == players.size and every number, entry in players.entry_list() {
+    result.profiles[number].profile == entry.key
+      and agrees_with_check(result.profiles[number], build, entry.value)
+  }
+
   names = players.keys()
   var profiles = List<Standing>(), helped = Map<Fix, Helped>()
   var on_routes = List.filled(build.scenes.size + 1, 0)
   for number, name in names {
-    var seen = build.course_for(players[name])
-    menu = build.menu_for(players[name])
-    today = search.run(seen, menu)
-    way = today.best.way
-    verdict = advice.verdict_of(way.score, seen)
-    first_blocking_scene = build.scenes.get(way.score.stop).map(scene => scene.name)
-    profiles.push(Standing { profile: name, verdict, first_blocking_scene })
-    for at in way.route { on_routes[at] += 1 }
+    invariant profiles.size == number and every done in 0..number {
+      profiles[done].profile == names[done]
+        and agrees_with_check(profiles[done], build, players[names[done]])
+    }
 
-    for fix, gain in helpful_fixes(edit seen, menu, today) {
+    var today = Trial(build, players[name])
+    route = today.route()
+    first_blocking_scene = build.scenes.get(route[route.size - 1]).map(scene => scene.name)
+    profiles.push(Standing { profile: name, verdict: today.verdict(), first_blocking_scene })
+    for at in route { on_routes[at] += 1 }
+
+    for fix, gain in today.helpful_fixes() {
       helped.get_or_insert(fix, Helped {}).add(number, gain)
     }
   }
@@ -67,66 +75,13 @@ pub fn overview(build: Build, players: Map<Text, Player>, max_fixes: Size) -> Ov
   }
 }
 
-// ## Which fixes help one player
-
-type Gain = finishes | becomes_unknown | gets_further
-
-// Only a fix at one of the search's walls can help.
-fn helpful_fixes(edit seen: Course, menu: Menu, today: Search) -> Map<Fix, Gain> {
-  var gains = Map<Fix, Gain>()
-  if advice.verdict_of(today.best.way.score, seen) is :can_finish { return gains }
-
-  walls = today.walls.list()
-  add_scene_fixes(edit gains, walls, edit seen, menu, today)
-  for ability in Set.of(walls.flat_map(at => abilities_at(at, seen))) {
-    fix = Fix.drop_everywhere(ability)
-    gains[fix] = gain_from(fix, edit seen, menu, today) else continue
-  }
-
-  gains
-}
-
-// If skipping a whole run of scenes doesn't help, then no fix within it does. So this halves the
-// walls until it has single scenes, which are the only skips that it reports.
-fn add_scene_fixes(
-  edit gains: Map<Fix, Gain>,
-  walls: [Size],
-  edit seen: Course,
-  menu: Menu,
-  today: Search,
-) {
-  first = walls.first() else return
-  skip = Fix.skip_scenes(first, walls[walls.size - 1])
-  gain = gain_from(skip, edit seen, menu, today) else return
-  if walls.size > 1 {
-    // allow(may-not-terminate): each call has half as many walls.
-    add_scene_fixes(edit gains, walls[..walls.size / 2], edit seen, menu, today)
-    add_scene_fixes(edit gains, walls[walls.size / 2..], edit seen, menu, today)
-    return
-  }
-
-  gains[skip] = gain
-  for ability in abilities_at(first, seen) {
-    fix = Fix.drop_demand(first, ability)
-    gains[fix] = gain_from(fix, edit seen, menu, today) else continue
-  }
-}
-
-fn abilities_at(at: Size, seen: Course) -> List<Text> {
-  seen.stages[at].barriers.map(barrier => barrier.ability)
-}
-
-fn gain_from(fix: Fix, edit seen: Course, menu: Menu, today: Search) -> Gain? {
-  seen.supposed = fix
-  after = search.run(seen, menu).best.way.score
-  seen.supposed = none
-
-  is_further = after.stop > today.best.way.score.stop
-  match advice.verdict_of(after, seen) {
-    :can_finish => :finishes
-    :unknown if is_further => :becomes_unknown
-    :blocked if is_further => :gets_further
-    :unknown | :blocked => none
+spec fn agrees_with_check(standing: Standing, build: Build, player: Player) -> Bool {
+  if advice.advise(build, player) returns given {
+    stop = advice.stop_of(given.route)
+    standing.verdict == given.verdict and match standing.first_blocking_scene {
+      some(scene) => stop < build.scenes.size and scene == build.scenes[stop].name
+      none => given.verdict is not :blocked
+    }
   }
 }
 

@@ -64,6 +64,7 @@ pub spec fn is_best(score: Score, course: Course, menu: Menu, allowed: BitSet) -
 pub fn best_plan(course: Course, menu: Menu) -> Plan {
   claim result.works(course, menu)
   claim is_best(result.way.score, course, menu, menu.suitable)
+  claim result.way == run(course, menu).best.way
 
   without_spare_options(run(course, menu).best, course, menu)
 }
