@@ -86,6 +86,16 @@ pub spec fn Course.is_unbeaten(self, score: Score, settings: BitSet) -> Bool {
   }
 }
 
+// `walls` has each scene that the player can get to with these settings, and can't pass.
+pub spec fn Course.has_walls(self, walls: BitSet, settings: BitSet) -> Bool {
+  every route: List<Size> {
+    if @is_route(route, settings) {
+      stop = route[route.size - 1]
+      stop >= @stages.size or @is_open(stop, settings) or walls.has(stop)
+    }
+  }
+}
+
 pub data Way { route: List<Size>, score: Score }
 
 // Returns the route that gets furthest, and of those, one with the fewest untested scenes.
@@ -93,6 +103,7 @@ pub data Way { route: List<Size>, score: Score }
 pub fn Course.best_way(self, settings: BitSet, edit walls: BitSet) -> Way {
   claim @is_route(result.route, settings) and @is_score(result.score, result.route)
   claim @is_unbeaten(result.score, settings) and not @is_open(result.score.stop, settings)
+  claim @has_walls(walls, settings) and every at: Int { walls.has(at) or not (old walls).has(at) }
 
   arrivals = @arrivals(settings, edit walls)
   var stop = @stages.size
@@ -100,7 +111,7 @@ pub fn Course.best_way(self, settings: BitSet, edit walls: BitSet) -> Way {
 
   arrival = arrivals[stop] else panic("the loop stops at an arrival")
   score = Score { stop, unknowns: arrival.unknowns }
-  prove @is_unbeaten(score, settings) by {
+  prove @is_unbeaten(score, settings) and @has_walls(walls, settings) by {
     prove every route: List<Size> {
       if @is_route(route, settings) { @covers(arrivals, route) }
     } by {
@@ -137,6 +148,11 @@ fn Course.toll(self, at: Size) -> Size {
 fn Course.arrivals(self, settings: BitSet, edit walls: BitSet) -> List<Arrival?> {
   claim @are_real(result, settings)
   claim every at in 0..@stages.size { @is_followed(result, settings, at) }
+  claim every at in 0..@stages.size {
+    result[at] is none or @is_open(at, settings) or walls.has(at)
+  }
+
+  claim every at: Int { walls.has(at) or not (old walls).has(at) }
 
   var arrivals = List<Arrival?>.filled(@stages.size + 1, none)
   arrivals[0] = Arrival { previous: 0, unknowns: @toll(0) }
@@ -148,6 +164,12 @@ fn Course.arrivals(self, settings: BitSet, edit walls: BitSet) -> List<Arrival?>
       if to > 0 and known is some(way) { way.previous < at }
     }
 
+    invariant every done in 0..at {
+      arrivals[done] is none or @is_open(done, settings) or walls.has(done)
+    }
+
+    invariant every each: Int { walls.has(each) or not (old walls).has(each) }
+
     here = arrivals[at] else continue
     if not @is_open(at, settings) {
       walls.add(at)
@@ -157,6 +179,9 @@ fn Course.arrivals(self, settings: BitSet, edit walls: BitSet) -> List<Arrival?>
     for k, to in stage.next {
       invariant @are_real(arrivals, settings) and arrivals[at] == some(here)
       invariant every done in 0..at { @is_followed(arrivals, settings, done) }
+      invariant every done in 0..at {
+        arrivals[done] is none or @is_open(done, settings) or walls.has(done)
+      }
 
       invariant every j in 0..k { @is_linked(arrivals, here, stage.next[j]) }
 

@@ -73,9 +73,30 @@ pub fn best_plan(course: Course, menu: Menu) -> Plan {
 // improve on `best`, since it would change none of the bounds that the search stopped at.
 pub type Search { pub readonly best: Plan, pub readonly walls: BitSet, splits: Splits = Map() }
 
+// Each compatible choice from `allowed` is part of some bound, whose routes do no better than the
+// score, and whose walls are all known.
+pub spec fn is_bounded(
+  score: Score,
+  walls: BitSet,
+  course: Course,
+  menu: Menu,
+  allowed: BitSet,
+) -> Bool {
+  every settings: BitSet {
+    if is_within(settings, allowed) and menu.is_compatible(settings) {
+      any bound: BitSet {
+        is_within(settings, bound)
+          and course.is_unbeaten(score, bound)
+          and course.has_walls(walls, bound)
+      }
+    }
+  }
+}
+
 pub fn run(course: Course, menu: Menu) -> Search {
   claim result.best.works(course, menu)
   claim is_best(result.best.way.score, course, menu, menu.suitable)
+  claim is_bounded(result.best.way.score, result.walls, course, menu, menu.suitable)
 
   // This is only a plan to beat. It's no bound, so its walls don't count.
   var unaided_walls = BitSet()
@@ -89,6 +110,7 @@ fn Search.explore(edit self, course: Course, menu: Menu, allowed: BitSet) {
   proved require @best.works(course, menu) and is_within(allowed, menu.suitable)
   claim @best.works(course, menu) and not (old @best).way.score.beats(@best.way.score)
   claim is_best(@best.way.score, course, menu, allowed)
+  claim is_within(old @walls, @walls) and is_bounded(@best.way.score, @walls, course, menu, allowed)
   claim terminates
   decreases count_among(menu, allowed)
 
@@ -110,7 +132,9 @@ fn Search.explore(edit self, course: Course, menu: Menu, allowed: BitSet) {
 
   // allow(deep-input): each call has fewer options, and a build has a limited number.
   @explore(course, menu, without_rivals)
+  spec halfway = self
   @explore(course, menu, without_option)
+  proof stays_bounded(halfway, self, course, menu, without_rivals)
 }
 
 // How often a search has split on each option.
@@ -332,6 +356,19 @@ pub fn Goal.needed_of(self, settings: BitSet, course: Course) -> BitSet {
 proof fn fewer_options_do_no_better(course: Course, menu: Menu, score: Score, allowed: BitSet) {
   require course.is_unbeaten(score, allowed)
   claim is_best(score, course, menu, allowed)
+}
+
+proof fn stays_bounded(before: Search, after: Search, course: Course, menu: Menu, allowed: BitSet) {
+  require is_bounded(before.best.way.score, before.walls, course, menu, allowed)
+  require is_within(before.walls, after.walls)
+    and not before.best.way.score.beats(after.best.way.score)
+  claim is_bounded(after.best.way.score, after.walls, course, menu, allowed)
+
+  prove every bound: BitSet {
+    if course.is_unbeaten(before.best.way.score, bound) and course.has_walls(before.walls, bound) {
+      course.is_unbeaten(after.best.way.score, bound) and course.has_walls(after.walls, bound)
+    }
+  }
 }
 
 proof fn more_options_meet_it_too(goal: Goal, fewer: BitSet, more: BitSet, course: Course) {
