@@ -23,7 +23,7 @@ pub fn diagnose(build: Build, player: Player, at: Size, advised: BitSet) -> Diag
   unmet = demands.keys().filter(ability => not player.meets(ability, demands[ability])).sorted()
   (seen, menu) = (build.course_for(player), build.menu_for(player))
   proof same_ways(build, player, seen, at)
-  prove every ability: Text { unmet.has(ability) == is_unmet(scene, player, ability) }
+  prove every ability: Text { unmet.has(ability) == game.is_unmet(scene, player, ability) }
 
   var goal = Goal { at, needs: [] }, settings = copy advised, barriers = List<Text>()
   spec var left_out = List<Text>()
@@ -32,8 +32,8 @@ pub fn diagnose(build: Build, player: Player, at: Size, advised: BitSet) -> Diag
     invariant goal.at == at and goal.needs.size == left_out.size
     invariant left_out.size + barriers.size == k
     invariant every j in 0..k { left_out.has(unmet[j]) or barriers.has(unmet[j]) }
-    invariant every each in left_out { is_unmet(scene, player, each) }
-    invariant every each in barriers { is_unmet(scene, player, each) }
+    invariant every each in left_out { game.is_unmet(scene, player, each) }
+    invariant every each in barriers { game.is_unmet(scene, player, each) }
     invariant every other: BitSet {
       is_solution(other, goal, seen, menu) == serves(left_out, build, player, other, at)
     }
@@ -94,7 +94,7 @@ fn extend(settings: BitSet, goal: Goal, seen: Course, menu: Menu) -> BitSet? {
 pub spec fn are_barriers(listed: [Text], build: Build, player: Player, at: Size) -> Bool {
   (any settings: BitSet { passes_without(listed, build, player, settings, at) })
     and every kept in listed {
-      is_unmet(build.scenes[at], player, kept) and every settings: BitSet {
+      game.is_unmet(build.scenes[at], player, kept) and every settings: BitSet {
         if passes_without(listed, build, player, settings, at) {
           not build.replaces(settings, build.scenes[at], kept)
         }
@@ -159,12 +159,6 @@ pub spec fn can_get_to(build: Build, player: Player, settings: BitSet, at: Size)
   }
 }
 
-pub spec fn is_unmet(scene: Scene, player: Player, ability: Str) -> Bool {
-  scene.demands is some(demands)
-    and demands.get(ability) is some(level)
-    and not player.meets(ability, level)
-}
-
 // The settings would get the player past the scene, if it no longer made the `dropped` demands.
 pub spec fn passes_without(
   dropped: [Text],
@@ -174,7 +168,7 @@ pub spec fn passes_without(
   at: Size,
 ) -> Bool {
   at < build.scenes.size and can_get_to(build, player, settings, at) and every ability: Text {
-    if is_unmet(build.scenes[at], player, ability) and not dropped.has(ability) {
+    if game.is_unmet(build.scenes[at], player, ability) and not dropped.has(ability) {
       build.replaces(settings, build.scenes[at], ability)
     }
   }
@@ -220,7 +214,7 @@ proof fn one_stays(
 ) {
   require is_blocked_at(build, player, advised, at)
   require every ability: Text {
-    if is_unmet(build.scenes[at], player, ability) { left_out.has(ability) or ability == last }
+    if game.is_unmet(build.scenes[at], player, ability) { left_out.has(ability) or ability == last }
   }
 
   claim every other: BitSet {
@@ -240,7 +234,7 @@ proof fn the_rest_are_barriers(
 ) {
   require serves(left_out, build, player, settings, at)
   require every ability: Text {
-    is_unmet(build.scenes[at], player, ability) == (left_out.has(ability) or rest.has(ability))
+    game.is_unmet(build.scenes[at], player, ability) == (left_out.has(ability) or rest.has(ability))
   }
 
   require every kept in rest {

@@ -151,6 +151,12 @@ pub spec fn Build.blocks(self, scene: Scene, player: Player, settings: BitSet) -
   }
 }
 
+pub spec fn is_unmet(scene: Scene, player: Player, ability: Str) -> Bool {
+  scene.demands is some(demands)
+    and demands.get(ability) is some(level)
+    and not player.meets(ability, level)
+}
+
 pub spec fn Build.replaces(self, settings: BitSet, scene: Scene, ability: Str) -> Bool {
   any at, option in @options { settings.has(at) and option.replaces_in(scene, ability) }
 }
@@ -190,8 +196,23 @@ pub spec fn Build.is_stage(self, stage: Stage, scene: Scene, player: Player) -> 
     }
 }
 
+// The stage's barriers are the scene's unmet demands, each with the options that replace it.
+pub spec fn Build.has_barriers(self, stage: Stage, scene: Scene, player: Player) -> Bool {
+  (every barrier in stage.barriers {
+    is_unmet(scene, player, barrier.ability) and every settings: BitSet {
+      barrier.removed_by.has_any(settings) == @replaces(settings, scene, barrier.ability)
+    }
+  })
+    and every ability: Text {
+      if is_unmet(scene, player, ability) {
+        any barrier in stage.barriers { barrier.ability == ability }
+      }
+    }
+}
+
 pub fn Build.course_for(self, player: Player) -> Course {
   claim @is_seen_as(result, player)
+  claim every at, scene in @scenes { @has_barriers(result.stages[at], scene, player) }
 
   Course(List.filled_by(@scenes.size, at => @stage_for(at, player)))
 }
@@ -199,12 +220,20 @@ pub fn Build.course_for(self, player: Player) -> Course {
 fn Build.stage_for(self, at: Size, player: Player) -> Stage {
   require at < @scenes.size
   claim @is_stage(result, @scenes[at], player)
+  claim @has_barriers(result, @scenes[at], player)
 
   scene = @scenes[at]
   unmet = @challenges[at].filter(each => not player.meets(each.barrier.ability, each.level))
-  Stage {
-    is_tested: scene.demands is not none,
-    barriers: unmet.map(each => each.barrier),
-    next: scene.next,
+  barriers = unmet.map(each => each.barrier)
+  prove every ability: Text {
+    if is_unmet(scene, player, ability) {
+      any each in @challenges[at] {
+        each.barrier.ability == ability and not player.meets(ability, each.level)
+      }
+    }
   }
+
+  prove every k, each in unmet { barriers[k].ability == each.barrier.ability }
+
+  Stage { is_tested: scene.demands is not none, barriers, next: scene.next }
 }

@@ -4,8 +4,9 @@ import bitset { BitSet }
 import json { Json }
 import ./advice { Advice, Verdict }
 import ./course { Fix }
+import ./gain { Gain }
 import ./game { Build, Player }
-import ./trial { Gain, Trial }
+import ./trial { Trial }
 
 pub data Overview is Json {
   profiles: List<Standing>,
@@ -54,8 +55,8 @@ pub fn overview(build: Build, players: Map<Text, Player>, max_fixes: Size) -> Ov
     profiles.push(Standing { profile: name, verdict: today.verdict(), first_blocking_scene })
     for at in route { on_routes[at] += 1 }
 
-    for fix, gain in today.helpful_fixes() {
-      helped.get_or_insert(fix, Helped {}).add(number, gain)
+    for fix, gained in today.helpful_fixes() {
+      helped.get_or_insert(fix, Helped {}).add(number, gained)
     }
   }
 
@@ -90,8 +91,8 @@ spec fn agrees_with_check(standing: Standing, build: Build, player: Player) -> B
 // The profiles that a fix helps, by their positions.
 type Helped { finish: BitSet = BitSet(), unknown: BitSet = BitSet(), further: BitSet = BitSet() }
 
-fn Helped.add(edit self, profile: Size, gain: Gain) {
-  match gain {
+fn Helped.add(edit self, profile: Size, gained: Gain) {
+  match gained {
     :finishes => @finish.add(profile)
     :becomes_unknown => @unknown.add(profile)
     :gets_further => @further.add(profile)

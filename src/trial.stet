@@ -2,10 +2,9 @@
 
 import ./advice { Verdict }
 import ./course { Course, Fix }
+import ./gain { Gain }
 import ./game { Build, Player }
 import ./search { Menu, Search }
-
-pub type Gain = finishes | becomes_unknown | gets_further
 
 pub type Trial { seen: Course, menu: Menu, today: Search }
 
@@ -41,7 +40,7 @@ pub fn Trial.helpful_fixes(edit self) -> Map<Fix, Gain> {
 fn Trial.add_scene_fixes(edit self, edit gains: Map<Fix, Gain>, walls: [Size]) {
   first = walls.first() else return
   skip = Fix.skip_scenes(first, walls[walls.size - 1])
-  gain = @gain_from(skip) else return
+  gained = @gain_from(skip) else return
   if walls.size > 1 {
     // allow(may-not-terminate): each call has half as many walls.
     @add_scene_fixes(edit gains, walls[..walls.size / 2])
@@ -49,7 +48,7 @@ fn Trial.add_scene_fixes(edit self, edit gains: Map<Fix, Gain>, walls: [Size]) {
     return
   }
 
-  gains[skip] = gain
+  gains[skip] = gained
   for ability in @abilities_at(first) {
     fix = Fix.drop_demand(first, ability)
     gains[fix] = @gain_from(fix) else continue
