@@ -21,6 +21,10 @@ pub data Placed is Row { name: Text, chapter: Text, required: Bool, next: List<T
 
 // Returns the scenes in the order given, or fails with 400 and the field that's at fault.
 pub fn place(chapters: [Chapter]) -> List<Placed> {
+  claim if succeeds {
+    is_placed(result, chapters) and any chapter in chapters { chapter.required }
+  }
+
   if not chapters.any(chapter => chapter.required) {
     fail invalid("chapters", "must have a required chapter")
   }
@@ -31,26 +35,52 @@ pub fn place(chapters: [Chapter]) -> List<Placed> {
 
   var placed = List<Placed>(), chapter_names = Set<Text>(), scene_names = Set<Text>()
   for at, chapter in chapters {
+    invariant is_placed(placed, chapters[..at])
+    invariant every scene in placed {
+      chapter_names.has(scene.chapter) and scene_names.has(scene.name)
+    }
+
     field = "chapters[{at}]"
     if not chapter_names.add(chapter.name) { fail invalid("{field}.name", "is used twice") }
     for k, scene in chapter.scenes {
+      invariant every each in placed { scene_names.has(each.name) }
+      invariant every j in 0..k {
+        scene_names.has(chapter.scenes[j].name)
+          and (every each in placed { each.name != chapter.scenes[j].name })
+          and every i in 0..j { chapter.scenes[i].name != chapter.scenes[j].name }
+      }
+
       if not scene_names.add(scene.name) {
         fail invalid("{field}.scenes[{k}].name", "is used twice")
       }
     }
 
-    placed.append(place_chapter(chapter, field))
+    added = place_chapter(chapter, field)
+    proof one_more_chapter(placed, added, chapters[..at + 1])
+    placed.append(added)
   }
 
   placed
 }
 
 fn place_chapter(chapter: Chapter, field: Str) -> List<Placed> {
+  claim if succeeds { is_chapter(result, chapter) }
+
   if chapter.scenes.is_empty() { fail invalid("{field}.scenes", "can't be empty") }
 
   var placed = List<Placed>(), linked = Set<Text>()
   var later = Set<Text>.of(chapter.scenes.map(scene => Text(scene.name)))
   for at, scene in chapter.scenes {
+    invariant placed.size == at and every k in 0..at {
+      is_scene(placed[k], chapter, k) and leads_within(placed[k], chapter, k)
+    }
+
+    invariant every name: Text {
+      if later.has(name) {
+        any j in at..chapter.scenes.size { chapter.scenes[j].name == name }
+      }
+    }
+
     here = "{field}.scenes[{at}]"
     if at > 0 and not linked.has(scene.name) { fail invalid(here, "has no scene that leads to it") }
 
@@ -99,4 +129,59 @@ pub fn join(placed: [Placed], tested: Map<Text, Levels>) -> List<Scene> {
     if next.is_empty() { next.push(chapter_ends[scene.chapter]) }
     Scene { chapter: scene.chapter, name: scene.name, demands: tested.get(scene.name), next }
   })
+}
+
+// ## What `place` returns
+
+// These are the chapters' scenes, in order, and no two chapters or scenes have the same name.
+pub spec fn is_placed(placed: [Placed], chapters: [Chapter]) -> Bool {
+  last = chapters.last() else return placed.is_empty()
+  start = placed.size - last.scenes.size
+  start >= 0
+    and is_placed(placed[..start], chapters[..chapters.size - 1])
+    and is_chapter(placed[start..], last)
+    and are_new(placed[start..], placed[..start])
+}
+
+pub spec fn are_new(added: [Placed], earlier: [Placed]) -> Bool {
+  every j, scene in added {
+    (every i in 0..j { added[i].name != scene.name })
+      and every other in earlier { other.name != scene.name and other.chapter != scene.chapter }
+  }
+}
+
+pub spec fn is_chapter(placed: [Placed], chapter: Chapter) -> Bool {
+  placed.size == chapter.scenes.size and placed.size > 0 and every at, scene in placed {
+    is_scene(scene, chapter, at) and leads_within(scene, chapter, at)
+  }
+}
+
+// It's the chapter's scene at that position, with the links that its outline gives or implies.
+pub spec fn is_scene(scene: Placed, chapter: Chapter, at: Int) -> Bool {
+  outline = chapter.scenes.get(at) else return false
+  scene.name == outline.name
+    and scene.chapter == chapter.name
+    and scene.required == chapter.required
+    and match outline.next {
+      some(links) => scene.next.size == links.size
+        and every k, name in links { scene.next[k] == name }
+      none if at + 1 < chapter.scenes.size =>
+        scene.next.size == 1 and scene.next[0] == chapter.scenes[at + 1].name
+      none => scene.next.is_empty()
+    }
+}
+
+pub spec fn leads_within(scene: Placed, chapter: Chapter, at: Size) -> Bool {
+  every name in scene.next {
+    any to in at + 1..chapter.scenes.size { chapter.scenes[to].name == name }
+  }
+}
+
+proof fn one_more_chapter(earlier: [Placed], added: [Placed], chapters: [Chapter]) {
+  require chapters.last() is some(last) and is_chapter(added, last) and are_new(added, earlier)
+  require is_placed(earlier, chapters[..chapters.size - 1])
+  claim is_placed(earlier + added, chapters)
+
+  prove identical((earlier + added)[..earlier.size], earlier)
+    and identical((earlier + added)[earlier.size..], added)
 }
