@@ -115,18 +115,45 @@ fn invalid(field: Str, take reason: error.Sentence) -> error.Error {
 // start of the next. The other chapters go last, where no route enters them. `tested` has the
 // demands of each scene that has been tested.
 pub fn join(placed: [Placed], tested: Map<Text, Levels>) -> List<Scene> {
+  claim are_scenes(result, in_play_order(placed), tested)
+  claim if is_joinable(placed) { are_chained(result, placed.filter(scene => scene.required)) }
+
   required = placed.filter(scene => scene.required)
   ordered = required + placed.filter(scene => not scene.required)
 
-  var positions = Map<Text, Size>(), chapter_ends = Map<Text, Size>()
+  scenes = link(ordered, required.size, tested)
+  prove every at in 0..required.size {
+    if is_joinable(placed) { are_links(scenes[at].next, required, at, scenes.size) }
+  } by {
+    if is_joinable(placed) { links_stay_on_the_way(scenes[at].next, placed, at) }
+  }
+
+  scenes
+}
+
+// The first `required` of the scenes are those of the required chapters.
+fn link(ordered: [Placed], required: Size, tested: Map<Text, Levels>) -> List<Scene> {
+  claim are_scenes(result, ordered, tested)
+  claim every at, scene in result { are_looked_up(scene.next, ordered[at], ordered, required) }
+
+  var positions = Map<Text, Size>(), last_scenes = Map<Text, Size>()
   for at, scene in ordered {
+    invariant every name, position in positions { position < at and ordered[position].name == name }
+    invariant every chapter, last in last_scenes { is_last(ordered[..at], last, chapter) }
+
     positions[scene.name] = at
-    chapter_ends[scene.chapter] = if at + 1 < required.size { at + 1 } else { ordered.size }
+    last_scenes[scene.chapter] = at
   }
 
   ordered.map(scene => {
     var next = scene.next.map(name => positions[name])
-    if next.is_empty() { next.push(chapter_ends[scene.chapter]) }
+    if next.is_empty() {
+      last = last_scenes[scene.chapter]
+      prove is_last(ordered, last, scene.chapter)
+      next.push(if last + 1 < required { last + 1 } else { ordered.size })
+    }
+
+    prove are_looked_up(next, scene, ordered, required)
     Scene { chapter: scene.chapter, name: scene.name, demands: tested.get(scene.name), next }
   })
 }
@@ -184,4 +211,106 @@ proof fn one_more_chapter(earlier: [Placed], added: [Placed], chapters: [Chapter
 
   prove identical((earlier + added)[..earlier.size], earlier)
     and identical((earlier + added)[earlier.size..], added)
+}
+
+// ## What `join` returns
+
+pub spec fn in_play_order(placed: [Placed]) -> [Placed] {
+  placed.filter(scene => scene.required) + placed.filter(scene => not scene.required)
+}
+
+// Each scene has its own test's demands, or none if it has no test.
+pub spec fn are_scenes(scenes: [Scene], ordered: [Placed], tested: Map<Text, Levels>) -> Bool {
+  scenes.size == ordered.size and every at, scene in scenes {
+    scene.name == ordered[at].name
+      and scene.chapter == ordered[at].chapter
+      and identical(scene.demands, tested.get(scene.name))
+  }
+}
+
+pub spec fn are_chained(scenes: [Scene], required: [Placed]) -> Bool {
+  required.size <= scenes.size
+    and every at in 0..required.size { are_links(scenes[at].next, required, at, scenes.size) }
+}
+
+// A scene leads to just those that it names. If it names none, it leads to the start of the next
+// required chapter, or to the end of the game if there's no such chapter.
+pub spec fn are_links(next: [Size], required: [Placed], at: Size, end: Int) -> Bool {
+  scene = required.get(at) else return false
+  if not scene.next.is_empty() {
+    return next.size == scene.next.size and every k, to in next {
+      to < required.size
+        and required[to].name == scene.next[k]
+        and required[to].chapter == scene.chapter
+    }
+  }
+
+  next.size == 1
+    and if required[required.size - 1].chapter == scene.chapter {
+      next[0] == end
+    } else {
+      at < next[0] < required.size
+        and required[next[0] - 1].chapter == scene.chapter
+        and required[next[0]].chapter != scene.chapter
+    }
+}
+
+// What `join` relies on, all of which is true of what `place` returns.
+pub spec fn is_joinable(placed: [Placed]) -> Bool {
+  are_consistent(placed) and are_grouped(placed.filter(scene => scene.required))
+}
+
+pub spec fn are_consistent(placed: [Placed]) -> Bool {
+  every a in placed {
+    every b in placed {
+      (a.chapter != b.chapter or a.required == b.required)
+        and (not a.next.has(b.name) or a.chapter == b.chapter)
+    }
+  }
+}
+
+// Each chapter's scenes are together.
+pub spec fn are_grouped(placed: [Placed]) -> Bool {
+  every last in 0..placed.size {
+    every first in 0..last {
+      if placed[first].chapter == placed[last].chapter {
+        every at in first..last { placed[at].chapter == placed[last].chapter }
+      }
+    }
+  }
+}
+
+spec fn is_last(placed: [Placed], last: Size, chapter: Str) -> Bool {
+  last < placed.size
+    and placed[last].chapter == chapter
+    and every at in last + 1..placed.size { placed[at].chapter != chapter }
+}
+
+spec fn are_looked_up(next: [Size], scene: Placed, ordered: [Placed], required: Int) -> Bool {
+  if scene.next.is_empty() {
+    next.size == 1 and any last in 0..ordered.size {
+      is_last(ordered, last, scene.chapter)
+        and next[0] == if last + 1 < required { last + 1 } else { ordered.size }
+    }
+  } else {
+    next.size == scene.next.size
+      and every k, to in next { to < ordered.size and ordered[to].name == scene.next[k] }
+  }
+}
+
+// A required scene's chapter has no scenes among the optional ones.
+proof fn links_stay_on_the_way(next: [Size], placed: [Placed], at: Size) {
+  spec required = placed.filter(scene => scene.required)
+  spec ordered = in_play_order(placed)
+
+  require is_joinable(placed) and at < required.size
+  require are_looked_up(next, ordered[at], ordered, required.size)
+
+  claim are_links(next, required, at, ordered.size)
+
+  prove every k, scene in ordered { placed.has(scene) and scene.required == (k < required.size) }
+  prove every k, scene in ordered {
+    (scene.chapter != ordered[at].chapter or k < required.size)
+      and (not ordered[at].next.has(scene.name) or scene.chapter == ordered[at].chapter)
+  }
 }
