@@ -37,6 +37,11 @@ pub fn find(build: Build, player: Player) -> Finding {
     }
   }
 
+  // playthrough.stet goes on from this, to the chapters as they were sent.
+  claim if result.verdict is :can_finish {
+    any taken: Advice { shows_finish(result, taken, build, player) }
+  }
+
   // A player who's blocked is always told where and by what, and nobody else is.
   claim (result.first_blocking_scene is not none) == (result.verdict is :blocked)
   claim if result.first_blocking_scene is some(block) {
@@ -53,13 +58,17 @@ pub fn find(build: Build, player: Player) -> Finding {
     route.push(Step { chapter: scene.chapter, scene: scene.name, status: :blocked })
   }
 
-  Finding {
+  found = Finding {
     verdict: given.verdict,
     settings: given.settings.list().map(at => build.options[at].name),
     route,
     first_blocking_scene: blocking.map(_ => explain(stop, build, player, given.settings)),
     unknown_scenes: build.scenes.filter(scene => scene.demands is none).map(scene => scene.name),
   }
+
+  prove if given.verdict is :can_finish { shows_finish(found, given, build, player) }
+
+  found
 }
 
 fn passed_step(scene: Scene) -> Step {
@@ -85,6 +94,24 @@ spec fn reports(finding: Finding, given: Advice, build: Build) -> Bool {
     and every scene in build.scenes {
       if scene.demands is none { finding.unknown_scenes.has(scene.name) }
     }
+}
+
+// The advice takes the player to the end, and the finding has all of its scenes and options.
+pub spec fn shows_finish(finding: Finding, given: Advice, build: Build, player: Player) -> Bool {
+  advice.finishes(build, player, given.settings, given.route)
+    and are_steps(finding.route, given.route, build.scenes)
+    and every at, option in build.options {
+      not given.settings.has(at) or finding.settings.has(option.name)
+    }
+}
+
+// There's a step for each place on the route but its last, which is the end of the game.
+pub spec fn are_steps(steps: [Step], route: [Size], scenes: [Scene]) -> Bool {
+  steps.size == route.size - 1 and every k, step in steps {
+    route[k] < scenes.size
+      and step.chapter == scenes[route[k]].chapter
+      and step.scene == scenes[route[k]].name
+  }
 }
 
 spec fn explains(block: Block, build: Build, player: Player, at: Size) -> Bool {

@@ -204,7 +204,7 @@ pub spec fn leads_within(scene: Placed, chapter: Chapter, at: Size) -> Bool {
   }
 }
 
-proof fn one_more_chapter(earlier: [Placed], added: [Placed], chapters: [Chapter]) {
+pub proof fn one_more_chapter(earlier: [Placed], added: [Placed], chapters: [Chapter]) {
   require chapters.last() is some(last) and is_chapter(added, last) and are_new(added, earlier)
   require is_placed(earlier, chapters[..chapters.size - 1])
   claim is_placed(earlier + added, chapters)
