@@ -1,11 +1,15 @@
 // These tests run the real server beside an empty database, on a simulated network and clock.
 import json
 import keys { FakeKeys }
+import random
 import tasks
 import server/access_test { Customer }
 import server/db { Schema }
 import server/scenarios { Reply, TestClient, anonymous, as_user, kill, start }
 import server/test_db
+import ./finding { Finding }
+import ./model { Attempt, Outcome, World }
+import ./overview { Overview }
 
 with scenarios
 
@@ -446,6 +450,60 @@ test "a producer sees who is blocked where, and the best fix works when it's mad
     after = ann.get("{build}/report")
     expect [0, 1, 2].all(at => after.text_at("profiles.{at}.verdict") == "can_finish")
     expect after.json_at("fixes") == "[]"
+  })
+}
+
+// ## Random games
+
+fn put_world(client: TestClient, build: Str, world: World) {
+  expect client.put(build, json.object().put("chapters", world.chapters).finish()).status() == 204
+  for scene, demands in world.tested {
+    expect put_test(client, build, scene, json.encode(demands)).status() == 204
+  }
+
+  for option in world.options {
+    var design = json.object()
+      .put("replaces", option.replaces)
+      .put("introduces", option.introduces)
+      .put("excludes", option.excludes)
+    if option.only_in is some(scenes) { design = design.put("only_in", scenes) }
+    expect client.put("{build}/options/{option.name}", design.finish()).status() == 204
+  }
+}
+
+// The proofs take a build's records as given, so this covers saving them and reading them back. The
+// two builds use the same names for their scenes and options.
+test "a saved game is answered as the model answers it" (seed: u64) {
+  set_time_limit(120s)
+  with_server(() => {
+    var rng = random.new(seed)
+    worlds = [model.some_world(edit rng), model.some_boss_fight(edit rng)]
+    abilities = model.some_levels(edit rng, 2)
+    ann = add_user("ann").client
+    game = add_game(ann)
+    for name in model.ability_names { expect put_ability(ann, game, name).status() == 204 }
+
+    expect put_profile(ann, game, "pat", json.encode(abilities)).status() == 204
+    for number, world in worlds { put_world(ann, "{game}/builds/{number}", world) }
+
+    for number, world in worlds {
+      build = "{game}/builds/{number}"
+      found = json.decode<Finding>(ann.get("{build}/check/pat").body)
+      blocked_at = found.first_blocking_scene.map(block => block.scene)
+      expect Outcome { verdict: found.verdict.name, blocked_at } == world.outcome(abilities)
+
+      settings = world.options.filter(option => found.settings.has(option.name))
+      played = Attempt {
+        scenes: found.route.map(step => step.scene),
+        is_blocked: blocked_at is not none,
+      }
+
+      expect model.may_recommend(settings, abilities)
+        and world.attempts(abilities, settings).has(played)
+
+      standing = json.decode<Overview>(ann.get("{build}/report").body).profiles[0]
+      expect standing.verdict == found.verdict and standing.first_blocking_scene == blocked_at
+    }
   })
 }
 
