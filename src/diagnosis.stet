@@ -64,6 +64,7 @@ pub fn diagnose(build: Build, player: Player, at: Size, advised: BitSet) -> Diag
   needed = goal.needed_of(settings, seen)
   prove is_solution(needed, goal, seen, menu)
   proof the_rest_are_barriers(barriers, left_out, build, player, needed, at)
+  proof something_must_go(barriers, build, player, advised, needed, at)
   prove every ability in barriers { rules_out(needed, ability, build, player, at) } by {
     prove every n in 0..build.options.size {
       is_ruled_out(build.options[n], needed, ability, build, player, at)
@@ -249,6 +250,22 @@ proof fn the_rest_are_barriers(
   claim every other: BitSet {
     if passes_without(rest, build, player, other, at) { serves(left_out, build, player, other, at) }
   }
+}
+
+// If nothing had to be dropped, the player wouldn't be blocked.
+proof fn something_must_go(
+  dropped: [Text],
+  build: Build,
+  player: Player,
+  advised: BitSet,
+  settings: BitSet,
+  at: Size,
+) {
+  require is_blocked_at(build, player, advised, at)
+    and passes_without(dropped, build, player, settings, at)
+  claim dropped.size > 0
+
+  prove build.blocks(build.scenes[at], player, settings)
 }
 
 // An option with no reason against it could be turned on as well, and would remove the barrier.
