@@ -164,12 +164,6 @@ fn Course.arrivals(self, settings: BitSet, edit walls: BitSet) -> List<Arrival?>
       if to > 0 and known is some(way) { way.previous < at }
     }
 
-    invariant every done in 0..at {
-      arrivals[done] is none or @is_open(done, settings) or walls.has(done)
-    }
-
-    invariant every each: Int { walls.has(each) or not (old walls).has(each) }
-
     here = arrivals[at] else continue
     if not @is_open(at, settings) {
       walls.add(at)
@@ -179,9 +173,6 @@ fn Course.arrivals(self, settings: BitSet, edit walls: BitSet) -> List<Arrival?>
     for k, to in stage.next {
       invariant @are_real(arrivals, settings) and arrivals[at] == some(here)
       invariant every done in 0..at { @is_followed(arrivals, settings, done) }
-      invariant every done in 0..at {
-        arrivals[done] is none or @is_open(done, settings) or walls.has(done)
-      }
 
       invariant every j in 0..k { @is_linked(arrivals, here, stage.next[j]) }
 

@@ -264,8 +264,6 @@ proof fn something_must_go(
   require is_blocked_at(build, player, advised, at)
     and passes_without(dropped, build, player, settings, at)
   claim dropped.size > 0
-
-  prove build.blocks(build.scenes[at], player, settings)
 }
 
 // An option with no reason against it could be turned on as well, and would remove the barrier.

@@ -129,14 +129,6 @@ pub proof fn best_score_is_outlook(
 
   same_routes(seen, menu, build, player)
   same_unknowns(seen, menu, build, player)
-  prove is_playable(build, player, seen.supposed, best.settings, best.way.route)
-  prove every settings: BitSet {
-    every route: List<Size> {
-      if is_playable(build, player, seen.supposed, settings, route) {
-        is_no_better(route, best.way.score, build)
-      }
-    }
-  }
 }
 
 spec fn is_no_better(route: [Size], score: Score, build: Build) -> Bool {
@@ -156,29 +148,6 @@ proof fn same_routes(seen: Course, menu: Menu, build: Build, player: Player) {
   prove every settings: BitSet {
     every at: Size {
       is_passed(build, player, seen.supposed, settings, at) == seen.is_open(at, settings)
-    }
-  } by {
-    same_scene(seen, menu, build, player, settings, at)
-  }
-}
-
-proof fn same_scene(
-  seen: Course,
-  menu: Menu,
-  build: Build,
-  player: Player,
-  settings: BitSet,
-  at: Size,
-) {
-  require is_view(seen.stages, menu, build, player)
-  claim is_passed(build, player, seen.supposed, settings, at) == seen.is_open(at, settings)
-
-  if at < build.scenes.size {
-    prove build.has_barriers(seen.stages[at], build.scenes[at], player)
-    prove every barrier in seen.stages[at].barriers {
-      seen.is_removed(at, barrier, settings)
-        == (build.replaces(settings, build.scenes[at], barrier.ability)
-          or (seen.supposed is some(fix) and drops(fix, at, barrier.ability)))
     }
   }
 }
@@ -214,17 +183,9 @@ pub proof fn gain_from_outlooks(
     }
 
   claim after.stop <= build.scenes.size
-
-  prove gets_to(build, player, some(fix), after.stop)
 }
 
 // ## Fixes that needn't be tried
-
-pub proof fn nothing_helps_a_finisher(today: Score, build: Build, player: Player) {
-  require is_outlook(today, build, player, none)
-  require today.stop >= build.scenes.size and today.unknowns == 0
-  claim every fix: Fix { gain_of(build, player, fix) is none }
-}
 
 // If a fix doesn't help, then nor does a part of it.
 pub proof fn part_helps_no_more(part: Fix, whole: Fix, build: Build, player: Player) {
@@ -313,9 +274,12 @@ proof fn bound_has_route(
     before = route[..route.size - 1]
     at = before[before.size - 1]
     bound_has_route(before, settings, bound, fix, walls, seen, menu, build, player)
-    prove is_passed(build, player, some(fix), settings, at)
     prove build.has_barriers(seen.stages[at], build.scenes[at], player)
+
+    // The fix changes nothing at a wall, so the settings alone got the player past it.
     prove if walls.has(at) { seen.is_open(at, bound) }
+
+    // And a scene that the bound gets to is either open or a wall.
     prove seen.is_open(at, bound)
   }
 }

@@ -149,11 +149,9 @@ fn link(ordered: [Placed], required: Size, tested: Map<Text, Levels>) -> List<Sc
     var next = scene.next.map(name => positions[name])
     if next.is_empty() {
       last = last_scenes[scene.chapter]
-      prove is_last(ordered, last, scene.chapter)
       next.push(if last + 1 < required { last + 1 } else { ordered.size })
     }
 
-    prove are_looked_up(next, scene, ordered, required)
     Scene { chapter: scene.chapter, name: scene.name, demands: tested.get(scene.name), next }
   })
 }
@@ -204,13 +202,10 @@ pub spec fn leads_within(scene: Placed, chapter: Chapter, at: Size) -> Bool {
   }
 }
 
-pub proof fn one_more_chapter(earlier: [Placed], added: [Placed], chapters: [Chapter]) {
+proof fn one_more_chapter(earlier: [Placed], added: [Placed], chapters: [Chapter]) {
   require chapters.last() is some(last) and is_chapter(added, last) and are_new(added, earlier)
   require is_placed(earlier, chapters[..chapters.size - 1])
   claim is_placed(earlier + added, chapters)
-
-  prove identical((earlier + added)[..earlier.size], earlier)
-    and identical((earlier + added)[earlier.size..], added)
 }
 
 // ## What `join` returns
@@ -307,10 +302,4 @@ proof fn links_stay_on_the_way(next: [Size], placed: [Placed], at: Size) {
   require are_looked_up(next, ordered[at], ordered, required.size)
 
   claim are_links(next, required, at, ordered.size)
-
-  prove every k, scene in ordered { placed.has(scene) and scene.required == (k < required.size) }
-  prove every k, scene in ordered {
-    (scene.chapter != ordered[at].chapter or k < required.size)
-      and (not ordered[at].next.has(scene.name) or scene.chapter == ordered[at].chapter)
-  }
 }

@@ -102,12 +102,12 @@ proof fn finish_is_playthrough(
     }
   } by {
     if finding.shows_finish(found, given, build, player) {
+      // Whatever the scenes demand, the route keeps to their links.
+      prove follows_links(given.route, build.scenes)
       every_chapter_is_played(found.route, given.route, build.scenes, placed, chapters, tested)
       prove every k, step in found.route {
         can_do(step.scene, tested, build.options, found.settings, player)
       } by {
-        prove k + 1 < given.route.size
-          and not build.blocks(build.scenes[given.route[k]], player, given.settings)
         open_scene_can_be_done(
           build.scenes[given.route[k]],
           tested,
@@ -160,17 +160,9 @@ proof fn required_are_placed(placed: [Placed], chapters: [Chapter]) {
     start = placed.size - last.scenes.size
     (earlier, added, before) = (placed[..start], placed[start..], chapters[..chapters.size - 1])
     required_are_placed(earlier, before)
-    prove identical(placed, earlier + added) and identical(chapters, before + [last])
-    filter_join(earlier, added, scene => scene.required)
-    filter_join(before, [last], chapter => chapter.required)
     if last.required {
       filter_all(added, scene => scene.required)
       prove layout.are_new(added, earlier.filter(scene => scene.required))
-      layout.one_more_chapter(
-        earlier.filter(scene => scene.required),
-        added,
-        before.filter(chapter => chapter.required) + [last],
-      )
     } else {
       filter_none(added, scene => scene.required)
     }
@@ -187,15 +179,7 @@ proof fn links_stay_within(placed: [Placed], chapters: [Chapter]) {
   }
 
   if chapters.last() is some(last) {
-    start = placed.size - last.scenes.size
-    (earlier, added) = (placed[..start], placed[start..])
-    links_stay_within(earlier, chapters[..chapters.size - 1])
-    prove identical(placed, earlier + added)
-    prove every scene in added {
-      scene.chapter == last.name and scene.required == last.required and every name in scene.next {
-        any other in added { other.name == name }
-      }
-    }
+    links_stay_within(placed[..placed.size - last.scenes.size], chapters[..chapters.size - 1])
   }
 }
 
@@ -206,7 +190,6 @@ proof fn chapters_are_grouped(placed: [Placed], chapters: [Chapter]) {
   if chapters.last() is some(last) {
     start = placed.size - last.scenes.size
     chapters_are_grouped(placed[..start], chapters[..chapters.size - 1])
-    prove every at, scene in placed { (scene.chapter == last.name) == (at >= start) }
   }
 }
 
@@ -230,13 +213,7 @@ proof fn each_chapter_lies_somewhere(placed: [Placed], chapters: [Chapter]) {
   if chapters.last() is some(last) {
     start = placed.size - last.scenes.size
     each_chapter_lies_somewhere(placed[..start], chapters[..chapters.size - 1])
-    prove every at, scene in placed { (scene.chapter == last.name) == (at >= start) }
     prove lies_at(placed, last, start)
-    prove every chapter in chapters {
-      every at in 0..start {
-        if lies_at(placed[..start], chapter, at) { lies_at(placed, chapter, at) }
-      }
-    }
   }
 }
 
@@ -305,6 +282,16 @@ proof fn every_chapter_is_played(
   } by {
     if lies_at(required, chapter, start) {
       chapter_is_on_route(route, scenes, required, chapter, start)
+
+      // The route comes in at the chapter's first scene.
+      prove route.has(start) and layout.is_scene(required[start], chapter, 0)
+
+      // It leaves by one with no links, which is one that ends the chapter.
+      prove every at in start..start + chapter.scenes.size {
+        if route.has(at) and required[at].next.is_empty() {
+          ends(chapter, at - start) and has_scene(steps, chapter, at - start)
+        }
+      }
     }
   }
 }

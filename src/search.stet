@@ -332,19 +332,12 @@ pub fn Goal.needed_of(self, settings: BitSet, course: Course) -> BitSet {
   var needed = copy settings
   options = settings.list()
   for k, option in options {
-    invariant is_within(needed, settings) and @is_met(needed, course)
     invariant every j in 0..k {
       if needed.has(options[j]) { @needs_option(options[j], needed, course) }
     }
 
     var fewer = copy needed
     fewer.remove(option)
-    prove every other: BitSet {
-      if is_within(other, fewer) and @is_met(other, course) { @is_met(fewer, course) }
-    } by {
-      more_options_meet_it_too(self, other, fewer, course)
-    }
-
     if @route_with(fewer, course) is not none { needed = fewer }
   }
 
@@ -363,20 +356,6 @@ proof fn stays_bounded(before: Search, after: Search, course: Course, menu: Menu
   require is_within(before.walls, after.walls)
     and not before.best.way.score.beats(after.best.way.score)
   claim is_bounded(after.best.way.score, after.walls, course, menu, allowed)
-
-  prove every bound: BitSet {
-    if course.is_unbeaten(before.best.way.score, bound) and course.has_walls(before.walls, bound) {
-      course.is_unbeaten(after.best.way.score, bound) and course.has_walls(after.walls, bound)
-    }
-  }
-}
-
-proof fn more_options_meet_it_too(goal: Goal, fewer: BitSet, more: BitSet, course: Course) {
-  claim if is_within(fewer, more) and goal.is_met(fewer, course) { goal.is_met(more, course) }
-
-  prove every route: List<Size> {
-    if is_within(fewer, more) and course.is_route(route, fewer) { course.is_route(route, more) }
-  }
 }
 
 spec fn count_among(menu: Menu, chosen: BitSet) -> Int {

@@ -45,10 +45,7 @@ pub fn Trial.helpful_fixes(edit self) -> Map<Fix, Gain> {
   }
 
   var gains = Map<Fix, Gain>()
-  if @verdict() is :can_finish {
-    proof gain.nothing_helps_a_finisher(@today.best.way.score, @build, @player)
-    return gains
-  }
+  if @verdict() is :can_finish { return gains }
 
   walls = @today.walls.list()
   @add_scene_fixes(edit gains, walls)
@@ -112,12 +109,7 @@ fn Trial.add_helpful(edit self, edit gains: Map<Fix, Gain>, fixes: [Fix]) {
   claim identical(self, old self) and @are_true(gains) and keeps(old gains, gains)
   claim every fix in fixes { @is_settled(fix, gains) }
 
-  for k, fix in fixes {
-    invariant identical(self, old self) and @are_true(gains) and keeps(old gains, gains)
-    invariant every done in 0..k { @is_settled(fixes[done], gains) }
-
-    gains[fix] = @gain_from(fix) else continue
-  }
+  for fix in fixes { gains[fix] = @gain_from(fix) else continue }
 }
 
 // A fix for each ability that bars the player at any of these scenes.
