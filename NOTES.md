@@ -27,7 +27,9 @@
 - A player is `blocked` by a known barrier even if an untested scene comes before it.
 - Optional chapters never affect a verdict, but their untested scenes are listed as unknown.
 - A fix helps a profile if it lets them finish, or moves their first blocking scene later.
-- Fixes are judged one at a time. They rank by `would_finish`, then `would_be_unknown`, then `would_get_further`, and then the smaller change comes first.
+- A fix only takes known demands away. Skipping an untested scene is never offered, and the scene stays unknown.
+- Fixes are judged one at a time. They rank by `would_finish`, then `would_be_unknown`, then `would_get_further`. Of equals, `drop_demand` comes before `skip_scene` and that before `drop_everywhere`, and then they go by the scene's place in the build and the ability's name.
+- `on_routes` counts the profiles whose check has that scene on its route. The report's untested scenes go by that count, highest first, and then in the build's order with optional chapters last.
 - The abilities sent to `check` aren't saved.
 - A producer can't change or remove their own seat, so a game always has one. Deleting a game or a build deletes all that was recorded about it.
 - A game has at most 200 abilities and 500 profiles. A build has at most 1,000 scenes and 200 options, and a scene at most 30 demands and 50 links.

@@ -63,20 +63,42 @@ Games, members and builds come in pages of 100. Pass a page's `next` as `?after=
 
 ## What's proved, and what's tested
 
-These are proved of a check, for every player and every build whose chapters have been joined into one list of scenes:
+The proofs cover every player and every build, from a build's records to the answer about it. They stop at the database on one side and at writing the JSON on the other. They say that an answer is right if one is given, and not that it comes in time.
+
+**Proved of a layout** (src/layout.stet):
+
+- One that's accepted has a required chapter, and keeps the scenes, order and links that were sent. No name of a chapter or a scene is used twice, and each link leads onward within its chapter.
+- When the chapters are joined for a search, each scene gets its own test, or none if it has none. A required scene leads to just those that it links to. One that ends its chapter leads to the start of the next required chapter, and only after the last to the end of the game.
+
+**Proved of a check** (src/advice.stet, src/finding.stet and src/playthrough.stet):
 
 - The player meets every demand that a recommended option introduces.
 - No two recommended options exclude each other.
 - Every untested scene is listed as unknown, and none is shown as passable.
-- The route follows the game's links from its start. If the verdict is `can_finish`, it reaches the end, all its scenes are tested, and the player meets each of their demands or a recommended option replaces it there.
+- The route follows the game's links from its start. If the verdict is `can_finish`, it has each required chapter's first scene and one that ends that chapter. All its scenes are then tested, and the player meets each of their demands or a recommended option replaces it there.
 - If any suitable, compatible settings would let the player finish, the verdict is `can_finish`. If it's `blocked`, the route's last scene does block them, and no such settings get further, even through untested scenes.
+- A `blocked` answer names that scene and at least one barrier, with the level that's demanded and the player's own. No other answer has a blocking scene.
 - If the listed barriers were all dropped from that scene, some suitable, compatible settings would get the player past it. If any one of them stayed, none would.
-- Each option under a barrier has at least one reason against it, unless some option excludes itself, which the service refuses to record.
+- A barrier lists just the options that would replace it there. Each names just the abilities that it demands too much of, and just its rivals in one set of settings. Those settings get the player past the scene once the barriers are dropped, and no fewer of them would.
+- Each of those options has at least one such reason, unless that very option excludes itself, which the service refuses to record.
 
-These are only tested:
+**Proved of the report** (src/overview.stet, with what it means to help in src/gain.stet):
 
-- Joining the chapters, leaving out needless options, and all of the producers' report. They're compared on random games with a plain model that tries every choice of options, every route and every fix.
-- Which of two rival demands is the barrier, the barriers' order and levels, and that each lists all its options, with the right abilities and rivals as reasons. These are compared with the same model.
-- Reading the right build's records from the database, roles, keeping games apart, simultaneous writes and the limits.
+- It lists every profile, with the verdict and the first blocking scene that a check of the same records gives.
+- Each listed fix helps someone, and is credited with exactly the profiles that it would let finish, make unknown or get further.
+- A fix that would help someone is only left out if the list already has as many as were asked for.
 
-That a build's links all lead onward is checked when it's saved, and again before each search.
+**Only tested,** on random games, against a plain model that tries every choice of options, every route and every fix:
+
+- The order of the fixes, and so which are kept when the list is cut short, and that none is listed twice.
+- The report's untested scenes, with their order and `on_routes`.
+- That a valid layout is accepted, that a route has the fewest untested scenes, and that `settings` has no needless option.
+- Which of two rival demands is the barrier, the order of the barriers and their reasons, and that no tested scene is among a check's `unknown_scenes`.
+- Saving a build's records and a profile, and reading the right ones back.
+
+**Only tested,** through the server:
+
+- Keeping games apart, and what each role may see and change. One test finds the routes by itself, so it covers new ones, but it leaves out the two under `/accounts`. Two others compare whole replies before and after a profile or another game is added, on the routes that they list.
+- Who may add accounts and hand out tokens, simultaneous writes, the limits, and the time that the largest games take.
+
+**Checked at run time:** before each search, that the links which were read back all lead onward.
