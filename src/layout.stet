@@ -302,4 +302,13 @@ proof fn links_stay_on_the_way(next: [Size], placed: [Placed], at: Size) {
   require are_looked_up(next, ordered[at], ordered, required.size)
 
   claim are_links(next, required, at, ordered.size)
+
+  // The required scenes come first.
+  prove every k, scene in ordered { placed.has(scene) and scene.required == (k < required.size) }
+
+  // So the scene's chapter lies among them, and so does all that it links to.
+  prove every k, scene in ordered {
+    (scene.chapter != ordered[at].chapter or k < required.size)
+      and (not ordered[at].next.has(scene.name) or scene.chapter == ordered[at].chapter)
+  }
 }
