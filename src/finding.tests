@@ -209,3 +209,21 @@ test "every option has a reason, and the clashes are with one set of needed sett
     })
   })
 }
+
+test "a player is answered when each of many chapters has rival options and an untested way" {
+  var scenes = List<Scene>(), options = List<Option>()
+  for number in 0..40 {
+    (at, storm) = (scenes.size, "storm{number}")
+    scenes.push(Scene { ..scene("gate{number}", []), next: [at + 1, at + 2] })
+    scenes.push(Scene { ..scene(storm, [("hearing", 1), ("sight", 1)]), next: [at + 3] })
+    scenes.push(untested("tunnel{number}"))
+
+    zoom = option("zoom{number}", "sight", excludes: ["captions{number}"])
+    options.push(Option { ..option("captions{number}", "hearing"), only_in: Set.of([storm]) })
+    options.push(Option { ..zoom, only_in: Set.of([storm]) })
+  }
+
+  finding = find(build(scenes, options), player([]))
+  expect finding.verdict == :unknown and finding.settings.is_empty()
+  expect finding.route.count(step => step.status is :unknown) == 40
+}

@@ -58,6 +58,26 @@ def add_boss(game):
     return build
 
 
+def add_half_tested(game):
+    """300 chapters with a tested way and an untested one, and 30 pairs of rival options."""
+    build, draw = f"{game}/builds/half-tested", random.Random(2)
+    abilities, chapters, demands = [f"a{number}" for number in range(60)], [], {}
+    for number in range(300):
+        gate, known, other = (f"{kind}{number}" for kind in ["gate", "known", "other"])
+        scenes = [{"name": gate, "next": [known, other]}, {"name": known, "next": []}]
+        chapters.append({"name": gate, "scenes": scenes + [{"name": other}]})
+        demands |= {gate: [], known: draw.sample(abilities, draw.randint(1, 2))}
+
+    put(build, {"chapters": chapters})
+    for scene, demanded in demands.items():
+        put(f"{build}/scenes/{scene}/test", {"demands": dict.fromkeys(demanded, 1)})
+    for number, ability in enumerate(abilities):
+        rivals = [abilities[number - 1]] if number % 2 else []
+        design = {"replaces": [ability], "introduces": {}, "excludes": rivals}
+        put(f"{build}/options/{ability}", design)
+    return build
+
+
 def add_pigeonholes(game):
     """14 scenes that each need one of 13 spare buttons, and no two can share one."""
     build = f"{game}/builds/pigeonholes"
@@ -91,6 +111,12 @@ with running():
     barriers = {each["ability"]: each["options"] for each in block["barriers"]}
     assert block["scene"] == "s999" and barriers["a62"] == []
     assert all(option["clashes_with"] for options in barriers.values() for option in options)
+
+    # Nobody can be blocked here, and it's only hard to say which route has fewest untested scenes.
+    build = add_half_tested(game)
+    assert timed("POST", f"{build}/check", {"abilities": {}})["verdict"] == "unknown"
+    report = timed("GET", f"{build}/report")
+    assert [each["verdict"] for each in report["profiles"]].count("unknown") > 490
 
     build = add_pigeonholes(game)
     with ThreadPoolExecutor() as pool:
