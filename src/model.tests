@@ -3,6 +3,7 @@
 import random
 import ./game { Levels, Option }
 import ./layout { Chapter, SceneOutline }
+import ./names { Name }
 
 pub data World { chapters: List<Chapter>, tested: Map<Text, Levels>, options: List<Option> }
 
@@ -24,7 +25,7 @@ pub fn replacing(options: [Option], scene: Str, ability: Str) -> List<Option> {
   working.filter(option => option.replaces.has(ability))
 }
 
-fn World.is_barred(self, scene: Str, abilities: Levels, settings: [Option]) -> Bool {
+pub fn World.is_barred(self, scene: Str, abilities: Levels, settings: [Option]) -> Bool {
   demands = @tested.get(scene) else return false
   demands.any((ability, level) => {
     not can_do(abilities, ability, level) and replacing(settings, scene, ability).is_empty()
@@ -235,5 +236,33 @@ pub fn some_boss_fight(edit rng: random.Rng) -> World {
     })
   }
 
+  world
+}
+
+// Far too large to try everything, but each chapter has an untested way, so no player is blocked.
+// Each option has one rival, and the last scene, `boss`, is untested.
+pub fn some_half_tested_game(edit rng: random.Rng) -> World {
+  var world = World { chapters: [], tested: Map(), options: [] }
+  abilities = List.filled_by(2 * (30 + rng.below(20)), number => "a{number}")
+  for number, ability in abilities {
+    excludes = if number % 2 == 1 { Set.of([abilities[number - 1]]) } else { Set<Text>() }
+    world.options.push(Option { name: ability, replaces: Set.of([ability]), excludes })
+  }
+
+  for number in 0..60 + rng.below(40) {
+    ways: List<Name> = List.filled_by(2 + rng.below(2), way => "way{number}-{way}")
+    world.tested["gate{number}"] = Levels()
+    for way in ways[1..] {
+      var demands = Levels()
+      for _ in 0..2 + rng.below(2) { demands[abilities[rng.below(abilities.size)]] = 1 }
+      world.tested[way] = demands
+    }
+
+    ends = ways.map(way => SceneOutline { name: way, next: some([]) })
+    gate = SceneOutline { name: "gate{number}", next: ways }
+    world.chapters.push(Chapter { name: "c{number}", scenes: [gate] + ends })
+  }
+
+  world.chapters.push(Chapter { name: "end", scenes: [SceneOutline { name: "boss" }] })
   world
 }

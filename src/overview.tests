@@ -157,3 +157,25 @@ test "an untested scene is counted once for each profile whose best route has it
 
   expect overview(joined, players, 0).unknown_scenes == expected.sorted_by(each => -each.on_routes)
 }
+
+test "no number of untested ways keeps a player or a producer from a plain answer" (seed: u64) {
+  var rng = random.new(seed), world = model.some_half_tested_game(edit rng)
+  is_blocked = rng.below(2) == 0
+  if is_blocked { world.tested["boss"] = Map.of_pairs([("grip", 1)]) }
+
+  joined = Build(layout.join(layout.place(world.chapters), world.tested), world.options)
+  found = finding.find(joined, player([]))
+  settings = world.options.filter(each => found.settings.has(each.name))
+  barred = found.route.filter(step => world.is_barred(step.scene, Levels(), settings))
+  expect model.may_recommend(settings, Levels()) and found.route.last()?.scene == some("boss")
+  expect barred.map(step => step.scene) == if is_blocked { ["boss"] } else { [] }
+  expect found.verdict == if is_blocked { Verdict.blocked } else { Verdict.unknown }
+
+  report = overview(joined, Map.of_pairs([("pat", player([]))]), 1)
+  expect report.profiles[0].verdict == found.verdict
+  if is_blocked {
+    expect report.fixes[0].scene == some("boss")
+  } else {
+    expect report.fixes.is_empty()
+  }
+}
