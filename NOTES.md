@@ -23,7 +23,7 @@
 - One set of settings has to last the whole game.
 - A player lacks any ability that their profile doesn't mention.
 - The first blocking scene is the one that ends the furthest route, over all compatible settings. "Furthest" goes by the order in which the build lists its scenes.
-- An option is only recommended if the route needs it. Of the routes that get furthest, the one given has the fewest untested scenes.
+- An option is only recommended if the route needs it. Of the routes that get furthest, the one given has the fewest untested scenes that the search finds in 500 choices between rival options. That's the fewest there are if at most nine options have rivals. The verdict and the blocking scene never depend on that limit.
 - A player is `blocked` by a known barrier even if an untested scene comes before it.
 - Optional chapters never affect a verdict, but their untested scenes are listed as unknown.
 - A fix helps a profile if it lets them finish, or moves their first blocking scene later.

@@ -92,7 +92,7 @@ The proofs cover every player and every build, from a build's records to the ans
 
 - The order of the fixes, and so which are kept when the list is cut short, and that none is listed twice.
 - The report's untested scenes, with their order and `on_routes`.
-- That a valid layout is accepted, that a route has the fewest untested scenes, and that `settings` has no needless option.
+- That a valid layout is accepted, that a small game's route has the fewest untested scenes, and that `settings` has no needless option.
 - Which of two rival demands is the barrier, the order of the barriers and their reasons, and that no tested scene is among a check's `unknown_scenes`.
 - Saving a build's records and a profile, and reading the right ones back.
 

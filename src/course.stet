@@ -69,6 +69,13 @@ pub fn Score.beats(self, other: Score) -> Bool {
   @stop > other.stop or (@stop == other.stop and @unknowns < other.unknowns)
 }
 
+// The best score with the same stop and the same verdict. To beat it, a route has to get further,
+// or be the first to reach the end with no untested scene.
+pub fn Course.ceiling(self, score: Score) -> Score {
+  is_unknown = score.stop >= @stages.size and score.unknowns > 0
+  Score { stop: score.stop, unknowns: if is_unknown { 1 } else { 0 } }
+}
+
 pub spec fn Course.is_score(self, score: Score, route: [Size]) -> Bool {
   route.size > 0
     and score.stop == route[route.size - 1]

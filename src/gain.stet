@@ -124,7 +124,8 @@ pub proof fn best_score_is_outlook(
   player: Player,
 ) {
   require is_view(seen.stages, menu, build, player)
-  require best.works(seen, menu) and search.is_best(best.way.score, seen, menu, menu.suitable)
+  require best.works(seen, menu)
+    and search.is_best(seen.ceiling(best.way.score), seen, menu, menu.suitable)
   claim is_outlook(best.way.score, build, player, seen.supposed)
 
   same_routes(seen, menu, build, player)
@@ -227,7 +228,7 @@ pub proof fn only_walls_matter(
 ) {
   require is_view(seen.stages, menu, build, player) and seen.supposed is none
   require is_outlook(today, build, player, none)
-  require search.is_bounded(today, walls, seen, menu, menu.suitable)
+  require search.is_bounded(seen.ceiling(today), walls, seen, menu, menu.suitable)
   claim if misses(fix, walls, seen.stages) { gain_of(build, player, fix) is none }
 
   if misses(fix, walls, seen.stages) {

@@ -3,6 +3,9 @@
 // Turning on an option that suits the player never closes a route. So the best route with all of
 // them on is a bound. If the options that this route needs are compatible, it's the answer. If not,
 // the search splits on one of them, and tries again both with it and without it.
+//
+// Of the routes that give the same verdict, it prefers one with fewer untested scenes. That can be
+// far harder to settle than the verdict, so it only gets a limited number of splits.
 
 import bitset { BitSet }
 import ./course { Course, Score, Way }
@@ -63,15 +66,26 @@ pub spec fn is_best(score: Score, course: Course, menu: Menu, allowed: BitSet) -
 
 pub fn best_plan(course: Course, menu: Menu) -> Plan {
   claim result.works(course, menu)
-  claim is_best(result.way.score, course, menu, menu.suitable)
+  claim is_best(course.ceiling(result.way.score), course, menu, menu.suitable)
   claim result.way == run(course, menu).best.way
 
   without_spare_options(run(course, menu).best, course, menu)
 }
 
 // `walls` has each scene that the search ran into. Removing barriers from other scenes alone can't
-// improve on `best`, since it would change none of the bounds that the search stopped at.
-pub type Search { pub readonly best: Plan, pub readonly walls: BitSet, splits: Splits = Map() }
+// change the verdict or the stop, since it would change none of the bounds that it stopped at.
+// `patience` is how many more splits it may make that could only lead to fewer untested scenes.
+pub type Search {
+  pub readonly best: Plan,
+  pub readonly walls: BitSet,
+  pub readonly patience: Size,
+  splits: Splits = Map(),
+}
+
+// The score that a route has to beat to be worth searching for.
+fn Search.to_beat(self, course: Course) -> Score {
+  if @patience > 0 { @best.way.score } else { course.ceiling(@best.way.score) }
+}
 
 // Each compatible choice from `allowed` is part of some bound, whose routes do no better than the
 // score, and whose walls are all known.
@@ -93,30 +107,35 @@ pub spec fn is_bounded(
   }
 }
 
-pub fn run(course: Course, menu: Menu) -> Search {
+// A report may spend this on each of 500 profiles.
+const usual_patience = 500
+
+pub fn run(course: Course, menu: Menu, patience: Size = usual_patience) -> Search {
   claim result.best.works(course, menu)
-  claim is_best(result.best.way.score, course, menu, menu.suitable)
-  claim is_bounded(result.best.way.score, result.walls, course, menu, menu.suitable)
+  claim is_best(course.ceiling(result.best.way.score), course, menu, menu.suitable)
+  claim is_bounded(course.ceiling(result.best.way.score), result.walls, course, menu, menu.suitable)
+  claim if result.patience > 0 { is_best(result.best.way.score, course, menu, menu.suitable) }
 
   // This is only a plan to beat. It's no bound, so its walls don't count.
   var unaided_walls = BitSet()
   unaided = Plan { settings: BitSet(), way: course.best_way(BitSet(), edit unaided_walls) }
-  var search = Search { best: unaided, walls: BitSet() }
+  var search = Search { best: unaided, walls: BitSet(), patience }
   search.explore(course, menu, menu.suitable)
   search
 }
 
 fn Search.explore(edit self, course: Course, menu: Menu, allowed: BitSet) {
   proved require @best.works(course, menu) and is_within(allowed, menu.suitable)
-  claim @best.works(course, menu) and not (old @best).way.score.beats(@best.way.score)
-  claim is_best(@best.way.score, course, menu, allowed)
-  claim is_within(old @walls, @walls) and is_bounded(@best.way.score, @walls, course, menu, allowed)
+  claim @best.works(course, menu) and not (old self).to_beat(course).beats(@to_beat(course))
+  claim is_best(@to_beat(course), course, menu, allowed)
+  claim is_within(old @walls, @walls)
+    and is_bounded(@to_beat(course), @walls, course, menu, allowed)
   claim terminates
   decreases count_among(menu, allowed)
 
   way = course.best_way(allowed, edit @walls)
   proof fewer_options_do_no_better(course, menu, way.score, allowed)
-  if not way.score.beats(@best.way.score) { return }
+  if not way.score.beats(@to_beat(course)) { return }
 
   settings = options_for(way.route, course, menu, allowed)
 
@@ -126,6 +145,8 @@ fn Search.explore(edit self, course: Course, menu: Menu, allowed: BitSet) {
     @best = Plan { settings, way }
     return
   }
+
+  if not way.score.beats(course.ceiling(@best.way.score)) { @patience -= 1 }
 
   @splits.increment(option)
   (without_rivals, without_option) = split(option, menu, allowed)
@@ -352,10 +373,10 @@ proof fn fewer_options_do_no_better(course: Course, menu: Menu, score: Score, al
 }
 
 proof fn stays_bounded(before: Search, after: Search, course: Course, menu: Menu, allowed: BitSet) {
-  require is_bounded(before.best.way.score, before.walls, course, menu, allowed)
+  require is_bounded(before.to_beat(course), before.walls, course, menu, allowed)
   require is_within(before.walls, after.walls)
-    and not before.best.way.score.beats(after.best.way.score)
-  claim is_bounded(after.best.way.score, after.walls, course, menu, allowed)
+    and not before.to_beat(course).beats(after.to_beat(course))
+  claim is_bounded(after.to_beat(course), after.walls, course, menu, allowed)
 }
 
 spec fn count_among(menu: Menu, chosen: BitSet) -> Int {

@@ -35,6 +35,26 @@ test "an option that a later one makes needless is left out" {
   expect plan.settings.list() == [1]
 }
 
+// Each fork has an untested way, and one that needs its own option.
+fn forks(options: [Size]) -> Course {
+  var stages = List<Stage>()
+  for option in options {
+    at = stages.size
+    stages.push(Stage { is_tested: true, barriers: [], next: [at + 1, at + 2] })
+    stages.push(barred([option], [at + 3]))
+    stages.push(Stage { is_tested: false, barriers: [], next: [at + 3] })
+  }
+
+  Course(stages)
+}
+
+test "only the count of untested scenes is limited by patience" {
+  (course, menu) = (forks([0, 1, 1]), menu_of(2, [(0, 1)]))
+  expect run(course, menu, patience: 1).best.way.score == Score { stop: 9, unknowns: 1 }
+  expect run(course, menu, patience: 0).best.way.score == Score { stop: 9, unknowns: 3 }
+  expect run(forks([1, 1]), menu, patience: 0).best.way.score == Score { stop: 6, unknowns: 0 }
+}
+
 // Trying every combination would take 2^60 steps.
 test "a clash that can't be resolved is found behind sixty that can" {
   var stages = List<Stage>(), clashes = List<(Size, Size)>()

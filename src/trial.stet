@@ -15,7 +15,13 @@ pub type Trial {
 }
   claim @seen.supposed is none and gain.is_view(@seen.stages, @menu, @build, @player)
   claim gain.is_outlook(@today.best.way.score, @build, @player, none)
-  claim search.is_bounded(@today.best.way.score, @today.walls, @seen, @menu, @menu.suitable)
+  claim search.is_bounded(
+    @seen.ceiling(@today.best.way.score),
+    @today.walls,
+    @seen,
+    @menu,
+    @menu.suitable,
+  )
 
 pub fn Trial.new(build: Build, player: Player) -> Trial {
   claim identical(result.build, build) and identical(result.player, player)
@@ -148,7 +154,7 @@ fn Trial.gain_from(edit self, fix: Fix) -> Gain? {
   claim identical(self, old self) and result == gain.gain_of(@build, @player, fix)
 
   @seen.supposed = fix
-  best = search.run(@seen, @menu).best
+  best = search.run(@seen, @menu, patience: 0).best  // The route isn't shown.
   proof gain.best_score_is_outlook(best, @seen, @menu, @build, @player)
   @seen.supposed = none
 
