@@ -120,20 +120,41 @@ pub fn run(course: Course, menu: Menu, patience: Size = usual_patience) -> Searc
   var unaided_walls = BitSet()
   unaided = Plan { settings: BitSet(), way: course.best_way(BitSet(), edit unaided_walls) }
   var search = Search { best: unaided, walls: BitSet(), patience }
-  search.explore(course, menu, menu.suitable)
+  everything = bound_for(menu.suitable, course, edit search.walls)
+  search.explore(course, menu, everything)
   search
 }
 
-fn Search.explore(edit self, course: Course, menu: Menu, allowed: BitSet) {
-  proved require @best.works(course, menu) and is_within(allowed, menu.suitable)
-  claim @best.works(course, menu) and not (old self).to_beat(course).beats(@to_beat(course))
-  claim is_best(@to_beat(course), course, menu, allowed)
-  claim is_within(old @walls, @walls)
-    and is_bounded(@to_beat(course), @walls, course, menu, allowed)
-  claim terminates
-  decreases count_among(menu, allowed)
+// The best way with all of `allowed` on, which no compatible choice from them can beat.
+data Bound { allowed: BitSet, way: Way }
 
-  way = course.best_way(allowed, edit @walls)
+spec fn Bound.holds(self, walls: BitSet, course: Course) -> Bool {
+  course.is_route(@way.route, @allowed)
+    and course.is_score(@way.score, @way.route)
+    and not course.is_open(@way.score.stop, @allowed)
+    and course.is_unbeaten(@way.score, @allowed)
+    and course.has_walls(walls, @allowed)
+}
+
+fn bound_for(take allowed: BitSet, course: Course, edit walls: BitSet) -> Bound {
+  claim identical(result.allowed, old allowed) and result.holds(walls, course)
+  claim is_within(old walls, walls)
+
+  way = course.best_way(allowed, edit walls)
+  Bound { allowed, way }
+}
+
+fn Search.explore(edit self, course: Course, menu: Menu, bound: Bound) {
+  proved require @best.works(course, menu) and is_within(bound.allowed, menu.suitable)
+  proved require bound.holds(@walls, course)
+  claim @best.works(course, menu) and not (old self).to_beat(course).beats(@to_beat(course))
+  claim is_best(@to_beat(course), course, menu, bound.allowed)
+  claim is_within(old @walls, @walls)
+    and is_bounded(@to_beat(course), @walls, course, menu, bound.allowed)
+  claim terminates
+  decreases count_among(menu, bound.allowed)
+
+  Bound { allowed, way } = bound
   proof fewer_options_do_no_better(course, menu, way.score, allowed)
   if not way.score.beats(@to_beat(course)) { return }
 
@@ -150,12 +171,17 @@ fn Search.explore(edit self, course: Course, menu: Menu, allowed: BitSet) {
 
   @splits.increment(option)
   (without_rivals, without_option) = split(option, menu, allowed)
+  var first = bound_for(without_rivals, course, edit @walls)
+  var second = bound_for(without_option, course, edit @walls)
+
+  // The better side goes first, since there may be no patience left for the other.
+  if second.way.score.beats(first.way.score) { swap(edit first, edit second) }
 
   // allow(deep-input): each call has fewer options, and a build has a limited number.
-  @explore(course, menu, without_rivals)
+  @explore(course, menu, first)
   spec halfway = self
-  @explore(course, menu, without_option)
-  proof stays_bounded(halfway, self, course, menu, without_rivals)
+  @explore(course, menu, second)
+  proof stays_bounded(halfway, self, course, menu, first.allowed)
 }
 
 // How often a search has split on each option.

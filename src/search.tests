@@ -1,3 +1,4 @@
+import random
 import ./course { Barrier, Stage }
 
 fn barred(removed_by: [Size], next: [Size]) -> Stage {
@@ -53,6 +54,18 @@ test "only the count of untested scenes is limited by patience" {
   expect run(course, menu, patience: 1).best.way.score == Score { stop: 9, unknowns: 1 }
   expect run(course, menu, patience: 0).best.way.score == Score { stop: 9, unknowns: 3 }
   expect run(forks([1, 1]), menu, patience: 0).best.way.score == Score { stop: 6, unknowns: 0 }
+}
+
+test "unrelated pairs of rivals are each settled for the best, however many there are" (seed: u64) {
+  // In each pair, one option avoids two untested scenes, and the other avoids one.
+  var rng = random.new(seed), needed = List<Size>()
+  pairs: List<(Size, Size)> = List.filled_by(40, pair => (2 * pair, 2 * pair + 1))
+  for (a, b) in pairs {
+    needed += [a, b, if rng.below(2) == 0 { a } else { b }]
+  }
+
+  rng.shuffle(edit needed)
+  expect best_plan(forks(needed), menu_of(80, pairs)).way.score.unknowns == 40
 }
 
 // Trying every combination would take 2^60 steps.
