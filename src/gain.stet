@@ -207,6 +207,13 @@ pub proof fn part_helps_no_more(part: Fix, whole: Fix, build: Build, player: Pla
   }
 }
 
+// Each barrier that the fix leaves in the scene has an option that suits the player.
+pub spec fn could_open(fix: Fix, at: Size, stages: [Stage], menu: Menu) -> Bool {
+  at >= stages.size or every barrier in stages[at].barriers {
+    drops(fix, at, barrier.ability) or barrier.removed_by.has_any(menu.suitable)
+  }
+}
+
 // The fix drops no barrier at any of the walls.
 pub spec fn misses(fix: Fix, walls: BitSet, stages: [Stage]) -> Bool {
   every at, stage in stages {

@@ -69,6 +69,7 @@ pub fn Trial.helpful_fixes(edit self) -> Map<Fix, Gain> {
 // walls until it has single scenes, which are the only skips that it reports.
 fn Trial.add_scene_fixes(edit self, edit gains: Map<Fix, Gain>, walls: [Size]) {
   proved require @verdict() is not :can_finish and @are_true(gains)
+  proved require every at in walls { @today.walls.has(at) }
   proved require every j in 0..walls.size {
     every i in 0..j { walls[i] < walls[j] }
   }
@@ -111,7 +112,7 @@ fn Trial.add_scene_fixes(edit self, edit gains: Map<Fix, Gain>, walls: [Size]) {
 fn Trial.add_helpful(edit self, edit gains: Map<Fix, Gain>, fixes: [Fix]) {
   proved require @verdict() is not :can_finish
     and @are_true(gains)
-    and every fix in fixes { is_offered(fix) }
+    and every fix in fixes { is_offered(fix) and @is_worth_trying(fix) }
   claim identical(self, old self) and @are_true(gains) and keeps(old gains, gains)
   claim every fix in fixes { @is_settled(fix, gains) }
 
@@ -149,8 +150,15 @@ fn Trial.abilities_at(self, at: Size) -> List<Text> {
   @seen.stages[at].barriers.map(barrier => barrier.ability)
 }
 
+// A search is costly, so it's only made for a fix that could open one of the walls.
+spec fn Trial.is_worth_trying(self, fix: Fix) -> Bool {
+  any at: Size {
+    @today.walls.has(at) and gain.could_open(fix, at, @seen.stages, @menu)
+  }
+}
+
 fn Trial.gain_from(edit self, fix: Fix) -> Gain? {
-  proved require @verdict() is not :can_finish
+  proved require @verdict() is not :can_finish and @is_worth_trying(fix)
   claim identical(self, old self) and result == gain.gain_of(@build, @player, fix)
 
   @seen.supposed = fix
