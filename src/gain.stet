@@ -214,10 +214,10 @@ pub spec fn could_open(fix: Fix, at: Size, stages: [Stage], menu: Menu) -> Bool 
   }
 }
 
-// The fix drops no barrier at any of the walls.
-pub spec fn misses(fix: Fix, walls: BitSet, stages: [Stage]) -> Bool {
+// At each of the walls, the fix either drops no barrier, or leaves one that's there to stay.
+pub spec fn misses(fix: Fix, walls: BitSet, stages: [Stage], menu: Menu) -> Bool {
   every at, stage in stages {
-    if walls.has(at) {
+    if walls.has(at) and could_open(fix, at, stages, menu) {
       every barrier in stage.barriers { not drops(fix, at, barrier.ability) }
     }
   }
@@ -236,9 +236,9 @@ pub proof fn only_walls_matter(
   require is_view(seen.stages, menu, build, player) and seen.supposed is none
   require is_outlook(today, build, player, none)
   require search.is_bounded(seen.ceiling(today), walls, seen, menu, menu.suitable)
-  claim if misses(fix, walls, seen.stages) { gain_of(build, player, fix) is none }
+  claim if misses(fix, walls, seen.stages, menu) { gain_of(build, player, fix) is none }
 
-  if misses(fix, walls, seen.stages) {
+  if misses(fix, walls, seen.stages, menu) {
     same_unknowns(seen, menu, build, player)
     prove every settings: BitSet {
       every route: List<Size> {
@@ -274,7 +274,8 @@ proof fn bound_has_route(
   player: Player,
 ) {
   require is_view(seen.stages, menu, build, player) and seen.supposed is none
-  require is_playable(build, player, some(fix), settings, route) and misses(fix, walls, seen.stages)
+  require is_playable(build, player, some(fix), settings, route)
+    and misses(fix, walls, seen.stages, menu)
   require search.is_within(settings, bound) and seen.has_walls(walls, bound)
   claim seen.is_route(route, bound)
 
@@ -284,7 +285,8 @@ proof fn bound_has_route(
     bound_has_route(before, settings, bound, fix, walls, seen, menu, build, player)
     prove build.has_barriers(seen.stages[at], build.scenes[at], player)
 
-    // The fix changes nothing at a wall, so the settings alone got the player past it.
+    // The player got past it, so if it's a wall, the fix changed nothing, and the settings did it.
+    prove could_open(fix, at, seen.stages, menu)
     prove if walls.has(at) { seen.is_open(at, bound) }
 
     // And a scene that the bound gets to is either open or a wall.

@@ -101,7 +101,7 @@ fn Trial.add_scene_fixes(edit self, edit gains: Map<Fix, Gain>, walls: [Size]) {
   }
 
   gains[skip] = gained
-  @add_helpful(edit gains, @abilities_at(first).map(ability => Fix.drop_demand(first, ability)))
+  @add_helpful(edit gains, @enough_to_drop(first).map(ability => Fix.drop_demand(first, ability)))
   prove every fix: Fix {
     if scene_of(fix) == some(first) { @is_settled(fix, gains) }
   } by {
@@ -119,35 +119,51 @@ fn Trial.add_helpful(edit self, edit gains: Map<Fix, Gain>, fixes: [Fix]) {
   for fix in fixes { gains[fix] = @gain_from(fix) else continue }
 }
 
-// A fix for each ability that bars the player at any of these scenes.
+// A fix for each ability that it may be enough to drop at any of these scenes.
 fn Trial.drops_everywhere(self, walls: [Size]) -> List<Fix> {
-  claim every fix in result { fix is :drop_everywhere(_) }
+  proved require every at in walls { @today.walls.has(at) }
+  claim every fix in result { fix is :drop_everywhere(_) and @is_worth_trying(fix) }
   claim every at in walls {
     at < @seen.stages.size and every barrier in @seen.stages[at].barriers {
-      result.has(:drop_everywhere(barrier.ability))
+      if gain.could_open(:drop_everywhere(barrier.ability), at, @seen.stages, @menu) {
+        result.has(:drop_everywhere(barrier.ability))
+      }
     }
   }
 
   var fixes = Set<Fix>()
   for k, at in walls {
-    invariant every fix in fixes { fix is :drop_everywhere(_) }
+    invariant every fix in fixes { fix is :drop_everywhere(_) and @is_worth_trying(fix) }
     invariant every done in walls[..k] {
       done < @seen.stages.size and every barrier in @seen.stages[done].barriers {
-        fixes.has(:drop_everywhere(barrier.ability))
+        if gain.could_open(:drop_everywhere(barrier.ability), done, @seen.stages, @menu) {
+          fixes.has(:drop_everywhere(barrier.ability))
+        }
       }
     }
 
-    for barrier in @seen.stages[at].barriers { fixes.add(:drop_everywhere(barrier.ability)) }
+    for ability in @enough_to_drop(at) { fixes.add(:drop_everywhere(ability)) }
   }
 
   fixes.keys()
 }
 
-fn Trial.abilities_at(self, at: Size) -> List<Text> {
-  claim at < @seen.stages.size
-    and every barrier in @seen.stages[at].barriers { result.has(barrier.ability) }
+// Returns each of the scene's barriers without which all the others have a suitable option.
+fn Trial.enough_to_drop(self, at: Size) -> List<Text> {
+  claim every ability in result {
+    gain.could_open(:drop_everywhere(ability), at, @seen.stages, @menu)
+  }
 
-  @seen.stages[at].barriers.map(barrier => barrier.ability)
+  claim at < @seen.stages.size and every barrier in @seen.stages[at].barriers {
+    if gain.could_open(:drop_everywhere(barrier.ability), at, @seen.stages, @menu) {
+      result.has(barrier.ability)
+    }
+  }
+
+  barriers = @seen.stages[at].barriers
+  stuck = barriers.filter(barrier => not barrier.removed_by.has_any(@menu.suitable))
+  abilities = barriers.map(barrier => barrier.ability)
+  abilities.filter(ability => stuck.all(barrier => barrier.ability == ability))
 }
 
 // A search is costly, so it's only made for a fix that could open one of the walls.
