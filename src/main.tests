@@ -66,6 +66,19 @@ test "only staff hand out tokens, and a new token ends the last one" {
   })
 }
 
+test "the admin has no token but ADMIN_TOKEN" {
+  with_server(() => {
+    ann = add_user("ann").client
+    expect admin().post("/accounts/1/token", "").status() == 409
+    expect post_game(admin()).status() == 201
+
+    // Nor does one work that's already stored for the admin's account.
+    _ = test_db.rows("delete from account where id = 1 returning id")
+    _ = test_db.rows("update account set id = 1 where id = 2 returning id")
+    expect post_game(ann).status() == 401
+  })
+}
+
 test "a retry doesn't add a game twice, even if a reply is lost" {
   with_server(() => {
     ann = add_user("ann").client.with_header("idempotency-key", "k")
