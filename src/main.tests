@@ -29,8 +29,8 @@ fn admin() -> TestClient { with_token("admin", admin_token) }
 
 data User { id: Int, client: TestClient }
 
-fn add_user(name: Str) -> User {
-  body = json.object().text("name", name).text("role", "member").finish()
+fn add_user(name: Str, role: Str = "member") -> User {
+  body = json.object().text("name", name).text("role", role).finish()
   id = admin().post("/accounts", body).int_at("id")
   User { id, client: with_token(name, admin().post("/accounts/{id}/token", "").text_at("token")) }
 }
@@ -76,6 +76,34 @@ test "the admin has no token but ADMIN_TOKEN" {
     _ = test_db.rows("delete from account where id = 1 returning id")
     _ = test_db.rows("update account set id = 1 where id = 2 returning id")
     expect post_game(ann).status() == 401
+  })
+}
+
+type TokenHolder = admin | staff | member
+
+test "whoever asks for whose token, only one works for each account" (
+  requests: [(TokenHolder, TokenHolder); 4],
+) {
+  with_server(() => {
+    staff = add_user("sam", "staff")
+    var users = [User { id: 1, client: admin() }, staff, add_user("ann")]
+    for holder in TokenHolder.all { _ = add_game(users[Int(holder)].client, holder.name) }
+
+    for (asker, holder) in requests {
+      before = copy users[Int(holder)]
+      reply = users[Int(asker)].client.post("/accounts/{before.id}/token", "")
+      if reply.status() == 201 {
+        expect asker is not :member and before.client.get("/games").status() == 401
+        users[Int(holder)].client = with_token(holder.name, reply.text_at("token"))
+      } else {
+        expect reply.status() == if asker is :member { 403 } else { 409 }
+        expect asker is :member or holder is :admin
+      }
+
+      for each in TokenHolder.all {
+        expect users[Int(each)].client.get("/games").text_at("items.0.title") == each.name
+      }
+    }
   })
 }
 
