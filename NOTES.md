@@ -31,6 +31,7 @@
 - Fixes are judged one at a time. They rank by `would_finish`, then `would_be_unknown`, then `would_get_further`. Of equals, `drop_demand` comes before `skip_scene` and that before `drop_everywhere`, and then they go by the scene's place in the build and the ability's name.
 - `on_routes` counts the profiles whose check has that scene on its route. The report's untested scenes go by that count, highest first, and then in the build's order with optional chapters last.
 - The abilities sent to `check` aren't saved.
+- A new token ends the account's last one. The admin's only token is ADMIN_TOKEN, so asking for another gets 409.
 - A producer can't change or remove their own seat, so a game always has one. Deleting a game or a build deletes all that was recorded about it.
 - A game has at most 200 abilities and 500 profiles. A build has at most 1,000 scenes and 200 options, and a scene at most 30 demands and 50 links.
 - A search that takes over 30 s gets 504, and never a guess. That takes a dense web of exclusions, such as 14 actions that compete for 13 buttons. Finding a blocked player's barriers counts toward that time, so such a web can end a check even where some other demand plainly blocks them.

@@ -73,8 +73,11 @@ test "the admin has no token but ADMIN_TOKEN" {
     expect post_game(admin()).status() == 201
 
     // Nor does one work that's already stored for the admin's account.
-    _ = test_db.rows("delete from account where id = 1 returning id")
-    _ = test_db.rows("update account set id = 1 where id = 2 returning id")
+    with Db = test_db.of_scene() {
+      expect db.execute("delete from account where id = 1") == 1
+      expect db.execute("update account set id = 1 where id = 2") == 1
+    }
+
     expect post_game(ann).status() == 401
   })
 }
