@@ -16,7 +16,7 @@
 - Demands, options and profiles may only name the game's abilities. An ability can be reworded, but not deleted.
 - A build needs a required chapter. Its scenes' names are unique, and each scene but a chapter's first needs a link to it.
 - A build's layout never changes. Sending the same one again does nothing, and another gets 409.
-- A new build starts with no tests and no options. Each value in one build's list of options can be sent as it is to another.
+- A new build starts with no tests and no options. To copy another build's options, first send each as `{"replaces": [], "introduces": {}}`, so that exclusions can name it, and then as it's listed.
 - A scene has one test record in a build, and the latest replaces the last. A record has to give `demands`, and an option `introduces`, even if they're empty.
 - An exclusion counts both ways, and may only name an option that's already recorded. An option can't be deleted while another names it.
 - One option never makes up for the demand that another introduces. A player who can't read is never given captions, even beside an option that replaces reading.

@@ -318,6 +318,37 @@ test "an option may only name what exists, and has to say what it introduces" {
   })
 }
 
+test "options that name each other are copied to a new build in two passes" {
+  with_server(() => {
+    ann = add_user("ann").client
+    (game, build) = add_lighthouse(ann)
+    next = "{game}/builds/1.1"
+    for (name, design) in [
+      ("captions", captions),
+      ("zoom", zoom),
+      ("captions", captions.replace("[]", `["zoom"]`)),
+    ] {
+      expect ann.put("{build}/options/{name}", design).status() == 204
+    }
+
+    (listed, names) = (ann.get("{build}/options"), ["captions", "zoom"])
+    expect ann.put(next, lighthouse).status() == 204
+    for name in names {
+      expect ann.put("{next}/options/{name}", listed.json_at(name)).text_at("field") == "excludes"
+    }
+
+    for name in names {
+      expect ann.put("{next}/options/{name}", `{"replaces":[],"introduces":{}}`).status() == 204
+    }
+
+    for name in names {
+      expect ann.put("{next}/options/{name}", listed.json_at(name)).status() == 204
+    }
+
+    expect ann.get("{next}/options").body == listed.body
+  })
+}
+
 test "an option isn't deleted while another is being made to exclude it" {
   with_server(() => {
     ann = add_user("ann").client
