@@ -1,5 +1,11 @@
 # Notes
 
+## Open questions about the spec
+- **May staff act as any account?** Today they can give themselves any account's token but the admin's, and so read its games and its players' profiles. Its owner is signed out by that, and isn't told why. The alternative is that staff only hand out an account's first token, and then a lost one couldn't be replaced.
+- **Is part of an answer better than a 504?** Today a check gets 504 if its barriers take too long, even where the blocking scene is known at once. One slow profile or fix also costs the whole report. The alternative is to answer with those parts marked as not worked out, which needs new fields and exceptions to rules 6 and 8.
+- **Must a route have the very fewest untested scenes?** Taken as no, since finding it can cost the player their answer. With many rival options, it may have a few more than it needs.
+- **Are all accounts trusted not to fill the database?** Taken as yes. Nothing limits an account's games or a game's builds. A tester or a designer can also use up a game's 200 abilities for good.
+
 ## Rules that must always hold
 1. I'm never given an option that demands something I can't do.
 2. I'm never given two options that can't be on together.
@@ -34,4 +40,7 @@
 - A new token ends the account's last one. The admin's only token is ADMIN_TOKEN, so asking for another gets 409.
 - A producer can't change or remove their own seat, so a game always has one. Deleting a game or a build deletes all that was recorded about it.
 - A game has at most 200 abilities and 500 profiles. A build has at most 1,000 scenes and 200 options, and a scene at most 30 demands and 50 links.
-- A search that takes over 30 s gets 504, and never a guess. That takes a dense web of exclusions, such as 14 actions that compete for 13 buttons. Finding a blocked player's barriers counts toward that time, so such a web can end a check even where some other demand plainly blocks them.
+- A check or a report that takes over 30 s gets 504, and never a guess. Finding a blocked player's barriers, and trying each fix, count toward that time. It's known to happen with:
+  - a dense web of exclusions, such as 11 actions in one scene that compete for 10 buttons, even if another demand plainly blocks the player
+  - some 25 ways through one chapter, each of which is shut only by its own pair of rival options
+  - a report on 500 profiles and a long, demanding game, if each profile has hundreds of fixes that would help it

@@ -43,7 +43,7 @@ Then describe a game, and ask about a player:
 
 ## Routes
 
-Every request carries a bearer token. Staff, such as the holder of ADMIN_TOKEN, add an account by `POST /accounts` with `{"name", "role": "member" or "staff"}`, and get its token by `POST /accounts/:id/token`. Any account may `POST /games`, which makes it that game's producer, and `GET /games` lists its games.
+Every request carries a bearer token. Staff, such as the holder of ADMIN_TOKEN, add an account by `POST /accounts` with `{"name", "role": "member" or "staff"}`, and get its token by `POST /accounts/:id/token`. That works on any account but the admin's, so staff have to be trusted with every game. Any account may `POST /games`, which makes it that game's producer, and `GET /games` lists its games.
 
 A game's members are viewers, testers, designers or producers. A producer may use every route.
 
@@ -63,7 +63,7 @@ Games, members and builds come in pages of 100. Pass a page's `next` as `?after=
 
 ## What's proved, and what's tested
 
-The proofs cover every player and every build, from a build's records to the answer about it. They stop at the database on one side and at writing the JSON on the other. They say that an answer is right if one is given, and not that it comes in time.
+The proofs cover every player and every build, from a build's records to the answer about it. They stop at the database on one side and at writing the JSON on the other. They say that an answer is right if one is given, and not that it comes in time. NOTES.md lists the games that are known to take too long.
 
 **Proved of a layout** (src/layout.stet):
 
@@ -99,6 +99,7 @@ The proofs cover every player and every build, from a build's records to the ans
 **Only tested,** through the server:
 
 - Keeping games apart, and what each role may see and change. One test finds the routes by itself, so it covers new ones, but it leaves out the two under `/accounts`. Two others compare whole replies before and after a profile or another game is added, on the routes that they list.
-- Who may add accounts and hand out tokens, simultaneous writes, the limits, and the time that the largest games take.
+- Who may add accounts and hand out tokens, and that only one token works for each account.
+- Simultaneous writes, the limits, and the time that large, tangled and half-tested games take.
 
 **Checked at run time:** before each search, that the links which were read back all lead onward.
