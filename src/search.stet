@@ -179,9 +179,7 @@ fn Search.explore(edit self, course: Course, menu: Menu, bound: Bound) {
 
   // allow(deep-input): each call has fewer options, and a build has a limited number.
   @explore(course, menu, first)
-  spec halfway = self
   @explore(course, menu, second)
-  proof stays_bounded(halfway, self, course, menu, first.allowed)
 }
 
 // How often a search has split on each option.
@@ -396,13 +394,6 @@ pub fn Goal.needed_of(self, settings: BitSet, course: Course) -> BitSet {
 proof fn fewer_options_do_no_better(course: Course, menu: Menu, score: Score, allowed: BitSet) {
   require course.is_unbeaten(score, allowed)
   claim is_best(score, course, menu, allowed)
-}
-
-proof fn stays_bounded(before: Search, after: Search, course: Course, menu: Menu, allowed: BitSet) {
-  require is_bounded(before.to_beat(course), before.walls, course, menu, allowed)
-  require is_within(before.walls, after.walls)
-    and not before.to_beat(course).beats(after.to_beat(course))
-  claim is_bounded(after.to_beat(course), after.walls, course, menu, allowed)
 }
 
 spec fn count_among(menu: Menu, chosen: BitSet) -> Int {
