@@ -1,10 +1,7 @@
 # Notes
 
 ## Open questions about the spec
-- **May staff act as any account?** Today they can give themselves any account's token but the admin's, and so read its games and its players' profiles. Its owner is signed out by that, and isn't told why. The alternative is that staff only hand out an account's first token, and then a lost one couldn't be replaced.
-- **Is part of an answer better than a 504?** Today a check gets 504 if its barriers take too long, even where the blocking scene is known at once. One slow profile or fix also costs the whole report. The alternative is to answer with those parts marked as not worked out, which needs new fields and exceptions to rules 6 and 8.
-- **Must a route have the very fewest untested scenes?** Taken as no, since finding it can cost the player their answer. With many rival options, it may have a few more than it needs.
-- **Are all accounts trusted not to fill the database?** Taken as yes. Nothing limits an account's games or a game's builds. A tester or a designer can also use up a game's 200 abilities for good.
+None.
 
 ## Rules that must always hold
 1. I'm never given an option that demands something I can't do.
@@ -16,6 +13,10 @@
 7. Only a game's members see its builds and its players' profiles, and each changes only what their role allows.
 8. If the listed barriers were all dropped from the scene, I'd get past it. If any one of them stayed, I wouldn't.
 9. Each option under a barrier has at least one reason that it can't be used, and every reason is true.
+10. With everything on my work list dropped, nothing known would stop me. Unless it's marked as cut short, no shorter list would do.
+11. Each step of a roadmap is credited with exactly the profiles whose verdict it changes, given the steps before it.
+12. Neither a work list nor a roadmap counts an untested scene as passable, or shows a saved profile to anyone but that game's producers.
+13. Unless my answer is marked as cut short, no route that gets as far has fewer untested scenes. Being cut short never excuses a wrong verdict or credit.
 
 ## Other rules
 - Names of builds, chapters, scenes, abilities, options and profiles are 1 to 64 of `a-z 0-9 . _ -`, and begin with a letter or a digit. A path with any other name gets 404.
@@ -29,18 +30,24 @@
 - One set of settings has to last the whole game.
 - A player lacks any ability that their profile doesn't mention.
 - The first blocking scene is the one that ends the furthest route, over all compatible settings. "Furthest" goes by the order in which the build lists its scenes.
-- An option is only recommended if the route needs it. Of the routes that get furthest, the one given has the fewest untested scenes that the search finds in 500 choices between rival options. That's the fewest there are if at most nine options have rivals. The verdict and the blocking scene never depend on that limit.
+- An option is only recommended if the route needs it.
+- The search for the fewest untested scenes, and the one for the shortest work list, each stop after 500 choices between rival options. An answer that rests on one which got that far has `"cut_short": true`, even if it happens to be the best. Otherwise the field is absent, as it always is where at most nine options have rivals.
+- A report is cut short if any profile's check is. A work list is if its own search or its `after` is. A roadmap is if a work list that it had to compare is, and it leaves out those that couldn't be the shortest.
+- A work list never has an untested scene, a scene of an optional chapter or a demand that an option introduces. Of equally short lists, it's one that leaves the fewest untested scenes on the route, and the same records always give the same one.
+- Even if a work list is cut short, it's empty for a player who isn't blocked, and each entry is on the route of `after` and isn't replaced there by its settings.
+- Each step of a roadmap is for the blocked profile whose work list is then shortest, and the first by name among equals. There are 1 to 20 steps, 10 by default, or fewer once nobody is blocked.
 - A player is `blocked` by a known barrier even if an untested scene comes before it.
 - Optional chapters never affect a verdict, but their untested scenes are listed as unknown.
 - A fix helps a profile if it lets them finish, or moves their first blocking scene later.
 - A fix only takes known demands away. Skipping an untested scene is never offered, and the scene stays unknown.
 - Fixes are judged one at a time. They rank by `would_finish`, then `would_be_unknown`, then `would_get_further`. Of equals, `drop_demand` comes before `skip_scene` and that before `drop_everywhere`, and then they go by the scene's place in the build and the ability's name.
 - `on_routes` counts the profiles whose check has that scene on its route. The report's untested scenes go by that count, highest first, and then in the build's order with optional chapters last.
-- The abilities sent to `check` aren't saved.
+- The abilities sent to `check` or `work` aren't saved, and a work list or a roadmap changes no record.
+- Staff are trusted with every game, since they can give themselves any account's token but the admin's.
 - A new token ends the account's last one. The admin's only token is ADMIN_TOKEN, so asking for another gets 409.
 - A producer can't change or remove their own seat, so a game always has one. Deleting a game or a build deletes all that was recorded about it.
-- A game has at most 200 abilities and 500 profiles. A build has at most 1,000 scenes and 200 options, and a scene at most 30 demands and 50 links.
-- A check or a report that takes over 30 s gets 504, and never a guess. Finding a blocked player's barriers, and trying each fix, count toward that time. It's known to happen with:
+- A game has at most 200 abilities and 500 profiles. A build has at most 1,000 scenes and 200 options, and a scene at most 30 demands and 50 links. Nothing limits an account's games or a game's builds.
+- A check, work list, report or roadmap that takes over 30 s gets 504, and never a guess or part of an answer. Finding a blocked player's barriers, and trying each fix, count toward that time. Ten steps for 500 profiles and 1,000 scenes with no rival options have to come within it. A 504 is known to happen with:
   - a dense web of exclusions, such as 11 actions in one scene that compete for 10 buttons, even if another demand plainly blocks the player
   - some 25 ways through one chapter, each of which is shut only by its own pair of rival options
   - a report on 500 profiles and a long, demanding game, if each profile has hundreds of fixes that would help it
