@@ -11,8 +11,14 @@ import ./search { Plan }
 pub type Verdict = can_finish | unknown | blocked
 pub Verdict is Json
 
-// The route ends with the scene that blocks the player, or else with the end of the game.
-pub data Advice { verdict: Verdict, settings: BitSet, route: List<Size> }
+// The route ends with the scene that blocks the player, or else with the end of the game. If the
+// search was cut short, another route that gets as far may have fewer untested scenes.
+pub data Advice {
+  verdict: Verdict,
+  settings: BitSet,
+  route: List<Size>,
+  is_cut_short: Bool = false,
+}
 
 pub fn advise(build: Build, player: Player) -> Advice {
   claim build.is_safe(result.settings, player)
@@ -42,8 +48,9 @@ pub fn advise(build: Build, player: Player) -> Advice {
     build.course_for(player),
   )
 
-  seen = build.course_for(player)
-  Plan { settings, way } = search.best_plan(seen, build.menu_for(player))
+  (seen, menu) = (build.course_for(player), build.menu_for(player))
+  found = search.run(seen, menu)
+  Plan { settings, way } = search.without_spare_options(found.best, seen, menu)
   prove every other: BitSet {
     every route: List<Size> {
       has_no_known_barrier(build, player, other, route) == seen.is_route(route, other)
@@ -58,7 +65,17 @@ pub fn advise(build: Build, player: Player) -> Advice {
     finishing_is_certain(build, player, seen, other, route)
   }
 
-  Advice { verdict: verdict_of(way.score, seen), settings, route: way.route }
+  Advice {
+    verdict: verdict_of(way.score, seen),
+    settings,
+    route: way.route,
+    is_cut_short: found.is_cut_short(),
+  }
+}
+
+// An answer's `cut_short` is either true or left out.
+pub fn mark(is_cut_short: Bool) -> Bool? {
+  if is_cut_short { true } else { none }
 }
 
 pub fn verdict_of(score: Score, seen: Course) -> Verdict {

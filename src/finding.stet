@@ -13,6 +13,7 @@ pub data Finding is Json {
   route: List<Step>,
   first_blocking_scene: Block?,
   unknown_scenes: List<Text>,
+  cut_short: Bool?,
 }
 
 pub data Step { chapter: Text, scene: Text, status: Status }
@@ -64,6 +65,7 @@ pub fn find(build: Build, player: Player) -> Finding {
     route,
     first_blocking_scene: blocking.map(_ => explain(stop, build, player, given.settings)),
     unknown_scenes: build.scenes.filter(scene => scene.demands is none).map(scene => scene.name),
+    cut_short: advice.mark(given.is_cut_short),
   }
 
   prove if given.verdict is :can_finish { shows_finish(found, given, build, player) }

@@ -120,6 +120,7 @@ test "a finding agrees with trying every choice of options on every route" (seed
   blocked_at = found.first_blocking_scene.map(block => block.scene)
   expect Outcome { verdict: found.verdict.name, blocked_at } == world.outcome(abilities)
   expect blocked_at is none or not barriers(found).is_empty()
+  expect found.cut_short is none
 
   // The route can be played with the settings, and with none of them left out.
   settings = world.options.filter(each => found.settings.has(each.name))
@@ -226,4 +227,5 @@ test "a player is answered when each of many chapters has rival options and an u
   finding = find(build(scenes, options), player([]))
   expect finding.verdict == :unknown and finding.settings.is_empty()
   expect finding.route.count(step => step.status is :unknown) == 40
+  expect finding.cut_short == some(true)
 }

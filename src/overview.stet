@@ -12,6 +12,7 @@ pub data Overview is Json {
   profiles: List<Standing>,
   fixes: List<RankedFix>,
   unknown_scenes: List<Untested>,
+  cut_short: Bool?,
 }
 
 pub data Standing { profile: Text, verdict: Verdict, first_blocking_scene: Text? }
@@ -58,7 +59,7 @@ pub fn overview(build: Build, players: Map<Text, Player>, max_fixes: Size) -> Ov
 
   names = players.keys()
   var profiles = List<Standing>(), helped = Map<Fix, Helped>()
-  var on_routes = List.filled(build.scenes.size + 1, 0)
+  var on_routes = List.filled(build.scenes.size + 1, 0), is_cut_short = false
   for number, name in names {
     invariant profiles.size == number and every done in 0..number {
       profiles[done].profile == names[done]
@@ -72,6 +73,7 @@ pub fn overview(build: Build, players: Map<Text, Player>, max_fixes: Size) -> Ov
     first_blocking_scene = build.scenes.get(route[route.size - 1]).map(scene => scene.name)
     profiles.push(Standing { profile: name, verdict: today.verdict(), first_blocking_scene })
     for at in route { on_routes[at] += 1 }
+    if today.is_cut_short() { is_cut_short = true }
 
     credit(edit helped, number, today.helpful_fixes())
   }
@@ -87,6 +89,7 @@ pub fn overview(build: Build, players: Map<Text, Player>, max_fixes: Size) -> Ov
     profiles,
     fixes: best_fixes(helped, max_fixes, build, players),
     unknown_scenes: unknown_scenes.sorted_by(untested => -untested.on_routes),
+    cut_short: advice.mark(is_cut_short),
   }
 }
 

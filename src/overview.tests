@@ -113,7 +113,7 @@ test "the report agrees with making every fix and trying everything again" (seed
   (world, players) = (model.some_world(edit rng), some_players(edit rng))
   joined = Build(layout.join(layout.place(world.chapters), world.tested), world.options)
   report = overview(joined, players, 1_000)
-  expect report.profiles.map(each => each.profile) == players.keys()
+  expect report.profiles.map(each => each.profile) == players.keys() and report.cut_short is none
   for standing in report.profiles {
     expect Outcome { verdict: standing.verdict.name, blocked_at: standing.first_blocking_scene }
       == world.outcome(players[standing.profile].abilities)
@@ -172,10 +172,23 @@ test "no number of untested ways keeps a player or a producer from a plain answe
   expect found.verdict == if is_blocked { Verdict.blocked } else { Verdict.unknown }
 
   report = overview(joined, Map.of_pairs([("pat", player([]))]), 1)
-  expect report.profiles[0].verdict == found.verdict
+  expect report.profiles[0].verdict == found.verdict and report.cut_short == found.cut_short
   if is_blocked {
     expect report.fixes[0].scene == some("boss")
   } else {
     expect report.fixes.is_empty()
   }
+}
+
+test "a report is cut short if any one profile's check is" {
+  var rng = random.new(1)
+  world = model.some_half_tested_game(edit rng)
+  joined = Build(layout.join(layout.place(world.chapters), world.tested), world.options)
+  able = Player { abilities: Map.of(world.options, each => (each.name, 1)) }
+  expect overview(joined, Map.of_pairs([("ann", able)]), 0).cut_short is none
+  expect overview(
+    joined,
+    Map.of_pairs([("ann", able), ("bo", player([])), ("cy", able)]),
+    0,
+  ).cut_short == some(true)
 }

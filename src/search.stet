@@ -64,14 +64,6 @@ pub spec fn is_best(score: Score, course: Course, menu: Menu, allowed: BitSet) -
   }
 }
 
-pub fn best_plan(course: Course, menu: Menu) -> Plan {
-  claim result.works(course, menu)
-  claim is_best(course.ceiling(result.way.score), course, menu, menu.suitable)
-  claim result.way == run(course, menu).best.way
-
-  without_spare_options(run(course, menu).best, course, menu)
-}
-
 // `walls` has each scene that the search ran into. Removing barriers from other scenes alone can't
 // change the verdict or the stop, since it would change none of the bounds that it stopped at.
 // `patience` is how many more splits it may make that could only lead to fewer untested scenes.
@@ -81,6 +73,9 @@ pub type Search {
   pub readonly patience: Size,
   splits: Splits = Map(),
 }
+
+// If so, another route that gets as far may have fewer untested scenes.
+pub fn Search.is_cut_short(self) -> Bool { @patience == 0 }
 
 // The score that a route has to beat to be worth searching for.
 fn Search.to_beat(self, course: Course) -> Score {
@@ -107,7 +102,8 @@ pub spec fn is_bounded(
   }
 }
 
-// A report may spend this on each of 500 profiles.
+// A report may spend this on each of 500 profiles. Each side of a split has at least one option
+// fewer, and it takes two to clash, so nine options with rivals can't need more than 255 splits.
 const usual_patience = 500
 
 pub fn run(course: Course, menu: Menu, patience: Size = usual_patience) -> Search {
@@ -239,7 +235,7 @@ fn pick(options: BitSet, settings: BitSet, menu: Menu, allowed: BitSet) -> Size 
 }
 
 // An option that was picked for one barrier may have been made needless by a later one.
-fn without_spare_options(plan: Plan, course: Course, menu: Menu) -> Plan {
+pub fn without_spare_options(plan: Plan, course: Course, menu: Menu) -> Plan {
   proved require plan.works(course, menu)
   claim result.works(course, menu) and result.way == plan.way
 

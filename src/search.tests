@@ -16,6 +16,10 @@ fn menu_of(options: Size, clashes: [(Size, Size)]) -> Menu {
   Menu { suitable: BitSet().complement(options), rivals }
 }
 
+fn best_plan(course: Course, menu: Menu) -> Plan {
+  without_spare_options(run(course, menu).best, course, menu)
+}
+
 test "an early choice is undone for the sake of a later scene" {
   plan = best_plan(Course([barred([0, 1], [1]), barred([2], [2])]), menu_of(3, [(0, 2)]))
   expect plan.settings.list() == [1, 2] and plan.way.route == [0, 1, 2]
@@ -100,4 +104,17 @@ test "a goal doesn't need an option that another route does without" {
   course = Course([barred([0], [1, 2]), barred([1], [3]), barred([0], [3]), barred([], [4])])
   goal = Goal { at: 3, needs: [BitSet.of([2])] }
   expect goal.needed_of(BitSet.of([0, 1, 2]), course).list() == [0, 2]
+}
+
+test "a search among nine options with rivals is never cut short" (seed: u64) {
+  var rng = random.new(seed), clashes = List<(Size, Size)>()
+  odds = 1 + rng.below(5)
+  for b in 0..9 {
+    for a in 0..b {
+      if rng.below(odds) == 0 { clashes.push((a, b)) }
+    }
+  }
+
+  needed: List<Size> = List.filled_by(60, _ => rng.below(20))
+  expect not run(forks(needed), menu_of(20, clashes)).is_cut_short()
 }

@@ -37,6 +37,7 @@ pub fn Trial.new(build: Build, player: Player) -> Trial {
 
 pub fn Trial.route(self) -> [Size] { @today.best.way.route }
 pub fn Trial.verdict(self) -> Verdict { advice.verdict_of(@today.best.way.score, @seen) }
+pub fn Trial.is_cut_short(self) -> Bool { @today.is_cut_short() }
 
 // A skip of several scenes is only tried to rule out the fixes within it.
 pub spec fn is_offered(fix: Fix) -> Bool {
