@@ -128,6 +128,37 @@ spec fn are_challenges(challenges: [Challenge], scene: Scene, options: [Option])
   }
 }
 
+// ## Dropping demands
+
+// One demand in one scene, which is known by its position.
+pub data Demand { at: Size, ability: Text }
+
+// Returns the build as it would be if its scenes no longer made these demands.
+pub fn Build.without(self, dropped: [Demand]) -> Build {
+  var scenes = copy @scenes
+  for demand in dropped {
+    if edit scenes[demand.at].demands is some(demands) {
+      demands.retain((ability, _) => ability != demand.ability)
+    }
+  }
+
+  Build(scenes, copy @options)
+}
+
+fn Challenge.stops(self, player: Player, settings: BitSet) -> Bool {
+  not @barrier.removed_by.has_any(settings) and not player.meets(@barrier.ability, @level)
+}
+
+// The scene's demands that the player doesn't meet, and the settings don't replace.
+pub fn Build.barriers_left(self, at: Size, player: Player, settings: BitSet) -> List<Barrier> {
+  @challenges[at].filter(each => each.stops(player, settings)).map(each => each.barrier)
+}
+
+// Counts them without making the list, which would take most of a roadmap's time.
+pub fn Build.count_left(self, at: Size, player: Player, settings: BitSet) -> Size {
+  @challenges[at].count(each => each.stops(player, settings))
+}
+
 // ## The rules, in the game's own terms
 
 // Every option is one of this build's and suits the player, and no two exclude each other.

@@ -38,3 +38,11 @@ test "an exclusion counts both ways" {
   menu = Build([noisy("bell", 1)], [captions(), clean]).menu_for(player([]))
   expect menu.clashes(0, BitSet.of([1])) and menu.clashes(1, BitSet.of([0]))
 }
+
+test "a demand is dropped from its own scene alone, and an untested scene stays untested" {
+  build =
+    Build([noisy("bell", 1), noisy("horn", 2), Scene { ..noisy("cave", 3), demands: none }], [])
+  eased =
+    build.without([Demand { at: 1, ability: "hearing" }, Demand { at: 2, ability: "hearing" }])
+  expect eased.scenes.map(scene => scene.demands?.size) == [some(1), some(0), none]
+}
