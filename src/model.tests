@@ -1,7 +1,7 @@
 // A slow, plain version of the spec, which tries every choice of options on every route. It works
 // on chapters as a designer sends them, and calls none of the code that it checks.
 import random
-import ./game { Levels, Option }
+import ./game { Build, Levels, Option }
 import ./layout { Chapter, SceneOutline }
 import ./names { Name }
 
@@ -104,7 +104,9 @@ pub fn World.best_routes(self, abilities: Levels) -> List<List<Text>> {
   routes.filter(route => some(@untested_in(route)) == fewest)
 }
 
-fn World.untested_in(self, route: [Text]) -> Size { route.count(scene => not @tested.has(scene)) }
+pub fn World.untested_in(self, route: [Text]) -> Size {
+  route.count(scene => not @tested.has(scene))
+}
 
 // ## Barriers
 
@@ -147,7 +149,46 @@ pub fn World.passes_without(self, abilities: Levels, scene: Str, dropped: [Text]
   })
 }
 
+// ## Work lists
+
+// Each of the demands is a scene's name and an ability.
+pub fn World.without(self, dropped: [(Text, Text)]) -> World {
+  var eased = copy self
+  for (scene, ability) in dropped { _ = eased.tested[scene].swap_remove(ability) }
+
+  eased
+}
+
+// The demands of these scenes that would stop the player, in order.
+pub fn World.in_the_way(
+  self,
+  scenes: [Text],
+  abilities: Levels,
+  settings: [Option],
+) -> List<(Text, Text)> {
+  scenes.flat_map(scene => {
+    lacking = unmet(@tested.get(scene) else Levels(), abilities)
+    left = lacking.filter(ability => replacing(settings, scene, ability).is_empty())
+    left.map(ability => (scene, ability))
+  })
+}
+
+// The length of a shortest work list, and the fewest untested scenes that such a list leaves.
+pub fn World.least_work(self, abilities: Levels) -> (Size, Size) {
+  routes = @playthroughs()
+  all = @usable_settings(abilities).flat_map(settings => {
+    routes.map(route => (@in_the_way(route, abilities, settings).size, @untested_in(route)))
+  })
+
+  all.sorted()[0]
+}
+
 // ## Random worlds
+
+// The world as the code under test takes it.
+pub fn World.joined(self) -> Build {
+  Build(layout.join(layout.place(@chapters), @tested), @options)
+}
 
 // Names each ability with a chance of one in `odds`.
 pub fn some_levels(edit rng: random.Rng, odds: Int) -> Levels {
@@ -233,6 +274,34 @@ pub fn some_boss_fight(edit rng: random.Rng) -> World {
       introduces: some_levels(edit rng, 12),
       excludes: some_of(edit rng, world.options.map(option => option.name)),
       only_in: if rng.below(2) == 0 { some_of(edit rng, scenes) } else { none },
+    })
+  }
+
+  world
+}
+
+// Three demanding chapters, and up to nine rival options that each replace one ability.
+pub fn some_tangle(edit rng: random.Rng) -> World {
+  var world = World { chapters: [], tested: Map(), options: [] }, scenes = List<Text>()
+  for number in 0..3 {
+    chapter = some_chapter(edit rng, number, true)
+    for scene in chapter.scenes {
+      scenes.push(scene.name)
+      if rng.below(5) > 0 {
+        world.tested[scene.name] = some_levels(edit rng, 1 + rng.below(2))
+      }
+    }
+
+    world.chapters.push(chapter)
+  }
+
+  for number in 0..2 + rng.below(8) {
+    world.options.push(Option {
+      name: "o{number}",
+      replaces: Set.of([ability_names[rng.below(ability_names.size)]]),
+      introduces: some_levels(edit rng, 12),
+      excludes: some_of(edit rng, world.options.map(option => option.name)),
+      only_in: if rng.below(4) > 0 { some_of(edit rng, scenes) } else { none },
     })
   }
 

@@ -33,3 +33,15 @@ pub fn build(take scenes: List<Scene>, options: [Option] = []) -> Build {
 
   Build(scenes, copy options)
 }
+
+// Each scene demands two abilities of its own, whose options exclude each other.
+pub fn rival_pairs(count: Size) -> Build {
+  var scenes = List<Scene>(), options = List<Option>()
+  for number in 0..count {
+    (left, right) = ("left{number}", "right{number}")
+    scenes.push(scene("s{number}", [(left, 1), (right, 1)]))
+    options += [option(left, left), option(right, right, excludes: [left])]
+  }
+
+  build(scenes, options)
+}

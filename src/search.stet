@@ -29,7 +29,7 @@ pub fn Menu.clashes(self, option: Size, settings: BitSet) -> Bool {
   option < @rivals.size and @rivals[option].has_any(settings)
 }
 
-fn Menu.clashing(self, settings: BitSet) -> List<Size> {
+pub fn Menu.clashing(self, settings: BitSet) -> List<Size> {
   settings.list().filter(option => @clashes(option, settings))
 }
 
@@ -104,7 +104,7 @@ pub spec fn is_bounded(
 
 // A report may spend this on each of 500 profiles. Each side of a split has at least one option
 // fewer, and it takes two to clash, so nine options with rivals can't need more than 255 splits.
-const usual_patience = 500
+pub const usual_patience = 500
 
 pub fn run(course: Course, menu: Menu, patience: Size = usual_patience) -> Search {
   claim result.best.works(course, menu)
@@ -179,10 +179,10 @@ fn Search.explore(edit self, course: Course, menu: Menu, bound: Bound) {
 }
 
 // How often a search has split on each option.
-type Splits = Map<Size, Int>
+pub type Splits = Map<Size, Int>
 
 // Returns what's allowed without the option's rivals, and what's allowed without the option itself.
-fn split(option: Size, menu: Menu, allowed: BitSet) -> (BitSet, BitSet) {
+pub fn split(option: Size, menu: Menu, allowed: BitSet) -> (BitSet, BitSet) {
   proved require allowed.has(option) and menu.clashes(option, allowed)
   proved require is_within(allowed, menu.suitable)
   claim is_smaller(menu, result.0, allowed) and is_smaller(menu, result.1, allowed)
@@ -226,7 +226,7 @@ fn open_scene(at: Size, edit settings: BitSet, course: Course, menu: Menu, allow
 }
 
 // Returns one of the options that's allowed, and if it can, one that doesn't clash.
-fn pick(options: BitSet, settings: BitSet, menu: Menu, allowed: BitSet) -> Size {
+pub fn pick(options: BitSet, settings: BitSet, menu: Menu, allowed: BitSet) -> Size {
   claim options.has(result) and allowed.has(result)
 
   choices = options.list().filter(option => allowed.has(option))
