@@ -73,6 +73,12 @@ pub fn advise(build: Build, player: Player) -> Advice {
   }
 }
 
+// The verdict alone, which spends no time on choosing between routes.
+pub fn verdict_for(build: Build, player: Player) -> Verdict {
+  seen = build.course_for(player)
+  verdict_of(search.run(seen, build.menu_for(player), patience: 0).best.way.score, seen)
+}
+
 // An answer's `cut_short` is either true or left out.
 pub fn mark(is_cut_short: Bool) -> Bool? {
   if is_cut_short { true } else { none }

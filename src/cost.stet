@@ -24,6 +24,11 @@ pub fn cheapest(build: Build, player: Player, settings: BitSet) -> Crossing {
   Crossing { route, cost: onward[0] }
 }
 
+// No settings cost less than all of the suitable options would, if none of them had rivals.
+pub fn at_least(build: Build, player: Player) -> Cost {
+  cheapest(build, player, build.menu_for(player).suitable).cost
+}
+
 // Returns the least cost from each scene to the end. Links only lead onward, so one pass backward
 // settles them all.
 fn costs_onward(build: Build, player: Player, settings: BitSet) -> List<Cost> {
