@@ -10,6 +10,7 @@ import server/test_db
 import ./finding { Finding }
 import ./model { Attempt, Outcome, World }
 import ./overview { Overview }
+import ./work { WorkList }
 
 with scenarios
 
@@ -528,6 +529,164 @@ test "a producer sees who is blocked where, and the best fix works when it's mad
   })
 }
 
+// ## Work lists
+
+const island: Str = `
+  {"chapters": [
+    {"name": "shore", "scenes": [
+      {"name": "dock", "next": ["cliff", "cave"]}, {"name": "cliff", "next": []}, {"name": "cave"}]},
+    {"name": "tower", "scenes": [{"name": "bell"}, {"name": "stairs"}, {"name": "lamp"}]},
+    {"name": "arcade", "required": false, "scenes": [{"name": "darts"}]}]}
+  `
+
+// Returns the paths of a new game with four profiles, and of its tested build of the island.
+fn add_island(producer: TestClient) -> (Text, Text) {
+  game = add_game(producer)
+  build = "{game}/builds/1.0"
+  for name in ["aim", "grip", "hearing", "reading"] {
+    expect put_ability(producer, game, name).status() == 204
+  }
+
+  expect producer.put(build, island).status() == 204
+  for (scene, demands) in [
+    ("dock", `{"aim":1}`),
+    ("cliff", `{"grip":2}`),
+    ("cave", `{"hearing":2,"reading":1}`),
+    ("bell", `{"hearing":2}`),
+    ("stairs", `{"grip":1}`),
+    ("lamp", `{"grip":3}`),
+    ("darts", `{"aim":3,"hearing":3}`),
+  ] {
+    expect put_test(producer, build, scene, demands).status() == 204
+  }
+
+  for (name, design) in [
+    ("captions", captions),
+    ("auto-aim", `{"replaces":["aim"],"introduces":{}}`),
+    ("one-hand", `{"replaces":["grip"],"introduces":{},"excludes":["auto-aim"]}`),
+  ] {
+    expect producer.put("{build}/options/{name}", design).status() == 204
+  }
+
+  for (name, abilities) in [
+    ("di", `{"reading":2}`),
+    ("cy", `{"aim":1,"grip":2,"hearing":1,"reading":1}`),
+    ("bo", `{"aim":3,"reading":2}`),
+    ("ann", `{}`),
+  ] {
+    expect put_profile(producer, game, name, abilities).status() == 204
+  }
+
+  (game, build)
+}
+
+fn work_for(client: TestClient, build: Str, abilities: Str) -> Reply {
+  client.post("{build}/work", `{"abilities":` + abilities + "}")
+}
+
+const dock_aim: Str =
+  `{"chapter":"shore","scene":"dock","ability":"aim","demanded":1,"player_has":0}`
+
+const bell_hearing: Str =
+  `{"chapter":"tower","scene":"bell","ability":"hearing","demanded":2,"player_has":0}`
+
+// Checks that ann needs the dock's aim and the bell's hearing dropped, and returns what follows.
+fn after_anns_work(producer: TestClient, build: Str) -> Finding {
+  reply = producer.get("{build}/work/ann")
+  expect reply.json_at("work") == "[{dock_aim},{bell_hearing}]" and not reply.contains("cut_short")
+  expect work_for(producer, build, `{}`).body == reply.body
+  json.decode<WorkList>(reply.body).after
+}
+
+fn scenes_of(found: Finding) -> List<Text> { found.route.map(step => step.scene) }
+
+test "a work list needn't have the scene that blocks the player, and changes nothing" {
+  with_server(() => {
+    pia = add_user("pia").client
+    (_, build) = add_island(pia)
+    before = pia.get("{build}/check/ann")
+    expect before.text_at("first_blocking_scene.scene") == "cave"
+
+    after = after_anns_work(pia, build)
+    expect after.verdict == :can_finish and after.settings == ["one-hand"]
+    expect scenes_of(after) == ["dock", "cliff", "bell", "stairs", "lamp"]
+    expect pia.get("{build}/check/ann").body == before.body
+
+    for scene in ["dock", "bell"] { expect put_test(pia, build, scene).status() == 204 }
+    expect pia.get("{build}/check/ann").body == json.encode(after)
+  })
+}
+
+test "a work list has only what no suitable, compatible option replaces" {
+  with_server(() => {
+    pia = add_user("pia").client
+    (_, build) = add_island(pia)
+    [bo, cy, di] =
+      ["bo", "cy", "di"].map(name => pia.get("{build}/work/{name}")) else panic("three")
+    expect bo.body == `{"work":[],"after":` + pia.get("{build}/check/bo").body + "}"
+    expect cy.json_at("work") == "[{bell_hearing.replace(":0", ":1")}]"
+    expect di.json_at("work") == "[{dock_aim}]"
+    expect di.json_at("after.settings") == `["captions","one-hand"]`
+    expect not [bo, cy, di].any(reply => reply.contains("cut_short"))
+  })
+}
+
+test "an untested scene is never on a work list, and is still unknown after it" {
+  with_server(() => {
+    pia = add_user("pia").client
+    (_, build) = add_island(pia)
+    expect pia.delete("{build}/scenes/lamp/test").status() == 204
+    after = after_anns_work(pia, build)
+    expect after.verdict == :unknown
+    expect after.route.filter(step => step.status is :unknown).map(step => step.scene) == ["lamp"]
+  })
+}
+
+test "a work list goes by an untested scene only if that makes it shorter" {
+  with_server(() => {
+    pia = add_user("pia").client
+    (_, build) = add_island(pia)
+    expect pia.delete("{build}/scenes/cave/test").status() == 204
+    by_cliff = after_anns_work(pia, build)
+    expect by_cliff.verdict == :can_finish and scenes_of(by_cliff).has("cliff")
+
+    expect put_test(pia, build, "cliff", `{"hearing":1}`).status() == 204
+    by_cave = after_anns_work(pia, build)
+    expect by_cave.verdict == :unknown and scenes_of(by_cave).has("cave")
+  })
+}
+
+fn status_and_body(reply: Reply) -> (Int, Text) { (reply.status(), reply.body) }
+
+test "a work list is refused just as a check is" {
+  with_server(() => {
+    pia = add_user("pia").client
+    (game, build) = add_island(pia)
+    (viewer, stranger) = (add_member(pia, game, "vic", "viewer").client, add_user("sid").client)
+    expect work_for(viewer, build, `{}`).body == pia.get("{build}/work/ann").body
+    for (client, path, abilities, status) in [
+      (stranger, build, `{}`, 404),
+      (anonymous(), build, `{}`, 401),
+      (viewer, "{game}/builds/2.0", `{}`, 404),
+      (viewer, build, `{"smell":1}`, 400),
+      (viewer, build, "null", 400),
+    ] {
+      expect status_and_body(work_for(client, path, abilities))
+        == (status, check_player(client, path, abilities).body)
+    }
+
+    for (client, profile, status) in [
+      (viewer, "ann", 403),
+      (viewer, "nobody", 403),
+      (stranger, "ann", 404),
+      (pia, "nobody", 404),
+    ] {
+      expect status_and_body(client.get("{build}/work/{profile}"))
+        == (status, client.get("{build}/check/{profile}").body)
+    }
+  })
+}
+
 // ## Random games
 
 fn put_world(client: TestClient, build: Str, world: World) {
@@ -578,6 +737,7 @@ test "a saved game is answered as the model answers it" (seed: u64) {
 
       standing = json.decode<Overview>(ann.get("{build}/report").body).profiles[0]
       expect standing.verdict == found.verdict and standing.first_blocking_scene == blocked_at
+      expect ann.get("{build}/work/pat").int_at("work.size") == world.least_work(abilities).0
     }
   })
 }
@@ -593,6 +753,7 @@ fn statuses_for(role: Str) -> List<Int> {
   (them, other) = (add_member(ann, game, "bo", role).client, add_user("cy"))
   replies = [
     check_player(them, build, `{}`),
+    work_for(them, build, `{}`),
     put_ability(them, game, "grip"),
     put_test(them, build, "race"),
     them.delete("{build}/scenes/dock/test"),
@@ -601,6 +762,7 @@ fn statuses_for(role: Str) -> List<Int> {
     them.delete("{build}/options/zoom"),
     them.get("{game}/profiles"),
     them.get("{build}/check/deaf"),
+    them.get("{build}/work/deaf"),
     them.get("{build}/report"),
     put_profile(them, game, "blind", `{}`),
     them.delete("{game}/profiles/deaf"),
@@ -614,12 +776,12 @@ fn statuses_for(role: Str) -> List<Int> {
 
 test "each role may do its own part and no more" {
   with_server(() => {
-    refused = List.filled(9, 403)
-    expect statuses_for("viewer") == [200, 403, 403, 403, 403, 403, 403] + refused
-    expect statuses_for("tester") == [200, 204, 204, 204, 403, 403, 403] + refused
-    expect statuses_for("designer") == [200, 204, 403, 403, 204, 204, 204] + refused
+    refused = List.filled(10, 403)
+    expect statuses_for("viewer") == [200, 200, 403, 403, 403, 403, 403, 403] + refused
+    expect statuses_for("tester") == [200, 200, 204, 204, 204, 403, 403, 403] + refused
+    expect statuses_for("designer") == [200, 200, 204, 403, 403, 204, 204, 204] + refused
     expect statuses_for("producer")
-      == [200] + List.filled(6, 204) + [200, 200, 200] + List.filled(6, 204)
+      == [200, 200] + List.filled(6, 204) + List.filled(4, 200) + List.filled(6, 204)
   })
 }
 
@@ -637,9 +799,12 @@ test "two games' builds of the same name share nothing" {
 // All that a member can read about a game and its build, with a profile that may not be there.
 fn everything_seen(client: TestClient, game: Str, build: Str) -> List<(Int, Text)> {
   paths = ["members", "abilities", "builds", "profiles"].map(rest => "{game}/{rest}")
-    + ["scenes", "options", "check/deaf", "report"].map(rest => "{build}/{rest}")
+    + ["scenes", "options", "check/deaf", "work/deaf", "report"].map(rest => "{build}/{rest}")
   checks = [`{"sight":1}`, `{"grip":1}`].map(abilities => check_player(client, build, abilities))
-  replies = [client.get("/games")] + paths.map(path => client.get(path)) + checks
+  replies = [client.get("/games")]
+    + paths.map(path => client.get(path))
+    + checks
+    + [work_for(client, build, `{}`)]
   replies.map(reply => (reply.status(), reply.body))
 }
 
@@ -691,6 +856,8 @@ fn set_up_studio(name: Str) -> Customer {
   expect put_profile(producer, game, "{name}-player", `{"reading":2}`).status() == 204
   expect producer.get("{build}/check/{name}-player").status() == 200
   expect check_player(producer, build, `{"reading":2}`).status() == 200
+  expect producer.get("{build}/work/{name}-player").status() == 200
+  expect work_for(producer, build, `{"reading":2}`).status() == 200
 
   designer = add_member(producer, game, "{name}-designer", "designer").client
   tester = add_member(producer, game, "{name}-tester", "tester").client

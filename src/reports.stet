@@ -15,6 +15,7 @@ import ./options
 import ./overview { Overview }
 import ./playtests
 import ./profiles
+import ./work { WorkList }
 
 pub fn add_routes(edit router: http.Router<Text>) {
   // Rival options can make a search long. It then gives way to other requests, and ends at the
@@ -22,6 +23,8 @@ pub fn add_routes(edit router: http.Router<Text>) {
   router.with(http.Options { slow: :cut }, searches => {
     searches.read("POST /games/:game/builds/:build/check", check_player)
     searches.read("GET /games/:game/builds/:build/check/:profile", check_profile)
+    searches.read("POST /games/:game/builds/:build/work", work_for_player)
+    searches.read("GET /games/:game/builds/:build/work/:profile", work_for_profile)
     searches.read("GET /games/:game/builds/:build/report", report)
   })
 }
@@ -38,31 +41,47 @@ fn read_records(edit tx: Tx, member: Member, build: Str) -> Records {
 }
 
 // What the player says of themselves isn't saved.
-fn check_player(member: Member, request: http.Request, build: Name, player: Player) -> Finding {
-  records = db.snapshot(tx => {
+fn records_for(member: Member, build: Str, player: Player) -> Records {
+  db.snapshot(tx => {
     abilities.must_be_known(edit tx, member, "abilities", player.abilities.keys())
     read_records(edit tx, member, build)
   })
+}
 
+fn profiles_and_records(member: Member, build: Str) -> (Map<Text, Player>, Records) {
+  db.snapshot(tx => (profiles.of_game(edit tx, member), read_records(edit tx, member, build)))
+}
+
+fn profile_and_records(member: Member, build: Str, profile: Str) -> (Player, Records) {
+  (players, records) = profiles_and_records(member, build)
+  player = players.get(profile) else fail error.not_found("there's no such profile")
+  (player, records)
+}
+
+fn check_player(member: Member, request: http.Request, build: Name, player: Player) -> Finding {
+  records = records_for(member, build, player)
   request.compute(() => finding.find(Build(records.scenes, records.options), player))
 }
 
 fn check_profile(member: Member, request: http.Request, build: Name, profile: Name) -> Finding {
-  (players, records) = db.snapshot(tx => {
-    (profiles.of_game(edit tx, member), read_records(edit tx, member, build))
-  })
-
-  player = players.get(profile) else fail error.not_found("there's no such profile")
+  (player, records) = profile_and_records(member, build, profile)
   request.compute(() => finding.find(Build(records.scenes, records.options), player))
+}
+
+fn work_for_player(member: Member, request: http.Request, build: Name, player: Player) -> WorkList {
+  records = records_for(member, build, player)
+  request.compute(() => work.list_for(Build(records.scenes, records.options), player))
+}
+
+fn work_for_profile(member: Member, request: http.Request, build: Name, profile: Name) -> WorkList {
+  (player, records) = profile_and_records(member, build, profile)
+  request.compute(() => work.list_for(Build(records.scenes, records.options), player))
 }
 
 data Wanted is http.Query { fixes: Size = 20 }
 
 fn report(member: Member, request: http.Request, build: Name, wanted: Wanted) -> Overview {
-  (players, records) = db.snapshot(tx => {
-    (profiles.of_game(edit tx, member), read_records(edit tx, member, build))
-  })
-
+  (players, records) = profiles_and_records(member, build)
   request.compute(
     () => overview.overview(Build(records.scenes, records.options), players, wanted.fixes)
   )
