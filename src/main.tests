@@ -687,6 +687,59 @@ test "a work list is refused just as a check is" {
   })
 }
 
+// ## The roadmap
+
+const for_cy: Str = `{"for":"cy","drop":[{"chapter":"tower","scene":"bell","ability":"hearing"}],`
+const for_ann: Str = `{"for":"ann","drop":[{"chapter":"shore","scene":"dock","ability":"aim"}],`
+
+fn roadmap_of(steps: [Text], still_blocked: Str) -> Text {
+  `{"steps":[` + steps.join(",") + `],"still_blocked":` + still_blocked + "}"
+}
+
+test "a roadmap begins with the shortest list, builds on it, and changes nothing" {
+  with_server(() => {
+    pia = add_user("pia").client
+    (game, build) = add_island(pia)
+    before = everything_seen(pia, game, build)
+    first = for_cy + `"would_finish":["cy"],"would_be_unknown":[]}`
+    second = for_ann + `"would_finish":["ann","di"],"would_be_unknown":[]}`
+    expect pia.get("{build}/roadmap").body == roadmap_of([first, second], "[]")
+    expect pia.get("{build}/roadmap?steps=1").body == roadmap_of([first], `["ann","di"]`)
+    expect everything_seen(pia, game, build) == before
+
+    for name in ["ann", "cy", "di"] { expect pia.delete("{game}/profiles/{name}").status() == 204 }
+    expect pia.get("{build}/roadmap").body == `{"steps":[],"still_blocked":[]}`
+  })
+}
+
+test "a roadmap credits nobody with a finish through an untested scene" {
+  with_server(() => {
+    pia = add_user("pia").client
+    (_, build) = add_island(pia)
+    expect pia.delete("{build}/scenes/lamp/test").status() == 204
+    first = for_cy + `"would_finish":[],"would_be_unknown":["cy"]}`
+    second = for_ann + `"would_finish":[],"would_be_unknown":["ann","di"]}`
+    expect pia.get("{build}/roadmap").body == roadmap_of([first, second], "[]")
+  })
+}
+
+test "a roadmap is for producers, and has 1 to 20 steps" {
+  with_server(() => {
+    pia = add_user("pia").client
+    (game, build) = add_island(pia)
+    (viewer, stranger) = (add_member(pia, game, "vic", "viewer").client, add_user("sid").client)
+    expect viewer.get("{build}/roadmap").status() == 403
+    expect status_and_body(stranger.get("{build}/roadmap"))
+      == status_and_body(check_player(stranger, build, `{}`))
+    expect pia.get("{game}/builds/2.0/roadmap").status() == 404
+
+    expect pia.get("{build}/roadmap?steps=20").status() == 200
+    for steps in ["0", "21", "x", "", "-1", "1.5", "1&steps=2", "9".repeat(20)] {
+      expect pia.get("{build}/roadmap?steps={steps}").status() == 400
+    }
+  })
+}
+
 // ## Random games
 
 fn put_world(client: TestClient, build: Str, world: World) {
@@ -764,6 +817,7 @@ fn statuses_for(role: Str) -> List<Int> {
     them.get("{build}/check/deaf"),
     them.get("{build}/work/deaf"),
     them.get("{build}/report"),
+    them.get("{build}/roadmap"),
     put_profile(them, game, "blind", `{}`),
     them.delete("{game}/profiles/deaf"),
     seat(them, game, other, "viewer"),
@@ -776,12 +830,12 @@ fn statuses_for(role: Str) -> List<Int> {
 
 test "each role may do its own part and no more" {
   with_server(() => {
-    refused = List.filled(10, 403)
+    refused = List.filled(11, 403)
     expect statuses_for("viewer") == [200, 200, 403, 403, 403, 403, 403, 403] + refused
     expect statuses_for("tester") == [200, 200, 204, 204, 204, 403, 403, 403] + refused
     expect statuses_for("designer") == [200, 200, 204, 403, 403, 204, 204, 204] + refused
     expect statuses_for("producer")
-      == [200, 200] + List.filled(6, 204) + List.filled(4, 200) + List.filled(6, 204)
+      == [200, 200] + List.filled(6, 204) + List.filled(5, 200) + List.filled(6, 204)
   })
 }
 
@@ -799,7 +853,9 @@ test "two games' builds of the same name share nothing" {
 // All that a member can read about a game and its build, with a profile that may not be there.
 fn everything_seen(client: TestClient, game: Str, build: Str) -> List<(Int, Text)> {
   paths = ["members", "abilities", "builds", "profiles"].map(rest => "{game}/{rest}")
-    + ["scenes", "options", "check/deaf", "work/deaf", "report"].map(rest => "{build}/{rest}")
+    + ["scenes", "options", "check/deaf", "work/deaf", "report", "roadmap"].map(
+      rest => "{build}/{rest}"
+    )
   checks = [`{"sight":1}`, `{"grip":1}`].map(abilities => check_player(client, build, abilities))
   replies = [client.get("/games")]
     + paths.map(path => client.get(path))
@@ -850,6 +906,7 @@ fn set_up_studio(name: Str) -> Customer {
   test_lighthouse(producer, build)
   own_scene = one_scene.replace("shore", "{name}-shore").replace("dock", "{name}-dock")
   expect producer.put("{game}/builds/{name}", own_scene).status() == 204
+  expect put_test(producer, "{game}/builds/{name}", "{name}-dock", `{"sight":1}`).status() == 204
   expect producer.put("{game}/builds/{name}/options/{name}-captions", captions).status() == 204
   picky = `{"replaces":["sight"],"introduces":{},"excludes":["captions","zoom"],"only_in":["dock","bell"]}`
   expect producer.put("{build}/options/{name}-picky", picky).status() == 204

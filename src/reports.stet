@@ -15,6 +15,7 @@ import ./options
 import ./overview { Overview }
 import ./playtests
 import ./profiles
+import ./roadmap { Roadmap }
 import ./work { WorkList }
 
 pub fn add_routes(edit router: http.Router<Text>) {
@@ -26,6 +27,7 @@ pub fn add_routes(edit router: http.Router<Text>) {
     searches.read("POST /games/:game/builds/:build/work", work_for_player)
     searches.read("GET /games/:game/builds/:build/work/:profile", work_for_profile)
     searches.read("GET /games/:game/builds/:build/report", report)
+    searches.read("GET /games/:game/builds/:build/roadmap", show_roadmap)
   })
 }
 
@@ -84,5 +86,15 @@ fn report(member: Member, request: http.Request, build: Name, wanted: Wanted) ->
   (players, records) = profiles_and_records(member, build)
   request.compute(
     () => overview.overview(Build(records.scenes, records.options), players, wanted.fixes)
+  )
+}
+
+type StepCount = Int where 1 <= it <= 20
+data Horizon is http.Query { steps: StepCount = 10 }
+
+fn show_roadmap(member: Member, request: http.Request, build: Name, horizon: Horizon) -> Roadmap {
+  (players, records) = profiles_and_records(member, build)
+  request.compute(
+    () => roadmap.plan(Build(records.scenes, records.options), players, horizon.steps)
   )
 }
