@@ -4,6 +4,7 @@ import json { Json }
 import ./advice { Verdict }
 import ./cost
 import ./game { Build, Demand, Player }
+import ./shortest
 import ./work { Relief }
 
 pub data Roadmap is Json { steps: List<Step>, still_blocked: List<Text>, cut_short: Bool? }
@@ -95,11 +96,14 @@ fn easiest(build: Build, players: [Player], standings: [Standing]) -> Choice? {
   var profile = first, best = work.relief_for(build, players[first])
   var is_cut_short = best.is_cut_short
   for (fewest_drops, number) in hopefuls[1..] {
-    if (fewest_drops, number) > (best.dropped.size, profile) { continue }
+    too_long = best.dropped.size + if number < profile { 1 } else { 0 }
+    if fewest_drops >= too_long or shortest.needs_at_least(too_long, build, players[number]) {
+      continue
+    }
 
     relief = work.relief_for(build, players[number])
     if relief.is_cut_short { is_cut_short = true }
-    if (relief.dropped.size, number) < (best.dropped.size, profile) {
+    if relief.dropped.size < too_long {
       profile = number
       best = relief
     }

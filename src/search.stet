@@ -392,7 +392,7 @@ proof fn fewer_options_do_no_better(course: Course, menu: Menu, score: Score, al
   claim is_best(score, course, menu, allowed)
 }
 
-spec fn count_among(menu: Menu, chosen: BitSet) -> Int {
+pub spec fn count_among(menu: Menu, chosen: BitSet) -> Int {
   range_list(0, menu.rivals.size).count(option => chosen.has(option))
 }
 

@@ -13,14 +13,33 @@ import ./search { Menu, Splits }
 pub data Shortest { demands: List<Demand>, is_cut_short: Bool }
 
 // Returns demands without which the player would get to the end.
-pub fn find(build: Build, player: Player, patience: Size = search.usual_patience) -> Shortest {
-  menu = build.menu_for(player)
-  var hunt = Hunt { best: bound_for(BitSet(), build, player), patience }
-  hunt.explore(bound_for(menu.suitable, build, player), build, player, menu)
+pub fn find(build: Build, player: Player) -> Shortest {
+  hunt = run(build, player, none)
   Shortest {
     demands: cost.in_the_way(hunt.best.way.route, build, player, hunt.best.options),
     is_cut_short: hunt.patience == 0,
   }
+}
+
+// Returns true only if every list that would do has at least this length. That's often far quicker
+// to show than finding the shortest.
+pub fn needs_at_least(length: Size, build: Build, player: Player) -> Bool {
+  hunt = run(build, player, Cost { drops: length, unknowns: 0 })
+  hunt.patience > 0 and hunt.to_beat.drops >= length
+}
+
+// Searches for the least cost, or only for one that's below `limit`.
+fn run(build: Build, player: Player, limit: Cost?) -> Hunt {
+  (unaided, menu) = (bound_for(BitSet(), build, player), build.menu_for(player))
+  to_beat = if limit is some(most) and most.is_below(unaided.way.cost) {
+    most
+  } else {
+    unaided.way.cost
+  }
+
+  var hunt = Hunt { best: unaided, to_beat, patience: search.usual_patience }
+  hunt.explore(bound_for(menu.suitable, build, player), build, player, menu)
+  hunt
 }
 
 // The cheapest way with these options on, which no choice from them can beat.
@@ -32,14 +51,18 @@ fn bound_for(take options: BitSet, build: Build, player: Player) -> Bound {
 }
 
 // The options of `best` are compatible. `patience` is how many more splits it may make.
-type Hunt { best: Bound, patience: Size, splits: Splits = Map() }
+type Hunt { best: Bound, to_beat: Cost, patience: Size, splits: Splits = Map() }
 
 fn Hunt.explore(edit self, bound: Bound, build: Build, player: Player, menu: Menu) {
-  if not bound.way.cost.is_below(@best.way.cost) { return }
+  claim terminates
+  decreases search.count_among(menu, bound.options)
+
+  if not bound.way.cost.is_below(@to_beat) { return }
 
   settings = options_for(bound, build, player, menu)
   option = menu.clashing(settings).max_by(each => @splits.get(each) else 0) else {
     @best = Bound { options: settings, way: bound.way }
+    @to_beat = bound.way.cost
     return
   }
 

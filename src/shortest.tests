@@ -29,6 +29,8 @@ test "the list is as short as trying everything finds, and leaves as few unteste
     (length, untested) = world.least_work(abilities)
     expect not found.is_cut_short and found.demands.size == length
     expect eased.least_work(abilities) == (0, untested)
+    expect needs_at_least(length, joined, Player { abilities })
+    expect not needs_at_least(length + 1, joined, Player { abilities })
   }
 }
 
@@ -40,4 +42,10 @@ test "a tie doesn't depend on the order in which demands were recorded" (seed: u
   }
 
   expect find(world.joined(), player([])) == before
+}
+
+test "a search that's cut short rules out no length" {
+  pairs = samples.rival_pairs(40)
+  expect needs_at_least(5, pairs, player([])) and not needs_at_least(41, pairs, player([]))
+  expect not needs_at_least(40, pairs, player([]))
 }
