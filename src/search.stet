@@ -29,7 +29,7 @@ pub fn Menu.clashes(self, option: Size, settings: BitSet) -> Bool {
   option < @rivals.size and @rivals[option].has_any(settings)
 }
 
-pub fn Menu.clashing(self, settings: BitSet) -> List<Size> {
+fn Menu.clashing(self, settings: BitSet) -> List<Size> {
   settings.list().filter(option => @clashes(option, settings))
 }
 
@@ -226,7 +226,7 @@ fn open_scene(at: Size, edit settings: BitSet, course: Course, menu: Menu, allow
 }
 
 // Returns one of the options that's allowed, and if it can, one that doesn't clash.
-pub fn pick(options: BitSet, settings: BitSet, menu: Menu, allowed: BitSet) -> Size {
+fn pick(options: BitSet, settings: BitSet, menu: Menu, allowed: BitSet) -> Size {
   claim options.has(result) and allowed.has(result)
 
   choices = options.list().filter(option => allowed.has(option))
@@ -305,13 +305,7 @@ fn Goal.explore(self, course: Course, menu: Menu, allowed: BitSet, edit splits: 
   decreases count_among(menu, allowed)
 
   picks = @picks_for(try @route_with(allowed, course), course, menu, allowed)
-
-  // As in Search.explore, a common clash goes first. So does an option with few alternatives, which
-  // shows a dead end before other choices have been piled on top of it.
-  option = menu.clashing(picks.settings).max_by(each => {
-    F64(1 + (splits.get(each) else 0)) / F64(picks.choices[each])
-  }) else return picks.settings
-
+  option = picks.next_split(menu, splits) else return picks.settings
   splits.increment(option)
   (without_rivals, without_option) = split(option, menu, allowed)
 
@@ -321,7 +315,14 @@ fn Goal.explore(self, course: Course, menu: Menu, allowed: BitSet, edit splits: 
 }
 
 // `choices` says how many options each of the settings was picked from.
-type Picks { settings: BitSet = BitSet(), choices: Map<Size, Size> = Map() }
+pub data Picks { settings: BitSet = BitSet(), choices: Map<Size, Size> = Map() }
+
+// Returns an option that clashes, if any does. As in Search.explore, a common clash goes first. So
+// does an option with few alternatives, which shows a dead end before other choices have been piled
+// on top of it.
+pub fn Picks.next_split(self, menu: Menu, splits: Splits) -> Size? {
+  menu.clashing(@settings).max_by(each => F64(1 + (splits.get(each) else 0)) / F64(@choices[each]))
+}
 
 // Picks an option for each of the goal's needs, and each barrier on the way. They may clash.
 fn Goal.picks_for(self, route: [Size], course: Course, menu: Menu, allowed: BitSet) -> Picks {
@@ -344,7 +345,7 @@ fn Picks.open(edit self, at: Size, course: Course, menu: Menu, allowed: BitSet) 
   for barrier in course.stages[at].barriers { @cover(barrier.removed_by, menu, allowed) }
 }
 
-fn Picks.cover(edit self, options: BitSet, menu: Menu, allowed: BitSet) {
+pub fn Picks.cover(edit self, options: BitSet, menu: Menu, allowed: BitSet) {
   claim options.has_any(@settings) and is_within(old @settings, @settings)
   claim if is_within(old @settings, allowed) { is_within(@settings, allowed) }
 

@@ -7,7 +7,7 @@
 import bitset { BitSet }
 import ./cost { Cost, Crossing }
 import ./game { Build, Demand, Player }
-import ./search { Menu, Splits }
+import ./search { Menu, Picks, Splits }
 
 // If the search was cut short, a shorter list may do, or one that leaves fewer untested scenes.
 pub data Shortest { demands: List<Demand>, is_cut_short: Bool }
@@ -59,9 +59,9 @@ fn Hunt.explore(edit self, bound: Bound, build: Build, player: Player, menu: Men
 
   if not bound.way.cost.is_below(@to_beat) { return }
 
-  settings = options_for(bound, build, player, menu)
-  option = menu.clashing(settings).max_by(each => @splits.get(each) else 0) else {
-    @best = Bound { options: settings, way: bound.way }
+  picks = picks_for(bound, build, player, menu)
+  option = picks.next_split(menu, @splits) else {
+    @best = Bound { options: picks.settings, way: bound.way }
     @to_beat = bound.way.cost
     return
   }
@@ -83,21 +83,17 @@ fn Hunt.explore(edit self, bound: Bound, build: Build, player: Player, menu: Men
 }
 
 // Picks options that do all that the bound's do on its route. They may clash.
-fn options_for(bound: Bound, build: Build, player: Player, menu: Menu) -> BitSet {
+fn picks_for(bound: Bound, build: Build, player: Player, menu: Menu) -> Picks {
   route = bound.way.route
-  var settings = BitSet()
+  var picks = Picks {}
   for at in route[..route.size - 1] {
-    var barriers = build.barriers_left(at, player, settings)
+    var barriers = build.barriers_left(at, player, picks.settings)
     barriers.retain(barrier => barrier.removed_by.has_any(bound.options))
 
     // So a tie doesn't depend on the order in which a tester listed the demands.
     barriers.sort_by(barrier => barrier.ability[..])
-    for barrier in barriers {
-      if barrier.removed_by.has_any(settings) { continue }
-
-      settings.add(search.pick(barrier.removed_by, settings, menu, bound.options))
-    }
+    for barrier in barriers { picks.cover(barrier.removed_by, menu, bound.options) }
   }
 
-  settings
+  picks
 }
