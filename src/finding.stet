@@ -49,7 +49,13 @@ pub fn find(build: Build, player: Player) -> Finding {
     explains(block, build, player, advice.stop_of(advice.advise(build, player).route))
   }
 
-  given = advice.advise(build, player)
+  describe(advice.advise(build, player), build, player)
+}
+
+// For a caller who already has the advice, which may have taken a long search.
+pub fn describe(given: Advice, build: Build, player: Player) -> Finding {
+  proved require identical(given, advice.advise(build, player))
+
   stop = given.route[given.route.size - 1]
   passed = given.route[..given.route.size - 1]
   var route = passed.map(at => passed_step(build.scenes[at]))

@@ -14,7 +14,7 @@ pub fn list_for(build: Build, player: Player) -> WorkList {
   relief = relief_for(build, player)
   WorkList {
     work: relief.dropped.map(demand => entry_for(demand, build, player)),
-    after: finding.find(relief.eased, player),
+    after: finding.describe(relief.given, relief.eased, player),
     cut_short: advice.mark(relief.is_cut_short),
   }
 }
@@ -31,8 +31,8 @@ fn entry_for(demand: Demand, build: Build, player: Player) -> Entry {
   }
 }
 
-// `eased` is the build without the dropped demands.
-pub data Relief { dropped: List<Demand>, eased: Build, is_cut_short: Bool }
+// `eased` is the build without the dropped demands, and `given` is what a check of it advises.
+pub data Relief { dropped: List<Demand>, eased: Build, given: Advice, is_cut_short: Bool }
 
 pub fn relief_for(build: Build, player: Player) -> Relief {
   // A search that's cut short might find work for a player who needs none.
@@ -53,6 +53,7 @@ pub fn relief_for(build: Build, player: Player) -> Relief {
       return Relief {
         dropped: needed,
         eased,
+        given,
         is_cut_short: found.is_cut_short or given.is_cut_short,
       }
     }
