@@ -81,5 +81,9 @@ with running(), running(PORT + 1):
         assert finding["verdict"] == standing["verdict"]
         blocking = finding.get("first_blocking_scene", {}).get("scene")
         assert blocking == standing.get("first_blocking_scene")
+        listed = timed("GET", f"{build}/work/{standing['profile']}")
+        assert bool(listed["work"]) == (blocking is not None)
+
+    assert timed("POST", f"{build}/work", {"abilities": {}})["after"]["verdict"] == "can_finish"
 
     call("DELETE", game, status=204)

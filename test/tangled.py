@@ -104,6 +104,9 @@ with running():
     best = report["fixes"][0]
     assert (best["kind"], best["scene"]) == ("skip_scene", "start249")
     assert best["would_finish"] == [name for name, stop in stops.items() if stop == "start249"]
+    roadmap = timed("GET", f"{build}/roadmap")
+    helped = [name for step in roadmap["steps"] for name in step["would_finish"]]
+    assert sorted(helped + roadmap["still_blocked"]) == [name for name in stops if stops[name]]
 
     # Finding the barriers takes a search for each demand, and they all have to fit the time limit.
     build = add_boss(game)
@@ -111,12 +114,17 @@ with running():
     barriers = {each["ability"]: each["options"] for each in block["barriers"]}
     assert block["scene"] == "s999" and barriers["a62"] == []
     assert all(option["clashes_with"] for options in barriers.values() for option in options)
+    listed = timed("POST", f"{build}/work", {"abilities": {}})
+    assert ("s999", "a62") in [(entry["scene"], entry["ability"]) for entry in listed["work"]]
 
     # Nobody can be blocked here, and it's only hard to say which route has fewest untested scenes.
     build = add_half_tested(game)
-    assert timed("POST", f"{build}/check", {"abilities": {}})["verdict"] == "unknown"
+    finding = timed("POST", f"{build}/check", {"abilities": {}})
+    assert (finding["verdict"], finding["cut_short"]) == ("unknown", True)
     report = timed("GET", f"{build}/report")
     assert [each["verdict"] for each in report["profiles"]].count("unknown") > 490
+    assert report["cut_short"] is True
+    assert timed("GET", f"{build}/roadmap") == {"steps": [], "still_blocked": []}
 
     build = add_pigeonholes(game)
     with ThreadPoolExecutor() as pool:
