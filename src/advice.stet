@@ -4,7 +4,7 @@ import bitset { BitSet }
 import json { Json }
 import ./course { Course, Score }
 import ./game { Build, Player }
-import ./search { Plan }
+import ./search { Menu, Plan }
 
 // `unknown` means that nothing is known to stop the player, but each way through has an untested
 // scene. `blocked` means that they'd be stopped even if every untested scene turned out fine.
@@ -41,8 +41,13 @@ pub fn advise(build: Build, player: Player) -> Advice {
     }
   }
 
+  claim result.verdict == true_verdict(build, player)
+  claim result.is_cut_short or is_best_tested(result.route, build, player)
+
   // The producers' report runs the same search, and so gets the same answer.
   claim result.route == search.run(build.course_for(player), build.menu_for(player)).best.way.route
+  claim result.is_cut_short
+    == search.run(build.course_for(player), build.menu_for(player)).is_cut_short()
   claim result.verdict == verdict_of(
     search.run(build.course_for(player), build.menu_for(player)).best.way.score,
     build.course_for(player),
@@ -51,20 +56,8 @@ pub fn advise(build: Build, player: Player) -> Advice {
   (seen, menu) = (build.course_for(player), build.menu_for(player))
   found = search.run(seen, menu)
   Plan { settings, way } = search.without_spare_options(found.best, seen, menu)
-  prove every other: BitSet {
-    every route: List<Size> {
-      has_no_known_barrier(build, player, other, route) == seen.is_route(route, other)
-    }
-  }
-
-  prove every other: BitSet {
-    every route: List<Size> {
-      if finishes(build, player, other, route) { route.count(at => seen.is_unknown(at)) == 0 }
-    }
-  } by {
-    finishing_is_certain(build, player, seen, other, route)
-  }
-
+  proof same_routes(build, player, seen)
+  proof best_score_is_verdict(found.best, seen, menu, build, player)
   Advice {
     verdict: verdict_of(way.score, seen),
     settings,
@@ -75,8 +68,12 @@ pub fn advise(build: Build, player: Player) -> Advice {
 
 // The verdict alone, which spends no time on choosing between routes.
 pub fn verdict_for(build: Build, player: Player) -> Verdict {
-  seen = build.course_for(player)
-  verdict_of(search.run(seen, build.menu_for(player), patience: 0).best.way.score, seen)
+  claim result == true_verdict(build, player)
+
+  (seen, menu) = (build.course_for(player), build.menu_for(player))
+  best = search.run(seen, menu, patience: 0).best
+  proof best_score_is_verdict(best, seen, menu, build, player)
+  verdict_of(best.way.score, seen)
 }
 
 // An answer's `cut_short` is either true or left out.
@@ -120,13 +117,71 @@ pub spec fn finishes(build: Build, player: Player, settings: BitSet, route: [Siz
     }
 }
 
-proof fn finishing_is_certain(
-  build: Build,
-  player: Player,
-  seen: Course,
-  settings: BitSet,
-  route: [Size],
-) {
-  require build.is_seen_as(seen, player) and finishes(build, player, settings, route)
-  claim route.count(at => seen.is_unknown(at)) == 0
+// The settings are safe, and with them no known barrier keeps the route from the end of the game.
+pub spec fn gets_through(build: Build, player: Player, settings: BitSet, route: [Size]) -> Bool {
+  build.is_safe(settings, player)
+    and has_no_known_barrier(build, player, settings, route)
+    and stop_of(route) == build.scenes.size
+}
+
+pub spec fn untested_on(route: [Size], build: Build) -> Int {
+  route.count(at => at < build.scenes.size and build.scenes[at].demands is none)
+}
+
+// The verdict that trying all settings on all routes would give.
+pub spec fn true_verdict(build: Build, player: Player) -> Verdict {
+  opaque
+
+  is_sure = any settings: BitSet {
+    any route: List<Size> {
+      gets_through(build, player, settings, route) and untested_on(route, build) == 0
+    }
+  }
+
+  is_possible = any settings: BitSet {
+    any route: List<Size> { gets_through(build, player, settings, route) }
+  }
+
+  if is_sure { :can_finish } else if is_possible { :unknown } else { :blocked }
+}
+
+// No route that gets as far, with any safe settings, has fewer untested scenes.
+pub spec fn is_best_tested(given: [Size], build: Build, player: Player) -> Bool {
+  every settings: BitSet {
+    every route: List<Size> {
+      if build.is_safe(settings, player)
+          and has_no_known_barrier(build, player, settings, route)
+          and stop_of(route) == stop_of(given) {
+        untested_on(given, build) <= untested_on(route, build)
+      }
+    }
+  }
+}
+
+proof fn same_routes(build: Build, player: Player, seen: Course) {
+  require build.is_seen_as(seen, player)
+  claim every settings: BitSet {
+    every route: List<Size> {
+      has_no_known_barrier(build, player, settings, route) == seen.is_route(route, settings)
+    }
+  }
+
+  claim every route: List<Size> {
+    untested_on(route, build) == route.count(at => seen.is_unknown(at))
+  }
+}
+
+proof fn best_score_is_verdict(best: Plan, seen: Course, menu: Menu, build: Build, player: Player) {
+  require build.is_seen_as(seen, player) and every settings: BitSet {
+    build.is_safe(settings, player)
+      == (search.is_within(settings, menu.suitable) and menu.is_compatible(settings))
+  }
+
+  require best.works(seen, menu)
+    and search.is_best(seen.ceiling(best.way.score), seen, menu, menu.suitable)
+  claim verdict_of(best.way.score, seen) == true_verdict(build, player)
+
+  same_routes(build, player, seen)
+  prove best.way.score.stop < build.scenes.size
+    or gets_through(build, player, best.settings, best.way.route)
 }

@@ -54,6 +54,7 @@ pub fn find(build: Build, player: Player) -> Finding {
 
 // For a caller who already has the advice, which may have taken a long search.
 pub fn describe(given: Advice, build: Build, player: Player) -> Finding {
+  proved require advice.advise(build, player) returns _
   proved require identical(given, advice.advise(build, player))
 
   stop = given.route[given.route.size - 1]
@@ -87,6 +88,7 @@ fn passed_step(scene: Scene) -> Step {
 // The finding names the advice's own options and scenes, and shows each untested one as unknown.
 spec fn reports(finding: Finding, given: Advice, build: Build) -> Bool {
   finding.verdict == given.verdict
+    and finding.cut_short == (if given.is_cut_short { some(true) } else { none })
     and finding.settings.size == given.settings.list().size
     and (every k, at in given.settings.list() {
       at < build.options.size and finding.settings[k] == build.options[at].name

@@ -41,6 +41,10 @@ pub fn overview(build: Build, players: Map<Text, Player>, max_fixes: Size) -> Ov
       and agrees_with_check(result.profiles[number], build, entry.value)
   }
 
+  // It's marked as cut short if any of their checks is.
+  claim result.cut_short == some(true)
+    or every entry in players.entry_list() { is_settled(build, entry.value) }
+
   // Each listed fix helps someone, and is credited with exactly the profiles that it would help.
   claim every listed in result.fixes {
     any fix: Fix {
@@ -66,6 +70,7 @@ pub fn overview(build: Build, players: Map<Text, Player>, max_fixes: Size) -> Ov
         and agrees_with_check(profiles[done], build, players[names[done]])
     }
 
+    invariant is_cut_short or every done in 0..number { is_settled(build, players[names[done]]) }
     invariant are_tallied(helped, number, build, players)
 
     var today = Trial(build, players[name])
@@ -103,6 +108,10 @@ spec fn agrees_with_check(standing: Standing, build: Build, player: Player) -> B
       none => given.verdict is not :blocked
     }
   }
+}
+
+spec fn is_settled(build: Build, player: Player) -> Bool {
+  if advice.advise(build, player) returns given { not given.is_cut_short }
 }
 
 spec fn is_named(listed: RankedFix, fix: Fix, build: Build) -> Bool {

@@ -321,6 +321,11 @@ pub data Picks { settings: BitSet = BitSet(), choices: Map<Size, Size> = Map() }
 // does an option with few alternatives, which shows a dead end before other choices have been piled
 // on top of it.
 pub fn Picks.next_split(self, menu: Menu, splits: Splits) -> Size? {
+  claim match result {
+    some(option) => @settings.has(option) and menu.clashes(option, @settings)
+    none => menu.is_compatible(@settings)
+  }
+
   menu.clashing(@settings).max_by(each => F64(1 + (splits.get(each) else 0)) / F64(@choices[each]))
 }
 

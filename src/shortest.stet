@@ -54,6 +54,7 @@ fn bound_for(take options: BitSet, build: Build, player: Player) -> Bound {
 type Hunt { best: Bound, to_beat: Cost, patience: Size, splits: Splits = Map() }
 
 fn Hunt.explore(edit self, bound: Bound, build: Build, player: Player, menu: Menu) {
+  proved require search.is_within(bound.options, menu.suitable)
   claim terminates
   decreases search.count_among(menu, bound.options)
 
@@ -84,6 +85,8 @@ fn Hunt.explore(edit self, bound: Bound, build: Build, player: Player, menu: Men
 
 // Picks options that do all that the bound's do on its route. They may clash.
 fn picks_for(bound: Bound, build: Build, player: Player, menu: Menu) -> Picks {
+  claim search.is_within(result.settings, bound.options)
+
   route = bound.way.route
   var picks = Picks {}
   for at in route[..route.size - 1] {

@@ -26,7 +26,9 @@ pub type Trial {
 pub fn Trial.new(build: Build, player: Player) -> Trial {
   claim identical(result.build, build) and identical(result.player, player)
   claim if advice.advise(build, player) returns given {
-    result.route() == given.route and result.verdict() == given.verdict
+    result.route() == given.route
+      and result.verdict() == given.verdict
+      and result.is_cut_short() == given.is_cut_short
   }
 
   (seen, menu) = (build.course_for(player), build.menu_for(player))
