@@ -135,8 +135,12 @@ pub data Demand { at: Size, ability: Text }
 
 // Returns the build as it would be if its scenes no longer made these demands.
 pub fn Build.without(self, dropped: [Demand]) -> Build {
+  claim result.is_eased(self, dropped)
+
   var scenes = copy @scenes
-  for demand in dropped {
+  for k, demand in dropped {
+    invariant are_eased(scenes, @scenes, dropped[..k])
+
     if edit scenes[demand.at].demands is some(demands) {
       demands.retain((ability, _) => ability != demand.ability)
     }
@@ -151,12 +155,83 @@ fn Challenge.stops(self, player: Player, settings: BitSet) -> Bool {
 
 // The scene's demands that the player doesn't meet, and the settings don't replace.
 pub fn Build.barriers_left(self, at: Size, player: Player, settings: BitSet) -> List<Barrier> {
+  require at < @scenes.size
+  claim result.map(barrier => barrier.ability) == @left_in(at, player, settings)
+  claim every barrier in result {
+    every other: BitSet {
+      barrier.removed_by.has_any(other) == @replaces(other, @scenes[at], barrier.ability)
+    }
+  }
+
   @challenges[at].filter(each => each.stops(player, settings)).map(each => each.barrier)
 }
 
 // Counts them without making the list, which would take most of a roadmap's time.
 pub fn Build.count_left(self, at: Size, player: Player, settings: BitSet) -> Size {
+  require at < @scenes.size
+  claim result == @left_in(at, player, settings).size
+
   @challenges[at].count(each => each.stops(player, settings))
+}
+
+// The abilities that the scene demands too much of, and that the settings don't replace there.
+pub spec fn Build.left_in(self, at: Size, player: Player, settings: BitSet) -> [Text] {
+  opaque
+
+  claim result.all_distinct(ability => ability)
+  claim every ability: Text {
+    result.has(ability)
+      == (at < @scenes.size
+        and is_unmet(@scenes[at], player, ability)
+        and not @replaces(settings, @scenes[at], ability))
+  }
+
+  if at >= @scenes.size { return [] }
+  left = @challenges[at].filter(each => each.stops(player, settings))
+  abilities = left.map(each => each.barrier.ability)
+  prove @challenges[at].all_distinct(each => each.barrier.ability)
+  prove left.all_distinct(each => each.barrier.ability)
+  prove every each in @challenges[at] {
+    each.stops(player, settings)
+      == (is_unmet(@scenes[at], player, each.barrier.ability)
+        and not @replaces(settings, @scenes[at], each.barrier.ability))
+  }
+
+  prove every ability: Text {
+    if is_unmet(@scenes[at], player, ability) {
+      any each in @challenges[at] { each.barrier.ability == ability }
+    }
+  }
+
+  prove every k, each in left { abilities[k] == each.barrier.ability }
+  abilities
+}
+
+pub spec fn has_demand(demands: [Demand], at: Size, ability: Str) -> Bool {
+  any demand in demands { demand.at == at and demand.ability == ability }
+}
+
+// It differs from the original in nothing but the dropped demands.
+pub spec fn Build.is_eased(self, original: Build, dropped: [Demand]) -> Bool {
+  identical(@options, original.options) and are_eased(@scenes, original.scenes, dropped)
+}
+
+spec fn are_eased(scenes: [Scene], originals: [Scene], dropped: [Demand]) -> Bool {
+  scenes.size == originals.size and every at, original in originals {
+    scenes[at].chapter == original.chapter
+      and scenes[at].name == original.name
+      and scenes[at].next == original.next
+      and (scenes[at].demands is none) == (original.demands is none)
+      and every ability: Text {
+        level_in(scenes[at], ability)
+          == if has_demand(dropped, at, ability) { none } else { level_in(original, ability) }
+      }
+  }
+}
+
+pub spec fn level_in(scene: Scene, ability: Str) -> Level? {
+  demands = scene.demands else return none
+  demands.get(ability)
 }
 
 // ## The rules, in the game's own terms

@@ -5,6 +5,7 @@
 // clash, the search splits on one of them, until its patience runs out.
 
 import bitset { BitSet }
+import ./advice
 import ./cost { Cost, Crossing }
 import ./game { Build, Demand, Player }
 import ./search { Menu, Picks, Splits }
@@ -12,8 +13,22 @@ import ./search { Menu, Picks, Splits }
 // If the search was cut short, a shorter list may do, or one that leaves fewer untested scenes.
 pub data Shortest { demands: List<Demand>, is_cut_short: Bool }
 
+// Some settings and route get the player to the end once the demands are dropped. Unless it was cut
+// short, no other list is shorter, or as short with fewer untested scenes.
+pub spec fn Shortest.is_right(self, build: Build, player: Player) -> Bool {
+  any settings: BitSet {
+    any route: List<Size> {
+      cost.is_enough(@demands, build, player, settings, route)
+        and (@is_cut_short
+          or cost.is_unbeaten(@demands.size, advice.untested_on(route, build), build, player))
+    }
+  }
+}
+
 // Returns demands without which the player would get to the end.
 pub fn find(build: Build, player: Player) -> Shortest {
+  claim result.is_right(build, player)
+
   hunt = run(build, player, none)
   Shortest {
     demands: cost.in_the_way(hunt.best.way.route, build, player, hunt.best.options),
@@ -24,12 +39,18 @@ pub fn find(build: Build, player: Player) -> Shortest {
 // Returns true only if every list that would do has at least this length. That's often far quicker
 // to show than finding the shortest.
 pub fn needs_at_least(length: Size, build: Build, player: Player) -> Bool {
+  claim if result { cost.is_unbeaten(length, 0, build, player) }
+
   hunt = run(build, player, Cost { drops: length, unknowns: 0 })
   hunt.patience > 0 and hunt.to_beat.drops >= length
 }
 
 // Searches for the least cost, or only for one that's below `limit`.
 fn run(build: Build, player: Player, limit: Cost?) -> Hunt {
+  claim result.best.works(build, player)
+  claim limit is not none or result.to_beat == result.best.way.cost
+  claim result.patience == 0 or result.to_beat.is_least(build, player)
+
   (unaided, menu) = (bound_for(BitSet(), build, player), build.menu_for(player))
   to_beat = if limit is some(most) and most.is_below(unaided.way.cost) {
     most
@@ -39,13 +60,27 @@ fn run(build: Build, player: Player, limit: Cost?) -> Hunt {
 
   var hunt = Hunt { best: unaided, to_beat, patience: search.usual_patience }
   hunt.explore(bound_for(menu.suitable, build, player), build, player, menu)
+  if hunt.patience > 0 {
+    proof cost.floor_is_least(hunt.to_beat, build, player)
+  }
+
   hunt
 }
 
 // The cheapest way with these options on, which no choice from them can beat.
 data Bound { options: BitSet, way: Crossing }
 
+spec fn Bound.holds(self, build: Build, player: Player) -> Bool {
+  @way.fits(build, player, @options) and @way.cost.is_floor(build, player, @options)
+}
+
+spec fn Bound.works(self, build: Build, player: Player) -> Bool {
+  @way.fits(build, player, @options) and build.is_safe(@options, player)
+}
+
 fn bound_for(take options: BitSet, build: Build, player: Player) -> Bound {
+  claim identical(result.options, old options) and result.holds(build, player)
+
   way = cost.cheapest(build, player, options)
   Bound { options, way }
 }
@@ -54,10 +89,27 @@ fn bound_for(take options: BitSet, build: Build, player: Player) -> Bound {
 type Hunt { best: Bound, to_beat: Cost, patience: Size, splits: Splits = Map() }
 
 fn Hunt.explore(edit self, bound: Bound, build: Build, player: Player, menu: Menu) {
-  proved require search.is_within(bound.options, menu.suitable)
+  proved require search.is_within(bound.options, menu.suitable) and bound.holds(build, player)
+  proved require @best.works(build, player) and every settings: BitSet {
+    build.is_safe(settings, player)
+      == (search.is_within(settings, menu.suitable) and menu.is_compatible(settings))
+  }
+
+  claim @best.works(build, player) and @patience <= old @patience
+  claim not (old @to_beat).is_below(@to_beat)
+  claim if old @to_beat == old @best.way.cost { @to_beat == @best.way.cost }
+
+  // Unless its patience ran out, no compatible choice from the bound's options costs less.
+  claim @patience == 0 or every settings: BitSet {
+    if search.is_within(settings, bound.options) and menu.is_compatible(settings) {
+      @to_beat.is_floor(build, player, settings)
+    }
+  }
+
   claim terminates
   decreases search.count_among(menu, bound.options)
 
+  proof cost.fewer_options_cost_no_less(bound.way.cost, build, player, bound.options)
   if not bound.way.cost.is_below(@to_beat) { return }
 
   picks = picks_for(bound, build, player, menu)
@@ -85,18 +137,66 @@ fn Hunt.explore(edit self, bound: Bound, build: Build, player: Player, menu: Men
 
 // Picks options that do all that the bound's do on its route. They may clash.
 fn picks_for(bound: Bound, build: Build, player: Player, menu: Menu) -> Picks {
+  proved require bound.way.fits(build, player, bound.options)
   claim search.is_within(result.settings, bound.options)
+  claim bound.way.fits(build, player, result.settings)
 
   route = bound.way.route
   var picks = Picks {}
-  for at in route[..route.size - 1] {
-    var barriers = build.barriers_left(at, player, picks.settings)
-    barriers.retain(barrier => barrier.removed_by.has_any(bound.options))
+  for k in 0..route.size - 1 {
+    invariant search.is_within(picks.settings, bound.options)
+    invariant every j in 0..k {
+      does_as_much(picks.settings, bound.options, route[j], build, player)
+    }
 
-    // So a tie doesn't depend on the order in which a tester listed the demands.
-    barriers.sort_by(barrier => barrier.ability[..])
-    for barrier in barriers { picks.cover(barrier.removed_by, menu, bound.options) }
+    pick_in(route[k], edit picks, bound.options, build, player, menu)
   }
 
+  proof cost.fewer_left(route, build, player, picks.settings, bound.options)
   picks
+}
+
+fn pick_in(at: Size, edit picks: Picks, allowed: BitSet, build: Build, player: Player, menu: Menu) {
+  proved require at < build.scenes.size and search.is_within(picks.settings, allowed)
+  claim search.is_within(old picks.settings, picks.settings)
+    and search.is_within(picks.settings, allowed)
+  claim does_as_much(picks.settings, allowed, at, build, player)
+
+  left = build.barriers_left(at, player, picks.settings)
+  var barriers = left.filter(barrier => barrier.removed_by.has_any(allowed))
+
+  // So a tie doesn't depend on the order in which a tester listed the demands.
+  barriers.sort_by(barrier => barrier.ability[..])
+  for k, barrier in barriers {
+    invariant search.is_within(old picks.settings, picks.settings)
+      and search.is_within(picks.settings, allowed)
+    invariant every j in 0..k { barriers[j].removed_by.has_any(picks.settings) }
+
+    picks.cover(barrier.removed_by, menu, allowed)
+  }
+
+  prove every barrier in left {
+    if barrier.removed_by.has_any(allowed) { barrier.removed_by.has_any(picks.settings) }
+  }
+
+  prove every ability in build.left_in(at, player, picks.settings) {
+    build.left_in(at, player, old picks.settings).has(ability)
+  }
+
+  prove every ability in build.left_in(at, player, old picks.settings) {
+    any barrier in left { barrier.ability == ability }
+  }
+}
+
+// The settings leave no demand in the scene that all of `allowed` would replace.
+spec fn does_as_much(
+  settings: BitSet,
+  allowed: BitSet,
+  at: Size,
+  build: Build,
+  player: Player,
+) -> Bool {
+  every ability in build.left_in(at, player, settings) {
+    build.left_in(at, player, allowed).has(ability)
+  }
 }
