@@ -1,5 +1,6 @@
 // The producers' roadmap: whose work list to do first, whose next, and who else each would help.
 
+import bitset { BitSet }
 import json { Json }
 import ./advice { Verdict }
 import ./cost
@@ -22,30 +23,63 @@ pub data Dropped { chapter: Text, scene: Text, ability: Text }
 
 // Each list of profiles is in the order of `players`, which also settles ties.
 pub fn plan(build: Build, players: Map<Text, Player>, max_steps: Size) -> Roadmap {
-  (names, people) = (players.keys(), players.values())
+  claim result.steps.size <= max_steps
+  claim result.steps.size == max_steps or result.still_blocked.is_empty()
+  claim any future: Future { is_roadmap(result, future, build, players) }
+
   var eased = copy build, steps = List<Step>(), is_cut_short = false
-  var standings = people.map(player => standing_of(build, player, :blocked))
+  var standings = players.values().map(player => standing_of(build, player, :blocked))
+  spec var builds: List<Build> = [build]
   while steps.size < max_steps {
-    next = easiest(eased, people, standings) else break
+    invariant are_steps(steps, builds, is_cut_short, players) and steps.size <= max_steps
+    invariant identical(builds[0], build) and identical(builds[steps.size], eased)
+    invariant are_true(standings, eased, players.values())
+
+    next = easiest(eased, players.values(), standings) else break
     if next.is_cut_short { is_cut_short = true }
 
+    steps.push(take_step(next, eased, players, edit standings))
     eased = next.relief.eased
-    after = List.filled_by(people.size, n => standing_of(eased, people[n], standings[n].verdict))
-    steps.push(Step {
-      profile: names[next.profile],
-      drop: next.relief.dropped.map(demand => name_of(demand, build)),
-      would_finish: names_where(names, n => becomes(:can_finish, standings[n], after[n])),
-      would_be_unknown: names_where(names, n => becomes(:unknown, standings[n], after[n])),
-    })
-
-    standings = after
+    spec builds = builds + [eased]
   }
 
-  Roadmap {
-    steps,
-    still_blocked: names_where(names, n => standings[n].verdict is :blocked),
-    cut_short: advice.mark(is_cut_short),
+  still_blocked = names_where(players, n => standings[n].verdict is :blocked)
+  roadmap = Roadmap { steps, still_blocked, cut_short: advice.mark(is_cut_short) }
+  prove is_roadmap(roadmap, Future { builds }, build, players)
+  roadmap
+}
+
+// Brings the standings up to date with the step, and credits it with those that change.
+fn take_step(
+  next: Choice,
+  build: Build,
+  players: Map<Text, Player>,
+  edit standings: List<Standing>,
+) -> Step {
+  proved require are_true(standings, build, players.values())
+    and next.is_easiest(build, players.values())
+  claim are_true(standings, next.relief.eased, players.values())
+  claim is_step(result, build, next.relief.eased, next.is_cut_short, players)
+
+  (relief, people) = (next.relief, players.values())
+  before = standings.map(standing => standing.verdict)
+  prove every player in people {
+    is_no_worse(advice.true_verdict(relief.eased, player), advice.true_verdict(build, player))
+  } by {
+    dropping_does_no_harm(relief.eased, relief.dropped, build, player)
   }
+
+  standings = List.filled_by(people.size, n => standing_of(relief.eased, people[n], before[n]))
+  step = Step {
+    profile: players.keys()[next.profile],
+    drop: relief.dropped.map(demand => name_of(demand, build)),
+    would_finish: names_where(players, n => becomes(:can_finish, before[n], standings[n].verdict)),
+    would_be_unknown: names_where(players, n => becomes(:unknown, before[n], standings[n].verdict)),
+  }
+
+  prove is_credited(step, build, relief.eased, players)
+  prove is_named(step, next, build, players)
+  step
 }
 
 fn name_of(demand: Demand, build: Build) -> Dropped {
@@ -53,9 +87,18 @@ fn name_of(demand: Demand, build: Build) -> Dropped {
   Dropped { chapter: scene.chapter, scene: scene.name, ability: demand.ability }
 }
 
-fn names_where(names: [Text], is_wanted: pure fn(Size) -> Bool) -> List<Text> {
+fn names_where(players: Map<Text, Player>, is_wanted: pure fn(Size) -> Bool) -> List<Text> {
+  claim every name: Text {
+    result.has(name) == any n, entry in players.entry_list() { entry.key == name and is_wanted(n) }
+  }
+
+  names = players.keys()
   var wanted = List<Text>()
   for number, name in names {
+    invariant every each: Text {
+      wanted.has(each) == any n in 0..number { names[n] == each and is_wanted(n) }
+    }
+
     if is_wanted(number) { wanted.push(name) }
   }
 
@@ -65,13 +108,17 @@ fn names_where(names: [Text], is_wanted: pure fn(Size) -> Bool) -> List<Text> {
 // A player's verdict, and a length that their work list can't be under.
 data Standing { verdict: Verdict, fewest_drops: Size }
 
-fn becomes(verdict: Verdict, before: Standing, after: Standing) -> Bool {
-  before.verdict != verdict and after.verdict == verdict
+fn becomes(verdict: Verdict, before: Verdict, after: Verdict) -> Bool {
+  before != verdict and after == verdict
 }
 
 // Dropping demands never makes a verdict worse than it was `before`. A search is too slow to make
 // for each player at each step, so it's only made if the verdict could have got better.
 fn standing_of(build: Build, player: Player, before: Verdict) -> Standing {
+  proved require is_no_worse(advice.true_verdict(build, player), before)
+  claim result.is_true(build, player)
+
+  proof work.nothing_to_drop(build, player)
   if before is :can_finish { return Standing { verdict: before, fewest_drops: 0 } }
 
   least = cost.at_least(build, player)
@@ -85,8 +132,24 @@ data Choice { profile: Size, relief: Relief, is_cut_short: Bool }
 
 // Returns the first of the blocked players whose list is shortest, or none if nobody is blocked.
 fn easiest(build: Build, players: [Player], standings: [Standing]) -> Choice? {
+  proved require are_true(standings, build, players)
+  claim match result {
+    some(choice) => choice.is_easiest(build, players)
+    none => every standing in standings { standing.verdict is not :blocked }
+  }
+
   var hopefuls = List<(Size, Size)>()
   for number, standing in standings {
+    invariant every hopeful in hopefuls {
+      hopeful.1 < number
+        and standings[hopeful.1].verdict is :blocked
+        and hopeful.0 == standings[hopeful.1].fewest_drops
+    }
+
+    invariant every n in 0..number {
+      standings[n].verdict is not :blocked or any hopeful in hopefuls { hopeful.1 == n }
+    }
+
     if standing.verdict is :blocked { hopefuls.push((standing.fewest_drops, number)) }
   }
 
@@ -95,7 +158,14 @@ fn easiest(build: Build, players: [Player], standings: [Standing]) -> Choice? {
   (_, first) = try hopefuls.first()
   var profile = first, best = work.relief_for(build, players[first])
   var is_cut_short = best.is_cut_short
-  for (fewest_drops, number) in hopefuls[1..] {
+  for k in 1..hopefuls.size {
+    invariant profile < players.size and standings[profile].verdict is :blocked
+    invariant best.is_right(build, players[profile]) and (is_cut_short or not best.is_cut_short)
+    invariant is_cut_short or every j in 0..k {
+      comes_after(hopefuls[j].1, best.dropped.size, profile, build, players)
+    }
+
+    (fewest_drops, number) = hopefuls[k]
     too_long = best.dropped.size + if number < profile { 1 } else { 0 }
     if fewest_drops >= too_long or shortest.needs_at_least(too_long, build, players[number]) {
       continue
@@ -110,4 +180,131 @@ fn easiest(build: Build, players: [Player], standings: [Standing]) -> Choice? {
   }
 
   Choice { profile, relief: best, is_cut_short }
+}
+
+// ## The rules
+
+// The build as it is today, and then as it would be after each step.
+spec data Future { builds: List<Build> }
+
+spec fn is_roadmap(
+  roadmap: Roadmap,
+  future: Future,
+  build: Build,
+  players: Map<Text, Player>,
+) -> Bool {
+  are_steps(roadmap.steps, future.builds, roadmap.cut_short == some(true), players)
+    and identical(future.builds[0], build)
+    and are_blocked(roadmap.still_blocked, future.builds[roadmap.steps.size], players)
+}
+
+// Each step leads from one of the builds to the next.
+spec fn are_steps(
+  steps: [Step],
+  builds: [Build],
+  is_cut_short: Bool,
+  players: Map<Text, Player>,
+) -> Bool {
+  builds.size == steps.size + 1 and every k, step in steps {
+    is_step(step, builds[k], builds[k + 1], false, players)
+      or (is_cut_short and is_step(step, builds[k], builds[k + 1], true, players))
+  }
+}
+
+spec fn is_step(
+  step: Step,
+  before: Build,
+  after: Build,
+  is_cut_short: Bool,
+  players: Map<Text, Player>,
+) -> Bool {
+  opaque
+
+  is_credited(step, before, after, players) and any choice: Choice {
+    is_named(step, choice, before, players)
+      and choice.is_easiest(before, players.values())
+      and choice.is_cut_short == is_cut_short
+      and identical(choice.relief.eased, after)
+  }
+}
+
+// Each profile whose verdict changes is listed under its new one, and no other is listed.
+spec fn is_credited(step: Step, before: Build, after: Build, players: Map<Text, Player>) -> Bool {
+  every name: Text {
+    if players.get(name) is some(player) {
+      (was, now) = (advice.true_verdict(before, player), advice.true_verdict(after, player))
+      step.would_finish.has(name) == (now != was and now is :can_finish)
+        and step.would_be_unknown.has(name) == (now != was and now is not :can_finish)
+        and (not step.would_be_unknown.has(name) or (was is :blocked and now is :unknown))
+    } else {
+      not step.would_finish.has(name) and not step.would_be_unknown.has(name)
+    }
+  }
+}
+
+spec fn are_blocked(names: [Text], build: Build, players: Map<Text, Player>) -> Bool {
+  every name: Text {
+    names.has(name)
+      == (players.get(name) is some(player) and advice.true_verdict(build, player) is :blocked)
+  }
+}
+
+spec fn is_named(step: Step, choice: Choice, build: Build, players: Map<Text, Player>) -> Bool {
+  players.keys().get(choice.profile) == some(step.profile)
+    and step.drop.size == choice.relief.dropped.size
+    and every k, demand in choice.relief.dropped {
+      demand.at < build.scenes.size
+        and step.drop[k].chapter == build.scenes[demand.at].chapter
+        and step.drop[k].scene == build.scenes[demand.at].name
+        and step.drop[k].ability == demand.ability
+    }
+}
+
+// It's a blocked player's work list. Unless it's cut short, no other blocked player could do with
+// a shorter one, and no earlier player with one as short.
+spec fn Choice.is_easiest(self, build: Build, players: [Player]) -> Bool {
+  @profile < players.size
+    and advice.true_verdict(build, players[@profile]) is :blocked
+    and @relief.is_right(build, players[@profile])
+    and (@is_cut_short or every n, player in players {
+      advice.true_verdict(build, player) is not :blocked
+        or comes_after(n, @relief.dropped.size, @profile, build, players)
+    })
+    and (@is_cut_short or not @relief.is_cut_short)
+}
+
+spec fn comes_after(n: Size, length: Int, chosen: Size, build: Build, players: [Player]) -> Bool {
+  n < players.size
+    and cost.is_unbeaten(if n < chosen { length + 1 } else { length }, 0, build, players[n])
+}
+
+// ## Why the standings are right
+
+spec fn Standing.is_true(self, build: Build, player: Player) -> Bool {
+  @verdict == advice.true_verdict(build, player)
+    and cost.is_unbeaten(@fewest_drops, 0, build, player)
+}
+
+spec fn are_true(standings: [Standing], build: Build, players: [Player]) -> Bool {
+  standings.size == players.size
+    and every n, player in players { standings[n].is_true(build, player) }
+}
+
+spec fn is_no_worse(now: Verdict, was: Verdict) -> Bool {
+  now == was or now is :can_finish or was is :blocked
+}
+
+proof fn dropping_does_no_harm(eased: Build, dropped: [Demand], build: Build, player: Player) {
+  require eased.is_eased(build, dropped)
+  claim is_no_worse(advice.true_verdict(eased, player), advice.true_verdict(build, player))
+
+  work.same_ways(eased, dropped, build, player)
+  work.nothing_to_drop(build, player)
+  prove every settings: BitSet {
+    every route: List<Size> {
+      if advice.gets_through(build, player, settings, route) {
+        advice.gets_through(eased, player, settings, route)
+      }
+    }
+  }
 }
