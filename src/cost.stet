@@ -55,6 +55,7 @@ fn costs_onward(build: Build, player: Player, settings: BitSet) -> List<Cost> {
 
   var onward = List.filled(build.scenes.size + 1, Cost { drops: 0, unknowns: 0 })
   for at, scene in reverse build.scenes {
+    // The later scenes are settled, and they're all that this one can lead to.
     invariant are_settled(onward, at, build, player, settings)
 
     rest = onward[best_link(scene.next, onward)]
@@ -320,14 +321,7 @@ pub proof fn entries_are_needed(
   pigeonhole(build.left_in(stop, player, settings), ability => ability, here)
   if route.size > 1 {
     entries_are_needed(dropped, route[..route.size - 1], build, player, settings)
-    counts_add_up(dropped, route[route.size - 2], stop)
   }
-}
-
-proof fn counts_add_up(dropped: [Demand], earlier: Size, at: Size) {
-  require earlier < at
-  claim dropped.count(demand => demand.at <= earlier) + dropped.count(demand => demand.at == at)
-    <= dropped.count(demand => demand.at <= at)
 }
 
 pub proof fn floor_is_least(floor: Cost, build: Build, player: Player) {

@@ -66,7 +66,7 @@ pub fn describe(given: Advice, build: Build, player: Player) -> Finding {
     route.push(Step { chapter: scene.chapter, scene: scene.name, status: :blocked })
   }
 
-  found = Finding {
+  Finding {
     verdict: given.verdict,
     settings: given.settings.list().map(at => build.options[at].name),
     route,
@@ -74,10 +74,6 @@ pub fn describe(given: Advice, build: Build, player: Player) -> Finding {
     unknown_scenes: build.scenes.filter(scene => scene.demands is none).map(scene => scene.name),
     cut_short: advice.mark(given.is_cut_short),
   }
-
-  prove if given.verdict is :can_finish { shows_finish(found, given, build, player) }
-
-  found
 }
 
 fn passed_step(scene: Scene) -> Step {

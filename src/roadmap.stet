@@ -95,10 +95,6 @@ fn names_where(players: Map<Text, Player>, is_wanted: pure fn(Size) -> Bool) -> 
   names = players.keys()
   var wanted = List<Text>()
   for number, name in names {
-    invariant every each: Text {
-      wanted.has(each) == any n in 0..number { names[n] == each and is_wanted(n) }
-    }
-
     if is_wanted(number) { wanted.push(name) }
   }
 

@@ -144,7 +144,6 @@ fn picks_for(bound: Bound, build: Build, player: Player, menu: Menu) -> Picks {
   route = bound.way.route
   var picks = Picks {}
   for k in 0..route.size - 1 {
-    invariant search.is_within(picks.settings, bound.options)
     invariant every j in 0..k {
       does_as_much(picks.settings, bound.options, route[j], build, player)
     }

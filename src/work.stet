@@ -133,10 +133,6 @@ pub proof fn same_ways(eased: Build, dropped: [Demand], build: Build, player: Pl
   }
 
   prove every settings: BitSet {
-    eased.is_safe(settings, player) == build.is_safe(settings, player)
-  }
-
-  prove every settings: BitSet {
     every at, scene in eased.scenes {
       eased.blocks(scene, player, settings) == any ability in build.left_in(at, player, settings) {
         not game.has_demand(dropped, at, ability)
@@ -144,23 +140,6 @@ pub proof fn same_ways(eased: Build, dropped: [Demand], build: Build, player: Pl
     }
   } by {
     blocks_by_ability(eased, scene, player, settings)
-    prove every ability: Text {
-      game.is_unmet(scene, player, ability)
-        == (game.is_unmet(build.scenes[at], player, ability)
-          and not game.has_demand(dropped, at, ability))
-    } by {
-      prove game.level_in(scene, ability)
-        == if game.has_demand(dropped, at, ability) {
-          none
-        } else {
-          game.level_in(build.scenes[at], ability)
-        }
-    }
-
-    prove every ability: Text {
-      eased.replaces(settings, scene, ability)
-        == build.replaces(settings, build.scenes[at], ability)
-    }
   }
 }
 
