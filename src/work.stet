@@ -138,14 +138,6 @@ pub proof fn same_ways(eased: Build, dropped: [Demand], build: Build, player: Pl
         not game.has_demand(dropped, at, ability)
       }
     }
-  } by {
-    blocks_by_ability(eased, scene, player, settings)
-  }
-}
-
-proof fn blocks_by_ability(build: Build, scene: Scene, player: Player, settings: BitSet) {
-  claim build.blocks(scene, player, settings) == any ability: Text {
-    game.is_unmet(scene, player, ability) and not build.replaces(settings, scene, ability)
   }
 }
 
