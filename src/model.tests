@@ -151,10 +151,11 @@ pub fn World.passes_without(self, abilities: Levels, scene: Str, dropped: [Text]
 
 // ## Work lists
 
-// Each of the demands is a scene's name and an ability.
+// Each of the demands is a scene's name and an ability. The others keep their order, which can
+// settle a tie in a check.
 pub fn World.without(self, dropped: [(Text, Text)]) -> World {
   var eased = copy self
-  for (scene, ability) in dropped { _ = eased.tested[scene].swap_remove(ability) }
+  for (scene, ability) in dropped { eased.tested[scene].retain((each, _) => each != ability) }
 
   eased
 }
@@ -333,5 +334,35 @@ pub fn some_half_tested_game(edit rng: random.Rng) -> World {
   }
 
   world.chapters.push(Chapter { name: "end", scenes: [SceneOutline { name: "boss" }] })
+  world
+}
+
+// Also too large to try everything. Each option replaces two abilities and has many rivals, and
+// each scene leads to the next two.
+pub fn some_web_of_rivals(edit rng: random.Rng) -> World {
+  var world = World { chapters: [], tested: Map(), options: [] }
+  abilities = List.filled_by(30, number => "a{number}")
+  for number in 0..90 {
+    var excludes = Set<Text>()
+    for earlier in world.options {
+      if rng.below(5) == 0 { excludes.add(earlier.name) }
+    }
+
+    replaces = Set.of(List.filled_by(2, _ => abilities[rng.below(abilities.size)]))
+    world.options.push(Option { name: "o{number}", replaces, excludes })
+  }
+
+  names: List<Name> = List.filled_by(100, at => "s{at}")
+  for name in names {
+    demanded = List.filled_by(3, _ => abilities[rng.below(abilities.size)])
+    world.tested[name] = Map.of(demanded, ability => (ability, 1))
+  }
+
+  scenes = List.filled_by(names.size, at => SceneOutline {
+    name: names[at],
+    next: copy names[at + 1..].first_items(2),
+  })
+
+  world.chapters.push(Chapter { name: "c0", scenes })
   world
 }

@@ -65,3 +65,18 @@ test "forty scenes with a pair of rivals each need one demand dropped from each"
   expect listed.work.map(entry => entry.scene) == List.filled_by(40, number => "s{number}")
   expect listed.after.verdict == :can_finish and listed.cut_short == some(true)
 }
+
+// In a web like this, a check often finds better settings than a search that was cut short did.
+test "a list is shortened until a check of the eased build needs all of it" {
+  set_time_limit(120s)
+  var rng = random.new(1), shortened = 0
+  for _ in 0..20 {
+    world = model.some_web_of_rivals(edit rng)
+    listed = checked_list(world, Levels())
+    if 0 < listed.work.size < shortest.find(world.joined(), player([])).demands.size {
+      shortened += 1
+    }
+  }
+
+  expect shortened > 0
+}
