@@ -1,7 +1,7 @@
 # Notes
 
 ## Open questions about the spec
-None.
+- **Should a check ignore the order in which a test lists its demands?** Taken as no, so that today's answers stay as they are. Sending the same demands in another order can change which of two equally good settings or routes a check gives. That goes for a work list's `after` too, and so for a list that's cut short.
 
 ## Rules that must always hold
 1. I'm never given an option that demands something I can't do.
@@ -32,7 +32,7 @@ None.
 - The first blocking scene is the one that ends the furthest route, over all compatible settings. "Furthest" goes by the order in which the build lists its scenes.
 - An option is only recommended if the route needs it.
 - The search for the fewest untested scenes, and the one for the shortest work list, each stop after 500 choices between rival options. An answer that rests on one which got that far has `"cut_short": true`, even if it happens to be the best. Otherwise the field is absent, as it always is where at most nine options have rivals.
-- A report is cut short if any profile's check is. A work list is if its own search or its `after` is. A roadmap is if a work list that it had to compare is, and it leaves out those that couldn't be the shortest.
+- A report is cut short if any profile's check is. A work list is if its own search or its `after` is. A roadmap is if a work list that it had to compare is. It doesn't compare one that's known to be too long.
 - A work list never has an untested scene, a scene of an optional chapter or a demand that an option introduces. Of equally short lists, it's one that leaves the fewest untested scenes on the route, and the same records always give the same one.
 - Even if a work list is cut short, it's empty for a player who isn't blocked, and each entry is on the route of `after` and isn't replaced there by its settings.
 - Each step of a roadmap is for the blocked profile whose work list is then shortest, and the first by name among equals. There are 1 to 20 steps, 10 by default, or fewer once nobody is blocked.
@@ -51,3 +51,5 @@ None.
   - a dense web of exclusions, such as 11 actions in one scene that compete for 10 buttons, even if another demand plainly blocks the player
   - some 25 ways through one chapter, each of which is shut only by its own pair of rival options
   - a report on 500 profiles and a long, demanding game, if each profile has hundreds of fixes that would help it
+  - a roadmap for 500 profiles and a long, demanding game, if most of them are stopped by hundreds of rival options
+- A work list takes at least as long as the check in its `after`. In a dense web of exclusions, that can be far longer than today's check, since few settings may fit.

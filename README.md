@@ -1,6 +1,6 @@
 # Can This Player Finish
 
-An HTTP service on Postgres that compares a game's challenges with a player's abilities. Testers record what each scene demands, and designers record options that replace those demands with others. The service finds compatible settings and a route through the required chapters, or else the first scene that blocks the player. Producers see which fixes would help the most profiles.
+An HTTP service on Postgres that compares a game's challenges with a player's abilities. Testers record what each scene demands, and designers record options that replace those demands with others. The service finds compatible settings and a route through the required chapters, or else the first scene that blocks the player. It also lists all the work that a blocked player needs. Producers see which fixes would help the most profiles, and a roadmap of where to start.
 
 ## Running it
 
@@ -30,6 +30,10 @@ Then describe a game, and ask about a player:
     # {"verdict":"blocked",…,"first_blocking_scene":{"chapter":"shore","scene":"bell","barriers":[…]},…}
     api GET "$build/report?fixes=1"
     # {…,"fixes":[{"kind":"drop_demand","scene":"bell","ability":"hearing","would_finish":["deaf-child"],…}],…}
+    api GET $build/work/deaf-child
+    # {"work":[{"chapter":"shore","scene":"bell","ability":"hearing","demanded":2,"player_has":0}],"after":{"verdict":"can_finish",…}}
+    api GET "$build/roadmap?steps=10"
+    # {"steps":[{"for":"deaf-child","drop":[…],"would_finish":["deaf-child"],"would_be_unknown":[]}],"still_blocked":[]}
 
 ## Describing a game
 
@@ -40,6 +44,9 @@ Then describe a game, and ask about a player:
 - **The barriers** of a blocking scene are the demands that would have to go: drop them all and the player gets past it, but not if any one stays. A check goes through the scene's unmet demands in order of name. It leaves one out if some suitable, compatible settings get the player there, by any route, and replace both it and all that were already left out. So where two demands' options are rivals, only the later name is listed.
 - **A barrier's options** are all those that would replace it there, each with why it can't be used. `demands_too_much` names what the player can't do. `clashes_with` names the option's rivals in one set of settings, the same for the whole answer, that gets the player there, replaces all that was left out, and has no needless option. That set may differ from `settings`, which are only for the route shown.
 - **A fix** is `drop_demand` (one demand in one scene), `skip_scene`, or `drop_everywhere` (one ability in all scenes). Each lists the profiles that `would_finish`, `would_be_unknown` or `would_get_further`. The report also says how many profiles' routes have each untested scene.
+- **A work list** is a shortest list of demands to drop so that a player is no longer blocked, over all routes and all suitable, compatible settings. It goes in the build's order, and then by ability. `after` is what a check would answer with those demands dropped.
+- **A roadmap** has up to `steps` steps, from 1 to 20. Each supposes that the earlier ones are done, and drops the work list of the blocked profile whose list is then shortest. It lists all who `would_finish` or `would_be_unknown` from that step on, and weren't already. Those who are `still_blocked` come last.
+- **`"cut_short": true`** marks a check, work list, report or roadmap that rests on a search which reached its limit. A list may then be longer than it has to be, or a route have more untested scenes. Verdicts and credits are still exact. It takes more than nine options with rivals.
 
 ## Routes
 
@@ -50,12 +57,13 @@ A game's members are viewers, testers, designers or producers. A producer may us
 | Under `/games/:game` | Who |
 |-|-|
 | `GET /members`, `/abilities`, `/builds`, `/builds/:build/scenes`, `/builds/:build/options` | any member |
-| `POST /builds/:build/check` | any member |
+| `POST /builds/:build/check`, `/builds/:build/work` | any member |
 | `PUT /abilities/:ability` | tester, designer |
 | `PUT`, `DELETE /builds/:build/scenes/:scene/test` | tester |
 | `PUT /builds/:build`, and `PUT`, `DELETE /builds/:build/options/:option` | designer |
 | `GET /profiles`, and `PUT`, `DELETE /profiles/:profile` | producer |
 | `GET /builds/:build/check/:profile`, `/builds/:build/report?fixes=20` | producer |
+| `GET /builds/:build/work/:profile`, `/builds/:build/roadmap?steps=10` | producer |
 | `PUT` (with `{"role"}`), `DELETE /members/:account` | producer |
 | `DELETE /builds/:build`, and `DELETE` of the game itself | producer |
 
@@ -77,6 +85,7 @@ The proofs cover every player and every build, from a build's records to the ans
 - Every untested scene is listed as unknown, and none is shown as passable.
 - The route follows the game's links from its start. If the verdict is `can_finish`, it has each required chapter's first scene and one that ends that chapter. All its scenes are then tested, and the player meets each of their demands or a recommended option replaces it there.
 - If any suitable, compatible settings would let the player finish, the verdict is `can_finish`. If it's `blocked`, the route's last scene does block them, and no such settings get further, even through untested scenes.
+- Unless it's marked as cut short, no route that gets as far has fewer untested scenes.
 - A `blocked` answer names that scene and at least one barrier, with the level that's demanded and the player's own. No other answer has a blocking scene.
 - If the listed barriers were all dropped from that scene, some suitable, compatible settings would get the player past it. If any one of them stayed, none would.
 - A barrier lists just the options that would replace it there. Each names just the abilities that it demands too much of, and just its rivals in one set of settings. Those settings get the player past the scene once the barriers are dropped, and no fewer of them would.
@@ -87,19 +96,36 @@ The proofs cover every player and every build, from a build's records to the ans
 - It lists every profile, with the verdict and the first blocking scene that a check of the same records gives.
 - Each listed fix helps someone, and is credited with exactly the profiles that it would let finish, make unknown or get further.
 - A fix that would help someone is only left out if the list already has as many as were asked for.
+- It's marked as cut short if any profile's check is.
+
+**Proved of a work list** (src/work.stet, with what it means to be enough in src/cost.stet):
+
+- `after` is a check of the build with just the listed demands dropped, in which untested scenes are still untested. It's never `blocked`, and all that's proved of a check holds of it.
+- The list is empty if the player isn't blocked, and only then.
+- Each entry is a demand that the player doesn't meet, with its level and their own. It's on the route of `after`, and isn't replaced there by its settings.
+- Unless it's marked as cut short, no shorter list would do, and none as short leaves fewer untested scenes on the route.
+
+**Proved of a roadmap** (src/roadmap.stet):
+
+- Each step is for a profile that's blocked after the earlier steps, and drops a list that's enough for them.
+- It's credited with exactly the profiles whose verdict it changes, each under its new verdict. Nobody is said to finish unless they'd have a route of tested scenes.
+- Unless the roadmap is marked as cut short, no blocked profile could then do with a shorter list, and no earlier one in the list of profiles with one as short.
+- It has as many steps as were asked for, or fewer if nobody is left blocked. `still_blocked` has just those who are blocked after the last.
 
 **Only tested,** on random games, against a plain model that tries every choice of options, every route and every fix:
 
 - The order of the fixes, and so which are kept when the list is cut short, and that none is listed twice.
 - The report's untested scenes, with their order and `on_routes`.
-- That a valid layout is accepted, that a small game's route has the fewest untested scenes, and that `settings` has no needless option.
+- That a valid layout is accepted, that a small game's answers aren't cut short, and that `settings` has no needless option.
 - Which of two rival demands is the barrier, the order of the barriers and their reasons, and that no tested scene is among a check's `unknown_scenes`.
+- The order of a work list's entries and of a roadmap's profiles, that none is listed twice, and that of equally good lists a step drops the one that the profile's work list shows.
 - Saving a build's records and a profile, and reading the right ones back.
 
 **Only tested,** through the server:
 
 - Keeping games apart, and what each role may see and change. One test finds the routes by itself, so it covers new ones, but it leaves out the two under `/accounts`. Two others compare whole replies before and after a profile or another game is added, on the routes that they list.
 - Who may add accounts and hand out tokens, and that only one token works for each account.
+- That a work list or a roadmap changes no record, that profiles are read in order of name, and the limits on `steps`.
 - Simultaneous writes, the limits, and the time that large, tangled and half-tested games take.
 
 **Checked at run time:** before each search, that the links which were read back all lead onward.
