@@ -1,7 +1,8 @@
 # Notes
 
 ## Open questions about the spec
-- **Should a check ignore the order in which a test lists its demands?** Taken as no, so that today's answers stay as they are. Sending the same demands in another order can change which of two equally good settings or routes a check gives. That goes for a work list's `after` too, and so for a list that's cut short.
+- **Should carried demands count in a check?** Taken as no, since SPEC.md and rule 3 say that a scene which hasn't been tested in this build is unknown. They neither pass nor block a player, in a check, work list, report or roadmap. A tester confirms them by sending the scene's `carried.demands` as its test's `demands`.
+- **Should carried demands come back if the fresh test is withdrawn?** Taken as no, since they last "until a tester records that scene afresh". The scene then has no demands to pass on to a later build.
 
 ## Rules that must always hold
 1. I'm never given an option that demands something I can't do.
@@ -17,13 +18,20 @@
 11. Each step of a roadmap is credited with exactly the profiles whose verdict it changes, given the steps before it.
 12. Neither a work list nor a roadmap counts an untested scene as passable, or shows a saved profile to anyone but that game's producers.
 13. Unless my answer is marked as cut short, no route that gets as far has fewer untested scenes. Being cut short never excuses a wrong verdict or credit.
+14. A build that I start from another has every one of its options, with the same exclusions.
+15. Nothing that's done to either build afterwards, even deleting it, changes the other.
 
 ## Other rules
 - Names of builds, chapters, scenes, abilities, options and profiles are 1 to 64 of `a-z 0-9 . _ -`, and begin with a letter or a digit. A path with any other name gets 404.
 - Demands, options and profiles may only name the game's abilities. An ability can be reworded, but not deleted.
 - A build needs a required chapter. Its scenes' names are unique, and each scene but a chapter's first needs a link to it.
 - A build's layout never changes. Sending the same one again does nothing, and another gets 409.
-- A new build starts with no tests and no options. To copy another build's options, first send each as `{"replaces": [], "introduces": {}}`, so that exclusions can name it, and then as it's listed.
+- A new build starts with no tests. It has no options or carried demands either, unless it's started `from` another build of its game. It then has that build's layout, unless `chapters` is sent too.
+- Nothing is copied to a build that already exists, and a request that fails leaves no build behind.
+- A `from` that isn't another build of the game gets 400, even if the build in the path exists. So does a repeat of a request whose `from` has since been deleted. A `from` or `chapters` that's null counts as left out, and one of the two is needed.
+- A copied option's `only_in` loses the scenes that the new layout lacks. If that's all of them, the option is kept with `"only_in": []`, and works nowhere.
+- A scene carries the demands that the older build's scene of that name has, tested or carried, even if they're empty or its chapter differs. They last until the scene is recorded afresh. They aren't a test, so withdrawing them gets 404.
+- A carried `from` is the name of the build where the demands were recorded, even once that's deleted or its name is used again.
 - A scene has one test record in a build, and the latest replaces the last. A record has to give `demands`, and an option `introduces`, even if they're empty.
 - An exclusion counts both ways, and may only name an option that's already recorded. An option can't be deleted while another names it.
 - One option never makes up for the demand that another introduces. A player who can't read is never given captions, even beside an option that replaces reading.
@@ -31,6 +39,7 @@
 - A player lacks any ability that their profile doesn't mention.
 - The first blocking scene is the one that ends the furthest route, over all compatible settings. "Furthest" goes by the order in which the build lists its scenes.
 - An option is only recommended if the route needs it.
+- Which of two equally good answers is given may depend on the order of a test's demands.
 - The search for the fewest untested scenes, and the one for the shortest work list, each stop after 500 choices between rival options. An answer that rests on one which got that far has `"cut_short": true`, even if it happens to be the best. Otherwise the field is absent, as it always is where at most nine options have rivals.
 - A report is cut short if any profile's check is. A work list is if its own search or its `after` is. A roadmap is if a work list that it had to compare is. It doesn't compare one that's known to be too long.
 - A work list never has an untested scene, a scene of an optional chapter or a demand that an option introduces. Of equally short lists, it's one that leaves the fewest untested scenes on the route, and the same records always give the same one.
