@@ -24,13 +24,25 @@ fn list_builds(member: Member, edit tx: Tx, paging: owned.Wanted<100>) -> Page<L
   tx.page<Listed>(access.builds(member), "created_at desc, name desc", paging.page())
 }
 
-data NewBuild is Json { chapters: List<Chapter> }
+data NewBuild is Json { from: Name?, chapters: List<Chapter>? }
 data NewScene is Row { build: Text, position: Int, placed: Placed }
 
 // Sending the same layout again changes nothing.
 fn add_build(member: Member, edit tx: Tx, build: Name, new: NewBuild) {
+  if new.from is none and new.chapters is none {
+    fail error.with_field(error.bad_request("is needed"), "chapters")
+  }
+
   (builds, scenes) = access.editable_layouts(member)
-  placed = layout.place(new.chapters)
+  if new.from is some(older) and (older == build or not exists(edit tx, member, older)) {
+    fail error.with_field(error.bad_request("must be another build of this game"), "from")
+  }
+
+  placed = match new.chapters {
+    some(chapters) => layout.place(chapters)
+    none => layout_of(edit tx, member, new.from else panic("one of the two was sent"))
+  }
+
   if exists(edit tx, member, build) {
     if layout_of(edit tx, member, build) == placed { return }
     fail error.conflict("that build has another layout", code: "build_exists")

@@ -1,5 +1,5 @@
 // These tests run the real server beside an empty database, on a simulated network and clock.
-import json
+import json { Json }
 import keys { FakeKeys }
 import random
 import tasks
@@ -8,6 +8,7 @@ import server/db { Schema }
 import server/scenarios { Reply, TestClient, anonymous, as_user, kill, start }
 import server/test_db
 import ./finding { Finding }
+import ./layout { Chapter, SceneOutline }
 import ./model { Attempt, Outcome, World }
 import ./overview { Overview }
 import ./work { WorkList }
@@ -740,6 +741,113 @@ test "a roadmap is for producers, and has 1 to 20 steps" {
   })
 }
 
+// ## Starting from an older build
+
+// Returns a body whose one chapter has these scenes in a row.
+fn shore(scenes: [Text], from: Str? = none) -> Text {
+  outlines = scenes.map(name => SceneOutline { name })
+  var body = json.object().put("chapters", [Chapter { name: "shore", scenes: outlines }])
+  if from is some(older) { body = body.text("from", older) }
+  body.finish()
+}
+
+const from_first: Str = `{"from":"1.0"}`
+
+fn with_pier() -> Text { shore(["dock", "bell", "pier"], from: "1.0") }
+
+const auto_aim: Str =
+  `{"replaces":["aim"],"introduces":{},"excludes":["one-hand"],"only_in":["dock","lamp"]}`
+
+const one_hand: Str = `{"replaces":["grip"],"introduces":{},"excludes":["auto-aim"]}`
+
+// Returns the paths of a new game, of its untested build 1.0, and of 1.1, which isn't there yet.
+fn add_shore(producer: TestClient) -> (Text, Text, Text) {
+  game = add_game(producer)
+  older = "{game}/builds/1.0"
+  for name in ["aim", "grip", "hearing", "reading"] {
+    expect put_ability(producer, game, name).status() == 204
+  }
+
+  expect producer.put(older, shore(["dock", "bell", "lamp"])).status() == 204
+  for (name, design) in [
+    ("captions", captions),
+    ("one-hand", `{"replaces":[],"introduces":{}}`),
+    ("auto-aim", auto_aim),
+    ("one-hand", one_hand),
+  ] {
+    expect producer.put("{older}/options/{name}", design).status() == 204
+  }
+
+  (game, older, "{game}/builds/1.1")
+}
+
+data SeenScene is Json { name: Text }
+
+fn scenes_in(client: TestClient, build: Str) -> List<SeenScene> {
+  json.decode<List<SeenScene>>(client.get("{build}/scenes").body)
+}
+
+fn records_of(client: TestClient, build: Str) -> List<(Int, Text)> {
+  ["scenes", "options"].map(rest => status_and_body(client.get("{build}/{rest}")))
+}
+
+test "a build has the older one's layout, unless it's sent its own" {
+  with_server(() => {
+    pia = add_user("pia").client
+    (game, older) = add_lighthouse(pia)
+    (same, changed) = ("{game}/builds/1.1", "{game}/builds/1.2")
+    expect pia.put(same, from_first).status() == 204
+    expect records_of(pia, same) == records_of(pia, older)
+    expect pia.put(same, lighthouse).status() == 204
+
+    expect pia.put(changed, with_pier()).status() == 204
+    expect scenes_in(pia, changed).map(scene => scene.name) == ["dock", "bell", "pier"]
+    expect pia.put(changed, with_pier()).status() == 204
+    expect pia.put(changed, from_first).text_at("code") == "build_exists"
+  })
+}
+
+test "a build only starts from another of its game, and a refusal leaves none behind" {
+  with_server(() => {
+    pia = add_user("pia").client
+    (game, older, newer) = add_shore(pia)
+    expect pia.put("{add_game(pia)}/builds/2.0", one_scene).status() == 204
+    for (build, body, field) in [
+      (newer, `{"from":"0.9"}`, "from"),
+      (newer, `{"from":"1.1"}`, "from"),
+      (newer, `{"from":"2.0"}`, "from"),
+      (newer, `{"from":"Not a name"}`, "from"),
+      (newer, `{"from":""}`, "from"),
+      (newer, `{"from":1.0}`, "from"),
+      (newer, shore(["dock"], from: "0.9"), "from"),
+      (older, from_first, "from"),
+      (older, shore(["dock", "bell", "lamp"], from: "0.9"), "from"),
+      (newer, `{}`, "chapters"),
+      (newer, `{"from":null,"chapters":null}`, "chapters"),
+      (newer, `{"from":"1.0","chapters":[]}`, "chapters"),
+    ] {
+      reply = pia.put(build, body)
+      expect reply.status() == 400 and reply.text_at("field") == field
+    }
+
+    listed = pia.get("{game}/builds")
+    expect listed.int_at("items.size") == 1 and listed.text_at("items.0.name") == "1.0"
+  })
+}
+
+test "a tester, a viewer or a stranger can't start a build from another" {
+  with_server(() => {
+    pia = add_user("pia").client
+    (game, _, newer) = add_shore(pia)
+    for role in ["tester", "viewer"] {
+      expect add_member(pia, game, role, role).client.put(newer, from_first).status() == 403
+    }
+
+    expect add_user("sid").client.put(newer, from_first).status() == 404
+    expect pia.get("{newer}/scenes").status() == 404
+  })
+}
+
 // ## Random games
 
 fn put_world(client: TestClient, build: Str, world: World) {
@@ -915,6 +1023,10 @@ fn set_up_studio(name: Str) -> Customer {
   expect check_player(producer, build, `{"reading":2}`).status() == 200
   expect producer.get("{build}/work/{name}-player").status() == 200
   expect work_for(producer, build, `{"reading":2}`).status() == 200
+
+  // Both studios have a 1.0. A name that only one had would be taken for a leak, once the test had
+  // given the other a build of that name.
+  expect producer.put("{game}/builds/1.1", from_first).status() == 204
 
   designer = add_member(producer, game, "{name}-designer", "designer").client
   tester = add_member(producer, game, "{name}-tester", "tester").client
