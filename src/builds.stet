@@ -9,6 +9,7 @@ import server/verbs { Verbs }
 import ./access { Member }
 import ./layout { Chapter, Placed }
 import ./names { Name }
+import ./options
 
 pub fn add_routes(edit router: http.Router<Text>) {
   router.query("GET /games/:game/builds", list_builds)
@@ -27,7 +28,7 @@ fn list_builds(member: Member, edit tx: Tx, paging: owned.Wanted<100>) -> Page<L
 data NewBuild is Json { from: Name?, chapters: List<Chapter>? }
 data NewScene is Row { build: Text, position: Int, placed: Placed }
 
-// Sending the same layout again changes nothing.
+// Sending the same layout again changes nothing, and copies nothing.
 fn add_build(member: Member, edit tx: Tx, build: Name, new: NewBuild) {
   if new.from is none and new.chapters is none {
     fail error.with_field(error.bad_request("is needed"), "chapters")
@@ -51,6 +52,11 @@ fn add_build(member: Member, edit tx: Tx, build: Name, new: NewBuild) {
   tx.execute("insert into {builds} (name) values ({build})")
   rows = List.filled_by(placed.size, at => NewScene { build, position: at, placed: placed[at] })
   _ = tx.insert_all(scenes, rows)
+
+  if new.from is some(older) {
+    scene_names = Set.of(placed.map(scene => scene.name))
+    options.carry_over(edit tx, member, older, build, scene_names)
+  }
 }
 
 // All that's recorded about the build goes with its row.

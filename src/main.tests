@@ -807,6 +807,63 @@ test "a build has the older one's layout, unless it's sent its own" {
   })
 }
 
+test "a designer starts a build with the older one's scenes and options, which outlast it" {
+  with_server(() => {
+    pia = add_user("pia").client
+    (game, older, newer) = add_shore(pia)
+    before = records_of(pia, older)
+    expect add_member(pia, game, "dee", "designer").client.put(newer, from_first).status() == 204
+    expect records_of(pia, newer) == before and records_of(pia, older) == before
+
+    expect pia.delete(older).status() == 204
+    expect records_of(pia, newer) == before
+    expect pia.put(newer, from_first).text_at("field") == "from"
+  })
+}
+
+test "a copied option loses the scenes that the new layout lacks" {
+  with_server(() => {
+    pia = add_user("pia").client
+    (game, older, newer) = add_shore(pia)
+    expect add_member(pia, game, "dee", "designer").client.put(newer, with_pier()).status() == 204
+    expect scenes_in(pia, newer).map(scene => scene.name) == ["dock", "bell", "pier"]
+
+    options = pia.get("{newer}/options")
+    expect options.json_at("captions") == captions and options.json_at("one-hand") == one_hand
+    expect options.json_at("auto-aim") == auto_aim.replace(`["dock","lamp"]`, `["dock"]`)
+    expect pia.get("{older}/options").json_at("auto-aim") == auto_aim
+  })
+}
+
+test "an option that loses all of its scenes is kept, and works nowhere" {
+  with_server(() => {
+    pia = add_user("pia").client
+    (_, _, newer) = add_shore(pia)
+    expect pia.put(newer, shore(["pier"], from: "1.0")).status() == 204
+    expect pia.get("{newer}/options").json_at("auto-aim")
+      == auto_aim.replace(`["dock","lamp"]`, "[]")
+
+    expect put_test(pia, newer, "pier", `{"aim":1}`).status() == 204
+    expect check_player(pia, newer, `{}`).text_at("verdict") == "blocked"
+  })
+}
+
+test "nothing is copied to a build that already exists" {
+  with_server(() => {
+    pia = add_user("pia").client
+    (_, older, newer) = add_shore(pia)
+    expect pia.put(newer, from_first).status() == 204
+    expect pia.delete("{newer}/options/captions").status() == 204
+    expect put_test(pia, older, "dock").status() == 204
+    before = records_of(pia, newer)
+
+    expect pia.put(newer, from_first).status() == 204
+    expect pia.put(newer, with_pier()).status() == 409
+    expect records_of(pia, newer) == before and not pia.get("{newer}/options").contains("captions")
+    expect pia.get("{older}/options").json_at("captions") == captions
+  })
+}
+
 test "a build only starts from another of its game, and a refusal leaves none behind" {
   with_server(() => {
     pia = add_user("pia").client

@@ -8,6 +8,7 @@ import server/verbs { Verbs }
 import ./abilities
 import ./access { Member }
 import ./builds
+import ./carry
 import ./game { Levels, Option }
 import ./names { Name }
 
@@ -78,6 +79,16 @@ fn delete_option(member: Member, edit tx: Tx, build: Name, option: Name) {
   }
 
   tx.must_change("delete from {options} where build = {build} and name = {option}")
+}
+
+// Gives a new build, which has these scenes, its own copy of each of the older one's options.
+pub fn carry_over(edit tx: Tx, member: Member, older: Str, build: Str, scenes: Set<Text>) {
+  rows = carry.options(of_build(edit tx, member, older), scenes).map(option => {
+    Option { name, replaces, introduces, excludes, only_in } = option
+    Stored { build, name, replaces, introduces: json.AsText(introduces), excludes, only_in }
+  })
+
+  _ = tx.insert_all(access.editable_options(member), rows)
 }
 
 data Stored is Row {
