@@ -116,6 +116,14 @@ Playtests is tables.OfTenant {
   tenant_column = "game_id"
 }
 
+pub type CarriedDemands {}
+
+CarriedDemands is tables.OfTenant {
+  name = "carried"
+  tenant_column = "game_id"
+  outlives = ["recorded_in"]  // Deleting that build changes no other.
+}
+
 pub type Options {}
 
 Options is tables.OfTenant {
@@ -193,6 +201,19 @@ pub fn playtests(member: Member) -> sql.Rows<Playtests> { Playtests.readable(mem
 pub fn editable_playtests(member: Member) -> sql.Writable<Playtests> {
   member.must_be([:tester, :producer])
   Playtests.writable(member.game)
+}
+
+pub fn carried(member: Member) -> sql.Rows<CarriedDemands> { CarriedDemands.readable(member.game) }
+
+// Demands are carried by whoever starts a build, and cleared by whoever records their scene.
+pub fn addable_carried(member: Member) -> sql.Writable<CarriedDemands> {
+  member.must_be([:designer, :producer])
+  CarriedDemands.writable(member.game)
+}
+
+pub fn clearable_carried(member: Member) -> sql.Writable<CarriedDemands> {
+  member.must_be([:tester, :producer])
+  CarriedDemands.writable(member.game)
 }
 
 pub fn options(member: Member) -> sql.Rows<Options> { Options.readable(member.game) }

@@ -10,6 +10,7 @@ import ./access { Member }
 import ./layout { Chapter, Placed }
 import ./names { Name }
 import ./options
+import ./playtests
 
 pub fn add_routes(edit router: http.Router<Text>) {
   router.query("GET /games/:game/builds", list_builds)
@@ -56,6 +57,7 @@ fn add_build(member: Member, edit tx: Tx, build: Name, new: NewBuild) {
   if new.from is some(older) {
     scene_names = Set.of(placed.map(scene => scene.name))
     options.carry_over(edit tx, member, older, build, scene_names)
+    playtests.carry_over(edit tx, member, older, build, scene_names)
   }
 }
 

@@ -94,5 +94,18 @@ pub Migrations is db.Schema {
           primary key (game_id, name))
         """,
     ),
+    db.step(
+      "create_carried",
+      """
+        create table carried (
+          game_id text not null,
+          build text not null,
+          scene text not null,
+          recorded_in text not null,
+          demands jsonb not null,
+          primary key (game_id, build, scene),
+          foreign key (game_id, build, scene) references scene on delete cascade)
+        """,
+    ),
   ]
 }

@@ -7,6 +7,7 @@ import server/access_test { Customer }
 import server/db { Schema }
 import server/scenarios { Reply, TestClient, anonymous, as_user, kill, start }
 import server/test_db
+import ./carry { Carried }
 import ./finding { Finding }
 import ./layout { Chapter, SceneOutline }
 import ./model { Attempt, Outcome, World }
@@ -491,11 +492,13 @@ test "all that was recorded about a game is deleted with it" {
     (game, build) = add_lighthouse(ann)
     test_lighthouse(ann, build)
     expect put_profile(ann, game, "deaf", `{}`).status() == 204
+    expect ann.put("{game}/builds/1.1", from_first).status() == 204
     expect ann.delete(game).status() == 204
     left = test_db.rows("""
       select name from ability union all select name from build union all select name from scene
       union all select scene from playtest union all select name from build_option
       union all select name from profile union all select who from st_seat
+      union all select scene from carried
       """)
     expect left.is_empty()
   })
@@ -781,7 +784,7 @@ fn add_shore(producer: TestClient) -> (Text, Text, Text) {
   (game, older, "{game}/builds/1.1")
 }
 
-data SeenScene is Json { name: Text }
+data SeenScene is Json { name: Text, status: Text, carried: Carried? }
 
 fn scenes_in(client: TestClient, build: Str) -> List<SeenScene> {
   json.decode<List<SeenScene>>(client.get("{build}/scenes").body)
@@ -861,6 +864,75 @@ test "nothing is copied to a build that already exists" {
     expect pia.put(newer, with_pier()).status() == 409
     expect records_of(pia, newer) == before and not pia.get("{newer}/options").contains("captions")
     expect pia.get("{older}/options").json_at("captions") == captions
+  })
+}
+
+fn test_shore(client: TestClient, build: Str) {
+  expect put_test(client, build, "dock", `{"aim":1}`).status() == 204
+  expect put_test(client, build, "bell", `{"hearing":2}`).status() == 204
+  expect put_test(client, build, "lamp", `{"grip":1}`).status() == 204
+}
+
+test "a scene carries its demands until a tester records it afresh" {
+  with_server(() => {
+    pia = add_user("pia").client
+    (game, older, newer) = add_shore(pia)
+    test_shore(pia, older)
+    expect add_member(pia, game, "dee", "designer").client.put(newer, from_first).status() == 204
+    expect pia.get("{newer}/scenes").json_at("0")
+      == `{"name":"dock","chapter":"shore","required":true,"next":["bell"],"status":"unknown",`
+        + `"carried":{"from":"1.0","demands":{"aim":1}}}`
+
+    tess = add_member(pia, game, "tess", "tester").client
+    expect put_test(tess, newer, "dock").status() == 204
+    expect put_test(tess, newer, "bell", `{"heering":1}`).status() == 400
+    expect tess.delete("{newer}/scenes/lamp/test").status() == 404
+    expect scenes_in(pia, newer).map(scene => scene.carried is none) == [true, false, false]
+
+    expect put_test(tess, newer, "bell", `{"hearing":1}`).status() == 204
+    expect put_test(tess, newer, "lamp", `{"grip":1}`).status() == 204
+    expect not pia.get("{newer}/scenes").contains("carried")
+    found = check_player(pia, newer, `{"reading":2}`)
+    expect found.text_at("verdict") == "can_finish"
+    expect found.json_at("settings") == `["captions","one-hand"]`
+    expect check_player(pia, older, `{"reading":2}`).text_at("first_blocking_scene.scene") == "lamp"
+
+    expect tess.delete("{newer}/scenes/lamp/test").status() == 204
+    expect not pia.get("{newer}/scenes").contains("carried")
+  })
+}
+
+test "demands are carried on, and still name the build where they were recorded" {
+  with_server(() => {
+    pia = add_user("pia").client
+    (game, older, newer) = add_shore(pia)
+    test_shore(pia, older)
+    expect pia.put(newer, from_first).status() == 204 and pia.delete(older).status() == 204
+    expect put_test(pia, newer, "bell").status() == 204
+
+    newest = "{game}/builds/1.2"
+    body = shore(["pier", "bell", "dock"], from: "1.1").replace("shore", "harbor")
+    expect pia.put(newest, body).status() == 204
+    expect json.encode(scenes_in(pia, newest).map(scene => scene.carried))
+      == `[null,{"from":"1.1","demands":{}},{"from":"1.0","demands":{"aim":1}}]`
+  })
+}
+
+test "carried demands neither pass a player nor block one" {
+  with_server(() => {
+    pia = add_user("pia").client
+    (game, older, newer) = add_shore(pia)
+    expect put_profile(pia, game, "able", `{"aim":9,"grip":9,"hearing":9}`).status() == 204
+    expect put_profile(pia, game, "ann", `{}`).status() == 204
+    asked = ["check/able", "check/ann", "work/able", "work/ann", "report", "roadmap"]
+    untested = asked.map(rest => (200, pia.get("{older}/{rest}").body))
+
+    test_shore(pia, older)
+    expect pia.put(newer, from_first).status() == 204
+    expect asked.map(rest => status_and_body(pia.get("{newer}/{rest}"))) == untested
+    found = pia.get("{newer}/check/able")
+    expect found.text_at("verdict") == "unknown" and not found.contains("passable")
+    expect found.json_at("unknown_scenes") == `["dock","bell","lamp"]`
   })
 }
 
@@ -1099,6 +1171,7 @@ fn set_up_studio(name: Str) -> Customer {
       ([designer, viewer], "select * from playtest where game_id = {id}"),
       ([tester, viewer], "select * from build_option where game_id = {id}"),
       ([tester, viewer], "select * from scene where game_id = {id}"),
+      ([viewer], "select * from carried where game_id = {id}"),
       ([viewer], "select * from ability where game_id = {id}"),
     ],
     leavers: [(spare.client, producer.new_request("DELETE", "{game}/members/{spare.id}", ""))],

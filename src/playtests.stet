@@ -1,4 +1,5 @@
-// Testers record what each scene demands. A record belongs to one build, and no other inherits it.
+// Testers record what each scene demands. A record only counts in its own build. One that's started
+// from that build carries the demands, for its testers to begin with, and no check reads those.
 import error
 import json { Json }
 import sql { Row }
@@ -8,6 +9,7 @@ import server/verbs { Verbs }
 import ./abilities
 import ./access { Member }
 import ./builds
+import ./carry { Carried }
 import ./game { Levels }
 import ./names { Name }
 
@@ -39,6 +41,9 @@ fn record_test(member: Member, edit tx: Tx, build: Name, scene: Name, new: NewTe
     on conflict (game_id, build, scene) do update
     set demands = excluded.demands, tester = excluded.tester, tested_at = now()
     """)
+
+  carried = access.clearable_carried(member)
+  tx.execute("delete from {carried} where build = {build} and scene = {scene}")
 }
 
 // The scene is unknown again.
@@ -47,11 +52,11 @@ fn withdraw_test(member: Member, edit tx: Tx, build: Name, scene: Name) {
   tx.must_change("delete from {playtests} where build = {build} and scene = {scene}")
 }
 
-pub data Playtest { demands: Levels, tester: Int, tested_at: Moment }
+data Playtest { demands: Levels, tester: Int, tested_at: Moment }
 data Stored is Row { scene: Text, demands: json.AsText<Levels>, tester: Int, tested_at: Moment }
 
 // Returns the build's records, by the name of their scene.
-pub fn of_build(edit tx: Tx, member: Member, build: Str) -> Map<Text, Playtest> {
+fn of_build(edit tx: Tx, member: Member, build: Str) -> Map<Text, Playtest> {
   rows = tx.all<Stored>("""
     select scene, demands, tester::bigint, tested_at from {access.playtests(member)}
     where build = {build}
@@ -64,6 +69,33 @@ pub fn of_build(edit tx: Tx, member: Member, build: Str) -> Map<Text, Playtest> 
   })
 }
 
+pub fn tested_demands(edit tx: Tx, member: Member, build: Str) -> Map<Text, Levels> {
+  Map.of(of_build(edit tx, member, build).entry_list(), test => (test.key, test.value.demands))
+}
+
+data StoredCarried is Row {
+  build: Text,
+  scene: Text,
+  recorded_in: Text,
+  demands: json.AsText<Levels>,
+}
+
+fn carried_by(edit tx: Tx, member: Member, build: Str) -> Map<Text, Carried> {
+  rows = tx.all<StoredCarried>("select * from {access.carried(member)} where build = {build}")
+  Map.of(rows, row => (row.scene, Carried { from: row.recorded_in, demands: row.demands.value }))
+}
+
+// Gives a new build, which has these scenes, its own copy of the older one's demands for them.
+pub fn carry_over(edit tx: Tx, member: Member, older: Str, build: Str, scenes: Set<Text>) {
+  tested = tested_demands(edit tx, member, older)
+  carried = carry.demands(older, tested, carried_by(edit tx, member, older), scenes)
+  rows = carried.map((scene, each) => {
+    StoredCarried { build, scene, recorded_in: each.from, demands: json.AsText(each.demands) }
+  })
+
+  _ = tx.insert_all(access.addable_carried(member), rows)
+}
+
 type Status = tested | unknown
 
 data SceneView is Json {
@@ -73,11 +105,13 @@ data SceneView is Json {
   next: List<Text>,
   status: Status,
   test: Playtest?,
+  carried: Carried?,
 }
 
 fn list_scenes(member: Member, edit tx: Tx, build: Name) -> List<SceneView> {
   scenes = builds.layout_of(edit tx, member, build)
   playtests = of_build(edit tx, member, build)
+  carried = carried_by(edit tx, member, build)
   scenes.map(scene => SceneView {
     name: scene.name,
     chapter: scene.chapter,
@@ -85,5 +119,6 @@ fn list_scenes(member: Member, edit tx: Tx, build: Name) -> List<SceneView> {
     next: scene.next,
     status: if playtests.has(scene.name) { :tested } else { :unknown },
     test: playtests.get(scene.name),
+    carried: carried.get(scene.name),
   })
 }

@@ -35,9 +35,8 @@ data Records { scenes: List<Scene>, options: List<Option> }
 
 fn read_records(edit tx: Tx, member: Member, build: Str) -> Records {
   placed = builds.layout_of(edit tx, member, build)
-  tested = playtests.of_build(edit tx, member, build).entry_list()
   Records {
-    scenes: layout.join(placed, Map.of(tested, test => (test.key, test.value.demands))),
+    scenes: layout.join(placed, playtests.tested_demands(edit tx, member, build)),
     options: options.of_build(edit tx, member, build),
   }
 }
