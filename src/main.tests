@@ -9,6 +9,7 @@ import server/scenarios { Reply, TestClient, anonymous, as_user, kill, start }
 import server/test_db
 import ./carry { Carried }
 import ./finding { Finding }
+import ./game { Levels }
 import ./layout { Chapter, SceneOutline }
 import ./model { Attempt, Outcome, World }
 import ./overview { Overview }
@@ -784,7 +785,8 @@ fn add_shore(producer: TestClient) -> (Text, Text, Text) {
   (game, older, "{game}/builds/1.1")
 }
 
-data SeenScene is Json { name: Text, status: Text, carried: Carried? }
+data SeenTest { demands: Levels }
+data SeenScene is Json { name: Text, status: Text, test: SeenTest?, carried: Carried? }
 
 fn scenes_in(client: TestClient, build: Str) -> List<SeenScene> {
   json.decode<List<SeenScene>>(client.get("{build}/scenes").body)
@@ -974,6 +976,96 @@ test "a tester, a viewer or a stranger can't start a build from another" {
 
     expect add_user("sid").client.put(newer, from_first).status() == 404
     expect pia.get("{newer}/scenes").status() == 404
+  })
+}
+
+// What the ticket says that a scene shows, in a build that's just been started from `from`.
+fn started_scene(name: Str, from: Str, older: [SeenScene]) -> SeenScene {
+  var scene = SeenScene { name, status: "unknown", test: none, carried: none }
+  same = older.first_where(each => each.name == name) else return scene
+  scene.carried = match same.test {
+    some(record) => Carried { from, demands: record.demands }
+    none => same.carried
+  }
+
+  scene
+}
+
+test "however builds are started from each other, a change to one reaches no other" (seed: u64) {
+  set_time_limit(120s)
+  with_server(() => {
+    var rng = random.new(seed)
+    pia = add_user("pia").client
+    (game, first, second) = add_shore(pia)
+    test_shore(pia, first)
+    expect pia.put(second, from_first).status() == 204
+    paths = [0, 1, 2].map(number => "{game}/builds/1.{number}")
+    scenes: List<Text> = ["dock", "bell", "lamp", "pier"]
+
+    var before = paths.map(path => records_of(pia, path))
+    for level in 0..10 {
+      at = rng.below(3)
+      (build, scene) = (paths[at], scenes[rng.below(4)])
+      if before[at][0].0 == 404 {
+        from = "1.{rng.below(3)}"
+        kept = scenes.filter(name => name != scene)
+        source = pia.get("{game}/builds/{from}/scenes")
+        status = pia.put(build, shore(kept, from: from)).status()
+        expect status == if source.status() == 200 { 204 } else { 400 }
+        if status == 204 {
+          older = json.decode<List<SeenScene>>(source.body)
+          expect scenes_in(pia, build) == kept.map(name => started_scene(name, from, older))
+        }
+      } else {
+        reply = match rng.below(7) {
+          0 | 1 => pia.delete(build)
+          2 => pia.delete("{build}/scenes/{scene}/test")
+          3 => pia.delete("{build}/options/captions")
+          4 => pia.put("{build}/options/auto-aim", captions)
+          else => put_test(pia, build, scene, json.object().put("aim", level).finish())
+        }
+
+        expect reply.status() is 204 | 404
+      }
+
+      after = paths.map(path => records_of(pia, path))
+      expect [0, 1, 2].all(other => other == at or after[other] == before[other])
+      before = after
+    }
+  })
+}
+
+test "a build that's started twice while the older one is deleted has all of it, or isn't there" {
+  with_server(() => {
+    pia = add_user("pia").client
+    (game, older, newer) = add_shore(pia)
+    test_shore(pia, older)
+    expect pia.put("{game}/builds/calm", from_first).status() == 204
+
+    deleter = each(0..3)
+    var statuses = tasks.map_index(3, i => {
+      reply = if i == deleter { pia.delete(older) } else { pia.put(newer, from_first) }
+      reply.status()
+    })
+
+    expect statuses.remove(deleter) == 204 and statuses.all(status => status is 204 | 400)
+    like = if statuses.has(204) { "calm" } else { "missing" }
+    expect records_of(pia, newer) == records_of(pia, "{game}/builds/{like}")
+  })
+}
+
+test "a start that fails at its last write leaves no build behind" {
+  with_server(() => {
+    pia = add_user("pia").client
+    (_, older, newer) = add_shore(pia)
+    test_shore(pia, older)
+    with Db = test_db.of_scene() {
+      _ = db.execute("alter table carried add check (scene <> 'lamp')")
+    }
+
+    expect pia.put(newer, from_first).status() >= 400
+    expect pia.get("{newer}/scenes").status() == 404
+    expect pia.put(newer, with_pier()).status() == 204
   })
 }
 
