@@ -205,7 +205,7 @@ pub fn editable_playtests(member: Member) -> sql.Writable<Playtests> {
 
 pub fn carried(member: Member) -> sql.Rows<CarriedDemands> { CarriedDemands.readable(member.game) }
 
-// Demands are carried by whoever starts a build, and cleared by whoever records their scene.
+// Demands are carried by whoever starts a build, and cleared by whoever withdraws a fresh test.
 pub fn addable_carried(member: Member) -> sql.Writable<CarriedDemands> {
   member.must_be([:designer, :producer])
   CarriedDemands.writable(member.game)

@@ -18,7 +18,7 @@ pub fn options(take older: List<Option>, scenes: Set<Text>) -> List<Option> {
 pub data Carried is Json { from: Text, demands: Levels }
 
 // Returns what each of the new build's `scenes` carries. `tested` and `carried` are what the build
-// named `older` has. All three maps go by the scene's name.
+// named `older` has, and a test outranks what its scene carried. The maps go by scene.
 pub fn demands(
   older: Str,
   tested: Map<Text, Levels>,

@@ -41,15 +41,17 @@ fn record_test(member: Member, edit tx: Tx, build: Name, scene: Name, new: NewTe
     on conflict (game_id, build, scene) do update
     set demands = excluded.demands, tester = excluded.tester, tested_at = now()
     """)
-
-  carried = access.clearable_carried(member)
-  tx.execute("delete from {carried} where build = {build} and scene = {scene}")
 }
 
 // The scene is unknown again.
 fn withdraw_test(member: Member, edit tx: Tx, build: Name, scene: Name) {
   playtests = access.editable_playtests(member)
   tx.must_change("delete from {playtests} where build = {build} and scene = {scene}")
+
+  // The test was hiding any carried demands, which mustn't come back. If recording it had deleted
+  // them, testers at work would keep conflicting with a build that's being started.
+  carried = access.clearable_carried(member)
+  tx.execute("delete from {carried} where build = {build} and scene = {scene}")
 }
 
 data Playtest { demands: Levels, tester: Int, tested_at: Moment }
@@ -119,6 +121,6 @@ fn list_scenes(member: Member, edit tx: Tx, build: Name) -> List<SceneView> {
     next: scene.next,
     status: if playtests.has(scene.name) { :tested } else { :unknown },
     test: playtests.get(scene.name),
-    carried: carried.get(scene.name),
+    carried: if playtests.has(scene.name) { none } else { carried.get(scene.name) },
   })
 }
