@@ -32,6 +32,7 @@
 - A copied option's `only_in` loses the scenes that the new layout lacks. If that's all of them, the option is kept with `"only_in": []`, and works nowhere.
 - A scene carries the demands that the older build's scene of that name has, tested or carried, even if they're empty or its chapter differs. They last until the scene is recorded afresh. They aren't a test, so withdrawing them gets 404.
 - A carried `from` is the name of the build where the demands were recorded, even once that's deleted or its name is used again.
+- Starting from the largest build takes about a second. If it keeps conflicting with testers who are recording that build, it takes a few, and other writes may wait up to 2 s for it.
 - A scene has one test record in a build, and the latest replaces the last. A record has to give `demands`, and an option `introduces`, even if they're empty.
 - An exclusion counts both ways, and may only name an option that's already recorded. An option can't be deleted while another names it.
 - One option never makes up for the demand that another introduces. A player who can't read is never given captions, even beside an option that replaces reading.

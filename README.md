@@ -35,10 +35,17 @@ Then describe a game, and ask about a player:
     api GET "$build/roadmap?steps=10"
     # {"steps":[{"for":"deaf-child","drop":[…],"would_finish":["deaf-child"],"would_be_unknown":[]}],"still_blocked":[]}
 
+The next build can start from that one:
+
+    api PUT $game/builds/1.1 '{"from": "1.0"}'
+    api GET $game/builds/1.1/scenes
+    # […,{"name":"bell",…,"status":"unknown","carried":{"from":"1.0","demands":{"hearing":2}}}]
+
 ## Describing a game
 
 - **Abilities** are the game's own. A level is a whole number from 0, and a higher one is always harder, so count reaction speed and not reaction time. A player meets a demand if their level is at least as high.
 - **A build** lists chapters in order, and each is required unless it has `"required": false`. A chapter begins at its first scene. A scene leads to the one after it, unless `next` lists the later scenes of its chapter that a player can choose from. `"next": []` ends the chapter.
+- **A build that's started `from` another** has that one's layout, unless it's sent `chapters` too. It gets a copy of every option, whose `only_in` loses the scenes that are gone. A scene of the same name shows its old demands as `carried`, with the build that they were recorded in, until a tester records it afresh. It's unknown until then, and its carried demands count in no answer. To confirm them, send `carried.demands` as the test's `demands`.
 - **An option** `replaces` demands on some abilities, at any level, and `introduces` others. It may name options that it `excludes`, and scenes that it works `only_in`.
 - **A verdict** is `can_finish`, `blocked`, or `unknown` if nothing is known to stop the player but every way through has an untested scene.
 - **The barriers** of a blocking scene are the demands that would have to go: drop them all and the player gets past it, but not if any one stays. A check goes through the scene's unmet demands in order of name. It leaves one out if some suitable, compatible settings get the player there, by any route, and replace both it and all that were already left out. So where two demands' options are rivals, only the later name is listed.
@@ -77,6 +84,11 @@ The proofs cover every player and every build, from a build's records to the ans
 
 - One that's accepted has a required chapter, and keeps the scenes, order and links that were sent. No name of a chapter or a scene is used twice, and each link leads onward within its chapter.
 - When the chapters are joined for a search, each scene gets its own test, or none if it has none. A required scene leads to just those that it links to. One that ends its chapter leads to the start of the next required chapter, and only after the last to the end of the game.
+
+**Proved of starting a build,** given the older one's records and the new one's scenes (src/carry.stet):
+
+- It gets just the older build's options. Each is unchanged, exclusions and all, except that its `only_in` loses just the scenes that the new build lacks. None works in a scene where it didn't before.
+- Each scene carries the demands of the older build's test of it, under that build's name. With no such test, it carries what the older build carried for it, if anything.
 
 **Proved of a check** (src/advice.stet, src/finding.stet and src/playthrough.stet):
 
@@ -125,6 +137,8 @@ The proofs cover every player and every build, from a build's records to the ans
 
 - Keeping games apart, and what each role may see and change. One test finds the routes by itself, so it covers new ones, but it leaves out the two under `/accounts`. Two others compare whole replies before and after a profile or another game is added, on the routes that they list.
 - Who may add accounts and hand out tokens, and that only one token works for each account.
+- Starting a build: its layout, its refusals, reading the older build and saving the copy, and that neither build then changes the other.
+- That carried demands count in no answer, and are gone once their scene is recorded afresh.
 - That a work list or a roadmap changes no record, that profiles are read in order of name, and the limits on `steps`.
 - Simultaneous writes, the limits, and the time that large, tangled and half-tested games take.
 
