@@ -164,8 +164,10 @@ fn Course.arrivals(self, settings: BitSet, edit walls: BitSet) -> List<Arrival?>
   var arrivals = List<Arrival?>.filled(@stages.size + 1, none)
   arrivals[0] = Arrival { previous: 0, unknowns: @toll(0) }
   for at, stage in @stages {
-    // Every arrival so far is real, and no link from an earlier scene has been missed.
+    // Every arrival so far is real.
     invariant @are_real(arrivals, settings)
+
+    // No link from an earlier scene has been missed.
     invariant every done in 0..at { @is_followed(arrivals, settings, done) }
     invariant every to, known in arrivals {
       if to > 0 and known is some(way) { way.previous < at }

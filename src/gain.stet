@@ -285,8 +285,10 @@ proof fn bound_has_route(
     bound_has_route(before, settings, bound, fix, walls, seen, menu, build, player)
     prove build.has_barriers(seen.stages[at], build.scenes[at], player)
 
-    // The player got past it, so if it's a wall, the fix changed nothing, and the settings did it.
+    // The player got past it.
     prove could_open(fix, at, seen.stages, menu)
+
+    // So if it's a wall, the fix changed nothing, and the settings did it.
     prove if walls.has(at) { seen.is_open(at, bound) }
 
     // And a scene that the bound gets to is either open or a wall.

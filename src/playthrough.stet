@@ -164,6 +164,7 @@ proof fn required_are_placed(placed: [Placed], chapters: [Chapter]) {
       filter_all(added, scene => scene.required)
       prove layout.are_new(added, earlier.filter(scene => scene.required))
     } else {
+      // An optional chapter adds no required scene.
       filter_none(added, scene => scene.required)
     }
   }
