@@ -78,12 +78,19 @@ Games, members and builds come in pages of 100. Pass a page's `next` as `?after=
 
 ## What's proved, and what's tested
 
-The proofs cover every player and every build, from a build's records to the answer about it. They stop at the database on one side and at writing the JSON on the other. They say that an answer is right if one is given, and not that it comes in time. NOTES.md lists the games that are known to take too long.
+The proofs cover every player and every build, from a build's records to the answer about it. They have these limits:
+
+- Reading a request, fetching the right records and profile, and writing the JSON are only tested.
+- An answer is right if one is given, but it may not come in time. NOTES.md and REVIEWS.md list the games that are known to take too long.
+- Nothing is proved about how seldom an answer is cut short, or how near the best it then is. Such a work list can be many times as long as it has to be.
+
+Below, *usable settings* are one set of options for the whole game. No two of them exclude each other, and the player meets every demand that they introduce, without help from another option. *Further* goes by the order in which the build lists its scenes.
 
 **Proved of a layout** (src/layout.stet):
 
 - One that's accepted has a required chapter, and keeps the scenes, order and links that were sent. No name of a chapter or a scene is used twice, and each link leads onward within its chapter.
-- When the chapters are joined for a search, each scene gets its own test, or none if it has none. A required scene leads to just those that it links to. One that ends its chapter leads to the start of the next required chapter, and only after the last to the end of the game.
+- Each scene is judged by its own test, and is untested if it has none.
+- A scene of a required chapter leads to just those that it links to. If it ends its chapter, it leads to the start of the next required one. Only the last required chapter leads to the end of the game.
 
 **Proved of starting a build,** given the older one's records and the new one's scenes (src/carry.stet):
 
@@ -96,32 +103,33 @@ The proofs cover every player and every build, from a build's records to the ans
 - No two recommended options exclude each other.
 - Every untested scene is listed as unknown, and none is shown as passable.
 - The route follows the game's links from its start. If the verdict is `can_finish`, it has each required chapter's first scene and one that ends that chapter. All its scenes are then tested, and the player meets each of their demands or a recommended option replaces it there.
-- If any suitable, compatible settings would let the player finish, the verdict is `can_finish`. If it's `blocked`, the route's last scene does block them, and no such settings get further, even through untested scenes.
-- Unless it's marked as cut short, no route that gets as far has fewer untested scenes.
-- A `blocked` answer names that scene and at least one barrier, with the level that's demanded and the player's own. No other answer has a blocking scene.
-- If the listed barriers were all dropped from that scene, some suitable, compatible settings would get the player past it. If any one of them stayed, none would.
-- A barrier lists just the options that would replace it there. Each names just the abilities that it demands too much of, and just its rivals in one set of settings. Those settings get the player past the scene once the barriers are dropped, and no fewer of them would.
-- Each of those options has at least one such reason, unless that very option excludes itself, which the service refuses to record.
+- If any usable settings would let the player finish through tested scenes alone, the verdict is `can_finish`. If it's `blocked`, the route's last scene does block them, and no usable settings get further, even through untested scenes.
+- Unless the check is marked as cut short, no route that gets as far has fewer untested scenes.
+- A `blocked` answer names the blocking scene and at least one barrier, with the level that's demanded and the player's own. No other answer has a blocking scene.
+- If the listed barriers were all dropped from that scene, some usable settings would get the player past it. If any one of them stayed, none would.
+- A barrier lists just the options that would replace it there. Under each option, `demands_too_much` has just the abilities that it asks too much of.
+- Each option's `clashes_with` has just its rivals in one set of usable settings. That set gets the player past the scene once the barriers are dropped, and has no needless option.
+- Each option under a barrier has at least one of those two reasons, unless it excludes itself. That the service refuses to record such an option is only tested.
 
 **Proved of the report** (src/overview.stet, with what it means to help in src/gain.stet):
 
 - It lists every profile, with the verdict and the first blocking scene that a check of the same records gives.
 - Each listed fix helps someone, and is credited with exactly the profiles that it would let finish, make unknown or get further.
-- A fix that would help someone is only left out if the list already has as many as were asked for.
+- A fix that would help someone by itself is only left out if the list already has as many as were asked for. A fix only takes known demands away, so skipping an untested scene doesn't count as help.
 - It's marked as cut short if any profile's check is.
 
 **Proved of a work list** (src/work.stet, with what it means to be enough in src/cost.stet):
 
-- `after` is a check of the build with just the listed demands dropped, in which untested scenes are still untested. It's never `blocked`, and all that's proved of a check holds of it.
+- `after` is a check of the build with just the listed demands dropped, in which untested scenes are still untested. It may be `unknown` but is never `blocked`, and all that's proved of a check holds of it.
 - The list is empty if the player isn't blocked, and only then.
 - Each entry is a demand that the player doesn't meet, with its level and their own. It's on the route of `after`, and isn't replaced there by its settings.
 - Unless it's marked as cut short, no shorter list would do, and none as short leaves fewer untested scenes on the route.
 
 **Proved of a roadmap** (src/roadmap.stet):
 
-- Each step is for a profile that's blocked after the earlier steps, and drops a list that's enough for them.
+- Each step is for a profile that's blocked after the earlier steps, and drops enough that they're no longer blocked. Their verdict may then be `unknown`.
 - It's credited with exactly the profiles whose verdict it changes, each under its new verdict. Nobody is said to finish unless they'd have a route of tested scenes.
-- Unless the roadmap is marked as cut short, no blocked profile could then do with a shorter list, and no earlier one in the list of profiles with one as short.
+- Unless the roadmap is marked as cut short, each step's list is the shortest that would unblock anyone who's still blocked. A tie goes to the first in the list of profiles.
 - It has as many steps as were asked for, or fewer if nobody is left blocked. `still_blocked` has just those who are blocked after the last.
 
 **Only tested,** on random games, against a plain model that tries every choice of options, every route and every fix:
