@@ -39,3 +39,40 @@ None of these breaks a stated rule, but each could hurt a user. In the first two
 2. **Should a work list search for longer before it's cut short?** I got 9 entries where 1 would do, after just 0.03 s of the 30 s. It was marked `cut_short`. The player has no abilities, and there are 30 pairs and 120 chapters with three ways each. Each way demands one random ability, drawn so that one choice of settings opens every chapter. The first scene has one demand with no option.
 3. **Should answers mention carried demands that would block a player?** With `bell` recorded as hearing 2, a deaf player is `blocked`. In a build started from that one they're `unknown`, their work list is empty, and the roadmap is `{"steps": [], "still_blocked": []}`, just as if everyone could finish. This is the first open question in NOTES.md.
 4. **Should withdrawing a test bring its scene's carried demands back?** A tester who records the wrong scene and withdraws it erases what that scene carried. If the older build has been deleted, those demands are gone for good. This is the second open question.
+
+## 2027-01-07, a second review, at e3a48f7
+
+I looked where the first review didn't, and found no new bug. The code hasn't changed since then, so its bug and its questions still stand. I didn't try them again.
+
+### What I tried
+
+All of it went through `tmp/main`.
+
+- 4,000 checks and work lists on 1,000 random games with up to 14 options, against a brute-force model of my own. All agreed, as did the barriers, their options and the reasons in the 1,971 blocked answers.
+- A database that dropped every connection, and one that stopped answering. Requests got 503, at once or after 12 s, and the server recovered by itself.
+- Cutting some 800 database connections at random, some just after a commit. Each copy of a build was whole or absent, no check was wrong, and retries with an idempotency key added no game twice.
+- Two servers on one database, racing: producers who unseat each other, deleting a game while it gains a member, deleting an option while another comes to exclude it, and filling the last places for abilities, options and profiles. Every rule held.
+- One account sending up to 200 hopeless checks at once. Another game's check still took 0.02 s, and a search stopped when its caller hung up.
+- An upgrade from b99ce34, with the old server still running beside the new one. The answers stayed the same.
+- A check with an 80 MB answer, eight at once (the server took 2 GB), and a chain of 100 copies of the largest build, whose game was then deleted in 1 s.
+- 24 plausible games with up to 450 scenes, options in groups of rivals, and 100 profiles. Every answer took under 0.1 s. A report on 490 blocked ways and 500 profiles took 15 s.
+- Paging through games with the same long or odd title, odd spellings of numbers, keys and paths, and `HEAD` on routes that a viewer may not read.
+
+### For the owner to decide
+
+I saw each of these. The first four follow from the notes or from what `PUT` means, but each could hurt a user.
+
+1. **Should the report leave out the fix that helps the most profiles?** Fixes rank by `would_finish` first, so in a partly tested build, letting one profile finish beats unblocking any number. SPEC.md asks for those that "help the most profiles".
+   - The first chapter has two ways: one demands grip, and the other is untested. Then come seven scenes that each demand their own ability, and `bell`, which demands hearing. There are no options.
+   - 100 profiles lack just grip and hearing. Seven others each lack just one of the seven abilities.
+   - All 20 fixes in the default report help one profile each. Dropping hearing from `bell`, which unblocks 100, is 22nd and isn't shown. The roadmap does have it.
+2. **Should editing an option drop its exclusions without a word?** `one-hand` excludes `auto-aim`, which doesn't name it back, and a player who needs both is `blocked`. Send `one-hand` again with no `excludes`: it gets 204, and the player is told to turn both on. Leaving out `introduces` is refused, by contrast.
+3. **Should an answer say that a profile is silent about an ability?** Save a profile, then add the ability `vision` and record a scene that demands it. The profile is `blocked`, with `"player_has": 0`, just as if someone had recorded that they can't see.
+4. **How is a staff member who leaves shut out?** No route lists, demotes or deletes accounts. One added a second staff account, and I then replaced their own token. With the second, they still took a producer's token and read that game's profiles.
+5. **Should `/healthz` notice the database?** It answered 200 all through both outages.
+
+Three smaller things, which I don't count as bugs:
+
+- If the database's reply to a commit is lost, starting a build gets 503 though the whole build is there. NOTES.md says that a failed request leaves none, but the reply does warn that "it may have been done".
+- Just after such a 503, a retry of `POST /games` with the same idempotency key got 500, 4 times in 800 games. A later retry got 201.
+- Four callers kept starting builds from the largest one, while others changed it 300 times a second. That took up to 16 s, and 2 of 16 got 503. One caller alone took under 3 s, as NOTES.md says.
