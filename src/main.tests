@@ -1069,6 +1069,77 @@ test "a start that fails at its last write leaves no build behind" {
   })
 }
 
+// ## Editing an option
+
+const bare_auto_aim: Str = `{"replaces":["aim"],"introduces":{}}`
+const bare_one_hand: Str = `{"replaces":["grip"],"introduces":{}}`
+
+fn with_member(object: Str, member: Str) -> Text { object.trim_suffix("}") + ",{member}" + "}" }
+
+// Returns the paths of a new game with two profiles, and of its tested build. The dock demands two
+// abilities, whose options are rivals.
+fn add_harbor(producer: TestClient) -> (Text, Text) {
+  game = add_game(producer)
+  build = "{game}/builds/1.0"
+  for name in ["aim", "grip", "hearing"] {
+    expect put_ability(producer, game, name).status() == 204
+  }
+
+  replies = [
+    producer.put(build, shore(["dock", "bell"])),
+    put_test(producer, build, "dock", `{"aim":1,"grip":1}`),
+    put_test(producer, build, "bell", `{"hearing":2}`),
+    producer.put("{build}/options/auto-aim", with_member(bare_auto_aim, `"only_in":["dock"]`)),
+    producer.put("{build}/options/one-hand", one_hand),
+    put_profile(producer, game, "deaf", `{"aim":1,"grip":1}`),
+    put_profile(producer, game, "able", `{"aim":1,"grip":1,"hearing":2}`),
+  ]
+  expect replies.all(reply => reply.status() == 204)
+  (game, build)
+}
+
+fn needs_both_options(client: TestClient, build: Str) -> Reply {
+  check_player(client, build, `{"hearing":2}`)
+}
+
+fn is_refused(reply: Reply, field: Str) -> Bool {
+  reply.status() == 400 and reply.text_at("field") == field
+}
+
+test "an edit has to give excludes if the option names any" {
+  with_server(() => {
+    pia = add_user("pia").client
+    (_, build) = add_harbor(pia)
+    (path, before) = ("{build}/options/one-hand", records_of(pia, build))
+    expect is_refused(pia.put(path, bare_one_hand), "excludes")
+    expect is_refused(pia.put(path, with_member(bare_one_hand, `"excludes":null`)), "excludes")
+    expect records_of(pia, build) == before
+    expect needs_both_options(pia, build).text_at("first_blocking_scene.scene") == "dock"
+
+    expect pia.put(path, with_member(bare_one_hand, `"excludes":[]`)).status() == 204
+    found = needs_both_options(pia, build)
+    expect found.text_at("verdict") == "can_finish"
+    expect found.json_at("settings") == `["auto-aim","one-hand"]`
+  })
+}
+
+test "an edit has to give only_in if the option has one" {
+  with_server(() => {
+    pia = add_user("pia").client
+    (_, build) = add_harbor(pia)
+    (path, before) = ("{build}/options/auto-aim", records_of(pia, build))
+    expect is_refused(pia.put(path, bare_auto_aim), "only_in") and records_of(pia, build) == before
+    expect needs_both_options(pia, build).text_at("first_blocking_scene.scene") == "dock"
+
+    for body in [with_member(bare_auto_aim, `"only_in":null`), bare_auto_aim] {
+      expect pia.put(path, body).status() == 204
+      expect pia.get("{build}/options").json_at("auto-aim")
+        == with_member(bare_auto_aim, `"excludes":[]`)
+      expect needs_both_options(pia, build).text_at("first_blocking_scene.scene") == "dock"
+    }
+  })
+}
+
 // ## Random games
 
 fn put_world(client: TestClient, build: Str, world: World) {
