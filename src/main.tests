@@ -1140,6 +1140,91 @@ test "an edit has to give only_in if the option has one" {
   })
 }
 
+// Every body whose fields each have one of these values, where none leaves the field out.
+fn bodies_of(fields: [(Text, List<Text?>)]) -> List<Map<Text, Text>> {
+  var bodies: List<Map<Text, Text>> = [Map()]
+  for (field, values) in fields {
+    bodies = bodies.flat_map(body => values.map(value => {
+      var longer = copy body
+      if value is some(given) { longer[field] = given }
+      longer
+    }))
+  }
+
+  bodies
+}
+
+fn object_of(fields: Map<Text, Text>) -> Text {
+  "\{" + fields.map((field, value) => "{json.quote(field)}:{value}").join(",") + "}"
+}
+
+// The option's fields as they're read back, each as JSON.
+fn fields_of(client: TestClient, build: Str, option: Str) -> Map<Text, Text> {
+  listed = json.decode<Map<Text, json.RawJson>>(client.get("{build}/options").json_at(option))
+  var fields: Map<Text, Text> = Map.of_pairs([("only_in", "null")])
+  for field, value in listed { fields[field] = value.text() }
+  fields
+}
+
+test "whatever an edit leaves out, it changes just the fields that it gives, or is refused" {
+  set_time_limit(120s)
+  with_server(() => {
+    pia = add_user("pia").client
+    (_, build) = add_harbor(pia)
+    path = "{build}/options/assist"
+    recorded = bodies_of([
+      ("replaces", [`["aim"]`]),
+      ("introduces", [`{"hearing":1}`]),
+      ("excludes", [none, `["one-hand"]`]),
+      ("only_in", [none, "[]", `["dock"]`]),
+    ])
+    edits = bodies_of([
+      ("replaces", [none, `["grip"]`]),
+      ("introduces", [none, `{}`]),
+      ("excludes", [none, "[]", `["auto-aim"]`]),
+      ("only_in", [none, "null", "[]", `["bell"]`]),
+    ])
+
+    first = recorded[each(0..6)]
+    expect pia.put(path, object_of(first)).status() == 204
+    before = fields_of(pia, build, "assist")
+    for sent in edits {
+      reply = pia.put(path, object_of(sent))
+      var expected = copy before
+      if reply.status() == 204 {
+        for field, value in sent { expected[field] = value }
+      }
+
+      expect fields_of(pia, build, "assist") == expected
+      match first.keys().first_where(field => not sent.has(field)) {
+        some(missing) => expect is_refused(reply, missing)
+        none => {
+          expect reply.status() == 204
+          expect pia.delete(path).status() == 204
+            and pia.put(path, object_of(first)).status() == 204
+        }
+      }
+    }
+  })
+}
+
+test "an exclusion that's being added isn't lost to an edit that leaves it out" {
+  with_server(() => {
+    pia = add_user("pia").client
+    (_, build) = add_harbor(pia)
+    path = "{build}/options/one-hand"
+    expect pia.put(path, one_hand.replace(`["auto-aim"]`, "[]")).status() == 204
+
+    adder = each(0..2)
+    statuses = tasks.map_index(
+      2,
+      i => pia.put(path, if i == adder { one_hand } else { bare_one_hand }).status(),
+    )
+    expect statuses[adder] == 204 and statuses[1 - adder] is 204 | 400
+    expect pia.get("{build}/options").json_at("one-hand") == one_hand
+  })
+}
+
 // ## Random games
 
 fn put_world(client: TestClient, build: Str, world: World) {
