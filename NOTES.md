@@ -20,6 +20,7 @@
 13. Unless my answer is marked as cut short, no route that gets as far has fewer untested scenes. Being cut short never excuses a wrong verdict or credit.
 14. A build that I start from another has every one of its options, with the same exclusions.
 15. Nothing that's done to either build afterwards, even deleting it, changes the other.
+16. Editing an option never takes away an exclusion, or lets it work in more scenes, through a field that I left out.
 
 ## Other rules
 - Names of builds, chapters, scenes, abilities, options and profiles are 1 to 64 of `a-z 0-9 . _ -`, and begin with a letter or a digit. A path with any other name gets 404.
@@ -35,6 +36,7 @@
 - Starting from the largest build takes about a second. If it keeps conflicting with testers who are recording that build, it takes a few, and other writes may wait up to 2 s for it.
 - A scene has one test record in a build, and the latest replaces the last. A record has to give `demands`, and an option `introduces`, even if they're empty.
 - An exclusion counts both ways, and may only name an option that's already recorded. An option can't be deleted while another names it.
+- An edit that leaves out a field which it has to give gets 400 for that field before its names are checked, and for `excludes` if it leaves out both. Only the option's own `excludes` counts, and not another's that names it. `"excludes": null` always gets 400.
 - One option never makes up for the demand that another introduces. A player who can't read is never given captions, even beside an option that replaces reading.
 - One set of settings has to last the whole game.
 - A player lacks any ability that their profile doesn't mention.

@@ -1021,7 +1021,7 @@ test "however builds are started from each other, a change to one reaches no oth
           0 | 1 => pia.delete(build)
           2 => pia.delete("{build}/scenes/{scene}/test")
           3 => pia.delete("{build}/options/captions")
-          4 => pia.put("{build}/options/auto-aim", captions)
+          4 => pia.put("{build}/options/auto-aim", with_member(captions, `"only_in":null`))
           else => put_test(pia, build, scene, json.object().put("aim", level).finish())
         }
 

@@ -20,12 +20,49 @@ pub fn add_routes(edit router: http.Router<Text>) {
 
 const max_options = 200
 
-// `introduces` has no default, so that an option only counts as undemanding if a designer says so.
 data Design is Json {
   replaces: Set<Text>,
   introduces: Levels,
-  excludes: Set<Text> = Set(),
-  only_in: Set<Text>? = none,
+  excludes: Set<Text>,
+  only_in: Set<Text>?,
+}
+
+// `introduces` has no default, so that an option only counts as undemanding if a designer says so.
+// The last two are none if they're left out, and only `only_in` may be null.
+data Sent { replaces: Set<Text>, introduces: Levels, excludes: Set<Text>?, only_in: Set<Text>?? }
+Sent is Json { null_is_none = false }
+
+// Returns the design that takes the place of the `recorded` one. Fails with 400 if that would clear
+// a field that was left out.
+fn Sent.in_place_of(self, recorded: Stored?) -> Design {
+  claim fails
+    == (recorded is some(was)
+      and ((@excludes is none and was.excludes.size > 0)
+        or (@only_in is none and was.only_in is not none)))
+
+  // No exclusion is lost, and no scene gained, through a field that was left out.
+  claim if succeeds and recorded is some(was) {
+    (@excludes is not none
+        or every name: Text { result.excludes.has(name) == was.excludes.has(name) })
+      and (@only_in is not none or identical(result.only_in, was.only_in))
+  }
+
+  if recorded is some(was) {
+    if @excludes is none and not was.excludes.is_empty() {
+      fail error.with_field(error.bad_request("is needed, or [] to clear it"), "excludes")
+    }
+
+    if @only_in is none and was.only_in is not none {
+      fail error.with_field(error.bad_request("is needed, or null to clear it"), "only_in")
+    }
+  }
+
+  Design {
+    replaces: @replaces,
+    introduces: @introduces,
+    excludes: @excludes else Set(),
+    only_in: @only_in else none,
+  }
 }
 
 fn list_options(member: Member, edit tx: Tx, build: Name) -> Map<Text, Design> {
@@ -36,7 +73,7 @@ fn list_options(member: Member, edit tx: Tx, build: Name) -> Map<Text, Design> {
   })
 }
 
-fn set_option(member: Member, edit tx: Tx, build: Name, option: Name, new: Design) {
+fn set_option(member: Member, edit tx: Tx, build: Name, option: Name, sent: Sent) {
   options = access.editable_options(member)
   scenes = Set.of(builds.layout_of(edit tx, member, build).map(scene => scene.name))
   others =
@@ -45,6 +82,8 @@ fn set_option(member: Member, edit tx: Tx, build: Name, option: Name, new: Desig
     fail error.conflict("a build may have at most {max_options} options", code: "too_many")
   }
 
+  recorded = tx.one<Stored>("select * from {options} where build = {build} and name = {option}")
+  new = sent.in_place_of(recorded)
   abilities.must_be_known(edit tx, member, "replaces", new.replaces.keys())
   abilities.must_be_known(edit tx, member, "introduces", new.introduces.keys())
 
