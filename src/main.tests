@@ -33,10 +33,13 @@ fn admin() -> TestClient { with_token("admin", admin_token) }
 
 data User { id: Int, client: TestClient }
 
-fn add_user(name: Str, role: Str = "member") -> User {
-  body = json.object().text("name", name).text("role", role).finish()
-  id = admin().post("/accounts", body).int_at("id")
-  User { id, client: with_token(name, admin().post("/accounts/{id}/token", "").text_at("token")) }
+fn post_account(staff: TestClient, name: Str, role: Str) -> Reply {
+  staff.post("/accounts", json.object().text("name", name).text("role", role).finish())
+}
+
+fn add_user(name: Str, role: Str = "member", by: TestClient = admin()) -> User {
+  id = post_account(by, name, role).int_at("id")
+  User { id, client: with_token(name, by.post("/accounts/{id}/token", "").text_at("token")) }
 }
 
 fn post_game(client: TestClient, title: Str = "Lighthouse") -> Reply {
@@ -111,6 +114,46 @@ test "whoever asks for whose token, only one works for each account" (
         expect users[Int(each)].client.get("/games").text_at("items.0.title") == each.name
       }
     }
+  })
+}
+
+data SeenAccount is Json { id: Int, name: Text, role: Text }
+
+test "staff see every account in order of id, and nothing of its token" {
+  with_server(() => {
+    leaver = add_user("leaver", "staff")
+    spare = add_user("spare", "staff", by: leaver.client)
+    tester = add_user("tester", by: leaver.client)
+    expected = json.encode([
+      SeenAccount { id: 1, name: "admin", role: "staff" },
+      SeenAccount { id: leaver.id, name: "leaver", role: "staff" },
+      SeenAccount { id: spare.id, name: "spare", role: "staff" },
+      SeenAccount { id: tester.id, name: "tester", role: "member" },
+    ])
+    for staff in [admin(), spare.client] {
+      expect status_and_body(staff.get("/accounts")) == (200, `{"items":` + expected + "}")
+    }
+
+    expect tester.client.get("/accounts").status() == 403
+    expect anonymous().get("/accounts").status() == 401
+  })
+}
+
+data AccountPage is Json { items: List<SeenAccount>, next: Text? }
+
+fn account_page(query: Str = "") -> AccountPage {
+  reply = admin().get("/accounts{query}")
+  expect reply.status() == 200
+  json.decode<AccountPage>(reply.body)
+}
+
+test "accounts come in pages of 100, whether or not they have a token" {
+  with_server(() => {
+    ids = [1] + List.filled_by(149, n => post_account(admin(), "u{n}", "member").int_at("id"))
+    first = account_page()
+    second = account_page("?after={first.next else panic("there are more")}")
+    expect first.items.size == 100 and second.next is none
+    expect (first.items + second.items).map(account => account.id) == ids
   })
 }
 
