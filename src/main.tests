@@ -157,6 +157,44 @@ test "accounts come in pages of 100, whether or not they have a token" {
   })
 }
 
+// Follows README.md, knowing nothing but what the service shows the admin.
+fn replace_every_token() {
+  var query = "?limit=2"
+  loop {
+    page = account_page(query)
+    for account in page.items.filter(each => each.id != access.admin_id) {
+      expect admin().post("/accounts/{account.id}/token", "").status() == 201
+    }
+
+    query = "?limit=2&after={page.next else return}"
+  }
+}
+
+test "whatever accounts a leaver adds or takes over, the admin can end all their tokens" (
+  seed: u64,
+) {
+  set_time_limit(120s)
+  with_server(() => {
+    var rng = random.new(seed)
+    var ids: List<Int> = [access.admin_id, add_user("pia").id, add_user("sam", "staff").id]
+    var held: List<TestClient> = [add_user("leaver", "staff").client]
+    for _ in 0..8 {
+      using = copy held[rng.below(held.size)]
+      if rng.below(2) == 0 {
+        added = post_account(using, ["admin", "pia"][rng.below(2)], Role.all[rng.below(2)].name)
+        if added.status() == 201 { ids.push(added.int_at("id")) }
+      }
+
+      taken = using.post("/accounts/{ids[rng.below(ids.size)]}/token", "")
+      if taken.status() == 201 { held.push(with_token("leaver", taken.text_at("token"))) }
+    }
+
+    expect held.any(client => client.get("/games").status() == 200)
+    replace_every_token()
+    expect held.all(client => client.get("/games").status() == 401)
+  })
+}
+
 test "a retry doesn't add a game twice, even if a reply is lost" {
   with_server(() => {
     ann = add_user("ann").client.with_header("idempotency-key", "k")
