@@ -57,7 +57,7 @@ The next build can start from that one:
 
 ## Routes
 
-Every request carries a bearer token. Staff, such as the holder of ADMIN_TOKEN, add an account by `POST /accounts` with `{"name", "role": "member" or "staff"}`, and get its token by `POST /accounts/:id/token`. That works on any account but the admin's, so staff have to be trusted with every game. Any account may `POST /games`, which makes it that game's producer, and `GET /games` lists its games.
+Every request carries a bearer token. Staff, such as the holder of ADMIN_TOKEN, add an account by `POST /accounts` with `{"name", "role": "member" or "staff"}`, and get its token by `POST /accounts/:id/token`. That works on any account but the admin's, so staff have to be trusted with every game. `GET /accounts` shows staff every account as `{"id", "name", "role"}`, lowest id first. Any account may `POST /games`, which makes it that game's producer, and `GET /games` lists its games.
 
 A game's members are viewers, testers, designers or producers. A producer may use every route.
 
@@ -74,7 +74,20 @@ A game's members are viewers, testers, designers or producers. A producer may us
 | `PUT` (with `{"role"}`), `DELETE /members/:account` | producer |
 | `DELETE /builds/:build`, and `DELETE` of the game itself | producer |
 
-Games, members and builds come in pages of 100. Pass a page's `next` as `?after=`. An error is `{"error"}`, with a `code` or a `field` where that helps.
+Accounts, games, members and builds come in pages of 100. Pass a page's `next` as `?after=`. An error is `{"error"}`, with a `code` or a `field` where that helps.
+
+## Shutting someone out
+
+A new token ends an account's last one. So for a member, call `POST /accounts/:id/token`, and don't pass the new token on.
+
+Staff may have added spare accounts, or taken the token of any account but the admin's. So when one of them leaves:
+
+1. Make every copy of the service reachable by you alone until step 3 is done. Otherwise a staff token that you haven't replaced yet can take an account that you already have. If they knew ADMIN_TOKEN, restart with a new one.
+2. As the admin, read every page of `GET /accounts`.
+3. Call `POST /accounts/:id/token` for every account but the admin's, members as well as staff.
+4. Give each person who stays their new token, and throw the others away. Go by id, since a spare account can have the same name as a real one.
+
+The accounts stay on the list and keep their seats, but nobody can sign in to one whose token was thrown away.
 
 ## What's proved, and what's tested
 
@@ -147,8 +160,8 @@ Below, *usable settings* are one set of options for the whole game. No two of th
 
 **Only tested,** through the server:
 
-- Keeping games apart, and what each role may see and change. One test finds the routes by itself, so it covers new ones, but it leaves out the two under `/accounts`. Two others compare whole replies before and after a profile or another game is added, on the routes that they list.
-- Who may add accounts and hand out tokens, and that only one token works for each account.
+- Keeping games apart, and what each role may see and change. One test finds the routes by itself, so it covers new ones, but it leaves out the three under `/accounts`. Two others compare whole replies before and after a profile or another game is added, on the routes that they list.
+- Who may add and list accounts and hand out tokens, that only one token works for each account, and that replacing the tokens of all on the list shuts a leaver out.
 - Editing an option: telling a field that's left out from a null, which field a refusal names, reading the recorded option and saving the new one.
 - Starting a build: its layout, its refusals, reading the older build and saving the copy, and that neither build then changes the other.
 - That carried demands count in no answer, and are gone once their scene is recorded afresh.
