@@ -1306,6 +1306,60 @@ test "an exclusion that's being added isn't lost to an edit that leaves it out" 
   })
 }
 
+// ## Withdrawing a test
+
+fn withdraw_bell(client: TestClient, build: Str) -> Reply {
+  client.delete("{build}/scenes/bell/test")
+}
+
+// What the bell carries, as JSON. It has to be unknown.
+fn carried_by_bell(client: TestClient, build: Str) -> Text {
+  bell = scenes_in(client, build)[1]
+  expect bell.name == "bell" and bell.status == "unknown" and bell.test is none
+  json.encode(bell.carried)
+}
+
+const bell_from_first: Str = `{"from":"1.0","demands":{"hearing":2}}`
+
+test "carried demands come back when a test is withdrawn, and pass on as before" {
+  with_server(() => {
+    pia = add_user("pia").client
+    (game, older) = add_harbor(pia)
+    (newer, newest) = ("{game}/builds/1.1", "{game}/builds/1.2")
+    expect pia.put(newer, from_first).status() == 204 and pia.delete(older).status() == 204
+
+    tess = add_member(pia, game, "tess", "tester").client
+    for demands in [`{}`, `{"aim":1}`] {
+      expect put_test(tess, newer, "bell", demands).status() == 204
+      expect scenes_in(pia, newer)[1].carried is none
+    }
+
+    expect withdraw_bell(tess, newer).status() == 204
+    expect carried_by_bell(pia, newer) == bell_from_first
+    expect pia.get("{newer}/check/deaf").text_at("verdict") == "unknown"
+    expect withdraw_bell(tess, newer).status() == 404
+
+    expect pia.put(newest, `{"from":"1.1"}`).status() == 204
+    expect carried_by_bell(pia, newest) == bell_from_first
+  })
+}
+
+test "a test that stands is what passes on, even if it's withdrawn later" {
+  with_server(() => {
+    pia = add_user("pia").client
+    (game, older) = add_harbor(pia)
+    (newer, newest) = ("{game}/builds/1.1", "{game}/builds/1.2")
+    expect pia.put(newer, from_first).status() == 204
+    expect put_test(pia, newer, "bell", `{"hearing":1}`).status() == 204
+    expect pia.put(newest, `{"from":"1.1"}`).status() == 204
+
+    for build in [older, newer] { expect withdraw_bell(pia, build).status() == 204 }
+    expect carried_by_bell(pia, older) == "null"
+    expect carried_by_bell(pia, newer) == bell_from_first
+    expect carried_by_bell(pia, newest) == `{"from":"1.1","demands":{"hearing":1}}`
+  })
+}
+
 // ## Random games
 
 fn put_world(client: TestClient, build: Str, world: World) {
