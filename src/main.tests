@@ -1360,6 +1360,71 @@ test "a test that stands is what passes on, even if it's withdrawn later" {
   })
 }
 
+test "whatever testers do, a scene with no test is as it was when its build began" (seed: u64) {
+  set_time_limit(120s)
+  with_server(() => {
+    var rng = random.new(seed)
+    pia = add_user("pia").client
+    (game, _) = add_harbor(pia)
+    for number in 1..=2 {
+      (from, build) = ("1.{number - 1}", "{game}/builds/1.{number}")
+      older = scenes_in(pia, "{game}/builds/{from}")
+      names: List<Text> = ["dock", "bell", "pier"]
+      at_start = names.map(name => started_scene(name, from, older))
+      expect pia.put(build, shore(names, from: from)).status() == 204
+      if rng.below(2) == 0 { expect pia.delete("{game}/builds/{from}").status() == 204 }
+
+      var expected = copy at_start
+      for level in 0..8 {
+        at = rng.below(names.size)
+        name = names[at]
+        if rng.below(2) == 0 {
+          demands: Levels = Map.of_pairs([("aim", level)])
+          expect put_test(pia, build, name, json.encode(demands)).status() == 204
+          expected[at] = SeenScene {
+            name,
+            status: "tested",
+            test: SeenTest { demands },
+            carried: none,
+          }
+        } else {
+          status = pia.delete("{build}/scenes/{name}/test").status()
+          expect status == if expected[at].test is none { 404 } else { 204 }
+          expected[at] = at_start[at]
+        }
+
+        expect scenes_in(pia, build) == expected
+      }
+    }
+  })
+}
+
+test "a build that's started while a test is withdrawn gets the test, or else what it hid" {
+  with_server(() => {
+    pia = add_user("pia").client
+    (game, _) = add_harbor(pia)
+    (newer, newest) = ("{game}/builds/1.1", "{game}/builds/1.2")
+    expect pia.put(newer, from_first).status() == 204
+    expect put_test(pia, newer, "bell").status() == 204
+
+    starter = each(0..3)
+    var statuses = tasks.map_index(3, i => {
+      reply = if i == starter {
+        pia.put(newest, `{"from":"1.1"}`)
+      } else {
+        withdraw_bell(pia, newer)
+      }
+
+      reply.status()
+    })
+
+    expect statuses.remove(starter) == 204 and statuses.sorted() == [204, 404]
+    expect carried_by_bell(pia, newer) == bell_from_first
+    passed_on = carried_by_bell(pia, newest)
+    expect passed_on == bell_from_first or passed_on == `{"from":"1.1","demands":{}}`
+  })
+}
+
 // ## Random games
 
 fn put_world(client: TestClient, build: Str, world: World) {
