@@ -1,8 +1,7 @@
 # Notes
 
 ## Open questions about the spec
-- **Should carried demands count in a check?** Taken as no, since SPEC.md and rule 3 say that a scene which hasn't been tested in this build is unknown. They neither pass nor block a player, in a check, work list, report or roadmap. A tester confirms them by sending the scene's `carried.demands` as its test's `demands`.
-- **Should carried demands come back if the fresh test is withdrawn?** Taken as no, since they last "until a tester records that scene afresh". The scene then has no demands to pass on to a later build.
+None.
 
 ## Rules that must always hold
 1. I'm never given an option that demands something I can't do.
@@ -21,6 +20,7 @@
 14. A build that I start from another has every one of its options, with the same exclusions.
 15. Nothing that's done to either build afterwards, even deleting it, changes the other.
 16. Editing an option never takes away an exclusion, or lets it work in more scenes, through a field that I left out.
+17. If I record an untested scene and withdraw the test, it's unknown again and carries just what it did before.
 
 ## Other rules
 - Names of builds, chapters, scenes, abilities, options and profiles are 1 to 64 of `a-z 0-9 . _ -`, and begin with a letter or a digit. A path with any other name gets 404.
@@ -31,7 +31,7 @@
 - Nothing is copied to a build that already exists, and a request that fails leaves no build behind.
 - A `from` that isn't another build of the game gets 400, even if the build in the path exists. So does a repeat of a request whose `from` has since been deleted. A `from` or `chapters` that's null counts as left out, and one of the two is needed.
 - A copied option's `only_in` loses the scenes that the new layout lacks. If that's all of them, the option is kept with `"only_in": []`, and works nowhere.
-- A scene carries the demands that the older build's scene of that name has, tested or carried, even if they're empty or its chapter differs. They last until the scene is recorded afresh. They aren't a test, so withdrawing them gets 404.
+- A scene carries the demands that the older build's scene of that name has, tested or carried, even if they're empty or its chapter differs. While the scene has a test, that hides them and is what passes on to a later build. They aren't a test themselves, so withdrawing them gets 404.
 - A carried `from` is the name of the build where the demands were recorded, even once that's deleted or its name is used again.
 - Starting from the largest build takes about a second. If it keeps conflicting with testers who are recording that build, it takes a few, and other writes may wait up to 2 s for it.
 - A scene has one test record in a build, and the latest replaces the last. A record has to give `demands`, and an option `introduces`, even if they're empty.

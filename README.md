@@ -45,7 +45,7 @@ The next build can start from that one:
 
 - **Abilities** are the game's own. A level is a whole number from 0, and a higher one is always harder, so count reaction speed and not reaction time. A player meets a demand if their level is at least as high.
 - **A build** lists chapters in order, and each is required unless it has `"required": false`. A chapter begins at its first scene. A scene leads to the one after it, unless `next` lists the later scenes of its chapter that a player can choose from. `"next": []` ends the chapter.
-- **A build that's started `from` another** has that one's layout, unless it's sent `chapters` too. It gets a copy of every option, whose `only_in` loses the scenes that are gone. A scene of the same name shows its old demands as `carried`, with the build that they were recorded in, until a tester records it afresh. It's unknown until then, and its carried demands count in no answer. To confirm them, send `carried.demands` as the test's `demands`.
+- **A build that's started `from` another** has that one's layout, unless it's sent `chapters` too. It gets a copy of every option, whose `only_in` loses the scenes that are gone. A scene of the same name shows its old demands as `carried`, with the build that they were recorded in, whenever it has no test of its own. It's then unknown, and its carried demands count in no answer. A test hides them, and withdrawing it brings them back. To confirm them, send `carried.demands` as the test's `demands`.
 - **An option** `replaces` demands on some abilities, at any level, and `introduces` others. It may name options that it `excludes`, and scenes that it works `only_in`. An edit replaces the whole option, so it has to give `excludes` if the option's own names anything, and `only_in` if the option has one, even an empty one. Otherwise it gets 400, and changes nothing. To clear them, send `"excludes": []` or `"only_in": null`.
 - **A verdict** is `can_finish`, `blocked`, or `unknown` if nothing is known to stop the player but every way through has an untested scene.
 - **The barriers** of a blocking scene are the demands that would have to go: drop them all and the player gets past it, but not if any one stays. A check goes through the scene's unmet demands in order of name. It leaves one out if some suitable, compatible settings get the player there, by any route, and replace both it and all that were already left out. So where two demands' options are rivals, only the later name is listed.
@@ -164,7 +164,7 @@ Below, *usable settings* are one set of options for the whole game. No two of th
 - Who may add and list accounts and hand out tokens, that only one token works for each account, and that replacing the tokens of all on the list shuts a leaver out.
 - Editing an option: telling a field that's left out from a null, which field a refusal names, reading the recorded option and saving the new one.
 - Starting a build: its layout, its refusals, reading the older build and saving the copy, and that neither build then changes the other.
-- That carried demands count in no answer, and are gone once their scene is recorded afresh.
+- That carried demands count in no answer, are hidden while their scene has a test, and come back unchanged when that's withdrawn.
 - That a work list or a roadmap changes no record, that profiles are read in order of name, and the limits on `steps`.
 - Simultaneous writes, the limits, and the time that large, tangled and half-tested games take.
 

@@ -205,14 +205,9 @@ pub fn editable_playtests(member: Member) -> sql.Writable<Playtests> {
 
 pub fn carried(member: Member) -> sql.Rows<CarriedDemands> { CarriedDemands.readable(member.game) }
 
-// Demands are carried by whoever starts a build, and cleared by whoever withdraws a fresh test.
+// Demands are carried by whoever starts a build, and then never change.
 pub fn addable_carried(member: Member) -> sql.Writable<CarriedDemands> {
   member.must_be([:designer, :producer])
-  CarriedDemands.writable(member.game)
-}
-
-pub fn clearable_carried(member: Member) -> sql.Writable<CarriedDemands> {
-  member.must_be([:tester, :producer])
   CarriedDemands.writable(member.game)
 }
 

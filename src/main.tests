@@ -956,7 +956,7 @@ fn test_shore(client: TestClient, build: Str) {
   expect put_test(client, build, "lamp", `{"grip":1}`).status() == 204
 }
 
-test "a scene carries its demands until a tester records it afresh" {
+test "a scene shows its carried demands unless it has a test" {
   with_server(() => {
     pia = add_user("pia").client
     (game, older, newer) = add_shore(pia)
@@ -981,7 +981,7 @@ test "a scene carries its demands until a tester records it afresh" {
     expect check_player(pia, older, `{"reading":2}`).text_at("first_blocking_scene.scene") == "lamp"
 
     expect tess.delete("{newer}/scenes/lamp/test").status() == 204
-    expect not pia.get("{newer}/scenes").contains("carried")
+    expect scenes_in(pia, newer).map(scene => scene.carried is none) == [true, true, false]
   })
 }
 
@@ -1619,7 +1619,7 @@ fn set_up_studio(name: Str) -> Customer {
       ([designer, viewer], "select * from playtest where game_id = {id}"),
       ([tester, viewer], "select * from build_option where game_id = {id}"),
       ([tester, viewer], "select * from scene where game_id = {id}"),
-      ([viewer], "select * from carried where game_id = {id}"),
+      ([tester, viewer], "select * from carried where game_id = {id}"),
       ([viewer], "select * from ability where game_id = {id}"),
     ],
     leavers: [(spare.client, producer.new_request("DELETE", "{game}/members/{spare.id}", ""))],

@@ -43,15 +43,10 @@ fn record_test(member: Member, edit tx: Tx, build: Name, scene: Name, new: NewTe
     """)
 }
 
-// The scene is unknown again.
+// The scene is unknown again, and shows any carried demands that the test was hiding.
 fn withdraw_test(member: Member, edit tx: Tx, build: Name, scene: Name) {
   playtests = access.editable_playtests(member)
   tx.must_change("delete from {playtests} where build = {build} and scene = {scene}")
-
-  // The test was hiding any carried demands, which mustn't come back. If recording it had deleted
-  // them, testers at work would keep conflicting with a build that's being started.
-  carried = access.clearable_carried(member)
-  tx.execute("delete from {carried} where build = {build} and scene = {scene}")
 }
 
 data Playtest { demands: Levels, tester: Int, tested_at: Moment }
