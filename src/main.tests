@@ -1425,6 +1425,62 @@ test "a build that's started while a test is withdrawn gets the test, or else wh
   })
 }
 
+// ## Partly tested builds
+
+// They lack just grip and hearing.
+fn hundred_profiles() -> List<Text> { List.filled_by(100, n => "many{n.zero_pad(2)}") }
+
+// Returns the path of a build whose fork leads to a cliff or an untested cave. Seven scenes follow
+// that each block one profile, and then the bell, which blocks a hundred.
+fn add_fork(producer: TestClient) -> Text {
+  game = add_game(producer)
+  build = "{game}/builds/1.0"
+  singles = List.filled_by(7, n => ("s{n}", "a{n}"))
+  (row, demands) =
+    (singles + [("bell", "hearing")], singles + [("bell", "hearing"), ("cliff", "grip")])
+  abilities = demands.map(each => each.1)
+  for name in abilities { expect put_ability(producer, game, name).status() == 204 }
+
+  ends = ["cliff", "cave"].map(name => SceneOutline { name, next: some([]) })
+  chapters = [
+    Chapter {
+      name: "one",
+      scenes: [SceneOutline { name: "fork", next: some(["cliff", "cave"]) }] + ends,
+    },
+    Chapter { name: "two", scenes: row.map(each => SceneOutline { name: each.0 }) },
+  ]
+  expect producer.put(build, json.object().put("chapters", chapters).finish()).status() == 204
+  expect put_test(producer, build, "fork").status() == 204
+  for (scene, ability) in demands {
+    expect put_test(producer, build, scene, json.object().put(ability, 1).finish()).status() == 204
+  }
+
+  var lacking: Map<Text, List<Text>> = Map.of(singles, each => ("lacks-{each.1}", [each.1]))
+  for name in hundred_profiles() { lacking[name] = ["grip", "hearing"] }
+
+  for name, lacks in lacking {
+    levels: Levels = Map.of(abilities.filter(each => not lacks.has(each)), each => (each, 1))
+    expect put_profile(producer, game, name, json.encode(levels)).status() == 204
+  }
+
+  build
+}
+
+test "the report begins with the fixes that unblock the most profiles, even if none would finish" {
+  with_server(() => {
+    pia = add_user("pia").client
+    fixes = json.decode<Overview>(pia.get("{add_fork(pia)}/report").body).fixes
+    expect fixes.size == 20
+    expect fixes[..4].map(fix => "{fix.kind} {fix.scene else "*"} {fix.ability else "*"}") == [
+      "drop_demand bell hearing",
+      "skip_scene bell *",
+      "drop_everywhere * hearing",
+      "drop_demand s0 a0",
+    ]
+    expect fixes[..3].all(fix => fix.would_be_unknown == hundred_profiles())
+  })
+}
+
 // ## Random games
 
 fn put_world(client: TestClient, build: Str, world: World) {
