@@ -309,6 +309,24 @@ pub fn some_tangle(edit rng: random.Rng) -> World {
   world
 }
 
+// Each chapter's gate leads to a tested way or an untested one, and each tested scene demands one
+// of the abilities. So the same fix often lets some players finish, and leaves others unknown.
+pub fn some_forks(edit rng: random.Rng, abilities: [Text]) -> World {
+  var world = World { chapters: [], tested: Map(), options: [] }
+  for number in 0..3 {
+    ways: List<Name> = ["s{number}1", "s{number}2"]
+    gate = SceneOutline { name: "s{number}0", next: ways }
+    for name in [gate.name, ways[0]] {
+      world.tested[name] = Map.of_pairs([(abilities[rng.below(abilities.size)], 1)])
+    }
+
+    ends = ways.map(way => SceneOutline { name: way, next: some([]) })
+    world.chapters.push(Chapter { name: "c{number}", scenes: [gate] + ends })
+  }
+
+  world
+}
+
 // Far too large to try everything, but each chapter has an untested way, so no player is blocked.
 // Each option has one rival, and the last scene, `boss`, is untested.
 pub fn some_half_tested_game(edit rng: random.Rng) -> World {

@@ -44,6 +44,18 @@ test "a fix isn't credited with a finish through an untested scene" {
     == [Untested { scene: "cave", on_routes: 2 }, Untested { scene: "lamp", on_routes: 1 }]
 }
 
+// Without a scene it drops the ability everywhere, and without an ability all that a scene demands.
+fn with_fix(world: World, at: Text?, ability: Text?) -> World {
+  var fixed = copy world
+  for name, edit demands in fixed.tested {
+    if at is none or at == some(name) {
+      demands.retain((each, _) => ability is some(dropped) and each != dropped)
+    }
+  }
+
+  fixed
+}
+
 // Makes the fix in a copy of the world, and sees who does better.
 fn tried(
   world: World,
@@ -52,13 +64,7 @@ fn tried(
   at: Text?,
   ability: Text?,
 ) -> RankedFix {
-  var fixed = copy world
-  for name, edit demands in fixed.tested {
-    if at is none or at == some(name) {
-      demands.retain((each, _) => ability is some(dropped) and each != dropped)
-    }
-  }
-
+  fixed = with_fix(world, at, ability)
   var fix = RankedFix {
     kind,
     scene: at,
@@ -131,6 +137,35 @@ test "the report agrees with making every fix and trying everything again" (seed
 
   wanted = rng.below(helpful.size + 1)
   expect overview(joined, players, wanted).fixes == helpful[..wanted]
+}
+
+test "however short the report, no fix that it leaves out would change more verdicts" (seed: u64) {
+  set_time_limit(120s)
+  var rng = random.new(seed), players = Map<Text, Player>()
+  abilities = List.filled_by(8, number => "a{number}")
+  world = model.some_forks(edit rng, abilities)
+  for number in 0..12 {
+    had = abilities.filter(_ => rng.below(3) > 0)
+    players["p{number}"] = Player { abilities: Map.of(had, ability => (ability, 1)) }
+  }
+
+  var places: List<(Text?, Text?)> = abilities.map(ability => (none, some(ability)))
+  for name, demands in world.tested {
+    places.push((name, none))
+    for ability, _ in demands { places.push((name, ability)) }
+  }
+
+  today = Map.of(players.keys(), name => (name, world.outcome(players[name].abilities).verdict))
+  changes = Map.of(places, place => {
+    fixed = with_fix(world, place.0, place.1)
+    (place, players.count((name, one) => fixed.outcome(one.abilities).verdict != today[name]))
+  })
+
+  for wanted in 1..=5 {
+    shown = overview(world.joined(), players, wanted).fixes.map(fix => (fix.scene, fix.ability))
+    least = shown.map(place => changes[place]).min() else 0
+    expect changes.all((place, count) => shown.has(place) or count <= least)
+  }
 }
 
 test "an untested scene is counted once for each profile whose best route has it" (seed: u64) {
