@@ -52,7 +52,7 @@ None.
 - Optional chapters never affect a verdict, but their untested scenes are listed as unknown.
 - A fix helps a profile if it lets them finish, or moves their first blocking scene later.
 - A fix only takes known demands away. Skipping an untested scene is never offered, and the scene stays unknown.
-- Fixes are judged one at a time. They rank by `would_finish`, then `would_be_unknown`, then `would_get_further`. Of equals, `drop_demand` comes before `skip_scene` and that before `drop_everywhere`, and then they go by the scene's place in the build and the ability's name.
+- Fixes are judged one at a time. They rank by how many verdicts they change, which is `would_finish` and `would_be_unknown` together, then by `would_finish`, and then by `would_get_further`. Of equals, `drop_demand` comes before `skip_scene` and that before `drop_everywhere`, and then they go by the scene's place in the build and the ability's name.
 - `on_routes` counts the profiles whose check has that scene on its route. The report's untested scenes go by that count, highest first, and then in the build's order with optional chapters last.
 - The abilities sent to `check` or `work` aren't saved, and a work list or a roadmap changes no record.
 - Staff are trusted with every game, since they can give themselves any account's token but the admin's.

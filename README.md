@@ -50,7 +50,7 @@ The next build can start from that one:
 - **A verdict** is `can_finish`, `blocked`, or `unknown` if nothing is known to stop the player but every way through has an untested scene.
 - **The barriers** of a blocking scene are the demands that would have to go: drop them all and the player gets past it, but not if any one stays. A check goes through the scene's unmet demands in order of name. It leaves one out if some suitable, compatible settings get the player there, by any route, and replace both it and all that were already left out. So where two demands' options are rivals, only the later name is listed.
 - **A barrier's options** are all those that would replace it there, each with why it can't be used. `demands_too_much` names what the player can't do. `clashes_with` names the option's rivals in one set of settings, the same for the whole answer, that gets the player there, replaces all that was left out, and has no needless option. That set may differ from `settings`, which are only for the route shown.
-- **A fix** is `drop_demand` (one demand in one scene), `skip_scene`, or `drop_everywhere` (one ability in all scenes). Each lists the profiles that `would_finish`, `would_be_unknown` or `would_get_further`. The report also says how many profiles' routes have each untested scene.
+- **A fix** is `drop_demand` (one demand in one scene), `skip_scene`, or `drop_everywhere` (one ability in all scenes). Each lists the profiles that `would_finish`, `would_be_unknown` or `would_get_further`. Fixes that change the most verdicts come first, counting the first two lists together. The report also says how many profiles' routes have each untested scene.
 - **A work list** is a shortest list of demands to drop so that a player is no longer blocked, over all routes and all suitable, compatible settings. It goes in the build's order, and then by ability. `after` is what a check would answer with those demands dropped.
 - **A roadmap** has up to `steps` steps, from 1 to 20. Each supposes that the earlier ones are done, and drops the work list of the blocked profile whose list is then shortest. It lists all who `would_finish` or `would_be_unknown` from that step on, and weren't already. Those who are `still_blocked` come last.
 - **`"cut_short": true`** marks a check, work list, report or roadmap that rests on a search which reached its limit. A list may then be longer than it has to be, or a route have more untested scenes. Verdicts and credits are still exact. It takes more than nine options with rivals.
@@ -151,7 +151,7 @@ Below, *usable settings* are one set of options for the whole game. No two of th
 
 **Only tested,** on random games, against a plain model that tries every choice of options, every route and every fix:
 
-- The order of the fixes, and so which are kept when the list is cut short, and that none is listed twice.
+- The order of the fixes, and so which are kept when the list is cut short: none that's left out changes more verdicts than one that's shown, and none is listed twice.
 - The report's untested scenes, with their order and `on_routes`.
 - That a valid layout is accepted, that a small game's answers aren't cut short, and that `settings` has no needless option.
 - Which of two rival demands is the barrier, the order of the barriers and their reasons, and that no tested scene is among a check's `unknown_scenes`.

@@ -289,8 +289,11 @@ fn best_fixes(
   fixes
 }
 
-// The better fix has the lower rank.
-fn Helped.rank(self) -> (Int, Int, Int) { (-@finish.count(), -@unknown.count(), -@further.count()) }
+// The better fix has the lower rank. What counts most is how many verdicts it changes.
+fn Helped.rank(self) -> (Int, Int, Int) {
+  finishers = @finish.count()
+  (-(finishers + @unknown.count()), -finishers, -@further.count())
+}
 
 // Of fixes that help equally, the smaller goes first, and then the one that's earlier in the game.
 fn tie_breaker(fix: Fix) -> (Int, Size, Text) {

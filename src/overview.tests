@@ -44,6 +44,26 @@ test "a fix isn't credited with a finish through an untested scene" {
     == [Untested { scene: "cave", on_routes: 2 }, Untested { scene: "lamp", on_routes: 1 }]
 }
 
+test "of fixes that change as many verdicts, the one that lets more profiles finish comes first" {
+  scenes = [
+    scene("fog", [("sight", 1)]),
+    game.Scene { ..scene("bell", [("hearing", 1)]), next: [2, 3] },
+    game.Scene { ..scene("cliff", [("grip", 1)]), next: [4] },
+    untested("cave"),
+  ]
+  players: Map<Text, Player> = Map.of_pairs([
+    ("blind", player([("hearing", 1)])),
+    ("deaf", player([("sight", 1), ("grip", 1)])),
+    ("deafblind", player([])),
+  ])
+  expect overview(build(scenes), players, 4).fixes.map(summary) == [
+    "drop_demand bell hearing: deaf//",
+    "skip_scene bell *: deaf//",
+    "drop_everywhere * hearing: deaf//",
+    "drop_demand fog sight: /blind/deafblind",
+  ]
+}
+
 // Without a scene it drops the ability everywhere, and without an ability all that a scene demands.
 fn with_fix(world: World, at: Text?, ability: Text?) -> World {
   var fixed = copy world
@@ -96,8 +116,8 @@ fn place_of(fix: RankedFix) -> (Int, Int, Int, Int, Text, Text) {
   }
 
   (
+    -(fix.would_finish + fix.would_be_unknown).size,
     -fix.would_finish.size,
-    -fix.would_be_unknown.size,
     -fix.would_get_further.size,
     size,
     fix.scene else "",
