@@ -1481,6 +1481,39 @@ test "the report begins with the fixes that unblock the most profiles, even if n
   })
 }
 
+test "a roadmap names the profiles that were unknown all along" {
+  with_server(() => {
+    pia = add_user("pia").client
+    (game, older) = add_harbor(pia)
+    expect pia.put("{game}/builds/1.1", from_first).status() == 204
+    expect pia.get("{game}/builds/1.1/roadmap").body
+      == `{"steps":[],"still_blocked":[],"still_unknown":["able","deaf"]}`
+
+    tested = pia.get("{older}/roadmap")
+    expect tested.int_at("steps.size") == 1 and tested.json_at("steps.0.would_finish") == `["deaf"]`
+    expect tested.json_at("still_unknown") == "[]"
+  })
+}
+
+test "a roadmap names the profiles that its steps leave unknown" {
+  with_server(() => {
+    pia = add_user("pia").client
+    (game, _) = add_harbor(pia)
+    newer = "{game}/builds/1.1"
+    expect pia.put(newer, from_first).status() == 204
+    expect put_test(pia, newer, "bell", `{"hearing":2}`).status() == 204
+    reply = pia.get("{newer}/roadmap")
+    expect reply.int_at("steps.size") == 1
+      and reply.json_at("steps.0.would_be_unknown") == `["deaf"]`
+    expect reply.json_at("still_blocked") == "[]"
+    expect reply.json_at("still_unknown") == `["able","deaf"]`
+
+    forked = pia.get("{add_fork(pia)}/roadmap")
+    expect forked.int_at("steps.size") == 8 and forked.json_at("still_blocked") == "[]"
+    expect forked.json_at("still_unknown") == json.encode(hundred_profiles())
+  })
+}
+
 // ## Random games
 
 fn put_world(client: TestClient, build: Str, world: World) {
