@@ -192,6 +192,14 @@ spec fn is_roadmap(
   are_steps(roadmap.steps, future.builds, roadmap.cut_short == some(true), players)
     and identical(future.builds[0], build)
     and are_blocked(roadmap.still_blocked, future.builds[roadmap.steps.size], players)
+    and others_finish(roadmap.still_blocked, future.builds[roadmap.steps.size], players)
+}
+
+// A producer takes silence for good news, so everyone who isn't `named` has to be able to finish.
+spec fn others_finish(named: [Text], build: Build, players: Map<Text, Player>) -> Bool {
+  every entry in players.entry_list() {
+    named.has(entry.key) or advice.true_verdict(build, entry.value) is :can_finish
+  }
 }
 
 // Each step leads from one of the builds to the next.
