@@ -21,6 +21,7 @@ None.
 15. Nothing that's done to either build afterwards, even deleting it, changes the other.
 16. Editing an option never takes away an exclusion, or lets it work in more scenes, through a field that I left out.
 17. If I record an untested scene and withdraw the test, it's unknown again and carries just what it did before.
+18. Every profile that a roadmap names as neither still blocked nor still unknown could finish once its steps are done.
 
 ## Other rules
 - Names of builds, chapters, scenes, abilities, options and profiles are 1 to 64 of `a-z 0-9 . _ -`, and begin with a letter or a digit. A path with any other name gets 404.

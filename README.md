@@ -33,7 +33,7 @@ Then describe a game, and ask about a player:
     api GET $build/work/deaf-child
     # {"work":[{"chapter":"shore","scene":"bell","ability":"hearing","demanded":2,"player_has":0}],"after":{"verdict":"can_finish",…}}
     api GET "$build/roadmap?steps=10"
-    # {"steps":[{"for":"deaf-child","drop":[…],"would_finish":["deaf-child"],"would_be_unknown":[]}],"still_blocked":[]}
+    # {"steps":[{"for":"deaf-child","drop":[…],"would_finish":["deaf-child"],"would_be_unknown":[]}],"still_blocked":[],"still_unknown":[]}
 
 The next build can start from that one:
 
@@ -52,7 +52,7 @@ The next build can start from that one:
 - **A barrier's options** are all those that would replace it there, each with why it can't be used. `demands_too_much` names what the player can't do. `clashes_with` names the option's rivals in one set of settings, the same for the whole answer, that gets the player there, replaces all that was left out, and has no needless option. That set may differ from `settings`, which are only for the route shown.
 - **A fix** is `drop_demand` (one demand in one scene), `skip_scene`, or `drop_everywhere` (one ability in all scenes). Each lists the profiles that `would_finish`, `would_be_unknown` or `would_get_further`. Fixes that change the most verdicts come first, counting the first two lists together. The report also says how many profiles' routes have each untested scene.
 - **A work list** is a shortest list of demands to drop so that a player is no longer blocked, over all routes and all suitable, compatible settings. It goes in the build's order, and then by ability. `after` is what a check would answer with those demands dropped.
-- **A roadmap** has up to `steps` steps, from 1 to 20. Each supposes that the earlier ones are done, and drops the work list of the blocked profile whose list is then shortest. It lists all who `would_finish` or `would_be_unknown` from that step on, and weren't already. Those who are `still_blocked` come last.
+- **A roadmap** has up to `steps` steps, from 1 to 20. Each supposes that the earlier ones are done, and drops the work list of the blocked profile whose list is then shortest. It lists all who `would_finish` or `would_be_unknown` from that step on, and weren't already. Last come those who are `still_blocked` after all the steps, and those who are `still_unknown`, whether a step made them so or they already were. Each list goes by name, and everyone else could then finish.
 - **`"cut_short": true`** marks a check, work list, report or roadmap that rests on a search which reached its limit. A list may then be longer than it has to be, or a route have more untested scenes. Verdicts and credits are still exact. It takes more than nine options with rivals.
 
 ## Routes
@@ -147,7 +147,7 @@ Below, *usable settings* are one set of options for the whole game. No two of th
 - Each step is for a profile that's blocked after the earlier steps, and drops enough that they're no longer blocked. Their verdict may then be `unknown`.
 - It's credited with exactly the profiles whose verdict it changes, each under its new verdict. Nobody is said to finish unless they'd have a route of tested scenes.
 - Unless the roadmap is marked as cut short, each step's list is the shortest that would unblock anyone who's still blocked. A tie goes to the first in the list of profiles.
-- It has as many steps as were asked for, or fewer if nobody is left blocked. `still_blocked` has just those who are blocked after the last.
+- It has as many steps as were asked for, or fewer if nobody is left blocked. `still_blocked` has just those who are blocked after the last, and `still_unknown` just those who are then unknown. Everyone else could then finish through tested scenes.
 
 **Only tested,** on random games, against a plain model that tries every choice of options, every route and every fix:
 

@@ -778,8 +778,14 @@ test "a work list is refused just as a check is" {
 const for_cy: Str = `{"for":"cy","drop":[{"chapter":"tower","scene":"bell","ability":"hearing"}],`
 const for_ann: Str = `{"for":"ann","drop":[{"chapter":"shore","scene":"dock","ability":"aim"}],`
 
-fn roadmap_of(steps: [Text], still_blocked: Str) -> Text {
-  `{"steps":[` + steps.join(",") + `],"still_blocked":` + still_blocked + "}"
+fn roadmap_of(steps: [Text], still_blocked: Str, still_unknown: Str = "[]") -> Text {
+  `{"steps":[`
+    + steps.join(",")
+    + `],"still_blocked":`
+    + still_blocked
+    + `,"still_unknown":`
+    + still_unknown
+    + "}"
 }
 
 test "a roadmap begins with the shortest list, builds on it, and changes nothing" {
@@ -794,7 +800,7 @@ test "a roadmap begins with the shortest list, builds on it, and changes nothing
     expect everything_seen(pia, game, build) == before
 
     for name in ["ann", "cy", "di"] { expect pia.delete("{game}/profiles/{name}").status() == 204 }
-    expect pia.get("{build}/roadmap").body == `{"steps":[],"still_blocked":[]}`
+    expect pia.get("{build}/roadmap").body == `{"steps":[],"still_blocked":[],"still_unknown":[]}`
   })
 }
 
@@ -805,7 +811,10 @@ test "a roadmap credits nobody with a finish through an untested scene" {
     expect pia.delete("{build}/scenes/lamp/test").status() == 204
     first = for_cy + `"would_finish":[],"would_be_unknown":["cy"]}`
     second = for_ann + `"would_finish":[],"would_be_unknown":["ann","di"]}`
-    expect pia.get("{build}/roadmap").body == roadmap_of([first, second], "[]")
+    expect pia.get("{build}/roadmap").body
+      == roadmap_of([first, second], "[]", `["ann","bo","cy","di"]`)
+    expect pia.get("{build}/roadmap?steps=1").body
+      == roadmap_of([first], `["ann","di"]`, `["bo","cy"]`)
   })
 }
 

@@ -8,7 +8,13 @@ import ./game { Build, Demand, Player }
 import ./shortest
 import ./work { Relief }
 
-pub data Roadmap is Json { steps: List<Step>, still_blocked: List<Text>, cut_short: Bool? }
+// `still_blocked` and `still_unknown` go by each profile's verdict after the last step.
+pub data Roadmap is Json {
+  steps: List<Step>,
+  still_blocked: List<Text>,
+  still_unknown: List<Text>,
+  cut_short: Bool?,
+}
 
 pub data Step {
   profile: Text,
@@ -44,7 +50,8 @@ pub fn plan(build: Build, players: Map<Text, Player>, max_steps: Size) -> Roadma
   }
 
   still_blocked = names_where(players, n => standings[n].verdict is :blocked)
-  roadmap = Roadmap { steps, still_blocked, cut_short: advice.mark(is_cut_short) }
+  still_unknown = names_where(players, n => standings[n].verdict is :unknown)
+  roadmap = Roadmap { steps, still_blocked, still_unknown, cut_short: advice.mark(is_cut_short) }
   prove is_roadmap(roadmap, Future { builds }, build, players)
   roadmap
 }
@@ -191,8 +198,13 @@ spec fn is_roadmap(
 ) -> Bool {
   are_steps(roadmap.steps, future.builds, roadmap.cut_short == some(true), players)
     and identical(future.builds[0], build)
-    and are_blocked(roadmap.still_blocked, future.builds[roadmap.steps.size], players)
-    and others_finish(roadmap.still_blocked, future.builds[roadmap.steps.size], players)
+    and are_just(roadmap.still_blocked, :blocked, future.builds[roadmap.steps.size], players)
+    and are_just(roadmap.still_unknown, :unknown, future.builds[roadmap.steps.size], players)
+    and others_finish(
+      roadmap.still_blocked + roadmap.still_unknown,
+      future.builds[roadmap.steps.size],
+      players,
+    )
 }
 
 // A producer takes silence for good news, so everyone who isn't `named` has to be able to finish.
@@ -246,10 +258,16 @@ spec fn is_credited(step: Step, before: Build, after: Build, players: Map<Text, 
   }
 }
 
-spec fn are_blocked(names: [Text], build: Build, players: Map<Text, Player>) -> Bool {
+// The names are those of all the profiles with this verdict, and no others.
+spec fn are_just(
+  names: [Text],
+  verdict: Verdict,
+  build: Build,
+  players: Map<Text, Player>,
+) -> Bool {
   every name: Text {
     names.has(name)
-      == (players.get(name) is some(player) and advice.true_verdict(build, player) is :blocked)
+      == (players.get(name) is some(player) and advice.true_verdict(build, player) == verdict)
   }
 }
 

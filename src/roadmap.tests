@@ -45,6 +45,7 @@ test "a roadmap agrees with taking each step and trying everything again" (seed:
   }
 
   expect roadmap.still_blocked == names.filter(name => before[name] == "blocked")
+  expect roadmap.still_unknown == names.filter(name => before[name] == "unknown")
   expect roadmap.steps.size <= max_steps and roadmap.cut_short is none
   expect roadmap.steps.size == max_steps or roadmap.still_blocked.is_empty()
 }

@@ -55,6 +55,7 @@ with running():
     assert len(roadmap["steps"]) == 10 and "cut_short" not in roadmap
     helped = [name for step in roadmap["steps"] for name in step["would_finish"]]
     assert sorted(helped + roadmap["still_blocked"]) == profiles
+    assert roadmap["still_unknown"] == []
 
     for step in roadmap["steps"]:
         listed = call("GET", f"{build}/work/{step['for']}", status=200)[1]
