@@ -49,7 +49,8 @@ def record(names):
 
 
 with running(), running(PORT + 1):
-    builds = f"{add_game(abilities)}/builds"
+    game = add_game(abilities)
+    builds = f"{game}/builds"
     put(f"{builds}/1.0", layout(scenes))
     for name in scenes:
         put(f"{builds}/1.0/scenes/{name}/test", {"demands": demands(1)})
@@ -76,3 +77,18 @@ with running(), running(PORT + 1):
         count = share.count(fresh)
         assert share == [fresh] * count + [old] * (len(share) - count)
     assert timed("GET", f"{builds}/1.2/options") == {name: design(name, kept) for name in options}
+
+    # Neither a refused edit nor a withdrawn test loses anything.
+    partial = {"replaces": abilities, "introduces": {}, "excludes": []}
+    refusal = call("PUT", f"{builds}/1.1/options/{options[0]}", partial, 400)[1]
+    assert refusal["field"] == "only_in"
+    assert timed("GET", f"{builds}/1.1/options")[options[0]] == design(options[0], scenes)
+    for name in kept[:80]:
+        call("DELETE", f"{builds}/1.1/scenes/{name}/test", status=204)
+    assert carried_in("1.1") == [old] * 1000
+
+    profiles = [f"profile{number:03}".ljust(64, "x") for number in range(500)]
+    for name in profiles:
+        put(f"{game}/profiles/{name}", {"abilities": {}})
+    roadmap = timed("GET", f"{builds}/1.1/roadmap")
+    assert roadmap == {"steps": [], "still_blocked": [], "still_unknown": profiles}

@@ -124,7 +124,9 @@ with running():
     report = timed("GET", f"{build}/report")
     assert [each["verdict"] for each in report["profiles"]].count("unknown") > 490
     assert report["cut_short"] is True
-    assert timed("GET", f"{build}/roadmap") == {"steps": [], "still_blocked": []}
+    unknown = [each["profile"] for each in report["profiles"] if each["verdict"] == "unknown"]
+    roadmap = timed("GET", f"{build}/roadmap")
+    assert roadmap == {"steps": [], "still_blocked": [], "still_unknown": unknown}
 
     build = add_pigeonholes(game)
     with ThreadPoolExecutor() as pool:
