@@ -29,7 +29,7 @@ None.
 - A build needs a required chapter. Its scenes' names are unique, and each scene but a chapter's first needs a link to it.
 - A build's layout never changes. Sending the same one again does nothing, and another gets 409.
 - A new build starts with no tests. It has no options or carried demands either, unless it's started `from` another build of its game. It then has that build's layout, unless `chapters` is sent too.
-- Nothing is copied to a build that already exists, and a request that fails leaves no build behind.
+- Nothing is copied to a build that already exists, and a request that's refused leaves no build behind.
 - A `from` that isn't another build of the game gets 400, even if the build in the path exists. So does a repeat of a request whose `from` has since been deleted. A `from` or `chapters` that's null counts as left out, and one of the two is needed.
 - A copied option's `only_in` loses the scenes that the new layout lacks. If that's all of them, the option is kept with `"only_in": []`, and works nowhere.
 - A scene carries the demands that the older build's scene of that name has, tested or carried, even if they're empty or its chapter differs. While the scene has a test, that hides them and is what passes on to a later build. They aren't a test themselves, so withdrawing them gets 404.
@@ -64,5 +64,9 @@ None.
   - a dense web of exclusions, such as 11 actions in one scene that compete for 10 buttons, even if another demand plainly blocks the player
   - some 25 ways through one chapter, each of which is shut only by its own pair of rival options
   - a report on 500 profiles and a long, demanding game, if each profile has hundreds of fixes that would help it
+  - a report on just one profile, with 40 pairs of rivals and 200 chapters of three ways
   - a roadmap for 500 profiles and a long, demanding game, if most of them are stopped by hundreds of rival options
+  - a roadmap of one step, with nine pairs of rivals, 1,000 scenes and 500 profiles
+  - at times, a roadmap at every limit with no rivals, though that breaks the rule above
 - A work list takes at least as long as the check in its `after`. In a dense web of exclusions, that can be far longer than today's check, since few settings may fit.
+- `/healthz` doesn't ask the database, so it answers 200 during an outage. A write that gets 503 may still have been done.

@@ -94,7 +94,7 @@ The accounts stay on the list and keep their seats, but nobody can sign in to on
 The proofs cover every player and every build, from a build's records to the answer about it. They have these limits:
 
 - Reading a request, fetching the right records and profile, and writing the JSON are only tested.
-- An answer is right if one is given, but it may not come in time. NOTES.md and REVIEWS.md list the games that are known to take too long.
+- An answer is right if one is given, but it may not come in time. NOTES.md lists the games that are known to take too long.
 - Nothing is proved about how seldom an answer is cut short, or how near the best it then is. Such a work list can be many times as long as it has to be.
 
 Below, *usable settings* are one set of options for the whole game. No two of them exclude each other, and the player meets every demand that they introduce, without help from another option. *Further* goes by the order in which the build lists its scenes.
