@@ -1,12 +1,16 @@
 // These tests run the real server beside an empty database, on a simulated network and clock.
 import json { Json }
-import keys { FakeKeys }
 import random
 import tasks
 import server/access_test { Customer }
 import server/db { Schema }
 import server/scenarios { Reply, TestClient, anonymous, as_user, kill, start }
 import server/test_db
+import ./api/service {
+  SeenScene, SeenTest, User, add_game, add_member, add_user, admin, check_player, everything_seen,
+  is_refused, post_account, post_game, put_ability, put_profile, put_test, records_of, scenes_in,
+  seat, status_and_body, with_server, with_token, withdraw_test, work_for,
+}
 import ./carry { Carried }
 import ./finding { Finding }
 import ./game { Levels }
@@ -16,50 +20,7 @@ import ./overview { Overview }
 import ./work { WorkList }
 
 with scenarios
-
-const admin_token: Str = "the admin's token for tests"
-
-// The test database accepts any client, so its password is empty.
-with Keys, KeyChecks =
-  FakeKeys.with_keys([("DATABASE_URL", "".bytes), ("ADMIN_TOKEN", admin_token.bytes)])
-
-fn with_server(scene: fn()) { test_db.run(main, database.Migrations.steps, scene) }
-
-fn with_token(name: Str, token: Str) -> TestClient {
-  as_user(name).with_header("authorization", "Bearer {token}")
-}
-
-fn admin() -> TestClient { with_token("admin", admin_token) }
-
-data User { id: Int, client: TestClient }
-
-fn post_account(staff: TestClient, name: Str, role: Str) -> Reply {
-  staff.post("/accounts", json.object().text("name", name).text("role", role).finish())
-}
-
-fn add_user(name: Str, role: Str = "member", by: TestClient = admin()) -> User {
-  id = post_account(by, name, role).int_at("id")
-  User { id, client: with_token(name, by.post("/accounts/{id}/token", "").text_at("token")) }
-}
-
-fn post_game(client: TestClient, title: Str = "Lighthouse") -> Reply {
-  client.post("/games", json.object().text("title", title).finish())
-}
-
-// Returns the new game's path.
-fn add_game(producer: TestClient, title: Str = "Lighthouse") -> Text {
-  "/games/{post_game(producer, title).text_at("id")}"
-}
-
-fn seat(producer: TestClient, game: Str, user: User, role: Str) -> Reply {
-  producer.put("{game}/members/{user.id}", json.object().text("role", role).finish())
-}
-
-fn add_member(producer: TestClient, game: Str, name: Str, role: Str) -> User {
-  user = add_user(name)
-  expect seat(producer, game, user, role).status() == 204
-  user
-}
+with Keys, KeyChecks = service.secrets()
 
 // ## Accounts and games
 
@@ -243,15 +204,6 @@ test "a game keeps a producer, even if two remove each other at once" {
 
 // ## Abilities
 
-fn put_ability(
-  client: TestClient,
-  game: Str,
-  name: Str,
-  description: Str = "1 is a little",
-) -> Reply {
-  client.put("{game}/abilities/{name}", json.object().text("description", description).finish())
-}
-
 test "an ability is added, and then reworded" {
   with_server(() => {
     ann = add_user("ann").client
@@ -282,7 +234,7 @@ test "a designer adds a build, whose layout then stays as it is" {
     ann = add_user("ann").client
     game = add_game(ann)
     (dee, build) = (add_member(ann, game, "dee", "designer").client, "{game}/builds/1.0")
-    expect dee.put(build, `{"chapters": []}`).text_at("field") == "chapters"
+    expect is_refused(dee.put(build, `{"chapters": []}`), "chapters")
     expect dee.get("{build}/scenes").status() == 404
 
     expect dee.put(build, lighthouse).status() == 204 and dee.put(build, lighthouse).status() == 204
@@ -323,10 +275,6 @@ fn add_lighthouse(
   (game, "{game}/builds/1.0")
 }
 
-fn put_test(client: TestClient, build: Str, scene: Str, demands: Str = `{}`) -> Reply {
-  client.put("{build}/scenes/{scene}/test", `{"demands":` + demands + "}")
-}
-
 test "a tester records a scene's demands, corrects them and withdraws them" {
   with_server(() => {
     ann = add_user("ann").client
@@ -341,7 +289,7 @@ test "a tester records a scene's demands, corrects them and withdraws them" {
     expect scenes.json_at("1.test.demands") == `{"hearing":2}`
       and scenes.int_at("1.test.tester") == tess.id
 
-    expect tess.client.delete("{build}/scenes/bell/test").status() == 204
+    expect withdraw_test(tess.client, build, "bell").status() == 204
     expect ann.get("{build}/scenes").text_at("1.status") == "unknown"
   })
 }
@@ -350,12 +298,12 @@ test "a record that could understate a scene's demands is refused" {
   with_server(() => {
     ann = add_user("ann").client
     (_, build) = add_lighthouse(ann)
-    expect ann.put("{build}/scenes/bell/test", `{}`).status() == 400
+    expect is_refused(ann.put("{build}/scenes/bell/test", `{}`), "demands")
     for demands in ["null", `{"hearing":-1}`, `{"hearing":null}`, `{"hearing":2,"hearing":0}`] {
       expect put_test(ann, build, "bell", demands).status() == 400
     }
 
-    expect put_test(ann, build, "bell", `{"heering":1}`).text_at("field") == "demands.heering"
+    expect is_refused(put_test(ann, build, "bell", `{"heering":1}`), "demands.heering")
     expect put_test(ann, build, "attic").status() == 404
     expect ann.get("{build}/scenes").text_at("1.status") == "unknown"
   })
@@ -392,14 +340,13 @@ test "an option may only name what exists, and has to say what it introduces" {
     ann = add_user("ann").client
     (_, build) = add_lighthouse(ann)
     path = "{build}/options/zoom"
-    expect ann.put(path, zoom).text_at("field") == "excludes"
+    expect is_refused(ann.put(path, zoom), "excludes")
     expect ann.put("{build}/options/captions", captions).status() == 204
-    expect ann.put("{build}/options/captions", zoom).text_at("field") == "excludes"
-    expect ann.put(path, zoom.replace("lamp", "lump")).text_at("field") == "only_in"
-    expect ann.put(path, zoom.replace("sight", "site")).text_at("field") == "replaces.site"
-    expect ann.put(path, captions.replace("reading", "reeding")).text_at("field")
-      == "introduces.reeding"
-    expect ann.put(path, `{"replaces":["sight"]}`).text_at("field") == "introduces"
+    expect is_refused(ann.put("{build}/options/captions", zoom), "excludes")
+    expect is_refused(ann.put(path, zoom.replace("lamp", "lump")), "only_in")
+    expect is_refused(ann.put(path, zoom.replace("sight", "site")), "replaces.site")
+    expect is_refused(ann.put(path, captions.replace("reading", "reeding")), "introduces.reeding")
+    expect is_refused(ann.put(path, `{"replaces":["sight"]}`), "introduces")
   })
 }
 
@@ -419,7 +366,7 @@ test "options that name each other are copied to a new build in two passes" {
     (listed, names) = (ann.get("{build}/options"), ["captions", "zoom"])
     expect ann.put(next, lighthouse).status() == 204
     for name in names {
-      expect ann.put("{next}/options/{name}", listed.json_at(name)).text_at("field") == "excludes"
+      expect is_refused(ann.put("{next}/options/{name}", listed.json_at(name)), "excludes")
     }
 
     for name in names {
@@ -465,10 +412,6 @@ fn test_lighthouse(client: TestClient, build: Str) {
   expect client.put("{build}/options/zoom", zoom).status() == 204
 }
 
-fn check_player(client: TestClient, build: Str, abilities: Str) -> Reply {
-  client.post("{build}/check", `{"abilities":` + abilities + "}")
-}
-
 test "a player is given settings and a route, or else the scene that blocks them" {
   with_server(() => {
     ann = add_user("ann").client
@@ -491,7 +434,7 @@ test "a player is given settings and a route, or else the scene that blocks them
     expect deafblind.text_at("first_blocking_scene.scene") == "lamp"
     expect deafblind.json_at("settings") == `["captions"]`
 
-    expect check_player(pat, build, `{"smell":1}`).text_at("field") == "abilities.smell"
+    expect is_refused(check_player(pat, build, `{"smell":1}`), "abilities.smell")
     expect check_player(pat, "{game}/builds/2.0", `{}`).status() == 404
   })
 }
@@ -523,16 +466,12 @@ test "a recorded barrier outlasts a restart, and a withdrawn test is unknown aga
     kill()
     start([])
     expect check_player(ann, build, `{"reading":2}`).text_at("verdict") == "blocked"
-    expect ann.delete("{build}/scenes/lamp/test").status() == 204
+    expect withdraw_test(ann, build, "lamp").status() == 204
     expect check_player(ann, build, `{"reading":2}`).text_at("verdict") == "unknown"
   })
 }
 
 // ## Profiles
-
-fn put_profile(client: TestClient, game: Str, name: Str, abilities: Str) -> Reply {
-  client.put("{game}/profiles/{name}", `{"abilities":` + abilities + "}")
-}
 
 test "a producer keeps profiles, and checks one against a build" {
   with_server(() => {
@@ -541,7 +480,7 @@ test "a producer keeps profiles, and checks one against a build" {
     test_lighthouse(ann, build)
     expect put_profile(ann, game, "deaf", `{}`).status() == 204
     expect put_profile(ann, game, "deaf", `{"sight":1,"reading":2}`).status() == 204
-    expect put_profile(ann, game, "odd", `{"smell":1}`).text_at("field") == "abilities.smell"
+    expect is_refused(put_profile(ann, game, "odd", `{"smell":1}`), "abilities.smell")
     expect ann.get("{game}/profiles").body == `{"deaf":{"abilities":{"sight":1,"reading":2}}}`
     expect ann.get("{build}/check/deaf").body
       == check_player(ann, build, `{"sight":1,"reading":2}`).body
@@ -666,10 +605,6 @@ fn add_island(producer: TestClient) -> (Text, Text) {
   (game, build)
 }
 
-fn work_for(client: TestClient, build: Str, abilities: Str) -> Reply {
-  client.post("{build}/work", `{"abilities":` + abilities + "}")
-}
-
 const dock_aim: Str =
   `{"chapter":"shore","scene":"dock","ability":"aim","demanded":1,"player_has":0}`
 
@@ -721,7 +656,7 @@ test "an untested scene is never on a work list, and is still unknown after it" 
   with_server(() => {
     pia = add_user("pia").client
     (_, build) = add_island(pia)
-    expect pia.delete("{build}/scenes/lamp/test").status() == 204
+    expect withdraw_test(pia, build, "lamp").status() == 204
     after = after_anns_work(pia, build)
     expect after.verdict == :unknown
     expect after.route.filter(step => step.status is :unknown).map(step => step.scene) == ["lamp"]
@@ -732,7 +667,7 @@ test "a work list goes by an untested scene only if that makes it shorter" {
   with_server(() => {
     pia = add_user("pia").client
     (_, build) = add_island(pia)
-    expect pia.delete("{build}/scenes/cave/test").status() == 204
+    expect withdraw_test(pia, build, "cave").status() == 204
     by_cliff = after_anns_work(pia, build)
     expect by_cliff.verdict == :can_finish and scenes_of(by_cliff).has("cliff")
 
@@ -741,8 +676,6 @@ test "a work list goes by an untested scene only if that makes it shorter" {
     expect by_cave.verdict == :unknown and scenes_of(by_cave).has("cave")
   })
 }
-
-fn status_and_body(reply: Reply) -> (Int, Text) { (reply.status(), reply.body) }
 
 test "a work list is refused just as a check is" {
   with_server(() => {
@@ -808,7 +741,7 @@ test "a roadmap credits nobody with a finish through an untested scene" {
   with_server(() => {
     pia = add_user("pia").client
     (_, build) = add_island(pia)
-    expect pia.delete("{build}/scenes/lamp/test").status() == 204
+    expect withdraw_test(pia, build, "lamp").status() == 204
     first = for_cy + `"would_finish":[],"would_be_unknown":["cy"]}`
     second = for_ann + `"would_finish":[],"would_be_unknown":["ann","di"]}`
     expect pia.get("{build}/roadmap").body
@@ -875,17 +808,6 @@ fn add_shore(producer: TestClient) -> (Text, Text, Text) {
   (game, older, "{game}/builds/1.1")
 }
 
-data SeenTest { demands: Levels }
-data SeenScene is Json { name: Text, status: Text, test: SeenTest?, carried: Carried? }
-
-fn scenes_in(client: TestClient, build: Str) -> List<SeenScene> {
-  json.decode<List<SeenScene>>(client.get("{build}/scenes").body)
-}
-
-fn records_of(client: TestClient, build: Str) -> List<(Int, Text)> {
-  ["scenes", "options"].map(rest => status_and_body(client.get("{build}/{rest}")))
-}
-
 test "a build has the older one's layout, unless it's sent its own" {
   with_server(() => {
     pia = add_user("pia").client
@@ -912,7 +834,7 @@ test "a designer starts a build with the older one's scenes and options, which o
 
     expect pia.delete(older).status() == 204
     expect records_of(pia, newer) == before
-    expect pia.put(newer, from_first).text_at("field") == "from"
+    expect is_refused(pia.put(newer, from_first), "from")
   })
 }
 
@@ -977,8 +899,8 @@ test "a scene shows its carried demands unless it has a test" {
 
     tess = add_member(pia, game, "tess", "tester").client
     expect put_test(tess, newer, "dock").status() == 204
-    expect put_test(tess, newer, "bell", `{"heering":1}`).status() == 400
-    expect tess.delete("{newer}/scenes/lamp/test").status() == 404
+    expect is_refused(put_test(tess, newer, "bell", `{"heering":1}`), "demands.heering")
+    expect withdraw_test(tess, newer, "lamp").status() == 404
     expect scenes_in(pia, newer).map(scene => scene.carried is none) == [true, false, false]
 
     expect put_test(tess, newer, "bell", `{"hearing":1}`).status() == 204
@@ -989,7 +911,7 @@ test "a scene shows its carried demands unless it has a test" {
     expect found.json_at("settings") == `["captions","one-hand"]`
     expect check_player(pia, older, `{"reading":2}`).text_at("first_blocking_scene.scene") == "lamp"
 
-    expect tess.delete("{newer}/scenes/lamp/test").status() == 204
+    expect withdraw_test(tess, newer, "lamp").status() == 204
     expect scenes_in(pia, newer).map(scene => scene.carried is none) == [true, true, false]
   })
 }
@@ -1047,8 +969,7 @@ test "a build only starts from another of its game, and a refusal leaves none be
       (newer, `{"from":null,"chapters":null}`, "chapters"),
       (newer, `{"from":"1.0","chapters":[]}`, "chapters"),
     ] {
-      reply = pia.put(build, body)
-      expect reply.status() == 400 and reply.text_at("field") == field
+      expect is_refused(pia.put(build, body), field)
     }
 
     listed = pia.get("{game}/builds")
@@ -1109,9 +1030,9 @@ test "however builds are started from each other, a change to one reaches no oth
       } else {
         reply = match rng.below(7) {
           0 | 1 => pia.delete(build)
-          2 => pia.delete("{build}/scenes/{scene}/test")
+          2 => withdraw_test(pia, build, scene)
           3 => pia.delete("{build}/options/captions")
-          4 => pia.put("{build}/options/auto-aim", with_member(captions, `"only_in":null`))
+          4 => pia.put("{build}/options/auto-aim", with_field(captions, `"only_in":null`))
           else => put_test(pia, build, scene, json.object().put("aim", level).finish())
         }
 
@@ -1164,7 +1085,7 @@ test "a start that fails at its last write leaves no build behind" {
 const bare_auto_aim: Str = `{"replaces":["aim"],"introduces":{}}`
 const bare_one_hand: Str = `{"replaces":["grip"],"introduces":{}}`
 
-fn with_member(object: Str, member: Str) -> Text { object.trim_suffix("}") + ",{member}" + "}" }
+fn with_field(object: Str, field: Str) -> Text { object.trim_suffix("}") + ",{field}" + "}" }
 
 // Returns the paths of a new game with two profiles, and of its tested build. The dock demands two
 // abilities, whose options are rivals.
@@ -1179,7 +1100,7 @@ fn add_harbor(producer: TestClient) -> (Text, Text) {
     producer.put(build, shore(["dock", "bell"])),
     put_test(producer, build, "dock", `{"aim":1,"grip":1}`),
     put_test(producer, build, "bell", `{"hearing":2}`),
-    producer.put("{build}/options/auto-aim", with_member(bare_auto_aim, `"only_in":["dock"]`)),
+    producer.put("{build}/options/auto-aim", with_field(bare_auto_aim, `"only_in":["dock"]`)),
     producer.put("{build}/options/one-hand", one_hand),
     put_profile(producer, game, "deaf", `{"aim":1,"grip":1}`),
     put_profile(producer, game, "able", `{"aim":1,"grip":1,"hearing":2}`),
@@ -1192,21 +1113,17 @@ fn needs_both_options(client: TestClient, build: Str) -> Reply {
   check_player(client, build, `{"hearing":2}`)
 }
 
-fn is_refused(reply: Reply, field: Str) -> Bool {
-  reply.status() == 400 and reply.text_at("field") == field
-}
-
 test "an edit has to give excludes if the option names any" {
   with_server(() => {
     pia = add_user("pia").client
     (_, build) = add_harbor(pia)
     (path, before) = ("{build}/options/one-hand", records_of(pia, build))
     expect is_refused(pia.put(path, bare_one_hand), "excludes")
-    expect is_refused(pia.put(path, with_member(bare_one_hand, `"excludes":null`)), "excludes")
+    expect is_refused(pia.put(path, with_field(bare_one_hand, `"excludes":null`)), "excludes")
     expect records_of(pia, build) == before
     expect needs_both_options(pia, build).text_at("first_blocking_scene.scene") == "dock"
 
-    expect pia.put(path, with_member(bare_one_hand, `"excludes":[]`)).status() == 204
+    expect pia.put(path, with_field(bare_one_hand, `"excludes":[]`)).status() == 204
     found = needs_both_options(pia, build)
     expect found.text_at("verdict") == "can_finish"
     expect found.json_at("settings") == `["auto-aim","one-hand"]`
@@ -1221,10 +1138,10 @@ test "an edit has to give only_in if the option has one" {
     expect is_refused(pia.put(path, bare_auto_aim), "only_in") and records_of(pia, build) == before
     expect needs_both_options(pia, build).text_at("first_blocking_scene.scene") == "dock"
 
-    for body in [with_member(bare_auto_aim, `"only_in":null`), bare_auto_aim] {
+    for body in [with_field(bare_auto_aim, `"only_in":null`), bare_auto_aim] {
       expect pia.put(path, body).status() == 204
       expect pia.get("{build}/options").json_at("auto-aim")
-        == with_member(bare_auto_aim, `"excludes":[]`)
+        == with_field(bare_auto_aim, `"excludes":[]`)
       expect needs_both_options(pia, build).text_at("first_blocking_scene.scene") == "dock"
     }
   })
@@ -1317,10 +1234,6 @@ test "an exclusion that's being added isn't lost to an edit that leaves it out" 
 
 // ## Withdrawing a test
 
-fn withdraw_bell(client: TestClient, build: Str) -> Reply {
-  client.delete("{build}/scenes/bell/test")
-}
-
 // What the bell carries, as JSON. It has to be unknown.
 fn carried_by_bell(client: TestClient, build: Str) -> Text {
   bell = scenes_in(client, build)[1]
@@ -1343,10 +1256,10 @@ test "carried demands come back when a test is withdrawn, and pass on as before"
       expect scenes_in(pia, newer)[1].carried is none
     }
 
-    expect withdraw_bell(tess, newer).status() == 204
+    expect withdraw_test(tess, newer, "bell").status() == 204
     expect carried_by_bell(pia, newer) == bell_from_first
     expect pia.get("{newer}/check/deaf").text_at("verdict") == "unknown"
-    expect withdraw_bell(tess, newer).status() == 404
+    expect withdraw_test(tess, newer, "bell").status() == 404
 
     expect pia.put(newest, `{"from":"1.1"}`).status() == 204
     expect carried_by_bell(pia, newest) == bell_from_first
@@ -1362,7 +1275,7 @@ test "a test that stands is what passes on, even if it's withdrawn later" {
     expect put_test(pia, newer, "bell", `{"hearing":1}`).status() == 204
     expect pia.put(newest, `{"from":"1.1"}`).status() == 204
 
-    for build in [older, newer] { expect withdraw_bell(pia, build).status() == 204 }
+    for build in [older, newer] { expect withdraw_test(pia, build, "bell").status() == 204 }
     expect carried_by_bell(pia, older) == "null"
     expect carried_by_bell(pia, newer) == bell_from_first
     expect carried_by_bell(pia, newest) == `{"from":"1.1","demands":{"hearing":1}}`
@@ -1397,7 +1310,7 @@ test "whatever testers do, a scene with no test is as it was when its build bega
             carried: none,
           }
         } else {
-          status = pia.delete("{build}/scenes/{name}/test").status()
+          status = withdraw_test(pia, build, name).status()
           expect status == if expected[at].test is none { 404 } else { 204 }
           expected[at] = at_start[at]
         }
@@ -1421,7 +1334,7 @@ test "a build that's started while a test is withdrawn gets the test, or else wh
       reply = if i == starter {
         pia.put(newest, `{"from":"1.1"}`)
       } else {
-        withdraw_bell(pia, newer)
+        withdraw_test(pia, newer, "bell")
       }
 
       reply.status()
@@ -1592,7 +1505,7 @@ fn statuses_for(role: Str) -> List<Int> {
     work_for(them, build, `{}`),
     put_ability(them, game, "grip"),
     put_test(them, build, "race"),
-    them.delete("{build}/scenes/dock/test"),
+    withdraw_test(them, build, "dock"),
     them.put("{game}/builds/2.0", one_scene),
     them.put("{build}/options/signs", captions),
     them.delete("{build}/options/zoom"),
@@ -1631,20 +1544,6 @@ test "two games' builds of the same name share nothing" {
     expect bo.get("{anns}/scenes").status() == 404 and bo.get("{bos}/scenes").body == before
     expect check_player(bo, bos, `{"hearing":9,"sight":9}`).text_at("verdict") == "unknown"
   })
-}
-
-// All that a member can read about a game and its build, with a profile that may not be there.
-fn everything_seen(client: TestClient, game: Str, build: Str) -> List<(Int, Text)> {
-  paths = ["members", "abilities", "builds", "profiles"].map(rest => "{game}/{rest}")
-    + ["scenes", "options", "check/deaf", "work/deaf", "report", "roadmap"].map(
-      rest => "{build}/{rest}"
-    )
-  checks = [`{"sight":1}`, `{"grip":1}`].map(abilities => check_player(client, build, abilities))
-  replies = [client.get("/games")]
-    + paths.map(path => client.get(path))
-    + checks
-    + [work_for(client, build, `{}`)]
-  replies.map(reply => (reply.status(), reply.body))
 }
 
 // This and the next compare whole replies, so they also see a leak by a count or a refusal.
