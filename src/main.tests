@@ -6,6 +6,11 @@ import server/access_test { Customer }
 import server/db { Schema }
 import server/scenarios { Reply, TestClient, anonymous, as_user, kill, start }
 import server/test_db
+import ./api/sample_games {
+  SampleGame, auto_aim, captions, does_nothing, fork, from_first, harbor, hundred_profiles,
+  in_a_row, island, lighthouse, one_hand, one_scene, record_demands, record_options, set_up, shore,
+  zoom,
+}
 import ./api/service {
   SeenScene, SeenTest, User, add_game, add_member, add_user, admin, check_player, everything_seen,
   is_refused, post_account, post_game, put_ability, put_profile, put_test, records_of, scenes_in,
@@ -14,7 +19,6 @@ import ./api/service {
 import ./carry { Carried }
 import ./finding { Finding }
 import ./game { Levels }
-import ./layout { Chapter, SceneOutline }
 import ./model { Attempt, Outcome, World }
 import ./overview { Overview }
 import ./work { WorkList }
@@ -218,17 +222,6 @@ test "an ability is added, and then reworded" {
 
 // ## Builds
 
-// From the dock, either the bell or the cave leads to the lamp. The race is optional.
-const lighthouse: Str = `
-  {"chapters": [
-    {"name": "shore", "scenes": [
-      {"name": "dock", "next": ["bell", "cave"]}, {"name": "bell", "next": []}, {"name": "cave"}]},
-    {"name": "bonus", "required": false, "scenes": [{"name": "race"}]},
-    {"name": "tower", "scenes": [{"name": "lamp"}]}]}
-  `
-
-const one_scene: Str = `{"chapters": [{"name": "shore", "scenes": [{"name": "dock"}]}]}`
-
 test "a designer adds a build, whose layout then stays as it is" {
   with_server(() => {
     ann = add_user("ann").client
@@ -237,7 +230,8 @@ test "a designer adds a build, whose layout then stays as it is" {
     expect is_refused(dee.put(build, `{"chapters": []}`), "chapters")
     expect dee.get("{build}/scenes").status() == 404
 
-    expect dee.put(build, lighthouse).status() == 204 and dee.put(build, lighthouse).status() == 204
+    expect dee.put(build, lighthouse.layout).status() == 204
+      and dee.put(build, lighthouse.layout).status() == 204
     expect dee.put(build, one_scene).text_at("code") == "build_exists"
     expect dee.get("{game}/builds").text_at("items.0.name") == "1.0"
     scenes = dee.get("{build}/scenes")
@@ -251,7 +245,7 @@ test "a designer adds a build, whose layout then stays as it is" {
 test "when two layouts are sent for one build at once, one is kept whole" {
   with_server(() => {
     ann = add_user("ann").client
-    (build, layouts) = ("{add_game(ann)}/builds/1.0", [lighthouse, one_scene])
+    (build, layouts) = ("{add_game(ann)}/builds/1.0", [lighthouse.layout, one_scene])
     statuses = tasks.map_index(2, i => ann.put(build, layouts[i]).status())
     expect statuses.sorted() == [204, 409]
     expect ann.get("{build}/scenes").int_at("size") == if statuses[0] == 204 { 5 } else { 1 }
@@ -260,25 +254,10 @@ test "when two layouts are sent for one build at once, one is kept whole" {
 
 // ## Playtests
 
-// Returns the paths of a new game with three abilities, and of its build of the lighthouse.
-fn add_lighthouse(
-  producer: TestClient,
-  title: Str = "Lighthouse",
-  chapters: Str = lighthouse,
-) -> (Text, Text) {
-  game = add_game(producer, title)
-  for name in ["hearing", "reading", "sight"] {
-    expect put_ability(producer, game, name, "as in {title}").status() == 204
-  }
-
-  expect producer.put("{game}/builds/1.0", chapters).status() == 204
-  (game, "{game}/builds/1.0")
-}
-
 test "a tester records a scene's demands, corrects them and withdraws them" {
   with_server(() => {
     ann = add_user("ann").client
-    (game, build) = add_lighthouse(ann)
+    (game, build) = set_up(ann, lighthouse.bare())
     tess = add_member(ann, game, "tess", "tester")
     expect ann.get("{build}/scenes").text_at("1.status") == "unknown"
 
@@ -297,7 +276,7 @@ test "a tester records a scene's demands, corrects them and withdraws them" {
 test "a record that could understate a scene's demands is refused" {
   with_server(() => {
     ann = add_user("ann").client
-    (_, build) = add_lighthouse(ann)
+    (_, build) = set_up(ann, lighthouse.bare())
     expect is_refused(ann.put("{build}/scenes/bell/test", `{}`), "demands")
     for demands in ["null", `{"hearing":-1}`, `{"hearing":null}`, `{"hearing":2,"hearing":0}`] {
       expect put_test(ann, build, "bell", demands).status() == 400
@@ -311,15 +290,10 @@ test "a record that could understate a scene's demands is refused" {
 
 // ## Options
 
-const captions: Str = `{"replaces":["hearing"],"introduces":{"reading":2},"excludes":[]}`
-
-const zoom: Str =
-  `{"replaces":["sight"],"introduces":{},"excludes":["captions"],"only_in":["lamp"]}`
-
 test "a designer records options, which can be read back as they were sent" {
   with_server(() => {
     ann = add_user("ann").client
-    (game, build) = add_lighthouse(ann)
+    (game, build) = set_up(ann, lighthouse.bare())
     dee = add_member(ann, game, "dee", "designer").client
     expect dee.put("{build}/options/captions", captions).status() == 204
     expect dee.put("{build}/options/zoom", zoom).status() == 204
@@ -338,7 +312,7 @@ test "a designer records options, which can be read back as they were sent" {
 test "an option may only name what exists, and has to say what it introduces" {
   with_server(() => {
     ann = add_user("ann").client
-    (_, build) = add_lighthouse(ann)
+    (_, build) = set_up(ann, lighthouse.bare())
     path = "{build}/options/zoom"
     expect is_refused(ann.put(path, zoom), "excludes")
     expect ann.put("{build}/options/captions", captions).status() == 204
@@ -350,27 +324,25 @@ test "an option may only name what exists, and has to say what it introduces" {
   })
 }
 
-test "options that name each other are copied to a new build in two passes" {
+test "two options can only name each other once both are recorded" {
   with_server(() => {
     ann = add_user("ann").client
-    (game, build) = add_lighthouse(ann)
+    (game, build) = set_up(ann, lighthouse.bare())
     next = "{game}/builds/1.1"
-    for (name, design) in [
+    record_options(ann, build, [
       ("captions", captions),
       ("zoom", zoom),
       ("captions", captions.replace("[]", `["zoom"]`)),
-    ] {
-      expect ann.put("{build}/options/{name}", design).status() == 204
-    }
+    ])
 
     (listed, names) = (ann.get("{build}/options"), ["captions", "zoom"])
-    expect ann.put(next, lighthouse).status() == 204
+    expect ann.put(next, lighthouse.layout).status() == 204
     for name in names {
       expect is_refused(ann.put("{next}/options/{name}", listed.json_at(name)), "excludes")
     }
 
     for name in names {
-      expect ann.put("{next}/options/{name}", `{"replaces":[],"introduces":{}}`).status() == 204
+      expect ann.put("{next}/options/{name}", does_nothing).status() == 204
     }
 
     for name in names {
@@ -384,7 +356,7 @@ test "options that name each other are copied to a new build in two passes" {
 test "an option isn't deleted while another is being made to exclude it" {
   with_server(() => {
     ann = add_user("ann").client
-    (_, build) = add_lighthouse(ann)
+    (_, build) = set_up(ann, lighthouse.bare())
     expect ann.put("{build}/options/captions", captions).status() == 204
     statuses = tasks.map_index(2, i => {
       reply = if i == 0 {
@@ -402,21 +374,10 @@ test "an option isn't deleted while another is being made to exclude it" {
 
 // ## Checking a player
 
-// Tests every required scene. The bell and the cave both need hearing, and the lamp needs sight.
-fn test_lighthouse(client: TestClient, build: Str) {
-  expect put_test(client, build, "dock").status() == 204
-  expect put_test(client, build, "bell", `{"hearing":1}`).status() == 204
-  expect put_test(client, build, "cave", `{"hearing":2,"sight":2}`).status() == 204
-  expect put_test(client, build, "lamp", `{"sight":1}`).status() == 204
-  expect client.put("{build}/options/captions", captions).status() == 204
-  expect client.put("{build}/options/zoom", zoom).status() == 204
-}
-
 test "a player is given settings and a route, or else the scene that blocks them" {
   with_server(() => {
     ann = add_user("ann").client
-    (game, build) = add_lighthouse(ann)
-    test_lighthouse(ann, build)
+    (game, build) = set_up(ann, lighthouse)
     pat = add_member(ann, game, "pat", "viewer").client
 
     deaf = check_player(pat, build, `{"reading":2,"sight":1}`)
@@ -442,10 +403,9 @@ test "a player is given settings and a route, or else the scene that blocks them
 test "what was tested in one build counts for nothing in another" {
   with_server(() => {
     ann = add_user("ann").client
-    (game, build) = add_lighthouse(ann)
-    test_lighthouse(ann, build)
+    (game, build) = set_up(ann, lighthouse)
     (next, able) = ("{game}/builds/1.1", `{"hearing":9,"sight":9}`)
-    expect ann.put(next, lighthouse).status() == 204
+    expect ann.put(next, lighthouse.layout).status() == 204
 
     untried = check_player(ann, next, able)
     expect untried.text_at("verdict") == "unknown" and not untried.contains("passable")
@@ -453,7 +413,7 @@ test "what was tested in one build counts for nothing in another" {
     expect check_player(ann, build, able).text_at("verdict") == "can_finish"
 
     // Nor does a build inherit anything from a deleted one of the same name.
-    expect ann.delete(build).status() == 204 and ann.put(build, lighthouse).status() == 204
+    expect ann.delete(build).status() == 204 and ann.put(build, lighthouse.layout).status() == 204
     expect check_player(ann, build, able).body == untried.body
   })
 }
@@ -461,8 +421,7 @@ test "what was tested in one build counts for nothing in another" {
 test "a recorded barrier outlasts a restart, and a withdrawn test is unknown again" {
   with_server(() => {
     ann = add_user("ann").client
-    (_, build) = add_lighthouse(ann)
-    test_lighthouse(ann, build)
+    (_, build) = set_up(ann, lighthouse)
     kill()
     start([])
     expect check_player(ann, build, `{"reading":2}`).text_at("verdict") == "blocked"
@@ -476,8 +435,7 @@ test "a recorded barrier outlasts a restart, and a withdrawn test is unknown aga
 test "a producer keeps profiles, and checks one against a build" {
   with_server(() => {
     ann = add_user("ann").client
-    (game, build) = add_lighthouse(ann)
-    test_lighthouse(ann, build)
+    (game, build) = set_up(ann, lighthouse)
     expect put_profile(ann, game, "deaf", `{}`).status() == 204
     expect put_profile(ann, game, "deaf", `{"sight":1,"reading":2}`).status() == 204
     expect is_refused(put_profile(ann, game, "odd", `{"smell":1}`), "abilities.smell")
@@ -493,8 +451,7 @@ test "a producer keeps profiles, and checks one against a build" {
 test "both kinds of check list only the barriers that have to go" {
   with_server(() => {
     ann = add_user("ann").client
-    (game, build) = add_lighthouse(ann)
-    test_lighthouse(ann, build)
+    (game, build) = set_up(ann, lighthouse)
     expect put_test(ann, build, "bell").status() == 204
     expect put_test(ann, build, "lamp", `{"sight":1,"hearing":1}`).status() == 204
     expect put_profile(ann, game, "deafblind", `{"reading":2}`).status() == 204
@@ -510,8 +467,7 @@ test "both kinds of check list only the barriers that have to go" {
 test "all that was recorded about a game is deleted with it" {
   with_server(() => {
     ann = add_user("ann").client
-    (game, build) = add_lighthouse(ann)
-    test_lighthouse(ann, build)
+    (game, build) = set_up(ann, lighthouse)
     expect put_profile(ann, game, "deaf", `{}`).status() == 204
     expect ann.put("{game}/builds/1.1", from_first).status() == 204
     expect ann.delete(game).status() == 204
@@ -530,8 +486,7 @@ test "all that was recorded about a game is deleted with it" {
 test "a producer sees who is blocked where, and the best fix works when it's made" {
   with_server(() => {
     ann = add_user("ann").client
-    (game, build) = add_lighthouse(ann)
-    test_lighthouse(ann, build)
+    (game, build) = set_up(ann, lighthouse)
     expect ann.get("{build}/report").body
       == `{"profiles":[],"fixes":[],"unknown_scenes":[{"scene":"race","on_routes":0}]}`
 
@@ -556,55 +511,6 @@ test "a producer sees who is blocked where, and the best fix works when it's mad
 
 // ## Work lists
 
-const island: Str = `
-  {"chapters": [
-    {"name": "shore", "scenes": [
-      {"name": "dock", "next": ["cliff", "cave"]}, {"name": "cliff", "next": []}, {"name": "cave"}]},
-    {"name": "tower", "scenes": [{"name": "bell"}, {"name": "stairs"}, {"name": "lamp"}]},
-    {"name": "arcade", "required": false, "scenes": [{"name": "darts"}]}]}
-  `
-
-// Returns the paths of a new game with four profiles, and of its tested build of the island.
-fn add_island(producer: TestClient) -> (Text, Text) {
-  game = add_game(producer)
-  build = "{game}/builds/1.0"
-  for name in ["aim", "grip", "hearing", "reading"] {
-    expect put_ability(producer, game, name).status() == 204
-  }
-
-  expect producer.put(build, island).status() == 204
-  for (scene, demands) in [
-    ("dock", `{"aim":1}`),
-    ("cliff", `{"grip":2}`),
-    ("cave", `{"hearing":2,"reading":1}`),
-    ("bell", `{"hearing":2}`),
-    ("stairs", `{"grip":1}`),
-    ("lamp", `{"grip":3}`),
-    ("darts", `{"aim":3,"hearing":3}`),
-  ] {
-    expect put_test(producer, build, scene, demands).status() == 204
-  }
-
-  for (name, design) in [
-    ("captions", captions),
-    ("auto-aim", `{"replaces":["aim"],"introduces":{}}`),
-    ("one-hand", `{"replaces":["grip"],"introduces":{},"excludes":["auto-aim"]}`),
-  ] {
-    expect producer.put("{build}/options/{name}", design).status() == 204
-  }
-
-  for (name, abilities) in [
-    ("di", `{"reading":2}`),
-    ("cy", `{"aim":1,"grip":2,"hearing":1,"reading":1}`),
-    ("bo", `{"aim":3,"reading":2}`),
-    ("ann", `{}`),
-  ] {
-    expect put_profile(producer, game, name, abilities).status() == 204
-  }
-
-  (game, build)
-}
-
 const dock_aim: Str =
   `{"chapter":"shore","scene":"dock","ability":"aim","demanded":1,"player_has":0}`
 
@@ -624,7 +530,7 @@ fn scenes_of(found: Finding) -> List<Text> { found.route.map(step => step.scene)
 test "a work list needn't have the scene that blocks the player, and changes nothing" {
   with_server(() => {
     pia = add_user("pia").client
-    (_, build) = add_island(pia)
+    (_, build) = set_up(pia, island)
     before = pia.get("{build}/check/ann")
     expect before.text_at("first_blocking_scene.scene") == "cave"
 
@@ -641,7 +547,7 @@ test "a work list needn't have the scene that blocks the player, and changes not
 test "a work list has only what no suitable, compatible option replaces" {
   with_server(() => {
     pia = add_user("pia").client
-    (_, build) = add_island(pia)
+    (_, build) = set_up(pia, island)
     [bo, cy, di] =
       ["bo", "cy", "di"].map(name => pia.get("{build}/work/{name}")) else panic("three")
     expect bo.body == `{"work":[],"after":` + pia.get("{build}/check/bo").body + "}"
@@ -655,7 +561,7 @@ test "a work list has only what no suitable, compatible option replaces" {
 test "an untested scene is never on a work list, and is still unknown after it" {
   with_server(() => {
     pia = add_user("pia").client
-    (_, build) = add_island(pia)
+    (_, build) = set_up(pia, island)
     expect withdraw_test(pia, build, "lamp").status() == 204
     after = after_anns_work(pia, build)
     expect after.verdict == :unknown
@@ -666,7 +572,7 @@ test "an untested scene is never on a work list, and is still unknown after it" 
 test "a work list goes by an untested scene only if that makes it shorter" {
   with_server(() => {
     pia = add_user("pia").client
-    (_, build) = add_island(pia)
+    (_, build) = set_up(pia, island)
     expect withdraw_test(pia, build, "cave").status() == 204
     by_cliff = after_anns_work(pia, build)
     expect by_cliff.verdict == :can_finish and scenes_of(by_cliff).has("cliff")
@@ -680,7 +586,7 @@ test "a work list goes by an untested scene only if that makes it shorter" {
 test "a work list is refused just as a check is" {
   with_server(() => {
     pia = add_user("pia").client
-    (game, build) = add_island(pia)
+    (game, build) = set_up(pia, island)
     (viewer, stranger) = (add_member(pia, game, "vic", "viewer").client, add_user("sid").client)
     expect work_for(viewer, build, `{}`).body == pia.get("{build}/work/ann").body
     for (client, path, abilities, status) in [
@@ -724,7 +630,7 @@ fn roadmap_of(steps: [Text], still_blocked: Str, still_unknown: Str = "[]") -> T
 test "a roadmap begins with the shortest list, builds on it, and changes nothing" {
   with_server(() => {
     pia = add_user("pia").client
-    (game, build) = add_island(pia)
+    (game, build) = set_up(pia, island)
     before = everything_seen(pia, game, build)
     first = for_cy + `"would_finish":["cy"],"would_be_unknown":[]}`
     second = for_ann + `"would_finish":["ann","di"],"would_be_unknown":[]}`
@@ -740,7 +646,7 @@ test "a roadmap begins with the shortest list, builds on it, and changes nothing
 test "a roadmap credits nobody with a finish through an untested scene" {
   with_server(() => {
     pia = add_user("pia").client
-    (_, build) = add_island(pia)
+    (_, build) = set_up(pia, island)
     expect withdraw_test(pia, build, "lamp").status() == 204
     first = for_cy + `"would_finish":[],"would_be_unknown":["cy"]}`
     second = for_ann + `"would_finish":[],"would_be_unknown":["ann","di"]}`
@@ -754,7 +660,7 @@ test "a roadmap credits nobody with a finish through an untested scene" {
 test "a roadmap is for producers, and has 1 to 20 steps" {
   with_server(() => {
     pia = add_user("pia").client
-    (game, build) = add_island(pia)
+    (game, build) = set_up(pia, island)
     (viewer, stranger) = (add_member(pia, game, "vic", "viewer").client, add_user("sid").client)
     expect viewer.get("{build}/roadmap").status() == 403
     expect status_and_body(stranger.get("{build}/roadmap"))
@@ -770,52 +676,16 @@ test "a roadmap is for producers, and has 1 to 20 steps" {
 
 // ## Starting from an older build
 
-// Returns a body whose one chapter has these scenes in a row.
-fn shore(scenes: [Text], from: Str? = none) -> Text {
-  outlines = scenes.map(name => SceneOutline { name })
-  var body = json.object().put("chapters", [Chapter { name: "shore", scenes: outlines }])
-  if from is some(older) { body = body.text("from", older) }
-  body.finish()
-}
-
-const from_first: Str = `{"from":"1.0"}`
-
-fn with_pier() -> Text { shore(["dock", "bell", "pier"], from: "1.0") }
-
-const auto_aim: Str =
-  `{"replaces":["aim"],"introduces":{},"excludes":["one-hand"],"only_in":["dock","lamp"]}`
-
-const one_hand: Str = `{"replaces":["grip"],"introduces":{},"excludes":["auto-aim"]}`
-
-// Returns the paths of a new game, of its untested build 1.0, and of 1.1, which isn't there yet.
-fn add_shore(producer: TestClient) -> (Text, Text, Text) {
-  game = add_game(producer)
-  older = "{game}/builds/1.0"
-  for name in ["aim", "grip", "hearing", "reading"] {
-    expect put_ability(producer, game, name).status() == 204
-  }
-
-  expect producer.put(older, shore(["dock", "bell", "lamp"])).status() == 204
-  for (name, design) in [
-    ("captions", captions),
-    ("one-hand", `{"replaces":[],"introduces":{}}`),
-    ("auto-aim", auto_aim),
-    ("one-hand", one_hand),
-  ] {
-    expect producer.put("{older}/options/{name}", design).status() == 204
-  }
-
-  (game, older, "{game}/builds/1.1")
-}
+fn with_pier() -> Text { in_a_row(["dock", "bell", "pier"], from: "1.0") }
 
 test "a build has the older one's layout, unless it's sent its own" {
   with_server(() => {
     pia = add_user("pia").client
-    (game, older) = add_lighthouse(pia)
+    (game, older) = set_up(pia, lighthouse.bare())
     (same, changed) = ("{game}/builds/1.1", "{game}/builds/1.2")
     expect pia.put(same, from_first).status() == 204
     expect records_of(pia, same) == records_of(pia, older)
-    expect pia.put(same, lighthouse).status() == 204
+    expect pia.put(same, lighthouse.layout).status() == 204
 
     expect pia.put(changed, with_pier()).status() == 204
     expect scenes_in(pia, changed).map(scene => scene.name) == ["dock", "bell", "pier"]
@@ -827,7 +697,8 @@ test "a build has the older one's layout, unless it's sent its own" {
 test "a designer starts a build with the older one's scenes and options, which outlast it" {
   with_server(() => {
     pia = add_user("pia").client
-    (game, older, newer) = add_shore(pia)
+    (game, older) = set_up(pia, shore.untested())
+    newer = "{game}/builds/1.1"
     before = records_of(pia, older)
     expect add_member(pia, game, "dee", "designer").client.put(newer, from_first).status() == 204
     expect records_of(pia, newer) == before and records_of(pia, older) == before
@@ -841,7 +712,8 @@ test "a designer starts a build with the older one's scenes and options, which o
 test "a copied option loses the scenes that the new layout lacks" {
   with_server(() => {
     pia = add_user("pia").client
-    (game, older, newer) = add_shore(pia)
+    (game, older) = set_up(pia, shore.untested())
+    newer = "{game}/builds/1.1"
     expect add_member(pia, game, "dee", "designer").client.put(newer, with_pier()).status() == 204
     expect scenes_in(pia, newer).map(scene => scene.name) == ["dock", "bell", "pier"]
 
@@ -855,8 +727,9 @@ test "a copied option loses the scenes that the new layout lacks" {
 test "an option that loses all of its scenes is kept, and works nowhere" {
   with_server(() => {
     pia = add_user("pia").client
-    (_, _, newer) = add_shore(pia)
-    expect pia.put(newer, shore(["pier"], from: "1.0")).status() == 204
+    (game, _) = set_up(pia, shore.untested())
+    newer = "{game}/builds/1.1"
+    expect pia.put(newer, in_a_row(["pier"], from: "1.0")).status() == 204
     expect pia.get("{newer}/options").json_at("auto-aim")
       == auto_aim.replace(`["dock","lamp"]`, "[]")
 
@@ -868,7 +741,8 @@ test "an option that loses all of its scenes is kept, and works nowhere" {
 test "nothing is copied to a build that already exists" {
   with_server(() => {
     pia = add_user("pia").client
-    (_, older, newer) = add_shore(pia)
+    (game, older) = set_up(pia, shore.untested())
+    newer = "{game}/builds/1.1"
     expect pia.put(newer, from_first).status() == 204
     expect pia.delete("{newer}/options/captions").status() == 204
     expect put_test(pia, older, "dock").status() == 204
@@ -881,17 +755,11 @@ test "nothing is copied to a build that already exists" {
   })
 }
 
-fn test_shore(client: TestClient, build: Str) {
-  expect put_test(client, build, "dock", `{"aim":1}`).status() == 204
-  expect put_test(client, build, "bell", `{"hearing":2}`).status() == 204
-  expect put_test(client, build, "lamp", `{"grip":1}`).status() == 204
-}
-
 test "a scene shows its carried demands unless it has a test" {
   with_server(() => {
     pia = add_user("pia").client
-    (game, older, newer) = add_shore(pia)
-    test_shore(pia, older)
+    (game, older) = set_up(pia, shore)
+    newer = "{game}/builds/1.1"
     expect add_member(pia, game, "dee", "designer").client.put(newer, from_first).status() == 204
     expect pia.get("{newer}/scenes").json_at("0")
       == `{"name":"dock","chapter":"shore","required":true,"next":["bell"],"status":"unknown",`
@@ -919,13 +787,13 @@ test "a scene shows its carried demands unless it has a test" {
 test "demands are carried on, and still name the build where they were recorded" {
   with_server(() => {
     pia = add_user("pia").client
-    (game, older, newer) = add_shore(pia)
-    test_shore(pia, older)
+    (game, older) = set_up(pia, shore)
+    newer = "{game}/builds/1.1"
     expect pia.put(newer, from_first).status() == 204 and pia.delete(older).status() == 204
     expect put_test(pia, newer, "bell").status() == 204
 
     newest = "{game}/builds/1.2"
-    body = shore(["pier", "bell", "dock"], from: "1.1").replace("shore", "harbor")
+    body = in_a_row(["pier", "bell", "dock"], from: "1.1").replace("shore", "harbor")
     expect pia.put(newest, body).status() == 204
     expect json.encode(scenes_in(pia, newest).map(scene => scene.carried))
       == `[null,{"from":"1.1","demands":{}},{"from":"1.0","demands":{"aim":1}}]`
@@ -935,13 +803,14 @@ test "demands are carried on, and still name the build where they were recorded"
 test "carried demands neither pass a player nor block one" {
   with_server(() => {
     pia = add_user("pia").client
-    (game, older, newer) = add_shore(pia)
+    (game, older) = set_up(pia, shore.untested())
+    newer = "{game}/builds/1.1"
     expect put_profile(pia, game, "able", `{"aim":9,"grip":9,"hearing":9}`).status() == 204
     expect put_profile(pia, game, "ann", `{}`).status() == 204
     asked = ["check/able", "check/ann", "work/able", "work/ann", "report", "roadmap"]
     untested = asked.map(rest => (200, pia.get("{older}/{rest}").body))
 
-    test_shore(pia, older)
+    record_demands(pia, older, shore.demands)
     expect pia.put(newer, from_first).status() == 204
     expect asked.map(rest => status_and_body(pia.get("{newer}/{rest}"))) == untested
     found = pia.get("{newer}/check/able")
@@ -953,7 +822,8 @@ test "carried demands neither pass a player nor block one" {
 test "a build only starts from another of its game, and a refusal leaves none behind" {
   with_server(() => {
     pia = add_user("pia").client
-    (game, older, newer) = add_shore(pia)
+    (game, older) = set_up(pia, shore.untested())
+    newer = "{game}/builds/1.1"
     expect pia.put("{add_game(pia)}/builds/2.0", one_scene).status() == 204
     for (build, body, field) in [
       (newer, `{"from":"0.9"}`, "from"),
@@ -962,9 +832,9 @@ test "a build only starts from another of its game, and a refusal leaves none be
       (newer, `{"from":"Not a name"}`, "from"),
       (newer, `{"from":""}`, "from"),
       (newer, `{"from":1.0}`, "from"),
-      (newer, shore(["dock"], from: "0.9"), "from"),
+      (newer, in_a_row(["dock"], from: "0.9"), "from"),
       (older, from_first, "from"),
-      (older, shore(["dock", "bell", "lamp"], from: "0.9"), "from"),
+      (older, in_a_row(["dock", "bell", "lamp"], from: "0.9"), "from"),
       (newer, `{}`, "chapters"),
       (newer, `{"from":null,"chapters":null}`, "chapters"),
       (newer, `{"from":"1.0","chapters":[]}`, "chapters"),
@@ -980,7 +850,8 @@ test "a build only starts from another of its game, and a refusal leaves none be
 test "a tester, a viewer or a stranger can't start a build from another" {
   with_server(() => {
     pia = add_user("pia").client
-    (game, _, newer) = add_shore(pia)
+    (game, _) = set_up(pia, shore.untested())
+    newer = "{game}/builds/1.1"
     for role in ["tester", "viewer"] {
       expect add_member(pia, game, role, role).client.put(newer, from_first).status() == 403
     }
@@ -990,7 +861,8 @@ test "a tester, a viewer or a stranger can't start a build from another" {
   })
 }
 
-// What the ticket says that a scene shows, in a build that's just been started from `from`.
+// What a scene has to show in a build that's just been started from `from`, whose scenes are
+// `older`.
 fn started_scene(name: Str, from: Str, older: [SeenScene]) -> SeenScene {
   var scene = SeenScene { name, status: "unknown", test: none, carried: none }
   same = older.first_where(each => each.name == name) else return scene
@@ -1007,8 +879,8 @@ test "however builds are started from each other, a change to one reaches no oth
   with_server(() => {
     var rng = random.new(seed)
     pia = add_user("pia").client
-    (game, first, second) = add_shore(pia)
-    test_shore(pia, first)
+    (game, first) = set_up(pia, shore)
+    second = "{game}/builds/1.1"
     expect pia.put(second, from_first).status() == 204
     paths = [0, 1, 2].map(number => "{game}/builds/1.{number}")
     scenes: List<Text> = ["dock", "bell", "lamp", "pier"]
@@ -1021,7 +893,7 @@ test "however builds are started from each other, a change to one reaches no oth
         from = "1.{rng.below(3)}"
         kept = scenes.filter(name => name != scene)
         source = pia.get("{game}/builds/{from}/scenes")
-        status = pia.put(build, shore(kept, from: from)).status()
+        status = pia.put(build, in_a_row(kept, from: from)).status()
         expect status == if source.status() == 200 { 204 } else { 400 }
         if status == 204 {
           older = json.decode<List<SeenScene>>(source.body)
@@ -1049,8 +921,8 @@ test "however builds are started from each other, a change to one reaches no oth
 test "a build that's started twice while the older one is deleted has all of it, or isn't there" {
   with_server(() => {
     pia = add_user("pia").client
-    (game, older, newer) = add_shore(pia)
-    test_shore(pia, older)
+    (game, older) = set_up(pia, shore)
+    newer = "{game}/builds/1.1"
     expect pia.put("{game}/builds/calm", from_first).status() == 204
 
     deleter = each(0..3)
@@ -1068,8 +940,8 @@ test "a build that's started twice while the older one is deleted has all of it,
 test "a start that fails at its last write leaves no build behind" {
   with_server(() => {
     pia = add_user("pia").client
-    (_, older, newer) = add_shore(pia)
-    test_shore(pia, older)
+    (game, older) = set_up(pia, shore)
+    newer = "{game}/builds/1.1"
     with Db = test_db.of_scene() {
       _ = db.execute("alter table carried add check (scene <> 'lamp')")
     }
@@ -1087,28 +959,6 @@ const bare_one_hand: Str = `{"replaces":["grip"],"introduces":{}}`
 
 fn with_field(object: Str, field: Str) -> Text { object.trim_suffix("}") + ",{field}" + "}" }
 
-// Returns the paths of a new game with two profiles, and of its tested build. The dock demands two
-// abilities, whose options are rivals.
-fn add_harbor(producer: TestClient) -> (Text, Text) {
-  game = add_game(producer)
-  build = "{game}/builds/1.0"
-  for name in ["aim", "grip", "hearing"] {
-    expect put_ability(producer, game, name).status() == 204
-  }
-
-  replies = [
-    producer.put(build, shore(["dock", "bell"])),
-    put_test(producer, build, "dock", `{"aim":1,"grip":1}`),
-    put_test(producer, build, "bell", `{"hearing":2}`),
-    producer.put("{build}/options/auto-aim", with_field(bare_auto_aim, `"only_in":["dock"]`)),
-    producer.put("{build}/options/one-hand", one_hand),
-    put_profile(producer, game, "deaf", `{"aim":1,"grip":1}`),
-    put_profile(producer, game, "able", `{"aim":1,"grip":1,"hearing":2}`),
-  ]
-  expect replies.all(reply => reply.status() == 204)
-  (game, build)
-}
-
 fn needs_both_options(client: TestClient, build: Str) -> Reply {
   check_player(client, build, `{"hearing":2}`)
 }
@@ -1116,7 +966,7 @@ fn needs_both_options(client: TestClient, build: Str) -> Reply {
 test "an edit has to give excludes if the option names any" {
   with_server(() => {
     pia = add_user("pia").client
-    (_, build) = add_harbor(pia)
+    (_, build) = set_up(pia, harbor)
     (path, before) = ("{build}/options/one-hand", records_of(pia, build))
     expect is_refused(pia.put(path, bare_one_hand), "excludes")
     expect is_refused(pia.put(path, with_field(bare_one_hand, `"excludes":null`)), "excludes")
@@ -1133,7 +983,7 @@ test "an edit has to give excludes if the option names any" {
 test "an edit has to give only_in if the option has one" {
   with_server(() => {
     pia = add_user("pia").client
-    (_, build) = add_harbor(pia)
+    (_, build) = set_up(pia, harbor)
     (path, before) = ("{build}/options/auto-aim", records_of(pia, build))
     expect is_refused(pia.put(path, bare_auto_aim), "only_in") and records_of(pia, build) == before
     expect needs_both_options(pia, build).text_at("first_blocking_scene.scene") == "dock"
@@ -1177,7 +1027,7 @@ test "whatever an edit leaves out, it changes just the fields that it gives, or 
   set_time_limit(120s)
   with_server(() => {
     pia = add_user("pia").client
-    (_, build) = add_harbor(pia)
+    (_, build) = set_up(pia, harbor)
     path = "{build}/options/assist"
     recorded = bodies_of([
       ("replaces", [`["aim"]`]),
@@ -1218,7 +1068,7 @@ test "whatever an edit leaves out, it changes just the fields that it gives, or 
 test "an exclusion that's being added isn't lost to an edit that leaves it out" {
   with_server(() => {
     pia = add_user("pia").client
-    (_, build) = add_harbor(pia)
+    (_, build) = set_up(pia, harbor)
     path = "{build}/options/one-hand"
     expect pia.put(path, one_hand.replace(`["auto-aim"]`, "[]")).status() == 204
 
@@ -1246,7 +1096,7 @@ const bell_from_first: Str = `{"from":"1.0","demands":{"hearing":2}}`
 test "carried demands come back when a test is withdrawn, and pass on as before" {
   with_server(() => {
     pia = add_user("pia").client
-    (game, older) = add_harbor(pia)
+    (game, older) = set_up(pia, harbor)
     (newer, newest) = ("{game}/builds/1.1", "{game}/builds/1.2")
     expect pia.put(newer, from_first).status() == 204 and pia.delete(older).status() == 204
 
@@ -1269,7 +1119,7 @@ test "carried demands come back when a test is withdrawn, and pass on as before"
 test "a test that stands is what passes on, even if it's withdrawn later" {
   with_server(() => {
     pia = add_user("pia").client
-    (game, older) = add_harbor(pia)
+    (game, older) = set_up(pia, harbor)
     (newer, newest) = ("{game}/builds/1.1", "{game}/builds/1.2")
     expect pia.put(newer, from_first).status() == 204
     expect put_test(pia, newer, "bell", `{"hearing":1}`).status() == 204
@@ -1287,13 +1137,13 @@ test "whatever testers do, a scene with no test is as it was when its build bega
   with_server(() => {
     var rng = random.new(seed)
     pia = add_user("pia").client
-    (game, _) = add_harbor(pia)
+    (game, _) = set_up(pia, harbor)
     for number in 1..=2 {
       (from, build) = ("1.{number - 1}", "{game}/builds/1.{number}")
       older = scenes_in(pia, "{game}/builds/{from}")
       names: List<Text> = ["dock", "bell", "pier"]
       at_start = names.map(name => started_scene(name, from, older))
-      expect pia.put(build, shore(names, from: from)).status() == 204
+      expect pia.put(build, in_a_row(names, from: from)).status() == 204
       if rng.below(2) == 0 { expect pia.delete("{game}/builds/{from}").status() == 204 }
 
       var expected = copy at_start
@@ -1324,7 +1174,7 @@ test "whatever testers do, a scene with no test is as it was when its build bega
 test "a build that's started while a test is withdrawn gets the test, or else what it hid" {
   with_server(() => {
     pia = add_user("pia").client
-    (game, _) = add_harbor(pia)
+    (game, _) = set_up(pia, harbor)
     (newer, newest) = ("{game}/builds/1.1", "{game}/builds/1.2")
     expect pia.put(newer, from_first).status() == 204
     expect put_test(pia, newer, "bell").status() == 204
@@ -1349,49 +1199,11 @@ test "a build that's started while a test is withdrawn gets the test, or else wh
 
 // ## Partly tested builds
 
-// They lack just grip and hearing.
-fn hundred_profiles() -> List<Text> { List.filled_by(100, n => "many{n.zero_pad(2)}") }
-
-// Returns the path of a build whose fork leads to a cliff or an untested cave. Seven scenes follow
-// that each block one profile, and then the bell, which blocks a hundred.
-fn add_fork(producer: TestClient) -> Text {
-  game = add_game(producer)
-  build = "{game}/builds/1.0"
-  singles = List.filled_by(7, n => ("s{n}", "a{n}"))
-  (row, demands) =
-    (singles + [("bell", "hearing")], singles + [("bell", "hearing"), ("cliff", "grip")])
-  abilities = demands.map(each => each.1)
-  for name in abilities { expect put_ability(producer, game, name).status() == 204 }
-
-  ends = ["cliff", "cave"].map(name => SceneOutline { name, next: some([]) })
-  chapters = [
-    Chapter {
-      name: "one",
-      scenes: [SceneOutline { name: "fork", next: some(["cliff", "cave"]) }] + ends,
-    },
-    Chapter { name: "two", scenes: row.map(each => SceneOutline { name: each.0 }) },
-  ]
-  expect producer.put(build, json.object().put("chapters", chapters).finish()).status() == 204
-  expect put_test(producer, build, "fork").status() == 204
-  for (scene, ability) in demands {
-    expect put_test(producer, build, scene, json.object().put(ability, 1).finish()).status() == 204
-  }
-
-  var lacking: Map<Text, List<Text>> = Map.of(singles, each => ("lacks-{each.1}", [each.1]))
-  for name in hundred_profiles() { lacking[name] = ["grip", "hearing"] }
-
-  for name, lacks in lacking {
-    levels: Levels = Map.of(abilities.filter(each => not lacks.has(each)), each => (each, 1))
-    expect put_profile(producer, game, name, json.encode(levels)).status() == 204
-  }
-
-  build
-}
-
 test "the report begins with the fixes that unblock the most profiles, even if none would finish" {
   with_server(() => {
     pia = add_user("pia").client
-    fixes = json.decode<Overview>(pia.get("{add_fork(pia)}/report").body).fixes
+    (_, build) = set_up(pia, fork)
+    fixes = json.decode<Overview>(pia.get("{build}/report").body).fixes
     expect fixes.size == 20
     expect fixes[..4].map(fix => "{fix.kind} {fix.scene else "*"} {fix.ability else "*"}") == [
       "drop_demand bell hearing",
@@ -1399,14 +1211,14 @@ test "the report begins with the fixes that unblock the most profiles, even if n
       "drop_everywhere * hearing",
       "drop_demand s0 a0",
     ]
-    expect fixes[..3].all(fix => fix.would_be_unknown == hundred_profiles())
+    expect fixes[..3].all(fix => fix.would_be_unknown == hundred_profiles)
   })
 }
 
 test "a roadmap names the profiles that were unknown all along" {
   with_server(() => {
     pia = add_user("pia").client
-    (game, older) = add_harbor(pia)
+    (game, older) = set_up(pia, harbor)
     expect pia.put("{game}/builds/1.1", from_first).status() == 204
     expect pia.get("{game}/builds/1.1/roadmap").body
       == `{"steps":[],"still_blocked":[],"still_unknown":["able","deaf"]}`
@@ -1420,7 +1232,7 @@ test "a roadmap names the profiles that were unknown all along" {
 test "a roadmap names the profiles that its steps leave unknown" {
   with_server(() => {
     pia = add_user("pia").client
-    (game, _) = add_harbor(pia)
+    (game, _) = set_up(pia, harbor)
     newer = "{game}/builds/1.1"
     expect pia.put(newer, from_first).status() == 204
     expect put_test(pia, newer, "bell", `{"hearing":2}`).status() == 204
@@ -1430,9 +1242,10 @@ test "a roadmap names the profiles that its steps leave unknown" {
     expect reply.json_at("still_blocked") == "[]"
     expect reply.json_at("still_unknown") == `["able","deaf"]`
 
-    forked = pia.get("{add_fork(pia)}/roadmap")
+    (_, forked_build) = set_up(pia, fork)
+    forked = pia.get("{forked_build}/roadmap")
     expect forked.int_at("steps.size") == 8 and forked.json_at("still_blocked") == "[]"
-    expect forked.json_at("still_unknown") == json.encode(hundred_profiles())
+    expect forked.json_at("still_unknown") == json.encode(hundred_profiles)
   })
 }
 
@@ -1496,8 +1309,7 @@ test "a saved game is answered as the model answers it" (seed: u64) {
 // Returns what each route answers to a member in this role, in a new game.
 fn statuses_for(role: Str) -> List<Int> {
   ann = add_user("ann").client
-  (game, build) = add_lighthouse(ann)
-  test_lighthouse(ann, build)
+  (game, build) = set_up(ann, lighthouse)
   expect put_profile(ann, game, "deaf", `{}`).status() == 204
   (them, other) = (add_member(ann, game, "bo", role).client, add_user("cy"))
   replies = [
@@ -1538,9 +1350,10 @@ test "each role may do its own part and no more" {
 test "two games' builds of the same name share nothing" {
   with_server(() => {
     (ann, bo) = (add_user("ann").client, add_user("bo").client)
-    ((_, anns), (_, bos)) = (add_lighthouse(ann), add_lighthouse(bo))
+    ((_, anns), (_, bos)) = (set_up(ann, lighthouse.bare()), set_up(bo, lighthouse.bare()))
     before = bo.get("{bos}/scenes").body
-    test_lighthouse(ann, anns)
+    record_demands(ann, anns, lighthouse.demands)
+    record_options(ann, anns, lighthouse.options)
     expect bo.get("{anns}/scenes").status() == 404 and bo.get("{bos}/scenes").body == before
     expect check_player(bo, bos, `{"hearing":9,"sight":9}`).text_at("verdict") == "unknown"
   })
@@ -1550,12 +1363,13 @@ test "two games' builds of the same name share nothing" {
 test "nobody can tell what another game has in a build of the same name" {
   with_server(() => {
     (ann, bo) = (add_user("ann").client, add_user("bo").client)
-    (bos_game, bos) = add_lighthouse(bo)
-    test_lighthouse(bo, bos)
+    (bos_game, bos) = set_up(bo, lighthouse)
     expect put_profile(bo, bos_game, "blind", `{"hearing":1}`).status() == 204
     before = everything_seen(bo, bos_game, bos)
 
-    (game, build) = add_lighthouse(ann, "Sequel", lighthouse.replace("lamp", "twist"))
+    twisted = lighthouse.layout.replace("lamp", "twist")
+    (game, build) =
+      set_up(ann, SampleGame { ..lighthouse.bare(), title: "Sequel", layout: twisted })
     expect put_ability(ann, game, "grip").status() == 204
     expect put_test(ann, build, "race", `{"grip":1}`).status() == 204
     expect ann.put("{build}/options/signs", captions).status() == 204
@@ -1571,8 +1385,7 @@ test "nobody can tell what another game has in a build of the same name" {
 test "only a producer can tell that a game has a profile" {
   with_server(() => {
     ann = add_user("ann").client
-    (game, build) = add_lighthouse(ann)
-    test_lighthouse(ann, build)
+    (game, build) = set_up(ann, lighthouse)
     others = ["viewer", "tester", "designer"].map(role => add_member(ann, game, role, role).client)
     before = others.map(client => everything_seen(client, game, build))
     expect put_profile(ann, game, "deaf", `{"reading":2}`).status() == 204
@@ -1584,8 +1397,8 @@ test "only a producer can tell that a game has a profile" {
 // be the same as the build's name, which is in the path.
 fn set_up_studio(name: Str) -> Customer {
   producer = add_user(name).client
-  (game, build) = add_lighthouse(producer, name, lighthouse.replace("race", "{name}-race"))
-  test_lighthouse(producer, build)
+  own_layout = lighthouse.layout.replace("race", "{name}-race")
+  (game, build) = set_up(producer, SampleGame { ..lighthouse, title: name, layout: own_layout })
   own_scene = one_scene.replace("shore", "{name}-shore").replace("dock", "{name}-dock")
   expect producer.put("{game}/builds/{name}", own_scene).status() == 204
   expect put_test(producer, "{game}/builds/{name}", "{name}-dock", `{"sight":1}`).status() == 204
