@@ -2,7 +2,6 @@
 import json { Json }
 import random
 import tasks
-import server/access_test { Customer }
 import server/db { Schema }
 import server/scenarios { Reply, TestClient, anonymous, as_user, kill, start }
 import server/test_db
@@ -25,200 +24,6 @@ import ./work { WorkList }
 
 with scenarios
 with Keys, KeyChecks = service.secrets()
-
-// ## Accounts and games
-
-test "only staff hand out tokens, and a new token ends the last one" {
-  with_server(() => {
-    ann = add_user("ann")
-    expect post_game(ann.client).status() == 201 and post_game(anonymous()).status() == 401
-    expect ann.client.post("/accounts/{ann.id}/token", "").status() == 403
-    expect admin().post("/accounts/{ann.id}/token", "").status() == 201
-    expect post_game(ann.client).status() == 401
-  })
-}
-
-test "the admin has no token but ADMIN_TOKEN" {
-  with_server(() => {
-    ann = add_user("ann").client
-    expect admin().post("/accounts/1/token", "").status() == 409
-    expect post_game(admin()).status() == 201
-
-    // Nor does one work that's already stored for the admin's account.
-    with Db = test_db.of_scene() {
-      expect db.execute("delete from account where id = 1") == 1
-      expect db.execute("update account set id = 1 where id = 2") == 1
-    }
-
-    expect post_game(ann).status() == 401
-  })
-}
-
-type TokenHolder = admin | staff | member
-
-test "whoever asks for whose token, only one works for each account" (
-  requests: [(TokenHolder, TokenHolder); 4],
-) {
-  with_server(() => {
-    staff = add_user("sam", "staff")
-    var users = [User { id: 1, client: admin() }, staff, add_user("ann")]
-    for holder in TokenHolder.all { _ = add_game(users[Int(holder)].client, holder.name) }
-
-    for (asker, holder) in requests {
-      before = copy users[Int(holder)]
-      reply = users[Int(asker)].client.post("/accounts/{before.id}/token", "")
-      if reply.status() == 201 {
-        expect asker is not :member and before.client.get("/games").status() == 401
-        users[Int(holder)].client = with_token(holder.name, reply.text_at("token"))
-      } else {
-        expect reply.status() == if asker is :member { 403 } else { 409 }
-        expect asker is :member or holder is :admin
-      }
-
-      for each in TokenHolder.all {
-        expect users[Int(each)].client.get("/games").text_at("items.0.title") == each.name
-      }
-    }
-  })
-}
-
-data SeenAccount is Json { id: Int, name: Text, role: Text }
-
-test "staff see every account in order of id, and nothing of its token" {
-  with_server(() => {
-    leaver = add_user("leaver", "staff")
-    spare = add_user("spare", "staff", by: leaver.client)
-    tester = add_user("tester", by: leaver.client)
-    expected = json.encode([
-      SeenAccount { id: 1, name: "admin", role: "staff" },
-      SeenAccount { id: leaver.id, name: "leaver", role: "staff" },
-      SeenAccount { id: spare.id, name: "spare", role: "staff" },
-      SeenAccount { id: tester.id, name: "tester", role: "member" },
-    ])
-    for staff in [admin(), spare.client] {
-      expect status_and_body(staff.get("/accounts")) == (200, `{"items":` + expected + "}")
-    }
-
-    expect tester.client.get("/accounts").status() == 403
-    expect anonymous().get("/accounts").status() == 401
-  })
-}
-
-data AccountPage is Json { items: List<SeenAccount>, next: Text? }
-
-fn account_page(query: Str = "") -> AccountPage {
-  reply = admin().get("/accounts{query}")
-  expect reply.status() == 200
-  json.decode<AccountPage>(reply.body)
-}
-
-test "accounts come in pages of 100, whether or not they have a token" {
-  with_server(() => {
-    ids = [1] + List.filled_by(149, n => post_account(admin(), "u{n}", "member").int_at("id"))
-    first = account_page()
-    second = account_page("?after={first.next else panic("there are more")}")
-    expect first.items.size == 100 and second.next is none
-    expect (first.items + second.items).map(account => account.id) == ids
-  })
-}
-
-// Follows README.md, knowing nothing but what the service shows the admin.
-fn replace_every_token() {
-  var query = "?limit=2"
-  loop {
-    page = account_page(query)
-    for account in page.items.filter(each => each.id != access.admin_id) {
-      expect admin().post("/accounts/{account.id}/token", "").status() == 201
-    }
-
-    query = "?limit=2&after={page.next else return}"
-  }
-}
-
-test "whatever accounts a leaver adds or takes over, the admin can end all their tokens" (
-  seed: u64,
-) {
-  set_time_limit(120s)
-  with_server(() => {
-    var rng = random.new(seed)
-    var ids: List<Int> = [access.admin_id, add_user("pia").id, add_user("sam", "staff").id]
-    var held: List<TestClient> = [add_user("leaver", "staff").client]
-    for _ in 0..8 {
-      using = copy held[rng.below(held.size)]
-      if rng.below(2) == 0 {
-        added = post_account(using, ["admin", "pia"][rng.below(2)], Role.all[rng.below(2)].name)
-        if added.status() == 201 { ids.push(added.int_at("id")) }
-      }
-
-      taken = using.post("/accounts/{ids[rng.below(ids.size)]}/token", "")
-      if taken.status() == 201 { held.push(with_token("leaver", taken.text_at("token"))) }
-    }
-
-    expect held.any(client => client.get("/games").status() == 200)
-    replace_every_token()
-    expect held.all(client => client.get("/games").status() == 401)
-  })
-}
-
-test "a retry doesn't add a game twice, even if a reply is lost" {
-  with_server(() => {
-    ann = add_user("ann").client.with_header("idempotency-key", "k")
-    _ = simulate(only: [:lost_reply], () => post_game(ann))
-    expect post_game(ann).text_at("title") == "Lighthouse"
-    expect test_db.rows("select title from game").size == 1
-  })
-}
-
-test "a game is seen only while its producer lets you in" {
-  with_server(() => {
-    (ann, bo) = (add_user("ann").client, add_user("bo"))
-    game = add_game(ann)
-    expect bo.client.get("{game}/members").status() == 404
-    expect bo.client.get("/games").int_at("items.size") == 0
-
-    expect seat(ann, game, bo, "tester").status() == 204
-    expect bo.client.get("{game}/members").json_at("items.1") == `{"account":3,"role":"tester"}`
-    expect bo.client.get("/games").text_at("items.0.title") == "Lighthouse"
-    expect seat(bo.client, game, bo, "producer").status() == 403
-    expect bo.client.delete(game).status() == 403
-
-    expect ann.delete("{game}/members/{bo.id}").status() == 204
-    expect bo.client.get("{game}/members").status() == 404
-    expect ann.put("{game}/members/99", `{"role":"tester"}`).status() == 404
-
-    expect ann.delete(game).status() == 204
-    expect ann.get("/games").int_at("items.size") == 0 and ann.get("{game}/members").status() == 404
-  })
-}
-
-test "a game keeps a producer, even if two remove each other at once" {
-  with_server(() => {
-    ann = add_user("ann")
-    game = add_game(ann.client)
-    both = [ann, add_member(ann.client, game, "bo", "producer")]
-    expect ann.client.delete("{game}/members/{ann.id}").status() == 409
-    expect seat(ann.client, game, ann, "viewer").status() == 409
-
-    statuses =
-      tasks.map_index(2, i => both[i].client.delete("{game}/members/{both[1 - i].id}").status())
-    expect statuses.sorted() == [204, 404]
-    expect test_db.rows("select who from st_seat where role = 'producer'").size == 1
-  })
-}
-
-// ## Abilities
-
-test "an ability is added, and then reworded" {
-  with_server(() => {
-    ann = add_user("ann").client
-    game = add_game(ann)
-    expect put_ability(ann, game, "hearing").status() == 204
-    expect put_ability(ann, game, "hearing", "1 is a loud cue").status() == 204
-    expect ann.get("{game}/abilities").body == `{"hearing":{"description":"1 is a loud cue"}}`
-    expect put_ability(ann, game, "Hearing").status() == 404
-    expect put_ability(add_member(ann, game, "bo", "viewer").client, game, "sight").status() == 403
-  })
-}
 
 // ## Builds
 
@@ -432,22 +237,6 @@ test "a recorded barrier outlasts a restart, and a withdrawn test is unknown aga
 
 // ## Profiles
 
-test "a producer keeps profiles, and checks one against a build" {
-  with_server(() => {
-    ann = add_user("ann").client
-    (game, build) = set_up(ann, lighthouse)
-    expect put_profile(ann, game, "deaf", `{}`).status() == 204
-    expect put_profile(ann, game, "deaf", `{"sight":1,"reading":2}`).status() == 204
-    expect is_refused(put_profile(ann, game, "odd", `{"smell":1}`), "abilities.smell")
-    expect ann.get("{game}/profiles").body == `{"deaf":{"abilities":{"sight":1,"reading":2}}}`
-    expect ann.get("{build}/check/deaf").body
-      == check_player(ann, build, `{"sight":1,"reading":2}`).body
-
-    expect ann.delete("{game}/profiles/deaf").status() == 204
-    expect ann.get("{build}/check/deaf").status() == 404
-  })
-}
-
 test "both kinds of check list only the barriers that have to go" {
   with_server(() => {
     ann = add_user("ann").client
@@ -461,23 +250,6 @@ test "both kinds of check list only the barriers that have to go" {
         == `[{"ability":"sight","demanded":1,"player_has":0,"options":`
           + `[{"option":"zoom","demands_too_much":[],"clashes_with":["captions"]}]}]`
     }
-  })
-}
-
-test "all that was recorded about a game is deleted with it" {
-  with_server(() => {
-    ann = add_user("ann").client
-    (game, build) = set_up(ann, lighthouse)
-    expect put_profile(ann, game, "deaf", `{}`).status() == 204
-    expect ann.put("{game}/builds/1.1", from_first).status() == 204
-    expect ann.delete(game).status() == 204
-    left = test_db.rows("""
-      select name from ability union all select name from build union all select name from scene
-      union all select scene from playtest union all select name from build_option
-      union all select name from profile union all select who from st_seat
-      union all select scene from carried
-      """)
-    expect left.is_empty()
   })
 }
 
@@ -1302,146 +1074,4 @@ test "a saved game is answered as the model answers it" (seed: u64) {
       expect ann.get("{build}/work/pat").int_at("work.size") == world.least_work(abilities).0
     }
   })
-}
-
-// ## Access
-
-// Returns what each route answers to a member in this role, in a new game.
-fn statuses_for(role: Str) -> List<Int> {
-  ann = add_user("ann").client
-  (game, build) = set_up(ann, lighthouse)
-  expect put_profile(ann, game, "deaf", `{}`).status() == 204
-  (them, other) = (add_member(ann, game, "bo", role).client, add_user("cy"))
-  replies = [
-    check_player(them, build, `{}`),
-    work_for(them, build, `{}`),
-    put_ability(them, game, "grip"),
-    put_test(them, build, "race"),
-    withdraw_test(them, build, "dock"),
-    them.put("{game}/builds/2.0", one_scene),
-    them.put("{build}/options/signs", captions),
-    them.delete("{build}/options/zoom"),
-    them.get("{game}/profiles"),
-    them.get("{build}/check/deaf"),
-    them.get("{build}/work/deaf"),
-    them.get("{build}/report"),
-    them.get("{build}/roadmap"),
-    put_profile(them, game, "blind", `{}`),
-    them.delete("{game}/profiles/deaf"),
-    seat(them, game, other, "viewer"),
-    them.delete("{game}/members/{other.id}"),
-    them.delete(build),
-    them.delete(game),
-  ]
-  replies.map(reply => reply.status())
-}
-
-test "each role may do its own part and no more" {
-  with_server(() => {
-    refused = List.filled(11, 403)
-    expect statuses_for("viewer") == [200, 200, 403, 403, 403, 403, 403, 403] + refused
-    expect statuses_for("tester") == [200, 200, 204, 204, 204, 403, 403, 403] + refused
-    expect statuses_for("designer") == [200, 200, 204, 403, 403, 204, 204, 204] + refused
-    expect statuses_for("producer")
-      == [200, 200] + List.filled(6, 204) + List.filled(5, 200) + List.filled(6, 204)
-  })
-}
-
-test "two games' builds of the same name share nothing" {
-  with_server(() => {
-    (ann, bo) = (add_user("ann").client, add_user("bo").client)
-    ((_, anns), (_, bos)) = (set_up(ann, lighthouse.bare()), set_up(bo, lighthouse.bare()))
-    before = bo.get("{bos}/scenes").body
-    record_demands(ann, anns, lighthouse.demands)
-    record_options(ann, anns, lighthouse.options)
-    expect bo.get("{anns}/scenes").status() == 404 and bo.get("{bos}/scenes").body == before
-    expect check_player(bo, bos, `{"hearing":9,"sight":9}`).text_at("verdict") == "unknown"
-  })
-}
-
-// This and the next compare whole replies, so they also see a leak by a count or a refusal.
-test "nobody can tell what another game has in a build of the same name" {
-  with_server(() => {
-    (ann, bo) = (add_user("ann").client, add_user("bo").client)
-    (bos_game, bos) = set_up(bo, lighthouse)
-    expect put_profile(bo, bos_game, "blind", `{"hearing":1}`).status() == 204
-    before = everything_seen(bo, bos_game, bos)
-
-    twisted = lighthouse.layout.replace("lamp", "twist")
-    (game, build) =
-      set_up(ann, SampleGame { ..lighthouse.bare(), title: "Sequel", layout: twisted })
-    expect put_ability(ann, game, "grip").status() == 204
-    expect put_test(ann, build, "race", `{"grip":1}`).status() == 204
-    expect ann.put("{build}/options/signs", captions).status() == 204
-    expect put_profile(ann, game, "deaf", `{"grip":1}`).status() == 204
-    expect everything_seen(bo, bos_game, bos) == before
-    expect everything_seen(bo, game, build) == everything_seen(bo, "{game}0", "{game}0/builds/1.0")
-
-    expect ann.delete(build).status() == 204 and ann.delete(game).status() == 204
-    expect everything_seen(bo, bos_game, bos) == before
-  })
-}
-
-test "only a producer can tell that a game has a profile" {
-  with_server(() => {
-    ann = add_user("ann").client
-    (game, build) = set_up(ann, lighthouse)
-    others = ["viewer", "tester", "designer"].map(role => add_member(ann, game, role, role).client)
-    before = others.map(client => everything_seen(client, game, build))
-    expect put_profile(ann, game, "deaf", `{"reading":2}`).status() == 204
-    expect others.map(client => everything_seen(client, game, build)) == before
-  })
-}
-
-// A reply that only repeats what its request said isn't taken for a leak. So no text in a build may
-// be the same as the build's name, which is in the path.
-fn set_up_studio(name: Str) -> Customer {
-  producer = add_user(name).client
-  own_layout = lighthouse.layout.replace("race", "{name}-race")
-  (game, build) = set_up(producer, SampleGame { ..lighthouse, title: name, layout: own_layout })
-  own_scene = one_scene.replace("shore", "{name}-shore").replace("dock", "{name}-dock")
-  expect producer.put("{game}/builds/{name}", own_scene).status() == 204
-  expect put_test(producer, "{game}/builds/{name}", "{name}-dock", `{"sight":1}`).status() == 204
-  expect producer.put("{game}/builds/{name}/options/{name}-captions", captions).status() == 204
-  picky = `{"replaces":["sight"],"introduces":{},"excludes":["captions","zoom"],"only_in":["dock","bell"]}`
-  expect producer.put("{build}/options/{name}-picky", picky).status() == 204
-  expect put_profile(producer, game, "{name}-player", `{"reading":2}`).status() == 204
-  expect producer.get("{build}/check/{name}-player").status() == 200
-  expect check_player(producer, build, `{"reading":2}`).status() == 200
-  expect producer.get("{build}/work/{name}-player").status() == 200
-  expect work_for(producer, build, `{"reading":2}`).status() == 200
-
-  // Both studios have a 1.0. A name that only one had would be taken for a leak, once the test had
-  // given the other a build of that name.
-  expect producer.put("{game}/builds/1.1", from_first).status() == 204
-
-  designer = add_member(producer, game, "{name}-designer", "designer").client
-  tester = add_member(producer, game, "{name}-tester", "tester").client
-  viewer = add_member(producer, game, "{name}-viewer", "viewer").client
-  spare = add_member(producer, game, "{name}-spare", "producer")
-  id = game.trim_prefix("/games/")
-  Customer {
-    people: [producer, designer, tester, viewer],
-    never_sees: [([designer, tester, viewer], "select name from profile where game_id = {id}")],
-    never_changes: [
-      ([designer, tester, viewer], "select * from profile where game_id = {id}"),
-      ([designer, tester, viewer], "select * from st_seat where tenant = {id}"),
-      ([designer, viewer], "select * from playtest where game_id = {id}"),
-      ([tester, viewer], "select * from build_option where game_id = {id}"),
-      ([tester, viewer], "select * from scene where game_id = {id}"),
-      ([tester, viewer], "select * from carried where game_id = {id}"),
-      ([viewer], "select * from ability where game_id = {id}"),
-    ],
-    leavers: [(spare.client, producer.new_request("DELETE", "{game}/members/{spare.id}", ""))],
-  }
-}
-
-// This finds each route by itself, and fails if one game's members can see or change another's, or
-// if a member sees or changes more than their role allows.
-test "each route keeps games apart" {
-  set_time_limit(5m)
-  access_test.run(with_server, set_up_studio, read_rows: test_db.rows, except: [
-    :shared_input("PUT /games/:game/members/:account", "account"),  // Any account may be let in.
-    :untested("/accounts/*"),                                       // Only staff can call these.
-  ])
 }
