@@ -1,0 +1,42 @@
+// Recording what a scene demands. carried.tests has the scenes that carry older demands.
+import keys
+import server/scenarios
+import ./sample_games { lighthouse, set_up }
+import ./service { add_member, add_user, is_refused, put_test, with_server, withdraw_test }
+
+with scenarios
+with Keys, keys.KeyChecks = service.secrets()
+
+test "a tester records a scene's demands, corrects them and withdraws them" {
+  with_server(() => {
+    ann = add_user("ann").client
+    (game, build) = set_up(ann, lighthouse.bare())
+    tess = add_member(ann, game, "tess", "tester")
+    expect ann.get("{build}/scenes").text_at("1.status") == "unknown"
+
+    expect put_test(ann, build, "bell", `{"sight":1}`).status() == 204
+    expect put_test(tess.client, build, "bell", `{"hearing":2}`).status() == 204
+    scenes = ann.get("{build}/scenes")
+    expect scenes.text_at("1.status") == "tested" and scenes.text_at("0.status") == "unknown"
+    expect scenes.json_at("1.test.demands") == `{"hearing":2}`
+      and scenes.int_at("1.test.tester") == tess.id
+
+    expect withdraw_test(tess.client, build, "bell").status() == 204
+    expect ann.get("{build}/scenes").text_at("1.status") == "unknown"
+  })
+}
+
+test "a record that could understate a scene's demands is refused" {
+  with_server(() => {
+    ann = add_user("ann").client
+    (_, build) = set_up(ann, lighthouse.bare())
+    expect is_refused(ann.put("{build}/scenes/bell/test", `{}`), "demands")
+    for demands in ["null", `{"hearing":-1}`, `{"hearing":null}`, `{"hearing":2,"hearing":0}`] {
+      expect put_test(ann, build, "bell", demands).status() == 400
+    }
+
+    expect is_refused(put_test(ann, build, "bell", `{"heering":1}`), "demands.heering")
+    expect put_test(ann, build, "attic").status() == 404
+    expect ann.get("{build}/scenes").text_at("1.status") == "unknown"
+  })
+}
