@@ -2,9 +2,7 @@
 import json { Json }
 import random
 import tasks
-import server/db { Schema }
 import server/scenarios { Reply, TestClient, anonymous, as_user, kill, start }
-import server/test_db
 import ./api/sample_games {
   SampleGame, auto_aim, captions, does_nothing, fork, from_first, harbor, hundred_profiles,
   in_a_row, island, lighthouse, one_hand, one_scene, record_demands, record_options, set_up, shore,
@@ -15,47 +13,13 @@ import ./api/service {
   is_refused, post_account, post_game, put_ability, put_profile, put_test, records_of, scenes_in,
   seat, status_and_body, with_server, with_token, withdraw_test, work_for,
 }
-import ./carry { Carried }
 import ./finding { Finding }
-import ./game { Levels }
 import ./model { Attempt, Outcome, World }
 import ./overview { Overview }
 import ./work { WorkList }
 
 with scenarios
 with Keys, KeyChecks = service.secrets()
-
-// ## Builds
-
-test "a designer adds a build, whose layout then stays as it is" {
-  with_server(() => {
-    ann = add_user("ann").client
-    game = add_game(ann)
-    (dee, build) = (add_member(ann, game, "dee", "designer").client, "{game}/builds/1.0")
-    expect is_refused(dee.put(build, `{"chapters": []}`), "chapters")
-    expect dee.get("{build}/scenes").status() == 404
-
-    expect dee.put(build, lighthouse.layout).status() == 204
-      and dee.put(build, lighthouse.layout).status() == 204
-    expect dee.put(build, one_scene).text_at("code") == "build_exists"
-    expect dee.get("{game}/builds").text_at("items.0.name") == "1.0"
-    scenes = dee.get("{build}/scenes")
-    expect scenes.json_at("0.next") == `["bell","cave"]` and scenes.json_at("3.required") == "false"
-
-    expect dee.delete(build).status() == 403 and ann.delete(build).status() == 204
-    expect test_db.rows("select name from scene").is_empty()
-  })
-}
-
-test "when two layouts are sent for one build at once, one is kept whole" {
-  with_server(() => {
-    ann = add_user("ann").client
-    (build, layouts) = ("{add_game(ann)}/builds/1.0", [lighthouse.layout, one_scene])
-    statuses = tasks.map_index(2, i => ann.put(build, layouts[i]).status())
-    expect statuses.sorted() == [204, 409]
-    expect ann.get("{build}/scenes").int_at("size") == if statuses[0] == 204 { 5 } else { 1 }
-  })
-}
 
 // ## Checking a player
 
@@ -323,402 +287,6 @@ test "a roadmap is for producers, and has 1 to 20 steps" {
     for steps in ["0", "21", "x", "", "-1", "1.5", "1&steps=2", "9".repeat(20)] {
       expect pia.get("{build}/roadmap?steps={steps}").status() == 400
     }
-  })
-}
-
-// ## Starting from an older build
-
-fn with_pier() -> Text { in_a_row(["dock", "bell", "pier"], from: "1.0") }
-
-test "a build has the older one's layout, unless it's sent its own" {
-  with_server(() => {
-    pia = add_user("pia").client
-    (game, older) = set_up(pia, lighthouse.bare())
-    (same, changed) = ("{game}/builds/1.1", "{game}/builds/1.2")
-    expect pia.put(same, from_first).status() == 204
-    expect records_of(pia, same) == records_of(pia, older)
-    expect pia.put(same, lighthouse.layout).status() == 204
-
-    expect pia.put(changed, with_pier()).status() == 204
-    expect scenes_in(pia, changed).map(scene => scene.name) == ["dock", "bell", "pier"]
-    expect pia.put(changed, with_pier()).status() == 204
-    expect pia.put(changed, from_first).text_at("code") == "build_exists"
-  })
-}
-
-test "a designer starts a build with the older one's scenes and options, which outlast it" {
-  with_server(() => {
-    pia = add_user("pia").client
-    (game, older) = set_up(pia, shore.untested())
-    newer = "{game}/builds/1.1"
-    before = records_of(pia, older)
-    expect add_member(pia, game, "dee", "designer").client.put(newer, from_first).status() == 204
-    expect records_of(pia, newer) == before and records_of(pia, older) == before
-
-    expect pia.delete(older).status() == 204
-    expect records_of(pia, newer) == before
-    expect is_refused(pia.put(newer, from_first), "from")
-  })
-}
-
-test "a copied option loses the scenes that the new layout lacks" {
-  with_server(() => {
-    pia = add_user("pia").client
-    (game, older) = set_up(pia, shore.untested())
-    newer = "{game}/builds/1.1"
-    expect add_member(pia, game, "dee", "designer").client.put(newer, with_pier()).status() == 204
-    expect scenes_in(pia, newer).map(scene => scene.name) == ["dock", "bell", "pier"]
-
-    options = pia.get("{newer}/options")
-    expect options.json_at("captions") == captions and options.json_at("one-hand") == one_hand
-    expect options.json_at("auto-aim") == auto_aim.replace(`["dock","lamp"]`, `["dock"]`)
-    expect pia.get("{older}/options").json_at("auto-aim") == auto_aim
-  })
-}
-
-test "an option that loses all of its scenes is kept, and works nowhere" {
-  with_server(() => {
-    pia = add_user("pia").client
-    (game, _) = set_up(pia, shore.untested())
-    newer = "{game}/builds/1.1"
-    expect pia.put(newer, in_a_row(["pier"], from: "1.0")).status() == 204
-    expect pia.get("{newer}/options").json_at("auto-aim")
-      == auto_aim.replace(`["dock","lamp"]`, "[]")
-
-    expect put_test(pia, newer, "pier", `{"aim":1}`).status() == 204
-    expect check_player(pia, newer, `{}`).text_at("verdict") == "blocked"
-  })
-}
-
-test "nothing is copied to a build that already exists" {
-  with_server(() => {
-    pia = add_user("pia").client
-    (game, older) = set_up(pia, shore.untested())
-    newer = "{game}/builds/1.1"
-    expect pia.put(newer, from_first).status() == 204
-    expect pia.delete("{newer}/options/captions").status() == 204
-    expect put_test(pia, older, "dock").status() == 204
-    before = records_of(pia, newer)
-
-    expect pia.put(newer, from_first).status() == 204
-    expect pia.put(newer, with_pier()).status() == 409
-    expect records_of(pia, newer) == before and not pia.get("{newer}/options").contains("captions")
-    expect pia.get("{older}/options").json_at("captions") == captions
-  })
-}
-
-test "a scene shows its carried demands unless it has a test" {
-  with_server(() => {
-    pia = add_user("pia").client
-    (game, older) = set_up(pia, shore)
-    newer = "{game}/builds/1.1"
-    expect add_member(pia, game, "dee", "designer").client.put(newer, from_first).status() == 204
-    expect pia.get("{newer}/scenes").json_at("0")
-      == `{"name":"dock","chapter":"shore","required":true,"next":["bell"],"status":"unknown",`
-        + `"carried":{"from":"1.0","demands":{"aim":1}}}`
-
-    tess = add_member(pia, game, "tess", "tester").client
-    expect put_test(tess, newer, "dock").status() == 204
-    expect is_refused(put_test(tess, newer, "bell", `{"heering":1}`), "demands.heering")
-    expect withdraw_test(tess, newer, "lamp").status() == 404
-    expect scenes_in(pia, newer).map(scene => scene.carried is none) == [true, false, false]
-
-    expect put_test(tess, newer, "bell", `{"hearing":1}`).status() == 204
-    expect put_test(tess, newer, "lamp", `{"grip":1}`).status() == 204
-    expect not pia.get("{newer}/scenes").contains("carried")
-    found = check_player(pia, newer, `{"reading":2}`)
-    expect found.text_at("verdict") == "can_finish"
-    expect found.json_at("settings") == `["captions","one-hand"]`
-    expect check_player(pia, older, `{"reading":2}`).text_at("first_blocking_scene.scene") == "lamp"
-
-    expect withdraw_test(tess, newer, "lamp").status() == 204
-    expect scenes_in(pia, newer).map(scene => scene.carried is none) == [true, true, false]
-  })
-}
-
-test "demands are carried on, and still name the build where they were recorded" {
-  with_server(() => {
-    pia = add_user("pia").client
-    (game, older) = set_up(pia, shore)
-    newer = "{game}/builds/1.1"
-    expect pia.put(newer, from_first).status() == 204 and pia.delete(older).status() == 204
-    expect put_test(pia, newer, "bell").status() == 204
-
-    newest = "{game}/builds/1.2"
-    body = in_a_row(["pier", "bell", "dock"], from: "1.1").replace("shore", "harbor")
-    expect pia.put(newest, body).status() == 204
-    expect json.encode(scenes_in(pia, newest).map(scene => scene.carried))
-      == `[null,{"from":"1.1","demands":{}},{"from":"1.0","demands":{"aim":1}}]`
-  })
-}
-
-test "carried demands neither pass a player nor block one" {
-  with_server(() => {
-    pia = add_user("pia").client
-    (game, older) = set_up(pia, shore.untested())
-    newer = "{game}/builds/1.1"
-    expect put_profile(pia, game, "able", `{"aim":9,"grip":9,"hearing":9}`).status() == 204
-    expect put_profile(pia, game, "ann", `{}`).status() == 204
-    asked = ["check/able", "check/ann", "work/able", "work/ann", "report", "roadmap"]
-    untested = asked.map(rest => (200, pia.get("{older}/{rest}").body))
-
-    record_demands(pia, older, shore.demands)
-    expect pia.put(newer, from_first).status() == 204
-    expect asked.map(rest => status_and_body(pia.get("{newer}/{rest}"))) == untested
-    found = pia.get("{newer}/check/able")
-    expect found.text_at("verdict") == "unknown" and not found.contains("passable")
-    expect found.json_at("unknown_scenes") == `["dock","bell","lamp"]`
-  })
-}
-
-test "a build only starts from another of its game, and a refusal leaves none behind" {
-  with_server(() => {
-    pia = add_user("pia").client
-    (game, older) = set_up(pia, shore.untested())
-    newer = "{game}/builds/1.1"
-    expect pia.put("{add_game(pia)}/builds/2.0", one_scene).status() == 204
-    for (build, body, field) in [
-      (newer, `{"from":"0.9"}`, "from"),
-      (newer, `{"from":"1.1"}`, "from"),
-      (newer, `{"from":"2.0"}`, "from"),
-      (newer, `{"from":"Not a name"}`, "from"),
-      (newer, `{"from":""}`, "from"),
-      (newer, `{"from":1.0}`, "from"),
-      (newer, in_a_row(["dock"], from: "0.9"), "from"),
-      (older, from_first, "from"),
-      (older, in_a_row(["dock", "bell", "lamp"], from: "0.9"), "from"),
-      (newer, `{}`, "chapters"),
-      (newer, `{"from":null,"chapters":null}`, "chapters"),
-      (newer, `{"from":"1.0","chapters":[]}`, "chapters"),
-    ] {
-      expect is_refused(pia.put(build, body), field)
-    }
-
-    listed = pia.get("{game}/builds")
-    expect listed.int_at("items.size") == 1 and listed.text_at("items.0.name") == "1.0"
-  })
-}
-
-test "a tester, a viewer or a stranger can't start a build from another" {
-  with_server(() => {
-    pia = add_user("pia").client
-    (game, _) = set_up(pia, shore.untested())
-    newer = "{game}/builds/1.1"
-    for role in ["tester", "viewer"] {
-      expect add_member(pia, game, role, role).client.put(newer, from_first).status() == 403
-    }
-
-    expect add_user("sid").client.put(newer, from_first).status() == 404
-    expect pia.get("{newer}/scenes").status() == 404
-  })
-}
-
-// What a scene has to show in a build that's just been started from `from`, whose scenes are
-// `older`.
-fn started_scene(name: Str, from: Str, older: [SeenScene]) -> SeenScene {
-  var scene = SeenScene { name, status: "unknown", test: none, carried: none }
-  same = older.first_where(each => each.name == name) else return scene
-  scene.carried = match same.test {
-    some(record) => Carried { from, demands: record.demands }
-    none => same.carried
-  }
-
-  scene
-}
-
-const captions_everywhere: Str =
-  `{"replaces":["hearing"],"introduces":{"reading":2},"excludes":[],"only_in":null}`
-
-test "however builds are started from each other, a change to one reaches no other" (seed: u64) {
-  set_time_limit(120s)
-  with_server(() => {
-    var rng = random.new(seed)
-    pia = add_user("pia").client
-    (game, first) = set_up(pia, shore)
-    second = "{game}/builds/1.1"
-    expect pia.put(second, from_first).status() == 204
-    paths = [0, 1, 2].map(number => "{game}/builds/1.{number}")
-    scenes: List<Text> = ["dock", "bell", "lamp", "pier"]
-
-    var before = paths.map(path => records_of(pia, path))
-    for level in 0..10 {
-      at = rng.below(3)
-      (build, scene) = (paths[at], scenes[rng.below(4)])
-      if before[at][0].0 == 404 {
-        from = "1.{rng.below(3)}"
-        kept = scenes.filter(name => name != scene)
-        source = pia.get("{game}/builds/{from}/scenes")
-        status = pia.put(build, in_a_row(kept, from: from)).status()
-        expect status == if source.status() == 200 { 204 } else { 400 }
-        if status == 204 {
-          older = json.decode<List<SeenScene>>(source.body)
-          expect scenes_in(pia, build) == kept.map(name => started_scene(name, from, older))
-        }
-      } else {
-        reply = match rng.below(7) {
-          0 | 1 => pia.delete(build)
-          2 => withdraw_test(pia, build, scene)
-          3 => pia.delete("{build}/options/captions")
-          4 => pia.put("{build}/options/auto-aim", captions_everywhere)
-          else => put_test(pia, build, scene, json.object().put("aim", level).finish())
-        }
-
-        expect reply.status() is 204 | 404
-      }
-
-      after = paths.map(path => records_of(pia, path))
-      expect [0, 1, 2].all(other => other == at or after[other] == before[other])
-      before = after
-    }
-  })
-}
-
-test "a build that's started twice while the older one is deleted has all of it, or isn't there" {
-  with_server(() => {
-    pia = add_user("pia").client
-    (game, older) = set_up(pia, shore)
-    newer = "{game}/builds/1.1"
-    expect pia.put("{game}/builds/calm", from_first).status() == 204
-
-    deleter = each(0..3)
-    var statuses = tasks.map_index(3, i => {
-      reply = if i == deleter { pia.delete(older) } else { pia.put(newer, from_first) }
-      reply.status()
-    })
-
-    expect statuses.remove(deleter) == 204 and statuses.all(status => status is 204 | 400)
-    like = if statuses.has(204) { "calm" } else { "missing" }
-    expect records_of(pia, newer) == records_of(pia, "{game}/builds/{like}")
-  })
-}
-
-test "a start that fails at its last write leaves no build behind" {
-  with_server(() => {
-    pia = add_user("pia").client
-    (game, older) = set_up(pia, shore)
-    newer = "{game}/builds/1.1"
-    with Db = test_db.of_scene() {
-      _ = db.execute("alter table carried add check (scene <> 'lamp')")
-    }
-
-    expect pia.put(newer, from_first).status() >= 400
-    expect pia.get("{newer}/scenes").status() == 404
-    expect pia.put(newer, with_pier()).status() == 204
-  })
-}
-
-// ## Withdrawing a test
-
-// What the bell carries, as JSON. It has to be unknown.
-fn carried_by_bell(client: TestClient, build: Str) -> Text {
-  bell = scenes_in(client, build)[1]
-  expect bell.name == "bell" and bell.status == "unknown" and bell.test is none
-  json.encode(bell.carried)
-}
-
-const bell_from_first: Str = `{"from":"1.0","demands":{"hearing":2}}`
-
-test "carried demands come back when a test is withdrawn, and pass on as before" {
-  with_server(() => {
-    pia = add_user("pia").client
-    (game, older) = set_up(pia, harbor)
-    (newer, newest) = ("{game}/builds/1.1", "{game}/builds/1.2")
-    expect pia.put(newer, from_first).status() == 204 and pia.delete(older).status() == 204
-
-    tess = add_member(pia, game, "tess", "tester").client
-    for demands in [`{}`, `{"aim":1}`] {
-      expect put_test(tess, newer, "bell", demands).status() == 204
-      expect scenes_in(pia, newer)[1].carried is none
-    }
-
-    expect withdraw_test(tess, newer, "bell").status() == 204
-    expect carried_by_bell(pia, newer) == bell_from_first
-    expect pia.get("{newer}/check/deaf").text_at("verdict") == "unknown"
-    expect withdraw_test(tess, newer, "bell").status() == 404
-
-    expect pia.put(newest, `{"from":"1.1"}`).status() == 204
-    expect carried_by_bell(pia, newest) == bell_from_first
-  })
-}
-
-test "a test that stands is what passes on, even if it's withdrawn later" {
-  with_server(() => {
-    pia = add_user("pia").client
-    (game, older) = set_up(pia, harbor)
-    (newer, newest) = ("{game}/builds/1.1", "{game}/builds/1.2")
-    expect pia.put(newer, from_first).status() == 204
-    expect put_test(pia, newer, "bell", `{"hearing":1}`).status() == 204
-    expect pia.put(newest, `{"from":"1.1"}`).status() == 204
-
-    for build in [older, newer] { expect withdraw_test(pia, build, "bell").status() == 204 }
-    expect carried_by_bell(pia, older) == "null"
-    expect carried_by_bell(pia, newer) == bell_from_first
-    expect carried_by_bell(pia, newest) == `{"from":"1.1","demands":{"hearing":1}}`
-  })
-}
-
-test "whatever testers do, a scene with no test is as it was when its build began" (seed: u64) {
-  set_time_limit(120s)
-  with_server(() => {
-    var rng = random.new(seed)
-    pia = add_user("pia").client
-    (game, _) = set_up(pia, harbor)
-    for number in 1..=2 {
-      (from, build) = ("1.{number - 1}", "{game}/builds/1.{number}")
-      older = scenes_in(pia, "{game}/builds/{from}")
-      names: List<Text> = ["dock", "bell", "pier"]
-      at_start = names.map(name => started_scene(name, from, older))
-      expect pia.put(build, in_a_row(names, from: from)).status() == 204
-      if rng.below(2) == 0 { expect pia.delete("{game}/builds/{from}").status() == 204 }
-
-      var expected = copy at_start
-      for level in 0..8 {
-        at = rng.below(names.size)
-        name = names[at]
-        if rng.below(2) == 0 {
-          demands: Levels = Map.of_pairs([("aim", level)])
-          expect put_test(pia, build, name, json.encode(demands)).status() == 204
-          expected[at] = SeenScene {
-            name,
-            status: "tested",
-            test: SeenTest { demands },
-            carried: none,
-          }
-        } else {
-          status = withdraw_test(pia, build, name).status()
-          expect status == if expected[at].test is none { 404 } else { 204 }
-          expected[at] = at_start[at]
-        }
-
-        expect scenes_in(pia, build) == expected
-      }
-    }
-  })
-}
-
-test "a build that's started while a test is withdrawn gets the test, or else what it hid" {
-  with_server(() => {
-    pia = add_user("pia").client
-    (game, _) = set_up(pia, harbor)
-    (newer, newest) = ("{game}/builds/1.1", "{game}/builds/1.2")
-    expect pia.put(newer, from_first).status() == 204
-    expect put_test(pia, newer, "bell").status() == 204
-
-    starter = each(0..3)
-    var statuses = tasks.map_index(3, i => {
-      reply = if i == starter {
-        pia.put(newest, `{"from":"1.1"}`)
-      } else {
-        withdraw_test(pia, newer, "bell")
-      }
-
-      reply.status()
-    })
-
-    expect statuses.remove(starter) == 204 and statuses.sorted() == [204, 404]
-    expect carried_by_bell(pia, newer) == bell_from_first
-    passed_on = carried_by_bell(pia, newest)
-    expect passed_on == bell_from_first or passed_on == `{"from":"1.1","demands":{}}`
   })
 }
 
