@@ -1,0 +1,52 @@
+// The producers' report.
+import json
+import keys
+import server/scenarios
+import ../overview { Overview }
+import ./sample_games { fork, hundred_profiles, lighthouse, set_up }
+import ./service { add_user, put_profile, put_test, with_server }
+
+with scenarios
+with Keys, keys.KeyChecks = service.secrets()
+
+test "a producer sees who is blocked where, and the best fix works when it's made" {
+  with_server(() => {
+    ann = add_user("ann").client
+    (game, build) = set_up(ann, lighthouse)
+    expect ann.get("{build}/report").body
+      == `{"profiles":[],"fixes":[],"unknown_scenes":[{"scene":"race","on_routes":0}]}`
+
+    expect put_profile(ann, game, "deaf", `{"reading":2,"sight":2}`).status() == 204
+    expect put_profile(ann, game, "deaf-child", `{"reading":1,"sight":2}`).status() == 204
+    expect put_profile(ann, game, "deafblind", `{"reading":2}`).status() == 204
+    report = ann.get("{build}/report?fixes=1")
+    expect report.json_at("profiles.0") == `{"profile":"deaf","verdict":"can_finish"}`
+    expect report.text_at("profiles.2.first_blocking_scene") == "lamp"
+    expect report.int_at("fixes.size") == 1 and report.text_at("fixes.0.kind") == "drop_demand"
+    expect report.text_at("fixes.0.scene") == "bell"
+      and report.text_at("fixes.0.ability") == "hearing"
+    expect report.json_at("fixes.0.would_finish") == `["deaf-child","deafblind"]`
+    expect ann.get("{build}/report?fixes=-1").status() == 400
+
+    expect put_test(ann, build, "bell").status() == 204
+    after = ann.get("{build}/report")
+    expect [0, 1, 2].all(at => after.text_at("profiles.{at}.verdict") == "can_finish")
+    expect after.json_at("fixes") == "[]"
+  })
+}
+
+test "the report begins with the fixes that unblock the most profiles, even if none would finish" {
+  with_server(() => {
+    pia = add_user("pia").client
+    (_, build) = set_up(pia, fork)
+    fixes = json.decode<Overview>(pia.get("{build}/report").body).fixes
+    expect fixes.size == 20
+    expect fixes[..4].map(fix => "{fix.kind} {fix.scene else "*"} {fix.ability else "*"}") == [
+      "drop_demand bell hearing",
+      "skip_scene bell *",
+      "drop_everywhere * hearing",
+      "drop_demand s0 a0",
+    ]
+    expect fixes[..3].all(fix => fix.would_be_unknown == hundred_profiles)
+  })
+}
