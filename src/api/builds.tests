@@ -1,15 +1,16 @@
 // Adding a build, and starting one from another. carried.tests has the demands that go with it.
+import json { Json }
 import keys
 import tasks
 import server/db
-import server/scenarios
+import server/scenarios { TestClient }
 import server/test_db
 import ./sample_games {
-  auto_aim, captions, from_first, in_a_row, lighthouse, one_hand, one_scene, set_up, shore,
+  auto_aim, captions, cove, from_first, in_a_row, lighthouse, one_hand, one_scene, set_up, shore,
 }
 import ./service {
   add_game, add_member, add_user, check_player, is_refused, put_test, records_of, scenes_in,
-  with_server,
+  with_field, with_server,
 }
 
 with scenarios
@@ -32,6 +33,29 @@ test "a designer adds a build, whose layout then stays as it is" {
 
     expect dee.delete(build).status() == 403 and ann.delete(build).status() == 204
     expect test_db.rows("select name from scene").is_empty()
+  })
+}
+
+data SeenBuild { name: Text }
+data BuildPage is Json { items: List<SeenBuild>, next: Text? }
+
+fn build_page(client: TestClient, game: Str, query: Str = "") -> BuildPage {
+  json.decode<BuildPage>(client.get("{game}/builds{query}").body)
+}
+
+fn BuildPage.names(self) -> List<Text> { @items.map(build => build.name) }
+
+test "builds come in pages of 100, with the oldest last" {
+  with_server(() => {
+    pia = add_user("pia").client
+    (game, _) = set_up(pia, cove)
+    for number in 0..100 {
+      expect pia.put("{game}/builds/2.{number}", one_scene).status() == 204
+    }
+
+    first = build_page(pia, game)
+    second = build_page(pia, game, "?after={first.next else panic("there are more")}")
+    expect first.items.size == 100 and second.names() == ["1.0"] and second.next is none
   })
 }
 
@@ -62,6 +86,23 @@ test "a build has the older one's layout, unless it's sent its own" {
     expect scenes_in(pia, changed).map(scene => scene.name) == ["dock", "bell", "pier"]
     expect pia.put(changed, with_pier()).status() == 204
     expect pia.put(changed, from_first).text_at("code") == "build_exists"
+  })
+}
+
+test "a from or chapters that's null counts as left out" {
+  with_server(() => {
+    pia = add_user("pia").client
+    (game, older) = set_up(pia, cove)
+    (fresh, started) = ("{game}/builds/2.0", "{game}/builds/1.1")
+    expect pia.put(fresh, with_field(cove.layout, `"from":null`)).status() == 204
+    expect pia.get("{fresh}/options").body == `{}`
+    expect scenes_in(pia, fresh).map(scene => scene.carried is none) == [true, true]
+
+    expect pia.put(started, `{"from":"1.0","chapters":null}`).status() == 204
+    expect pia.get("{started}/options").json_at("captions")
+      == pia.get("{older}/options").json_at("captions")
+    expect scenes_in(pia, started).map(scene => scene.carried is none) == [false, false]
+    expect build_page(pia, game).names() == ["1.1", "2.0", "1.0"]
   })
 }
 

@@ -6,10 +6,10 @@ import tasks
 import server/scenarios { TestClient }
 import ../carry { Carried }
 import ../game { Levels }
-import ./sample_games { from_first, harbor, in_a_row, record_demands, set_up, shore }
+import ./sample_games { captions, from_first, harbor, in_a_row, record_demands, set_up, shore }
 import ./service {
   SeenScene, SeenTest, add_member, add_user, check_player, is_refused, put_profile, put_test,
-  records_of, scenes_in, status_and_body, with_server, withdraw_test,
+  records_of, scenes_in, status_and_body, with_field, with_server, withdraw_test,
 }
 
 with scenarios
@@ -170,9 +170,6 @@ fn started_scene(name: Str, from: Str, older: [SeenScene]) -> SeenScene {
   scene
 }
 
-const captions_everywhere: Str =
-  `{"replaces":["hearing"],"introduces":{"reading":2},"excludes":[],"only_in":null}`
-
 test "however builds are started from each other, a change to one reaches no other" (seed: u64) {
   set_time_limit(120s)
   with_server(() => {
@@ -203,7 +200,7 @@ test "however builds are started from each other, a change to one reaches no oth
           0 | 1 => pia.delete(build)
           2 => withdraw_test(pia, build, scene)
           3 => pia.delete("{build}/options/captions")
-          4 => pia.put("{build}/options/auto-aim", captions_everywhere)
+          4 => pia.put("{build}/options/auto-aim", with_field(captions, `"only_in":null`))
           else => put_test(pia, build, scene, json.object().put("aim", level).finish())
         }
 

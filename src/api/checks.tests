@@ -6,7 +6,7 @@ import server/scenarios { TestClient, kill, start }
 import ../finding { Finding }
 import ../model { Attempt, Outcome, World }
 import ../overview { Overview }
-import ./sample_games { lighthouse, set_up }
+import ./sample_games { cove, lighthouse, set_up }
 import ./service {
   add_game, add_member, add_user, check_player, is_refused, put_ability, put_profile, put_test,
   with_server, withdraw_test,
@@ -38,6 +38,19 @@ test "a player is given settings and a route, or else the scene that blocks them
 
     expect is_refused(check_player(pat, build, `{"smell":1}`), "abilities.smell")
     expect check_player(pat, "{game}/builds/2.0", `{}`).status() == 404
+  })
+}
+
+test "a player with no abilities meets a demand at level 0, from a scene or an option" {
+  with_server(() => {
+    pia = add_user("pia").client
+    (_, build) = set_up(pia, cove)
+    undemanding = `{"replaces":["hearing"],"introduces":{"reading":0},"only_in":["bell"]}`
+    expect put_test(pia, build, "dock", `{"reading":0}`).status() == 204
+    expect pia.put("{build}/options/captions", undemanding).status() == 204
+
+    found = check_player(pia, build, `{}`)
+    expect found.text_at("verdict") == "can_finish" and found.json_at("settings") == `["captions"]`
   })
 }
 

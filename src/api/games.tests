@@ -1,12 +1,12 @@
 // Games, with their members, abilities and profiles.
 import keys
 import tasks
-import server/scenarios
+import server/scenarios { Reply }
 import server/test_db
-import ./sample_games { from_first, lighthouse, set_up }
+import ./sample_games { cove, from_first, lighthouse, set_up }
 import ./service {
-  add_game, add_member, add_user, check_player, is_refused, post_game, put_ability, put_profile,
-  seat, with_server,
+  add_game, add_member, add_user, admin, check_player, is_refused, post_account, post_game,
+  put_ability, put_profile, seat, with_server,
 }
 
 with scenarios
@@ -67,6 +67,22 @@ test "an ability is added, and then reworded" {
     expect ann.get("{game}/abilities").body == `{"hearing":{"description":"1 is a loud cue"}}`
     expect put_ability(ann, game, "Hearing").status() == 404
     expect put_ability(add_member(ann, game, "bo", "viewer").client, game, "sight").status() == 403
+  })
+}
+
+// `send` has to get `status` for a text of `limit` characters, and 400 for one more or none.
+fn expect_limit(field: Str, limit: Size, status: Int, send: fn(Str) -> Reply) {
+  expect send("é".repeat(limit)).status() == status
+  expect is_refused(send("é".repeat(limit + 1)), field) and is_refused(send(""), field)
+}
+
+test "a title, an account's name and a description are limited in characters, and not in bytes" {
+  with_server(() => {
+    pia = add_user("pia").client
+    (game, _) = set_up(pia, cove)
+    expect_limit("title", 200, 201, title => post_game(pia, title))
+    expect_limit("name", 100, 201, name => post_account(admin(), name, "member"))
+    expect_limit("description", 2_000, 204, text => put_ability(pia, game, "hearing", text))
   })
 }
 

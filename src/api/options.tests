@@ -4,9 +4,11 @@ import keys
 import tasks
 import server/scenarios { Reply, TestClient }
 import ./sample_games {
-  captions, does_nothing, harbor, lighthouse, one_hand, record_options, set_up, zoom,
+  captions, cove, does_nothing, harbor, lighthouse, one_hand, record_options, set_up, zoom,
 }
-import ./service { add_member, add_user, check_player, is_refused, records_of, with_server }
+import ./service {
+  add_member, add_user, check_player, is_refused, records_of, with_field, with_server,
+}
 
 with scenarios
 with Keys, keys.KeyChecks = service.secrets()
@@ -100,8 +102,6 @@ test "an option isn't deleted while another is being made to exclude it" {
 const bare_auto_aim: Str = `{"replaces":["aim"],"introduces":{}}`
 const bare_one_hand: Str = `{"replaces":["grip"],"introduces":{}}`
 
-fn with_field(object: Str, field: Str) -> Text { object.trim_suffix("}") + ",{field}" + "}" }
-
 fn needs_both_options(client: TestClient, build: Str) -> Reply {
   check_player(client, build, `{"hearing":2}`)
 }
@@ -137,6 +137,21 @@ test "an edit has to give only_in if the option has one" {
         == with_field(bare_auto_aim, `"excludes":[]`)
       expect needs_both_options(pia, build).text_at("first_blocking_scene.scene") == "dock"
     }
+  })
+}
+
+test "a field that an edit lacks is refused before a misspelling, and excludes is never null" {
+  with_server(() => {
+    pia = add_user("pia").client
+    (_, build) = set_up(pia, cove)
+    (path, before) = ("{build}/options/captions", records_of(pia, build))
+    misspelled = `{"replaces":["heering"],"introduces":{}}`
+    expect is_refused(pia.put(path, misspelled), "only_in")
+    expect is_refused(pia.put(path, with_field(misspelled, `"only_in":null`)), "replaces.heering")
+
+    null_excludes = with_field(does_nothing, `"excludes":null`)
+    expect is_refused(pia.put("{build}/options/signs", null_excludes), "excludes")
+    expect records_of(pia, build) == before
   })
 }
 

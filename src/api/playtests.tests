@@ -1,8 +1,10 @@
 // Recording what a scene demands. carried.tests has the scenes that carry older demands.
 import keys
 import server/scenarios
-import ./sample_games { lighthouse, set_up }
-import ./service { add_member, add_user, is_refused, put_test, with_server, withdraw_test }
+import ./sample_games { cove, lighthouse, set_up }
+import ./service {
+  add_member, add_user, check_player, is_refused, put_test, with_server, withdraw_test,
+}
 
 with scenarios
 with Keys, keys.KeyChecks = service.secrets()
@@ -23,6 +25,21 @@ test "a tester records a scene's demands, corrects them and withdraws them" {
 
     expect withdraw_test(tess.client, build, "bell").status() == 204
     expect ann.get("{build}/scenes").text_at("1.status") == "unknown"
+  })
+}
+
+test "a test still counts, and names its tester, once they've left the game" {
+  with_server(() => {
+    pia = add_user("pia").client
+    (game, build) = set_up(pia, cove)
+    tess = add_member(pia, game, "tess", "tester")
+    expect put_test(tess.client, build, "bell", `{"hearing":1}`).status() == 204
+    expect pia.delete("{game}/members/{tess.id}").status() == 204
+
+    expect withdraw_test(tess.client, build, "bell").status() == 404
+    expect pia.get("{build}/scenes").int_at("1.test.tester") == tess.id
+    found = check_player(pia, build, `{"hearing":1}`)
+    expect found.text_at("verdict") == "can_finish" and found.json_at("settings") == "[]"
   })
 }
 

@@ -3,7 +3,7 @@ import json
 import keys
 import server/scenarios
 import ../overview { Overview }
-import ./sample_games { fork, hundred_profiles, lighthouse, set_up }
+import ./sample_games { cove, fork, hundred_profiles, lighthouse, set_up }
 import ./service { add_user, put_profile, put_test, with_server }
 
 with scenarios
@@ -32,6 +32,27 @@ test "a producer sees who is blocked where, and the best fix works when it's mad
     after = ann.get("{build}/report")
     expect [0, 1, 2].all(at => after.text_at("profiles.{at}.verdict") == "can_finish")
     expect after.json_at("fixes") == "[]"
+  })
+}
+
+test "the report and the roadmap list profiles by the bytes of their names" {
+  with_server(() => {
+    pia = add_user("pia").client
+    (game, build) = set_up(pia, cove)
+    for name in ["p2", "p_1", "p10", "p.1", "p-1"] {
+      expect put_profile(pia, game, name, `{}`).status() == 204
+    }
+
+    in_order: List<Text> = ["p-1", "p.1", "p10", "p2", "p_1"]
+    report = json.decode<Overview>(pia.get("{build}/report?fixes=0").body)
+    expect report.fixes.is_empty() and report.profiles.map(each => each.profile) == in_order
+    for standing in report.profiles {
+      expect standing.verdict == :blocked and standing.first_blocking_scene == some("bell")
+    }
+
+    roadmap = pia.get("{build}/roadmap")
+    expect roadmap.int_at("steps.size") == 1 and roadmap.text_at("steps.0.for") == "p-1"
+    expect roadmap.json_at("steps.0.would_finish") == json.encode(in_order)
   })
 }
 

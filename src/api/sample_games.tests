@@ -80,6 +80,15 @@ pub const zoom: Str =
 
 // ## Games
 
+// Only the bell demands anything, and captions work nowhere else.
+pub const cove = SampleGame {
+  title: "Cove",
+  abilities: ["hearing", "reading"],
+  layout: in_a_row(["dock", "bell"]),
+  demands: [("dock", `{}`), ("bell", `{"hearing":2}`)],
+  options: [("captions", `{"replaces":["hearing"],"introduces":{"reading":2},"only_in":["bell"]}`)],
+}
+
 // From the dock, either the bell or the cave leads to the lamp. The race is optional, and untested.
 pub const lighthouse = SampleGame {
   title: "Lighthouse",

@@ -19,7 +19,10 @@ pub fn secrets() -> FakeKeys {
 
 pub fn with_server(scene: fn()) { test_db.run(main.main, database.Migrations.steps, scene) }
 
-// ## Replies
+// ## Bodies and replies
+
+// Adds a field, such as `"from":null`, to a JSON object that already has one.
+pub fn with_field(object: Str, field: Str) -> Text { object.trim_suffix("}") + ",{field}" + "}" }
 
 pub fn status_and_body(reply: Reply) -> (Int, Text) { (reply.status(), reply.body) }
 
