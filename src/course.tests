@@ -1,12 +1,6 @@
-fn clear(next: [Size]) -> Stage { Stage { is_tested: true, barriers: [], next: copy next } }
-fn untested(next: [Size]) -> Stage { Stage { ..clear(next), is_tested: false } }
+import ./samples { barred, clear }
 
-fn barred(removed_by: [Size], next: [Size]) -> Stage {
-  Stage {
-    ..clear(next),
-    barriers: [Barrier { ability: "hearing", removed_by: BitSet.of(removed_by) }],
-  }
-}
+fn untested(next: [Size]) -> Stage { Stage { ..clear(next), is_tested: false } }
 
 fn way(course: Course, settings: BitSet) -> Way {
   var walls = BitSet()

@@ -1,5 +1,4 @@
 import random
-import ./layout
 import ./game { Levels }
 import ./model { Attempt, Outcome, World }
 import ./samples { build, option, player, scene, untested }
@@ -114,8 +113,7 @@ test "a demand that a usable option replaces isn't listed as a barrier" {
 test "a finding agrees with trying every choice of options on every route" (seed: u64) {
   var rng = random.new(seed)
   (world, abilities) = (model.some_world(edit rng), model.some_levels(edit rng, 2))
-  scenes = layout.join(layout.place(world.chapters), world.tested)
-  found = find(Build(scenes, world.options), Player { abilities })
+  found = find(world.joined(), Player { abilities })
 
   blocked_at = found.first_blocking_scene.map(block => block.scene)
   expect Outcome { verdict: found.verdict.name, blocked_at } == world.outcome(abilities)
@@ -148,8 +146,7 @@ fn with_blocked_players(seed: u64, check: fn(World, Levels, Block)) {
   for round in 0..10 {
     world = if round < 2 { model.some_world(edit rng) } else { model.some_boss_fight(edit rng) }
     abilities = model.some_levels(edit rng, 4)
-    scenes = layout.join(layout.place(world.chapters), world.tested)
-    found = find(Build(scenes, world.options), Player { abilities })
+    found = find(world.joined(), Player { abilities })
     if found.first_blocking_scene is some(block) { check(world, abilities, block) }
   }
 }

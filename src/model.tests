@@ -1,7 +1,7 @@
 // A slow, plain version of the spec, which tries every choice of options on every route. It works
 // on chapters as a designer sends them, and calls none of the code that it checks.
 import random
-import ./game { Build, Levels, Option }
+import ./game { Build, Levels, Option, Player }
 import ./layout { Chapter, SceneOutline }
 import ./names { Name }
 
@@ -199,6 +199,16 @@ pub fn some_levels(edit rng: random.Rng, odds: Int) -> Levels {
   }
 
   levels
+}
+
+// Up to five profiles, in order of name.
+pub fn some_players(edit rng: random.Rng, count: Size) -> Map<Text, Player> {
+  var players = Map<Text, Player>()
+  for name in ["ann", "bo", "cy", "di", "ed"][..count] {
+    players[name] = Player { abilities: some_levels(edit rng, 2) }
+  }
+
+  players
 }
 
 fn some_of(edit rng: random.Rng, names: [Text]) -> Set<Text> {

@@ -1,7 +1,6 @@
 import random
 import ./finding
 import ./game { Levels }
-import ./layout
 import ./model { Outcome, World }
 import ./samples { build, option, player, scene, untested }
 
@@ -125,19 +124,10 @@ fn place_of(fix: RankedFix) -> (Int, Int, Int, Int, Text, Text) {
   )
 }
 
-fn some_players(edit rng: random.Rng) -> Map<Text, Player> {
-  var players = Map<Text, Player>()
-  for name in ["ann", "bo", "cy"] {
-    players[name] = Player { abilities: model.some_levels(edit rng, 2) }
-  }
-
-  players
-}
-
 test "the report agrees with making every fix and trying everything again" (seed: u64) {
   var rng = random.new(seed)
-  (world, players) = (model.some_world(edit rng), some_players(edit rng))
-  joined = Build(layout.join(layout.place(world.chapters), world.tested), world.options)
+  (world, players) = (model.some_world(edit rng), model.some_players(edit rng, 3))
+  joined = world.joined()
   report = overview(joined, players, 1_000)
   expect report.profiles.map(each => each.profile) == players.keys() and report.cut_short is none
   for standing in report.profiles {
@@ -190,13 +180,13 @@ test "however short the report, no fix that it leaves out would change more verd
 
 test "an untested scene is counted once for each profile whose best route has it" (seed: u64) {
   var rng = random.new(seed), world = model.some_world(edit rng)
-  players = some_players(edit rng)
+  players = model.some_players(edit rng, 3)
   for name in world.tested.keys() {
     if rng.below(3) == 0 { _ = world.tested.swap_remove(name) }
   }
 
   // Several routes may be as good. The one that counts is the one that a check shows.
-  joined = Build(layout.join(layout.place(world.chapters), world.tested), world.options)
+  joined = world.joined()
   routes = players.values().map(one => finding.find(joined, one).route.map(step => step.scene))
   for number, one in players.values() {
     expect world.best_routes(one.abilities).has(routes[number])
@@ -218,7 +208,7 @@ test "no number of untested ways keeps a player or a producer from a plain answe
   is_blocked = rng.below(2) == 0
   if is_blocked { world.tested["boss"] = Map.of_pairs([("grip", 1)]) }
 
-  joined = Build(layout.join(layout.place(world.chapters), world.tested), world.options)
+  joined = world.joined()
   found = finding.find(joined, player([]))
   settings = world.options.filter(each => found.settings.has(each.name))
   barred = found.route.filter(step => world.is_barred(step.scene, Levels(), settings))
@@ -238,7 +228,7 @@ test "no number of untested ways keeps a player or a producer from a plain answe
 test "a report is cut short if any one profile's check is" {
   var rng = random.new(1)
   world = model.some_half_tested_game(edit rng)
-  joined = Build(layout.join(layout.place(world.chapters), world.tested), world.options)
+  joined = world.joined()
   able = Player { abilities: Map.of(world.options, each => (each.name, 1)) }
   expect overview(joined, Map.of_pairs([("ann", able)]), 0).cut_short is none
   expect overview(

@@ -2,15 +2,6 @@ import random
 import ./model { World }
 import ./samples { player }
 
-fn some_players(edit rng: random.Rng) -> Map<Text, Player> {
-  var players = Map<Text, Player>()
-  for name in ["ann", "bo", "cy", "di", "ed"].first_items(rng.below(6)) {
-    players[name] = Player { abilities: model.some_levels(edit rng, 2) }
-  }
-
-  players
-}
-
 fn verdicts_in(world: World, players: Map<Text, Player>) -> Map<Text, Text> {
   Map.of(players.keys(), name => (name, world.outcome(players[name].abilities).verdict))
 }
@@ -24,7 +15,8 @@ test "a roadmap agrees with taking each step and trying everything again" (seed:
     model.some_tangle(edit rng)
   }
 
-  (players, max_steps) = (some_players(edit rng), 1 + rng.below(4))
+  count = rng.below(6)
+  (players, max_steps) = (model.some_players(edit rng, count), 1 + rng.below(4))
   (roadmap, names) = (plan(world.joined(), players, max_steps), players.keys())
   var before = verdicts_in(world, players)
   for step in roadmap.steps {

@@ -1,5 +1,8 @@
-// Small builds and players for tests.
+// Small builds, players and courses for tests.
+import bitset { BitSet }
+import ./course { Barrier, Stage }
 import ./game { Build, Level, Option, Player, Scene }
+import ./search { Menu }
 
 pub fn player(abilities: [(Text, Level)]) -> Player {
   Player { abilities: Map.of_pairs(abilities) }
@@ -44,4 +47,26 @@ pub fn rival_pairs(count: Size) -> Build {
   }
 
   build(scenes, options)
+}
+
+// ## As a search sees them
+
+pub fn clear(next: [Size]) -> Stage { Stage { is_tested: true, barriers: [], next: copy next } }
+
+pub fn barred(removed_by: [Size], next: [Size]) -> Stage {
+  Stage {
+    ..clear(next),
+    barriers: [Barrier { ability: "hearing", removed_by: BitSet.of(removed_by) }],
+  }
+}
+
+// Every option suits the player, and each pair in `clashes` are rivals.
+pub fn menu_of(options: Size, clashes: [(Size, Size)]) -> Menu {
+  var rivals = List.filled(options, BitSet())
+  for (a, b) in clashes {
+    rivals[a].add(b)
+    rivals[b].add(a)
+  }
+
+  Menu(BitSet().complement(options), rivals)
 }

@@ -1,20 +1,6 @@
 import random
-import ./course { Barrier, Stage }
-
-fn barred(removed_by: [Size], next: [Size]) -> Stage {
-  barrier = Barrier { ability: "hearing", removed_by: BitSet.of(removed_by) }
-  Stage { is_tested: true, barriers: [barrier], next: copy next }
-}
-
-fn menu_of(options: Size, clashes: [(Size, Size)]) -> Menu {
-  var rivals = List.filled(options, BitSet())
-  for (a, b) in clashes {
-    rivals[a].add(b)
-    rivals[b].add(a)
-  }
-
-  Menu { suitable: BitSet().complement(options), rivals }
-}
+import ./course { Stage }
+import ./samples { barred, clear, menu_of }
 
 fn best_plan(course: Course, menu: Menu) -> Plan {
   without_spare_options(run(course, menu).best, course, menu)
@@ -31,7 +17,7 @@ test "two scenes that need rival options stop the player at the second" {
 }
 
 test "an option that doesn't suit the player isn't used" {
-  menu = Menu { ..menu_of(2, []), suitable: BitSet.of([1]) }
+  menu = Menu(BitSet.of([1]), [BitSet(), BitSet()])
   expect best_plan(Course([barred([0], [1])]), menu).way.route == [0]
 }
 
@@ -45,9 +31,9 @@ fn forks(options: [Size]) -> Course {
   var stages = List<Stage>()
   for option in options {
     at = stages.size
-    stages.push(Stage { is_tested: true, barriers: [], next: [at + 1, at + 2] })
+    stages.push(clear([at + 1, at + 2]))
     stages.push(barred([option], [at + 3]))
-    stages.push(Stage { is_tested: false, barriers: [], next: [at + 3] })
+    stages.push(Stage { ..clear([at + 3]), is_tested: false })
   }
 
   Course(stages)
