@@ -4,7 +4,8 @@ import bitset { BitSet }
 import json { Json }
 import ./course { Course, Score }
 import ./game { Build, Player }
-import ./search { Menu, Plan }
+import ./menu { Menu, is_within }
+import ./search { Plan }
 
 // `unknown` means that nothing is known to stop the player, but each way through has an untested
 // scene. `blocked` means that they'd be stopped even if every untested scene turned out fine.
@@ -174,7 +175,7 @@ proof fn same_routes(build: Build, player: Player, seen: Course) {
 proof fn best_score_is_verdict(best: Plan, seen: Course, menu: Menu, build: Build, player: Player) {
   require build.is_seen_as(seen, player) and every settings: BitSet {
     build.is_safe(settings, player)
-      == (search.is_within(settings, menu.suitable) and menu.is_compatible(settings))
+      == (is_within(settings, menu.suitable) and menu.is_compatible(settings))
   }
 
   require best.works(seen, menu)

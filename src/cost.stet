@@ -3,7 +3,7 @@
 import bitset { BitSet }
 import ./advice
 import ./game { Build, Demand, Player }
-import ./search
+import ./menu { is_within }
 
 // How many demands would have to be dropped from a route, and how many untested scenes it has.
 pub data Cost { drops: Size, unknowns: Size }
@@ -290,17 +290,17 @@ pub proof fn fewer_options_cost_no_less(
 ) {
   require floor.is_floor(build, player, allowed)
   claim every settings: BitSet {
-    if search.is_within(settings, allowed) { floor.is_floor(build, player, settings) }
+    if is_within(settings, allowed) { floor.is_floor(build, player, settings) }
   }
 
   prove every settings: BitSet {
     every route: List<Size> {
-      if search.is_within(settings, allowed) {
+      if is_within(settings, allowed) {
         drops_on(route, build, player, allowed) <= drops_on(route, build, player, settings)
       }
     }
   } by {
-    if search.is_within(settings, allowed) { fewer_left(route, build, player, allowed, settings) }
+    if is_within(settings, allowed) { fewer_left(route, build, player, allowed, settings) }
   }
 }
 

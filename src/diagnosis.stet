@@ -4,7 +4,8 @@ import bitset { BitSet }
 import ./advice
 import ./course { Course }
 import ./game { Build, Option, Player, Scene }
-import ./search { Goal, Menu }
+import ./goal { Goal }
+import ./menu { Menu, is_within }
 
 // `barriers` names abilities, in order. `settings` get the player to the scene and replace its
 // other unmet demands, and need all of their options for that.
@@ -112,8 +113,8 @@ pub spec fn are_needed(
   at: Size,
 ) -> Bool {
   passes_without(barriers, build, player, settings, at) and every fewer: BitSet {
-    if search.is_within(fewer, settings) and passes_without(barriers, build, player, fewer, at) {
-      search.is_within(settings, fewer)
+    if is_within(fewer, settings) and passes_without(barriers, build, player, fewer, at) {
+      is_within(settings, fewer)
     }
   }
 }
@@ -191,7 +192,7 @@ spec fn serves(
 }
 
 spec fn is_solution(settings: BitSet, goal: Goal, seen: Course, menu: Menu) -> Bool {
-  search.is_within(settings, menu.suitable)
+  is_within(settings, menu.suitable)
     and menu.is_compatible(settings)
     and goal.is_met(settings, seen)
 }

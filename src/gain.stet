@@ -4,7 +4,8 @@ import bitset { BitSet }
 import ./advice
 import ./course { Course, Fix, Score, Stage }
 import ./game { Build, Player }
-import ./search { Menu, Plan }
+import ./menu { Menu, is_within }
+import ./search { Plan }
 
 pub type Gain = finishes | becomes_unknown | gets_further
 
@@ -101,7 +102,7 @@ pub spec fn is_view(stages: [Stage], menu: Menu, build: Build, player: Player) -
     })
     and every settings: BitSet {
       build.is_safe(settings, player)
-        == (search.is_within(settings, menu.suitable) and menu.is_compatible(settings))
+        == (is_within(settings, menu.suitable) and menu.is_compatible(settings))
     }
 }
 
@@ -249,11 +250,11 @@ pub proof fn only_walls_matter(
     } by {
       if is_playable(build, player, some(fix), settings, route) {
         prove every bound: BitSet {
-          if search.is_within(settings, bound) and seen.has_walls(walls, bound) {
+          if is_within(settings, bound) and seen.has_walls(walls, bound) {
             seen.is_route(route, bound)
           }
         } by {
-          if search.is_within(settings, bound) and seen.has_walls(walls, bound) {
+          if is_within(settings, bound) and seen.has_walls(walls, bound) {
             bound_has_route(route, settings, bound, fix, walls, seen, menu, build, player)
           }
         }
@@ -276,7 +277,7 @@ proof fn bound_has_route(
   require is_view(seen.stages, menu, build, player) and seen.supposed is none
   require is_playable(build, player, some(fix), settings, route)
     and misses(fix, walls, seen.stages, menu)
-  require search.is_within(settings, bound) and seen.has_walls(walls, bound)
+  require is_within(settings, bound) and seen.has_walls(walls, bound)
   claim seen.is_route(route, bound)
 
   if route.size > 1 {

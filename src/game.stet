@@ -3,7 +3,7 @@
 import bitset { BitSet }
 import json { Json }
 import ./course { Barrier, Course, Stage }
-import ./search { Menu }
+import ./menu { Menu, is_within }
 
 // How much of an ability is demanded, or is had. A higher level is always harder.
 pub type Level = Int where it >= 0
@@ -272,7 +272,7 @@ pub spec fn Build.replaces(self, settings: BitSet, scene: Scene, ability: Str) -
 pub fn Build.menu_for(self, player: Player) -> Menu {
   claim every settings: BitSet {
     @is_safe(settings, player)
-      == (search.is_within(settings, result.suitable) and result.is_compatible(settings))
+      == (is_within(settings, result.suitable) and result.is_compatible(settings))
   }
 
   Menu(options_where(@options, option => option.suits(player)), @rivals)

@@ -2,7 +2,7 @@
 import bitset { BitSet }
 import ./course { Barrier, Stage }
 import ./game { Build, Level, Option, Player, Scene }
-import ./search { Menu }
+import ./menu { Menu }
 
 pub fn player(abilities: [(Text, Level)]) -> Player {
   Player { abilities: Map.of_pairs(abilities) }

@@ -8,7 +8,8 @@ import bitset { BitSet }
 import ./advice
 import ./cost { Cost, Crossing }
 import ./game { Build, Demand, Player }
-import ./search { Menu, Picks, Splits }
+import ./menu { Menu, Splits, count_among, is_within, split, usual_patience }
+import ./picks { Picks }
 
 // If the search was cut short, a shorter list may do, or one that leaves fewer untested scenes.
 pub data Shortest { demands: List<Demand>, is_cut_short: Bool }
@@ -58,7 +59,7 @@ fn run(build: Build, player: Player, limit: Cost?) -> Hunt {
     unaided.way.cost
   }
 
-  var hunt = Hunt { best: unaided, to_beat, patience: search.usual_patience }
+  var hunt = Hunt { best: unaided, to_beat, patience: usual_patience }
   hunt.explore(bound_for(menu.suitable, build, player), build, player, menu)
   if hunt.patience > 0 {
     proof cost.floor_is_least(hunt.to_beat, build, player)
@@ -89,10 +90,10 @@ fn bound_for(take options: BitSet, build: Build, player: Player) -> Bound {
 type Hunt { best: Bound, to_beat: Cost, patience: Size, splits: Splits = Map() }
 
 fn Hunt.explore(edit self, bound: Bound, build: Build, player: Player, menu: Menu) {
-  proved require search.is_within(bound.options, menu.suitable) and bound.holds(build, player)
+  proved require is_within(bound.options, menu.suitable) and bound.holds(build, player)
   proved require @best.works(build, player) and every settings: BitSet {
     build.is_safe(settings, player)
-      == (search.is_within(settings, menu.suitable) and menu.is_compatible(settings))
+      == (is_within(settings, menu.suitable) and menu.is_compatible(settings))
   }
 
   claim @best.works(build, player) and @patience <= old @patience
@@ -101,13 +102,13 @@ fn Hunt.explore(edit self, bound: Bound, build: Build, player: Player, menu: Men
 
   // Unless its patience ran out, no compatible choice from the bound's options costs less.
   claim @patience == 0 or every settings: BitSet {
-    if search.is_within(settings, bound.options) and menu.is_compatible(settings) {
+    if is_within(settings, bound.options) and menu.is_compatible(settings) {
       @to_beat.is_floor(build, player, settings)
     }
   }
 
   claim terminates
-  decreases search.count_among(menu, bound.options)
+  decreases count_among(menu, bound.options)
 
   proof cost.fewer_options_cost_no_less(bound.way.cost, build, player, bound.options)
   if not bound.way.cost.is_below(@to_beat) { return }
@@ -123,7 +124,7 @@ fn Hunt.explore(edit self, bound: Bound, build: Build, player: Player, menu: Men
 
   @patience -= 1
   @splits.increment(option)
-  (without_rivals, without_option) = search.split(option, menu, bound.options)
+  (without_rivals, without_option) = split(option, menu, bound.options)
   var first = bound_for(without_rivals, build, player)
   var second = bound_for(without_option, build, player)
 
@@ -138,7 +139,7 @@ fn Hunt.explore(edit self, bound: Bound, build: Build, player: Player, menu: Men
 // Picks options that do all that the bound's do on its route. They may clash.
 fn picks_for(bound: Bound, build: Build, player: Player, menu: Menu) -> Picks {
   proved require bound.way.fits(build, player, bound.options)
-  claim search.is_within(result.settings, bound.options)
+  claim is_within(result.settings, bound.options)
   claim bound.way.fits(build, player, result.settings)
 
   route = bound.way.route
@@ -156,9 +157,8 @@ fn picks_for(bound: Bound, build: Build, player: Player, menu: Menu) -> Picks {
 }
 
 fn pick_in(at: Size, edit picks: Picks, allowed: BitSet, build: Build, player: Player, menu: Menu) {
-  proved require at < build.scenes.size and search.is_within(picks.settings, allowed)
-  claim search.is_within(old picks.settings, picks.settings)
-    and search.is_within(picks.settings, allowed)
+  proved require at < build.scenes.size and is_within(picks.settings, allowed)
+  claim is_within(old picks.settings, picks.settings) and is_within(picks.settings, allowed)
   claim does_as_much(picks.settings, allowed, at, build, player)
 
   left = build.barriers_left(at, player, picks.settings)
@@ -167,8 +167,7 @@ fn pick_in(at: Size, edit picks: Picks, allowed: BitSet, build: Build, player: P
   // So a tie doesn't depend on the order in which a tester listed the demands.
   barriers.sort_by(barrier => barrier.ability[..])
   for k, barrier in barriers {
-    invariant search.is_within(old picks.settings, picks.settings)
-      and search.is_within(picks.settings, allowed)
+    invariant is_within(old picks.settings, picks.settings) and is_within(picks.settings, allowed)
     invariant every j in 0..k { barriers[j].removed_by.has_any(picks.settings) }
 
     picks.cover(barrier.removed_by, menu, allowed)

@@ -4,7 +4,8 @@ import ./advice { Verdict }
 import ./course { Course, Fix }
 import ./gain { Gain }
 import ./game { Build, Player }
-import ./search { Menu, Search }
+import ./menu { Menu }
+import ./search { Search }
 
 pub type Trial {
   pub readonly build: ProofOnly<Build>,
