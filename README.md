@@ -128,7 +128,7 @@ Below, *usable settings* are one set of options for the whole game. No two of th
 - Each option's `clashes_with` has just its rivals in one set of usable settings. That set gets the player past the scene once the barriers are dropped, and has no needless option.
 - Each option under a barrier has at least one of those two reasons, unless it excludes itself. That the service refuses to record such an option is only tested.
 
-**Proved of the report** (src/overview.stet, with what it means to help in src/gain.stet):
+**Proved of the report** (src/report.stet, with what it means to help in src/gain.stet):
 
 - It lists every profile, with the verdict and the first blocking scene that a check of the same records gives.
 - Each listed fix helps someone, and is credited with exactly the profiles that it would let finish, make unknown or get further.

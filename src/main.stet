@@ -11,13 +11,13 @@ import server/http
 import ./abilities
 import ./access { Role }
 import ./accounts
+import ./answers
 import ./builds
 import ./database
 import ./games
 import ./options
 import ./playtests
 import ./profiles
-import ./reports
 
 fn add_routes(edit router: http.Router<Text>) {
   accounts.add_routes(edit router)
@@ -27,7 +27,7 @@ fn add_routes(edit router: http.Router<Text>) {
   playtests.add_routes(edit router)
   options.add_routes(edit router)
   profiles.add_routes(edit router)
-  reports.add_routes(edit router)
+  answers.add_routes(edit router)
   router.health("/healthz", () => true)
 }
 

@@ -61,7 +61,7 @@ pub fn Trial.helpful_fixes(edit self) -> Map<Fix, Gain> {
   @add_scene_fixes(edit gains, walls)
   @add_helpful(edit gains, @drops_everywhere(walls))
   prove every fix: Fix {
-    if is_offered(fix) { @is_settled(fix, gains) }
+    if is_offered(fix) { @is_accounted_for(fix, gains) }
   } by {
     gain.only_walls_matter(fix, @today.best.way.score, @today.walls, @seen, @menu, @build, @player)
   }
@@ -80,7 +80,7 @@ fn Trial.add_scene_fixes(edit self, edit gains: Map<Fix, Gain>, walls: [Size]) {
 
   claim identical(self, old self) and @are_true(gains) and keeps(old gains, gains)
   claim every fix: Fix {
-    if scene_of(fix) is some(at) and walls.has(at) { @is_settled(fix, gains) }
+    if scene_of(fix) is some(at) and walls.has(at) { @is_accounted_for(fix, gains) }
   }
 
   first = walls.first() else return
@@ -107,7 +107,7 @@ fn Trial.add_scene_fixes(edit self, edit gains: Map<Fix, Gain>, walls: [Size]) {
   gains[skip] = gained
   @add_helpful(edit gains, @enough_to_drop(first).map(ability => Fix.drop_demand(first, ability)))
   prove every fix: Fix {
-    if scene_of(fix) == some(first) { @is_settled(fix, gains) }
+    if scene_of(fix) == some(first) { @is_accounted_for(fix, gains) }
   } by {
     gain.only_walls_matter(fix, @today.best.way.score, @today.walls, @seen, @menu, @build, @player)
   }
@@ -118,7 +118,7 @@ fn Trial.add_helpful(edit self, edit gains: Map<Fix, Gain>, fixes: [Fix]) {
     and @are_true(gains)
     and every fix in fixes { is_offered(fix) and @is_worth_trying(fix) }
   claim identical(self, old self) and @are_true(gains) and keeps(old gains, gains)
-  claim every fix in fixes { @is_settled(fix, gains) }
+  claim every fix in fixes { @is_accounted_for(fix, gains) }
 
   for fix in fixes { gains[fix] = @gain_from(fix) else continue }
 }
@@ -208,7 +208,7 @@ spec fn Trial.are_true(self, gains: Map<Fix, Gain>) -> Bool {
 }
 
 // The fix has been found, or wouldn't help.
-spec fn Trial.is_settled(self, fix: Fix, gains: Map<Fix, Gain>) -> Bool {
+spec fn Trial.is_accounted_for(self, fix: Fix, gains: Map<Fix, Gain>) -> Bool {
   gains.has(fix) or gain.gain_of(@build, @player, fix) is none
 }
 

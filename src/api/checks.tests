@@ -5,7 +5,7 @@ import random
 import server/scenarios { TestClient, kill, start }
 import ../finding { Finding }
 import ../model { Attempt, Outcome, World }
-import ../overview { Overview }
+import ../report { Report }
 import ./sample_games { cove, lighthouse, set_up }
 import ./service {
   add_game, add_member, add_user, check_player, is_refused, put_ability, put_profile, put_test,
@@ -148,7 +148,7 @@ test "a saved game is answered as the model answers it" (seed: u64) {
       expect model.may_recommend(settings, abilities)
         and world.attempts(abilities, settings).has(played)
 
-      standing = json.decode<Overview>(ann.get("{build}/report").body).profiles[0]
+      standing = json.decode<Report>(ann.get("{build}/report").body).profiles[0]
       expect standing.verdict == found.verdict and standing.first_blocking_scene == blocked_at
       expect ann.get("{build}/work/pat").int_at("work.size") == world.least_work(abilities).0
     }

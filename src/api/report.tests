@@ -2,7 +2,7 @@
 import json
 import keys
 import server/scenarios
-import ../overview { Overview }
+import ../report { Report }
 import ./sample_games { cove, fork, hundred_profiles, lighthouse, set_up }
 import ./service { add_user, put_profile, put_test, with_server }
 
@@ -44,7 +44,7 @@ test "the report and the roadmap list profiles by the bytes of their names" {
     }
 
     in_order: List<Text> = ["p-1", "p.1", "p10", "p2", "p_1"]
-    report = json.decode<Overview>(pia.get("{build}/report?fixes=0").body)
+    report = json.decode<Report>(pia.get("{build}/report?fixes=0").body)
     expect report.fixes.is_empty() and report.profiles.map(each => each.profile) == in_order
     for standing in report.profiles {
       expect standing.verdict == :blocked and standing.first_blocking_scene == some("bell")
@@ -60,7 +60,7 @@ test "the report begins with the fixes that unblock the most profiles, even if n
   with_server(() => {
     pia = add_user("pia").client
     (_, build) = set_up(pia, fork)
-    fixes = json.decode<Overview>(pia.get("{build}/report").body).fixes
+    fixes = json.decode<Report>(pia.get("{build}/report").body).fixes
     expect fixes.size == 20
     expect fixes[..4].map(fix => "{fix.kind} {fix.scene else "*"} {fix.ability else "*"}") == [
       "drop_demand bell hearing",

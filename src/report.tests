@@ -9,7 +9,7 @@ fn summary(fix: RankedFix) -> Text {
     + "/{fix.would_be_unknown.join(",")}/{fix.would_get_further.join(",")}"
 }
 
-test "the fix that lets the most profiles finish comes first, and of equals the smallest" {
+test "the fix that changes the most verdicts comes first, and of equals the smallest" {
   scenes = [scene("bell", [("hearing", 1)]), scene("fog", [("sight", 1)])]
   players: Map<Text, Player> = Map.of_pairs([
     ("able", player([("hearing", 1), ("sight", 1)])),
@@ -18,7 +18,7 @@ test "the fix that lets the most profiles finish comes first, and of equals the 
     ("deafblind", player([])),
     ("low-vision", player([("hearing", 2)])),
   ])
-  expect overview(build(scenes), players, 4).fixes.map(summary) == [
+  expect summarize(build(scenes), players, 4).fixes.map(summary) == [
     "drop_demand fog sight: blind,low-vision//",
     "skip_scene fog *: blind,low-vision//",
     "drop_everywhere * sight: blind,low-vision//",
@@ -29,7 +29,7 @@ test "the fix that lets the most profiles finish comes first, and of equals the 
 test "a fix can help by freeing a rival option for a later scene" {
   scenes = [scene("bell", [("hearing", 1)]), scene("fog", [("sight", 1)])]
   options = [option("captions", "hearing"), option("zoom", "sight", excludes: ["captions"])]
-  fixes = overview(build(scenes, options), Map.of_pairs([("pat", player([]))]), 2).fixes
+  fixes = summarize(build(scenes, options), Map.of_pairs([("pat", player([]))]), 2).fixes
   expect fixes.map(summary) == ["drop_demand bell hearing: pat//", "drop_demand fog sight: pat//"]
 }
 
@@ -37,7 +37,7 @@ test "a fix isn't credited with a finish through an untested scene" {
   scenes = [untested("cave"), scene("bell", [("hearing", 1)]), untested("lamp")]
   players: Map<Text, Player> =
     Map.of_pairs([("able", player([("hearing", 1)])), ("deaf", player([]))])
-  report = overview(build(scenes), players, 1)
+  report = summarize(build(scenes), players, 1)
   expect report.fixes.map(summary) == ["drop_demand bell hearing: /deaf/"]
   expect report.unknown_scenes
     == [Untested { scene: "cave", on_routes: 2 }, Untested { scene: "lamp", on_routes: 1 }]
@@ -55,7 +55,7 @@ test "of fixes that change as many verdicts, the one that lets more profiles fin
     ("deaf", player([("sight", 1), ("grip", 1)])),
     ("deafblind", player([])),
   ])
-  expect overview(build(scenes), players, 4).fixes.map(summary) == [
+  expect summarize(build(scenes), players, 4).fixes.map(summary) == [
     "drop_demand bell hearing: deaf//",
     "skip_scene bell *: deaf//",
     "drop_everywhere * hearing: deaf//",
@@ -128,7 +128,7 @@ test "the report agrees with making every fix and trying everything again" (seed
   var rng = random.new(seed)
   (world, players) = (model.some_world(edit rng), model.some_players(edit rng, 3))
   joined = world.joined()
-  report = overview(joined, players, 1_000)
+  report = summarize(joined, players, 1_000)
   expect report.profiles.map(each => each.profile) == players.keys() and report.cut_short is none
   for standing in report.profiles {
     expect Outcome { verdict: standing.verdict.name, blocked_at: standing.first_blocking_scene }
@@ -146,7 +146,7 @@ test "the report agrees with making every fix and trying everything again" (seed
   expect report.fixes == helpful
 
   wanted = rng.below(helpful.size + 1)
-  expect overview(joined, players, wanted).fixes == helpful[..wanted]
+  expect summarize(joined, players, wanted).fixes == helpful[..wanted]
 }
 
 test "however short the report, no fix that it leaves out would change more verdicts" (seed: u64) {
@@ -172,7 +172,7 @@ test "however short the report, no fix that it leaves out would change more verd
   })
 
   for wanted in 1..=5 {
-    shown = overview(world.joined(), players, wanted).fixes.map(fix => (fix.scene, fix.ability))
+    shown = summarize(world.joined(), players, wanted).fixes.map(fix => (fix.scene, fix.ability))
     least = shown.map(place => changes[place]).min() else 0
     expect changes.all((place, count) => shown.has(place) or count <= least)
   }
@@ -200,7 +200,7 @@ test "an untested scene is counted once for each profile whose best route has it
     }
   }
 
-  expect overview(joined, players, 0).unknown_scenes == expected.sorted_by(each => -each.on_routes)
+  expect summarize(joined, players, 0).unknown_scenes == expected.sorted_by(each => -each.on_routes)
 }
 
 test "no number of untested ways keeps a player or a producer from a plain answer" (seed: u64) {
@@ -216,7 +216,7 @@ test "no number of untested ways keeps a player or a producer from a plain answe
   expect barred.map(step => step.scene) == if is_blocked { ["boss"] } else { [] }
   expect found.verdict == if is_blocked { Verdict.blocked } else { Verdict.unknown }
 
-  report = overview(joined, Map.of_pairs([("pat", player([]))]), 1)
+  report = summarize(joined, Map.of_pairs([("pat", player([]))]), 1)
   expect report.profiles[0].verdict == found.verdict and report.cut_short == found.cut_short
   if is_blocked {
     expect report.fixes[0].scene == some("boss")
@@ -230,8 +230,8 @@ test "a report is cut short if any one profile's check is" {
   world = model.some_half_tested_game(edit rng)
   joined = world.joined()
   able = Player { abilities: Map.of(world.options, each => (each.name, 1)) }
-  expect overview(joined, Map.of_pairs([("ann", able)]), 0).cut_short is none
-  expect overview(
+  expect summarize(joined, Map.of_pairs([("ann", able)]), 0).cut_short is none
+  expect summarize(
     joined,
     Map.of_pairs([("ann", able), ("bo", player([])), ("cy", able)]),
     0,

@@ -8,7 +8,7 @@ import ./gain { Gain }
 import ./game { Build, Player }
 import ./trial { Trial }
 
-pub data Overview is Json {
+pub data Report is Json {
   profiles: List<Standing>,
   fixes: List<RankedFix>,
   unknown_scenes: List<Untested>,
@@ -34,7 +34,7 @@ pub type FixKind = drop_demand | skip_scene | drop_everywhere
 pub data Untested { scene: Text, on_routes: Int }
 
 // Lists the best `max_fixes` of the fixes that would help any profile, each taken by itself.
-pub fn overview(build: Build, players: Map<Text, Player>, max_fixes: Size) -> Overview {
+pub fn summarize(build: Build, players: Map<Text, Player>, max_fixes: Size) -> Report {
   // Each profile is listed, with the verdict and the blocking scene that a check gives it.
   claim result.profiles.size == players.size and every number, entry in players.entry_list() {
     result.profiles[number].profile == entry.key
@@ -43,7 +43,7 @@ pub fn overview(build: Build, players: Map<Text, Player>, max_fixes: Size) -> Ov
 
   // It's marked as cut short if any of their checks is.
   claim result.cut_short == some(true)
-    or every entry in players.entry_list() { is_settled(build, entry.value) }
+    or every entry in players.entry_list() { is_searched_in_full(build, entry.value) }
 
   // Each listed fix helps someone, and is credited with exactly the profiles that it would help.
   claim every listed in result.fixes {
@@ -70,7 +70,8 @@ pub fn overview(build: Build, players: Map<Text, Player>, max_fixes: Size) -> Ov
         and agrees_with_check(profiles[done], build, players[names[done]])
     }
 
-    invariant is_cut_short or every done in 0..number { is_settled(build, players[names[done]]) }
+    invariant is_cut_short
+      or every done in 0..number { is_searched_in_full(build, players[names[done]]) }
     invariant are_tallied(helped, number, build, players)
 
     var today = Trial(build, players[name])
@@ -90,7 +91,7 @@ pub fn overview(build: Build, players: Map<Text, Player>, max_fixes: Size) -> Ov
     }
   }
 
-  Overview {
+  Report {
     profiles,
     fixes: best_fixes(helped, max_fixes, build, players),
     unknown_scenes: unknown_scenes.sorted_by(untested => -untested.on_routes),
@@ -110,7 +111,8 @@ spec fn agrees_with_check(standing: Standing, build: Build, player: Player) -> B
   }
 }
 
-spec fn is_settled(build: Build, player: Player) -> Bool {
+// The player's check isn't cut short.
+spec fn is_searched_in_full(build: Build, player: Player) -> Bool {
   if advice.advise(build, player) returns given { not given.is_cut_short }
 }
 

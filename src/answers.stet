@@ -1,5 +1,6 @@
-// The routes that ask about a build. Each reads the records as they were at one moment, and gives
-// its connection back before it starts to search.
+// The routes of the four answers about a build: a check, a work list, the report and the roadmap.
+// Each reads the records as they were at one moment, and gives its connection back before it starts
+// to search.
 import error
 import server/db { Tx }
 import server/http
@@ -12,9 +13,9 @@ import ./game { Build, Option, Player, Scene }
 import ./layout
 import ./names { Name }
 import ./options
-import ./overview { Overview }
 import ./playtests
 import ./profiles
+import ./report { Report }
 import ./roadmap { Roadmap }
 import ./work { WorkList }
 
@@ -26,7 +27,7 @@ pub fn add_routes(edit router: http.Router<Text>) {
     searches.read("GET /games/:game/builds/:build/check/:profile", check_profile)
     searches.read("POST /games/:game/builds/:build/work", work_for_player)
     searches.read("GET /games/:game/builds/:build/work/:profile", work_for_profile)
-    searches.read("GET /games/:game/builds/:build/report", report)
+    searches.read("GET /games/:game/builds/:build/report", show_report)
     searches.read("GET /games/:game/builds/:build/roadmap", show_roadmap)
   })
 }
@@ -81,10 +82,10 @@ fn work_for_profile(member: Member, request: http.Request, build: Name, profile:
 
 data Wanted is http.Query { fixes: Size = 20 }
 
-fn report(member: Member, request: http.Request, build: Name, wanted: Wanted) -> Overview {
+fn show_report(member: Member, request: http.Request, build: Name, wanted: Wanted) -> Report {
   (players, records) = profiles_and_records(member, build)
   request.compute(
-    () => overview.overview(Build(records.scenes, records.options), players, wanted.fixes)
+    () => report.summarize(Build(records.scenes, records.options), players, wanted.fixes)
   )
 }
 
