@@ -93,7 +93,7 @@ pub fn in_the_way(route: [Size], build: Build, player: Player, settings: BitSet)
     invariant covers(demands, passed[..k], build, player, settings)
     invariant every demand in demands { is_in_the_way(demand, route, build, player, settings) }
 
-    abilities = build.barriers_left(at, player, settings).map(barrier => barrier.ability)
+    abilities = build.hurdles_left(at, player, settings).map(hurdle => hurdle.ability)
     demands.append(abilities.sorted().map(ability => Demand { at, ability }))
   }
 

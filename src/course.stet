@@ -3,23 +3,24 @@
 
 import bitset { BitSet }
 
-// A demand that the player doesn't meet, with the options that replace it in its scene.
-pub data Barrier { ability: Text, removed_by: BitSet }
+// A demand that the player doesn't meet, with the options that replace it in its scene. A check
+// only lists it as a barrier if it would have to be dropped (diagnosis.stet).
+pub data Hurdle { ability: Text, removed_by: BitSet }
 
 // `next` lists the scenes that the player may go on to. A scene that hasn't been tested has no
-// known barriers, so routes may run through it, but they're charged for it (see Score).
-pub data Stage { is_tested: Bool, barriers: List<Barrier>, next: List<Size> }
+// known hurdles, so routes may run through it, but they're charged for it (see Score).
+pub data Stage { is_tested: Bool, hurdles: List<Hurdle>, next: List<Size> }
 
 // A change that the game's makers could make. `drop_demand` takes one demand out of one scene,
 // `skip_scenes` lets players skip each scene from the first to the last, and `drop_everywhere`
 // takes a demand out of every scene.
 pub type Fix = drop_demand(Size, Text) | skip_scenes(Size, Size) | drop_everywhere(Text)
 
-fn Fix.removes(self, at: Size, barrier: Barrier) -> Bool {
+fn Fix.removes(self, at: Size, hurdle: Hurdle) -> Bool {
   match self {
-    :drop_demand(scene, ability) => scene == at and ability == barrier.ability
+    :drop_demand(scene, ability) => scene == at and ability == hurdle.ability
     :skip_scenes(first, last) => first <= at <= last
-    :drop_everywhere(ability) => ability == barrier.ability
+    :drop_everywhere(ability) => ability == hurdle.ability
   }
 }
 
@@ -40,13 +41,13 @@ pub fn Course.new(take stages: List<Stage>) -> Course {
   Course { stages }
 }
 
-// Returns true if `at` is a scene with no known barrier that the settings leave in place.
+// Returns true if `at` is a scene with no known hurdle that the settings leave in place.
 pub fn Course.is_open(self, at: Size, settings: BitSet) -> Bool {
-  at < @stages.size and @stages[at].barriers.all(barrier => @is_removed(at, barrier, settings))
+  at < @stages.size and @stages[at].hurdles.all(hurdle => @is_removed(at, hurdle, settings))
 }
 
-pub fn Course.is_removed(self, at: Size, barrier: Barrier, settings: BitSet) -> Bool {
-  barrier.removed_by.has_any(settings) or (@supposed is some(fix) and fix.removes(at, barrier))
+pub fn Course.is_removed(self, at: Size, hurdle: Hurdle, settings: BitSet) -> Bool {
+  hurdle.removed_by.has_any(settings) or (@supposed is some(fix) and fix.removes(at, hurdle))
 }
 
 pub fn Course.is_unknown(self, at: Size) -> Bool { at < @stages.size and not @stages[at].is_tested }

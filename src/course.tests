@@ -7,13 +7,13 @@ fn way(course: Course, settings: BitSet) -> Way {
   course.best_way(settings, edit walls)
 }
 
-test "a barrier stops the route until one of its options is on" {
+test "a hurdle stops the route until one of its options is on" {
   course = Course([clear([1]), barred([2, 3], [2]), clear([3])])
   expect way(course, BitSet.of([0, 1])).route == [0, 1]
   expect way(course, BitSet.of([3])).route == [0, 1, 2, 3]
 }
 
-test "a route goes around a barrier" {
+test "a route goes around a hurdle" {
   course = Course([clear([1, 2]), barred([], [3]), clear([3])])
   expect way(course, BitSet()).route == [0, 2, 3]
 }

@@ -98,7 +98,7 @@ pub spec fn is_view(stages: [Stage], menu: Menu, build: Build, player: Player) -
     and (every at, scene in build.scenes {
       stages[at].next == scene.next
         and stages[at].is_tested == (scene.demands is not none)
-        and build.has_barriers(stages[at], scene, player)
+        and build.has_hurdles(stages[at], scene, player)
     })
     and every settings: BitSet {
       build.is_safe(settings, player)
@@ -208,18 +208,18 @@ pub proof fn part_helps_no_more(part: Fix, whole: Fix, build: Build, player: Pla
   }
 }
 
-// Each barrier that the fix leaves in the scene has an option that suits the player.
+// Each hurdle that the fix leaves in the scene has an option that suits the player.
 pub spec fn could_open(fix: Fix, at: Size, stages: [Stage], menu: Menu) -> Bool {
-  at >= stages.size or every barrier in stages[at].barriers {
-    drops(fix, at, barrier.ability) or barrier.removed_by.has_any(menu.suitable)
+  at >= stages.size or every hurdle in stages[at].hurdles {
+    drops(fix, at, hurdle.ability) or hurdle.removed_by.has_any(menu.suitable)
   }
 }
 
-// At each of the walls, the fix either drops no barrier, or leaves one that's there to stay.
+// At each of the walls, the fix either drops no hurdle, or leaves one that's there to stay.
 pub spec fn misses(fix: Fix, walls: BitSet, stages: [Stage], menu: Menu) -> Bool {
   every at, stage in stages {
     if walls.has(at) and could_open(fix, at, stages, menu) {
-      every barrier in stage.barriers { not drops(fix, at, barrier.ability) }
+      every hurdle in stage.hurdles { not drops(fix, at, hurdle.ability) }
     }
   }
 }
@@ -284,7 +284,7 @@ proof fn bound_has_route(
     before = route[..route.size - 1]
     at = before[before.size - 1]
     bound_has_route(before, settings, bound, fix, walls, seen, menu, build, player)
-    prove build.has_barriers(seen.stages[at], build.scenes[at], player)
+    prove build.has_hurdles(seen.stages[at], build.scenes[at], player)
 
     // The player got past it.
     prove could_open(fix, at, seen.stages, menu)

@@ -2,7 +2,7 @@
 
 import bitset { BitSet }
 import json { Json }
-import ./course { Barrier, Course, Stage }
+import ./course { Course, Hurdle, Stage }
 import ./menu { Menu, is_within }
 
 // How much of an ability is demanded, or is had. A higher level is always harder.
@@ -55,8 +55,8 @@ pub fn Option.is_rival_of(self, other: Option) -> Bool {
   @excludes.has(other.name) or other.excludes.has(@name)
 }
 
-// A scene's demand, and the barrier that it is to a player who doesn't meet it.
-data Challenge { level: Level, barrier: Barrier }
+// A scene's demand, and the hurdle that it is to a player who doesn't meet it.
+data Challenge { level: Level, hurdle: Hurdle }
 
 // The scenes are those of the required chapters, in order. `challenges` and `rivals` are worked out
 // once, since they're the same for every player.
@@ -112,7 +112,7 @@ fn challenges_of(scene: Scene, options: [Option]) -> List<Challenge> {
   demands = scene.demands else return []
   demands.entry_list().map(demand => {
     removed_by = options_where(options, option => option.replaces_in(scene, demand.key))
-    Challenge { level: demand.value, barrier: Barrier { ability: demand.key, removed_by } }
+    Challenge { level: demand.value, hurdle: Hurdle { ability: demand.key, removed_by } }
   })
 }
 
@@ -120,9 +120,9 @@ spec fn are_challenges(challenges: [Challenge], scene: Scene, options: [Option])
   demands = scene.demands else return challenges.is_empty()
   challenges.size == demands.size and every k, demand in demands.entry_list() {
     challenges[k].level == demand.value
-      and challenges[k].barrier.ability == demand.key
+      and challenges[k].hurdle.ability == demand.key
       and every at: Int {
-        challenges[k].barrier.removed_by.has(at)
+        challenges[k].hurdle.removed_by.has(at)
           == (0 <= at < options.size and options[at].replaces_in(scene, demand.key))
       }
   }
@@ -150,20 +150,20 @@ pub fn Build.without(self, dropped: [Demand]) -> Build {
 }
 
 fn Challenge.stops(self, player: Player, settings: BitSet) -> Bool {
-  not @barrier.removed_by.has_any(settings) and not player.meets(@barrier.ability, @level)
+  not @hurdle.removed_by.has_any(settings) and not player.meets(@hurdle.ability, @level)
 }
 
 // The scene's demands that the player doesn't meet, and the settings don't replace.
-pub fn Build.barriers_left(self, at: Size, player: Player, settings: BitSet) -> List<Barrier> {
+pub fn Build.hurdles_left(self, at: Size, player: Player, settings: BitSet) -> List<Hurdle> {
   require at < @scenes.size
-  claim result.map(barrier => barrier.ability) == @left_in(at, player, settings)
-  claim every barrier in result {
+  claim result.map(hurdle => hurdle.ability) == @left_in(at, player, settings)
+  claim every hurdle in result {
     every other: BitSet {
-      barrier.removed_by.has_any(other) == @replaces(other, @scenes[at], barrier.ability)
+      hurdle.removed_by.has_any(other) == @replaces(other, @scenes[at], hurdle.ability)
     }
   }
 
-  @challenges[at].filter(each => each.stops(player, settings)).map(each => each.barrier)
+  @challenges[at].filter(each => each.stops(player, settings)).map(each => each.hurdle)
 }
 
 // Counts them without making the list, which would take most of a roadmap's time.
@@ -188,22 +188,22 @@ pub spec fn Build.left_in(self, at: Size, player: Player, settings: BitSet) -> [
 
   if at >= @scenes.size { return [] }
   left = @challenges[at].filter(each => each.stops(player, settings))
-  abilities = left.map(each => each.barrier.ability)
-  prove @challenges[at].all_distinct(each => each.barrier.ability)
-  prove left.all_distinct(each => each.barrier.ability)
+  abilities = left.map(each => each.hurdle.ability)
+  prove @challenges[at].all_distinct(each => each.hurdle.ability)
+  prove left.all_distinct(each => each.hurdle.ability)
   prove every each in @challenges[at] {
     each.stops(player, settings)
-      == (is_unmet(@scenes[at], player, each.barrier.ability)
-        and not @replaces(settings, @scenes[at], each.barrier.ability))
+      == (is_unmet(@scenes[at], player, each.hurdle.ability)
+        and not @replaces(settings, @scenes[at], each.hurdle.ability))
   }
 
   prove every ability: Text {
     if is_unmet(@scenes[at], player, ability) {
-      any each in @challenges[at] { each.barrier.ability == ability }
+      any each in @challenges[at] { each.hurdle.ability == ability }
     }
   }
 
-  prove every k, each in left { abilities[k] == each.barrier.ability }
+  prove every k, each in left { abilities[k] == each.hurdle.ability }
   abilities
 }
 
@@ -298,27 +298,27 @@ pub spec fn Build.is_stage(self, stage: Stage, scene: Scene, player: Player) -> 
     and stage.is_tested == (scene.demands is not none)
     and every settings: BitSet {
       @blocks(scene, player, settings)
-        == any barrier in stage.barriers { not barrier.removed_by.has_any(settings) }
+        == any hurdle in stage.hurdles { not hurdle.removed_by.has_any(settings) }
     }
 }
 
-// The stage's barriers are the scene's unmet demands, each with the options that replace it.
-pub spec fn Build.has_barriers(self, stage: Stage, scene: Scene, player: Player) -> Bool {
-  (every barrier in stage.barriers {
-    is_unmet(scene, player, barrier.ability) and every settings: BitSet {
-      barrier.removed_by.has_any(settings) == @replaces(settings, scene, barrier.ability)
+// The stage's hurdles are the scene's unmet demands, each with the options that replace it.
+pub spec fn Build.has_hurdles(self, stage: Stage, scene: Scene, player: Player) -> Bool {
+  (every hurdle in stage.hurdles {
+    is_unmet(scene, player, hurdle.ability) and every settings: BitSet {
+      hurdle.removed_by.has_any(settings) == @replaces(settings, scene, hurdle.ability)
     }
   })
     and every ability: Text {
       if is_unmet(scene, player, ability) {
-        any barrier in stage.barriers { barrier.ability == ability }
+        any hurdle in stage.hurdles { hurdle.ability == ability }
       }
     }
 }
 
 pub fn Build.course_for(self, player: Player) -> Course {
   claim @is_seen_as(result, player)
-  claim every at, scene in @scenes { @has_barriers(result.stages[at], scene, player) }
+  claim every at, scene in @scenes { @has_hurdles(result.stages[at], scene, player) }
 
   Course(List.filled_by(@scenes.size, at => @stage_for(at, player)))
 }
@@ -326,20 +326,20 @@ pub fn Build.course_for(self, player: Player) -> Course {
 fn Build.stage_for(self, at: Size, player: Player) -> Stage {
   require at < @scenes.size
   claim @is_stage(result, @scenes[at], player)
-  claim @has_barriers(result, @scenes[at], player)
+  claim @has_hurdles(result, @scenes[at], player)
 
   scene = @scenes[at]
-  unmet = @challenges[at].filter(each => not player.meets(each.barrier.ability, each.level))
-  barriers = unmet.map(each => each.barrier)
+  unmet = @challenges[at].filter(each => not player.meets(each.hurdle.ability, each.level))
+  hurdles = unmet.map(each => each.hurdle)
   prove every ability: Text {
     if is_unmet(scene, player, ability) {
       any each in @challenges[at] {
-        each.barrier.ability == ability and not player.meets(ability, each.level)
+        each.hurdle.ability == ability and not player.meets(ability, each.level)
       }
     }
   }
 
-  prove every k, each in unmet { barriers[k].ability == each.barrier.ability }
+  prove every k, each in unmet { hurdles[k].ability == each.hurdle.ability }
 
-  Stage { is_tested: scene.demands is not none, barriers, next: scene.next }
+  Stage { is_tested: scene.demands is not none, hurdles, next: scene.next }
 }

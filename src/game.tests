@@ -18,13 +18,13 @@ test "an option suits only a player who meets all that it introduces" {
   expect not captions().suits(player([("hearing", 9)]))
 }
 
-test "a demand is a barrier only to a player who is below its level" {
+test "a demand is a hurdle only to a player who is below its level" {
   build = Build([noisy("bell", 1)], [])
   expect build.course_for(player([("hearing", 2)])).is_open(0, BitSet())
   expect not build.course_for(player([("hearing", 1)])).is_open(0, BitSet())
 }
 
-test "an option only removes a barrier in the scenes where it works" {
+test "an option only removes a hurdle in the scenes where it works" {
   build = Build(
     [noisy("bell", 1), noisy("horn", 2)],
     [Option { ..captions(), only_in: Set.of(["bell"]) }],

@@ -70,7 +70,7 @@ fn Goal.route_with(self, settings: BitSet, course: Course) -> List<Size>? {
   course.way_to(@at, settings)
 }
 
-// Picks an option for each of the goal's needs, and each barrier on the way. They may clash.
+// Picks an option for each of the goal's needs, and each hurdle on the way. They may clash.
 fn Goal.picks_for(self, route: [Size], course: Course, menu: Menu, allowed: BitSet) -> Picks {
   proved require course.is_route(route, allowed) and course.supposed is none
   claim is_within(result.settings, allowed) and course.is_route(route, result.settings)

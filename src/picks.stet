@@ -28,13 +28,13 @@ pub fn Picks.cover(edit self, options: BitSet, menu: Menu, allowed: BitSet) {
   @choices[option] = options.count_shared(allowed)
 }
 
-// Covers each of the scene's barriers, even one that a supposed fix would remove.
+// Covers each of the scene's hurdles, even one that a supposed fix would remove.
 pub fn Picks.open(edit self, at: Size, course: Course, menu: Menu, allowed: BitSet) {
   proved require at < course.stages.size and is_within(@settings, allowed)
   claim course.is_open(at, @settings)
   claim is_within(old @settings, @settings) and is_within(@settings, allowed)
 
-  for barrier in course.stages[at].barriers { @cover(barrier.removed_by, menu, allowed) }
+  for hurdle in course.stages[at].hurdles { @cover(hurdle.removed_by, menu, allowed) }
 }
 
 // Returns an option that clashes, if any does. As in Search.explore, a common clash goes first. So

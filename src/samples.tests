@@ -1,6 +1,6 @@
 // Small builds, players and courses for tests.
 import bitset { BitSet }
-import ./course { Barrier, Stage }
+import ./course { Hurdle, Stage }
 import ./game { Build, Level, Option, Player, Scene }
 import ./menu { Menu }
 
@@ -51,12 +51,12 @@ pub fn rival_pairs(count: Size) -> Build {
 
 // ## As a search sees them
 
-pub fn clear(next: [Size]) -> Stage { Stage { is_tested: true, barriers: [], next: copy next } }
+pub fn clear(next: [Size]) -> Stage { Stage { is_tested: true, hurdles: [], next: copy next } }
 
 pub fn barred(removed_by: [Size], next: [Size]) -> Stage {
   Stage {
     ..clear(next),
-    barriers: [Barrier { ability: "hearing", removed_by: BitSet.of(removed_by) }],
+    hurdles: [Hurdle { ability: "hearing", removed_by: BitSet.of(removed_by) }],
   }
 }
 

@@ -31,7 +31,7 @@ pub spec fn is_best(score: Score, course: Course, menu: Menu, allowed: BitSet) -
   }
 }
 
-// `walls` has each scene that the search ran into. Removing barriers from other scenes alone can't
+// `walls` has each scene that the search ran into. Removing hurdles from other scenes alone can't
 // change the verdict or the stop, since it would change none of the bounds that it stopped at.
 // `patience` is how many more splits it may make that could only lead to fewer untested scenes.
 pub type Search {
@@ -142,9 +142,9 @@ fn Search.explore(edit self, course: Course, menu: Menu, bound: Bound) {
   @explore(course, menu, second)
 }
 
-// Picks an option for each barrier that the route passes. They may clash, though it tries not to.
+// Picks an option for each hurdle that the route passes. They may clash, though it tries not to.
 //
-// This differs from filling a Picks in two ways, and both matter. It picks nothing for a barrier
+// This differs from filling a Picks in two ways, and both matter. It picks nothing for a hurdle
 // that the supposed fix removes, which may have no option. And it doesn't count each pick's
 // alternatives, which `explore` has no use for, and which would slow a report.
 fn options_for(route: [Size], course: Course, menu: Menu, allowed: BitSet) -> BitSet {
@@ -162,15 +162,15 @@ fn open_scene(at: Size, edit settings: BitSet, course: Course, menu: Menu, allow
   claim course.is_open(at, settings)
   claim is_within(old settings, settings) and is_within(settings, allowed)
 
-  barriers = course.stages[at].barriers
-  for barrier in barriers {
-    if course.is_removed(at, barrier, settings) { continue }
+  hurdles = course.stages[at].hurdles
+  for hurdle in hurdles {
+    if course.is_removed(at, hurdle, settings) { continue }
 
-    settings.add(pick(barrier.removed_by, settings, menu, allowed))
+    settings.add(pick(hurdle.removed_by, settings, menu, allowed))
   }
 }
 
-// An option that was picked for one barrier may have been made needless by a later one.
+// An option that was picked for one hurdle may have been made needless by a later one.
 pub fn without_spare_options(plan: Plan, course: Course, menu: Menu) -> Plan {
   proved require plan.works(course, menu)
   claim result.works(course, menu) and result.way == plan.way

@@ -161,20 +161,20 @@ fn pick_in(at: Size, edit picks: Picks, allowed: BitSet, build: Build, player: P
   claim is_within(old picks.settings, picks.settings) and is_within(picks.settings, allowed)
   claim does_as_much(picks.settings, allowed, at, build, player)
 
-  left = build.barriers_left(at, player, picks.settings)
-  var barriers = left.filter(barrier => barrier.removed_by.has_any(allowed))
+  left = build.hurdles_left(at, player, picks.settings)
+  var hurdles = left.filter(hurdle => hurdle.removed_by.has_any(allowed))
 
   // So a tie doesn't depend on the order in which a tester listed the demands.
-  barriers.sort_by(barrier => barrier.ability[..])
-  for k, barrier in barriers {
+  hurdles.sort_by(hurdle => hurdle.ability[..])
+  for k, hurdle in hurdles {
     invariant is_within(old picks.settings, picks.settings) and is_within(picks.settings, allowed)
-    invariant every j in 0..k { barriers[j].removed_by.has_any(picks.settings) }
+    invariant every j in 0..k { hurdles[j].removed_by.has_any(picks.settings) }
 
-    picks.cover(barrier.removed_by, menu, allowed)
+    picks.cover(hurdle.removed_by, menu, allowed)
   }
 
-  prove every barrier in left {
-    if barrier.removed_by.has_any(allowed) { barrier.removed_by.has_any(picks.settings) }
+  prove every hurdle in left {
+    if hurdle.removed_by.has_any(allowed) { hurdle.removed_by.has_any(picks.settings) }
   }
 
   prove every ability in build.left_in(at, player, picks.settings) {
@@ -182,7 +182,7 @@ fn pick_in(at: Size, edit picks: Picks, allowed: BitSet, build: Build, player: P
   }
 
   prove every ability in build.left_in(at, player, old picks.settings) {
-    any barrier in left { barrier.ability == ability }
+    any hurdle in left { hurdle.ability == ability }
   }
 }
 

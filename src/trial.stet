@@ -128,9 +128,9 @@ fn Trial.drops_everywhere(self, walls: [Size]) -> List<Fix> {
   proved require every at in walls { @today.walls.has(at) }
   claim every fix in result { fix is :drop_everywhere(_) and @is_worth_trying(fix) }
   claim every at in walls {
-    at < @seen.stages.size and every barrier in @seen.stages[at].barriers {
-      if gain.could_open(:drop_everywhere(barrier.ability), at, @seen.stages, @menu) {
-        result.has(:drop_everywhere(barrier.ability))
+    at < @seen.stages.size and every hurdle in @seen.stages[at].hurdles {
+      if gain.could_open(:drop_everywhere(hurdle.ability), at, @seen.stages, @menu) {
+        result.has(:drop_everywhere(hurdle.ability))
       }
     }
   }
@@ -139,9 +139,9 @@ fn Trial.drops_everywhere(self, walls: [Size]) -> List<Fix> {
   for k, at in walls {
     invariant every fix in fixes { fix is :drop_everywhere(_) and @is_worth_trying(fix) }
     invariant every done in walls[..k] {
-      done < @seen.stages.size and every barrier in @seen.stages[done].barriers {
-        if gain.could_open(:drop_everywhere(barrier.ability), done, @seen.stages, @menu) {
-          fixes.has(:drop_everywhere(barrier.ability))
+      done < @seen.stages.size and every hurdle in @seen.stages[done].hurdles {
+        if gain.could_open(:drop_everywhere(hurdle.ability), done, @seen.stages, @menu) {
+          fixes.has(:drop_everywhere(hurdle.ability))
         }
       }
     }
@@ -152,22 +152,22 @@ fn Trial.drops_everywhere(self, walls: [Size]) -> List<Fix> {
   fixes.keys()
 }
 
-// Returns each of the scene's barriers without which all the others have a suitable option.
+// Returns each of the scene's hurdles without which all the others have a suitable option.
 fn Trial.enough_to_drop(self, at: Size) -> List<Text> {
   claim every ability in result {
     gain.could_open(:drop_everywhere(ability), at, @seen.stages, @menu)
   }
 
-  claim at < @seen.stages.size and every barrier in @seen.stages[at].barriers {
-    if gain.could_open(:drop_everywhere(barrier.ability), at, @seen.stages, @menu) {
-      result.has(barrier.ability)
+  claim at < @seen.stages.size and every hurdle in @seen.stages[at].hurdles {
+    if gain.could_open(:drop_everywhere(hurdle.ability), at, @seen.stages, @menu) {
+      result.has(hurdle.ability)
     }
   }
 
-  barriers = @seen.stages[at].barriers
-  stuck = barriers.filter(barrier => not barrier.removed_by.has_any(@menu.suitable))
-  abilities = barriers.map(barrier => barrier.ability)
-  abilities.filter(ability => stuck.all(barrier => barrier.ability == ability))
+  hurdles = @seen.stages[at].hurdles
+  stuck = hurdles.filter(hurdle => not hurdle.removed_by.has_any(@menu.suitable))
+  abilities = hurdles.map(hurdle => hurdle.ability)
+  abilities.filter(ability => stuck.all(hurdle => hurdle.ability == ability))
 }
 
 // A search is costly, so it's only made for a fix that could open one of the walls.
