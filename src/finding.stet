@@ -10,13 +10,13 @@ import ./game { Build, Level, Option, Player, Scene }
 pub data Finding is Json {
   verdict: Verdict,
   settings: List<Text>,
-  route: List<Step>,
+  route: List<Visit>,
   first_blocking_scene: Block?,
   unknown_scenes: List<Text>,
   cut_short: Bool?,
 }
 
-pub data Step { chapter: Text, scene: Text, status: Status }
+pub data Visit { chapter: Text, scene: Text, status: Status }
 pub type Status = passable | unknown | blocked
 
 pub data Block { chapter: Text, scene: Text, barriers: List<Barrier> }
@@ -30,10 +30,10 @@ pub fn find(build: Build, player: Player) -> Finding {
   claim reports(result, advice.advise(build, player), build)
 
   // What's wrong to call passable isn't called that.
-  claim every k, step in result.route {
+  claim every k, visit in result.route {
     given = advice.advise(build, player)
     scene = build.scenes[given.route[k]]
-    if step.status is :passable {
+    if visit.status is :passable {
       scene.demands is not none and not build.blocks(scene, player, given.settings)
     }
   }
@@ -59,11 +59,11 @@ pub fn describe(given: Advice, build: Build, player: Player) -> Finding {
 
   stop = given.route[given.route.size - 1]
   passed = given.route[..given.route.size - 1]
-  var route = passed.map(at => passed_step(build.scenes[at]))
+  var route = passed.map(at => passed_visit(build.scenes[at]))
   blocking = build.scenes.get(stop)
   if blocking is some(scene) {
     proof diagnosis.furthest_is_blocked(build, player, given.settings, given.route)
-    route.push(Step { chapter: scene.chapter, scene: scene.name, status: :blocked })
+    route.push(Visit { chapter: scene.chapter, scene: scene.name, status: :blocked })
   }
 
   Finding {
@@ -76,9 +76,9 @@ pub fn describe(given: Advice, build: Build, player: Player) -> Finding {
   }
 }
 
-fn passed_step(scene: Scene) -> Step {
+fn passed_visit(scene: Scene) -> Visit {
   status = if scene.demands is none { Status.unknown } else { Status.passable }
-  Step { chapter: scene.chapter, scene: scene.name, status }
+  Visit { chapter: scene.chapter, scene: scene.name, status }
 }
 
 // The finding names the advice's own options and scenes, and shows each untested one as unknown.
@@ -90,12 +90,13 @@ spec fn reports(finding: Finding, given: Advice, build: Build) -> Bool {
       at < build.options.size and finding.settings[k] == build.options[at].name
     })
     and finding.route.size == given.route.size - if given.verdict is :blocked { 0 } else { 1 }
-    and (every k, step in finding.route {
+    and (every k, visit in finding.route {
       given.route[k] < build.scenes.size
-        and step.chapter == build.scenes[given.route[k]].chapter
-        and step.scene == build.scenes[given.route[k]].name
-        and (step.status is :blocked) == (given.verdict is :blocked and k == finding.route.size - 1)
-        and (step.status is :unknown) == (build.scenes[given.route[k]].demands is none)
+        and visit.chapter == build.scenes[given.route[k]].chapter
+        and visit.scene == build.scenes[given.route[k]].name
+        and (visit.status is :blocked)
+          == (given.verdict is :blocked and k == finding.route.size - 1)
+        and (visit.status is :unknown) == (build.scenes[given.route[k]].demands is none)
     })
     and every scene in build.scenes {
       if scene.demands is none { finding.unknown_scenes.has(scene.name) }
@@ -105,18 +106,18 @@ spec fn reports(finding: Finding, given: Advice, build: Build) -> Bool {
 // The advice takes the player to the end, and the finding has all of its scenes and options.
 pub spec fn shows_finish(finding: Finding, given: Advice, build: Build, player: Player) -> Bool {
   advice.finishes(build, player, given.settings, given.route)
-    and are_steps(finding.route, given.route, build.scenes)
+    and are_visits(finding.route, given.route, build.scenes)
     and every at, option in build.options {
       not given.settings.has(at) or finding.settings.has(option.name)
     }
 }
 
-// There's a step for each place on the route but its last, which is the end of the game.
-pub spec fn are_steps(steps: [Step], route: [Size], scenes: [Scene]) -> Bool {
-  steps.size == route.size - 1 and every k, step in steps {
+// There's a visit for each place on the route but its last, which is the end of the game.
+pub spec fn are_visits(visits: [Visit], route: [Size], scenes: [Scene]) -> Bool {
+  visits.size == route.size - 1 and every k, visit in visits {
     route[k] < scenes.size
-      and step.chapter == scenes[route[k]].chapter
-      and step.scene == scenes[route[k]].name
+      and visit.chapter == scenes[route[k]].chapter
+      and visit.scene == scenes[route[k]].name
   }
 }
 

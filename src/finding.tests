@@ -10,7 +10,7 @@ fn barriers(finding: Finding) -> List<Barrier> {
 test "a route shows which of its scenes are passable, unknown and blocked" {
   scenes = [scene("dock", []), untested("cave"), scene("bell", [("hearing", 2)]), untested("lamp")]
   finding = find(build(scenes), player([("hearing", 1)]))
-  expect finding.route.map(step => step.status) == [:passable, :unknown, :blocked]
+  expect finding.route.map(visit => visit.status) == [:passable, :unknown, :blocked]
   expect finding.unknown_scenes == ["cave", "lamp"]
   expect barriers(finding)
     == [Barrier { ability: "hearing", demanded: 2, player_has: 1, options: [] }]
@@ -123,7 +123,7 @@ test "a finding agrees with trying every choice of options on every route" (seed
   // The route can be played with the settings, and with none of them left out.
   settings = world.options.filter(each => found.settings.has(each.name))
   played = Attempt {
-    scenes: found.route.map(step => step.scene),
+    scenes: found.route.map(visit => visit.scene),
     is_blocked: blocked_at is not none,
   }
 
@@ -223,6 +223,6 @@ test "a player is answered when each of many chapters has rival options and an u
 
   finding = find(build(scenes, options), player([]))
   expect finding.verdict == :unknown and finding.settings.is_empty()
-  expect finding.route.count(step => step.status is :unknown) == 40
+  expect finding.route.count(visit => visit.status is :unknown) == 40
   expect finding.cut_short == some(true)
 }

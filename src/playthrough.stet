@@ -3,7 +3,7 @@
 
 import bitset { BitSet }
 import ./advice { Advice }
-import ./finding { Finding, Step }
+import ./finding { Finding, Visit }
 import ./game { Build, Levels, Option, Player, Scene }
 import ./layout { Chapter, Placed }
 
@@ -45,18 +45,18 @@ spec fn is_playthrough(
   player: Player,
 ) -> Bool {
   (every chapter in chapters { not chapter.required or plays(found.route, chapter) })
-    and every step in found.route { can_do(step.scene, tested, options, found.settings, player) }
+    and every visit in found.route { can_do(visit.scene, tested, options, found.settings, player) }
 }
 
 // The route has the chapter's first scene, and a scene that ends the chapter.
-spec fn plays(route: [Step], chapter: Chapter) -> Bool {
+spec fn plays(route: [Visit], chapter: Chapter) -> Bool {
   has_scene(route, chapter, 0)
     and any at in 0..chapter.scenes.size { ends(chapter, at) and has_scene(route, chapter, at) }
 }
 
-spec fn has_scene(route: [Step], chapter: Chapter, at: Size) -> Bool {
-  at < chapter.scenes.size and any step in route {
-    step.chapter == chapter.name and step.scene == chapter.scenes[at].name
+spec fn has_scene(route: [Visit], chapter: Chapter, at: Size) -> Bool {
+  at < chapter.scenes.size and any visit in route {
+    visit.chapter == chapter.name and visit.scene == chapter.scenes[at].name
   }
 }
 
@@ -105,8 +105,8 @@ proof fn finish_is_playthrough(
       // Whatever the scenes demand, the route keeps to their links.
       prove follows_links(given.route, build.scenes)
       every_chapter_is_played(found.route, given.route, build.scenes, placed, chapters, tested)
-      prove every k, step in found.route {
-        can_do(step.scene, tested, build.options, found.settings, player)
+      prove every k, visit in found.route {
+        can_do(visit.scene, tested, build.options, found.settings, player)
       } by {
         open_scene_can_be_done(
           build.scenes[given.route[k]],
@@ -252,7 +252,7 @@ proof fn chapter_is_on_route(
 }
 
 proof fn every_chapter_is_played(
-  steps: [Step],
+  visits: [Visit],
   route: [Size],
   scenes: [Scene],
   placed: [Placed],
@@ -263,8 +263,8 @@ proof fn every_chapter_is_played(
     and layout.are_scenes(scenes, layout.in_play_order(placed), tested)
   require layout.are_chained(scenes, placed.filter(scene => scene.required))
   require follows_links(route, scenes) and route[route.size - 1] == scenes.size
-  require finding.are_steps(steps, route, scenes)
-  claim every chapter in chapters { not chapter.required or plays(steps, chapter) }
+  require finding.are_visits(visits, route, scenes)
+  claim every chapter in chapters { not chapter.required or plays(visits, chapter) }
 
   required = placed.filter(scene => scene.required)
   placed_is_joinable(placed, chapters)
@@ -272,13 +272,13 @@ proof fn every_chapter_is_played(
   each_chapter_lies_somewhere(required, chapters.filter(chapter => chapter.required))
   prove every at, scene in required {
     if route.has(at) {
-      any step in steps { step.chapter == scene.chapter and step.scene == scene.name }
+      any visit in visits { visit.chapter == scene.chapter and visit.scene == scene.name }
     }
   }
 
   prove every chapter in chapters {
     every start in 0..required.size {
-      if lies_at(required, chapter, start) { plays(steps, chapter) }
+      if lies_at(required, chapter, start) { plays(visits, chapter) }
     }
   } by {
     if lies_at(required, chapter, start) {
@@ -290,7 +290,7 @@ proof fn every_chapter_is_played(
       // It leaves by one with no links, which is one that ends the chapter.
       prove every at in start..start + chapter.scenes.size {
         if route.has(at) and required[at].next.is_empty() {
-          ends(chapter, at - start) and has_scene(steps, chapter, at - start)
+          ends(chapter, at - start) and has_scene(visits, chapter, at - start)
         }
       }
     }

@@ -187,7 +187,7 @@ test "an untested scene is counted once for each profile whose best route has it
 
   // Several routes may be as good. The one that counts is the one that a check shows.
   joined = world.joined()
-  routes = players.values().map(one => finding.find(joined, one).route.map(step => step.scene))
+  routes = players.values().map(one => finding.find(joined, one).route.map(visit => visit.scene))
   for number, one in players.values() {
     expect world.best_routes(one.abilities).has(routes[number])
   }
@@ -211,9 +211,9 @@ test "no number of untested ways keeps a player or a producer from a plain answe
   joined = world.joined()
   found = finding.find(joined, player([]))
   settings = world.options.filter(each => found.settings.has(each.name))
-  barred = found.route.filter(step => world.is_barred(step.scene, Levels(), settings))
+  barred = found.route.filter(visit => world.is_barred(visit.scene, Levels(), settings))
   expect model.may_recommend(settings, Levels()) and found.route.last()?.scene == some("boss")
-  expect barred.map(step => step.scene) == if is_blocked { ["boss"] } else { [] }
+  expect barred.map(visit => visit.scene) == if is_blocked { ["boss"] } else { [] }
   expect found.verdict == if is_blocked { Verdict.blocked } else { Verdict.unknown }
 
   report = summarize(joined, Map.of_pairs([("pat", player([]))]), 1)

@@ -34,54 +34,54 @@ pub fn plan(build: Build, players: Map<Text, Player>, max_steps: Size) -> Roadma
   claim any future: Future { is_roadmap(result, future, build, players) }
 
   var eased = copy build, steps = List<Step>(), is_cut_short = false
-  var standings = players.values().map(player => standing_of(build, player, :blocked))
+  var prospects = players.values().map(player => prospect_of(build, player, :blocked))
   spec var builds: List<Build> = [build]
   while steps.size < max_steps {
     invariant are_steps(steps, builds, is_cut_short, players) and steps.size <= max_steps
     invariant identical(builds[0], build) and identical(builds[steps.size], eased)
-    invariant are_true(standings, eased, players.values())
+    invariant are_true(prospects, eased, players.values())
 
-    next = easiest(eased, players.values(), standings) else break
+    next = easiest(eased, players.values(), prospects) else break
     if next.is_cut_short { is_cut_short = true }
 
-    steps.push(take_step(next, eased, players, edit standings))
+    steps.push(take_step(next, eased, players, edit prospects))
     eased = next.relief.eased
     spec builds = builds + [eased]
   }
 
-  still_blocked = names_where(players, n => standings[n].verdict is :blocked)
-  still_unknown = names_where(players, n => standings[n].verdict is :unknown)
+  still_blocked = names_where(players, n => prospects[n].verdict is :blocked)
+  still_unknown = names_where(players, n => prospects[n].verdict is :unknown)
   roadmap = Roadmap { steps, still_blocked, still_unknown, cut_short: advice.mark(is_cut_short) }
   prove is_roadmap(roadmap, Future { builds }, build, players)
   roadmap
 }
 
-// Brings the standings up to date with the step, and credits it with those that change.
+// Brings the prospects up to date with the step, and credits it with those that change.
 fn take_step(
   next: Choice,
   build: Build,
   players: Map<Text, Player>,
-  edit standings: List<Standing>,
+  edit prospects: List<Prospect>,
 ) -> Step {
-  proved require are_true(standings, build, players.values())
+  proved require are_true(prospects, build, players.values())
     and next.is_easiest(build, players.values())
-  claim are_true(standings, next.relief.eased, players.values())
+  claim are_true(prospects, next.relief.eased, players.values())
   claim is_step(result, build, next.relief.eased, next.is_cut_short, players)
 
   (relief, people) = (next.relief, players.values())
-  before = standings.map(standing => standing.verdict)
+  before = prospects.map(prospect => prospect.verdict)
   prove every player in people {
     is_no_worse(advice.true_verdict(relief.eased, player), advice.true_verdict(build, player))
   } by {
     dropping_does_no_harm(relief.eased, relief.dropped, build, player)
   }
 
-  standings = List.filled_by(people.size, n => standing_of(relief.eased, people[n], before[n]))
+  prospects = List.filled_by(people.size, n => prospect_of(relief.eased, people[n], before[n]))
   step = Step {
     profile: players.keys()[next.profile],
     drop: relief.dropped.map(demand => name_of(demand, build)),
-    would_finish: names_where(players, n => becomes(:can_finish, before[n], standings[n].verdict)),
-    would_be_unknown: names_where(players, n => becomes(:unknown, before[n], standings[n].verdict)),
+    would_finish: names_where(players, n => becomes(:can_finish, before[n], prospects[n].verdict)),
+    would_be_unknown: names_where(players, n => becomes(:unknown, before[n], prospects[n].verdict)),
   }
 
   prove is_credited(step, build, relief.eased, players)
@@ -109,7 +109,7 @@ fn names_where(players: Map<Text, Player>, is_wanted: pure fn(Size) -> Bool) -> 
 }
 
 // A player's verdict, and a length that their work list can't be under.
-data Standing { verdict: Verdict, fewest_drops: Size }
+data Prospect { verdict: Verdict, fewest_drops: Size }
 
 fn becomes(verdict: Verdict, before: Verdict, after: Verdict) -> Bool {
   before != verdict and after == verdict
@@ -117,43 +117,43 @@ fn becomes(verdict: Verdict, before: Verdict, after: Verdict) -> Bool {
 
 // Dropping demands never makes a verdict worse than it was `before`. A search is too slow to make
 // for each player at each step, so it's only made if the verdict could have got better.
-fn standing_of(build: Build, player: Player, before: Verdict) -> Standing {
+fn prospect_of(build: Build, player: Player, before: Verdict) -> Prospect {
   proved require is_no_worse(advice.true_verdict(build, player), before)
   claim result.is_true(build, player)
 
   proof work.nothing_to_drop(build, player)
-  if before is :can_finish { return Standing { verdict: before, fewest_drops: 0 } }
+  if before is :can_finish { return Prospect { verdict: before, fewest_drops: 0 } }
 
   least = cost.at_least(build, player)
   is_stuck = least.drops > 0 or (before is :unknown and least.unknowns > 0)
   verdict = if is_stuck { before } else { advice.verdict_for(build, player) }
-  Standing { verdict, fewest_drops: least.drops }
+  Prospect { verdict, fewest_drops: least.drops }
 }
 
 // It's cut short if any of the lists that were compared is.
 data Choice { profile: Size, relief: Relief, is_cut_short: Bool }
 
 // Returns the first of the blocked players whose list is shortest, or none if nobody is blocked.
-fn easiest(build: Build, players: [Player], standings: [Standing]) -> Choice? {
-  proved require are_true(standings, build, players)
+fn easiest(build: Build, players: [Player], prospects: [Prospect]) -> Choice? {
+  proved require are_true(prospects, build, players)
   claim match result {
     some(choice) => choice.is_easiest(build, players)
-    none => every standing in standings { standing.verdict is not :blocked }
+    none => every prospect in prospects { prospect.verdict is not :blocked }
   }
 
   var hopefuls = List<(Size, Size)>()
-  for number, standing in standings {
+  for number, prospect in prospects {
     invariant every hopeful in hopefuls {
       hopeful.1 < number
-        and standings[hopeful.1].verdict is :blocked
-        and hopeful.0 == standings[hopeful.1].fewest_drops
+        and prospects[hopeful.1].verdict is :blocked
+        and hopeful.0 == prospects[hopeful.1].fewest_drops
     }
 
     invariant every n in 0..number {
-      standings[n].verdict is not :blocked or any hopeful in hopefuls { hopeful.1 == n }
+      prospects[n].verdict is not :blocked or any hopeful in hopefuls { hopeful.1 == n }
     }
 
-    if standing.verdict is :blocked { hopefuls.push((standing.fewest_drops, number)) }
+    if prospect.verdict is :blocked { hopefuls.push((prospect.fewest_drops, number)) }
   }
 
   // The likeliest goes first, so that few other lists have to be made.
@@ -162,7 +162,7 @@ fn easiest(build: Build, players: [Player], standings: [Standing]) -> Choice? {
   var profile = first, best = work.relief_for(build, players[first])
   var is_cut_short = best.is_cut_short
   for k in 1..hopefuls.size {
-    invariant profile < players.size and standings[profile].verdict is :blocked
+    invariant profile < players.size and prospects[profile].verdict is :blocked
     invariant best.is_right(build, players[profile]) and (is_cut_short or not best.is_cut_short)
     invariant is_cut_short or every j in 0..k {
       comes_after(hopefuls[j].1, best.dropped.size, profile, build, players)
@@ -300,16 +300,16 @@ spec fn comes_after(n: Size, length: Int, chosen: Size, build: Build, players: [
     and cost.is_unbeaten(if n < chosen { length + 1 } else { length }, 0, build, players[n])
 }
 
-// ## Why the standings are right
+// ## Why the prospects are right
 
-spec fn Standing.is_true(self, build: Build, player: Player) -> Bool {
+spec fn Prospect.is_true(self, build: Build, player: Player) -> Bool {
   @verdict == advice.true_verdict(build, player)
     and cost.is_unbeaten(@fewest_drops, 0, build, player)
 }
 
-spec fn are_true(standings: [Standing], build: Build, players: [Player]) -> Bool {
-  standings.size == players.size
-    and every n, player in players { standings[n].is_true(build, player) }
+spec fn are_true(prospects: [Prospect], build: Build, players: [Player]) -> Bool {
+  prospects.size == players.size
+    and every n, player in players { prospects[n].is_true(build, player) }
 }
 
 spec fn is_no_worse(now: Verdict, was: Verdict) -> Bool {

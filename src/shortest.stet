@@ -1,7 +1,7 @@
 // Finds the compatible settings with which the fewest demands would have to be dropped.
 //
 // It works as search.stet does. Turning on an option that suits the player never makes a route
-// cost more, so the cheapest one with all of them on is a bound. If the options that it needs
+// cost more, so the cheapest one with all of them on is a floor. If the options that it needs
 // clash, the search splits on one of them, until its patience runs out.
 
 import bitset { BitSet }
@@ -32,7 +32,7 @@ pub fn find(build: Build, player: Player) -> Shortest {
 
   hunt = run(build, player, none)
   Shortest {
-    demands: cost.in_the_way(hunt.best.way.route, build, player, hunt.best.options),
+    demands: cost.in_the_way(hunt.best.way.route, build, player, hunt.best.settings),
     is_cut_short: hunt.patience == 0,
   }
 }
@@ -52,7 +52,8 @@ fn run(build: Build, player: Player, limit: Cost?) -> Hunt {
   claim limit is not none or result.to_beat == result.best.way.cost
   claim result.patience == 0 or result.to_beat.is_least(build, player)
 
-  (unaided, menu) = (bound_for(BitSet(), build, player), build.menu_for(player))
+  unaided = Solution { settings: BitSet(), way: cost.cheapest(build, player, BitSet()) }
+  menu = build.menu_for(player)
   to_beat = if limit is some(most) and most.is_below(unaided.way.cost) {
     most
   } else {
@@ -60,7 +61,7 @@ fn run(build: Build, player: Player, limit: Cost?) -> Hunt {
   }
 
   var hunt = Hunt { best: unaided, to_beat, patience: usual_patience }
-  hunt.explore(bound_for(menu.suitable, build, player), build, player, menu)
+  hunt.explore(floor_for(menu.suitable, build, player), build, player, menu)
   if hunt.patience > 0 {
     proof cost.floor_is_least(hunt.to_beat, build, player)
   }
@@ -68,29 +69,32 @@ fn run(build: Build, player: Player, limit: Cost?) -> Hunt {
   hunt
 }
 
-// The cheapest way with these options on, which no choice from them can beat.
-data Bound { options: BitSet, way: Crossing }
+// The cheapest way with these options on, even if they clash. No choice from them costs less.
+data Floor { options: BitSet, way: Crossing }
 
-spec fn Bound.holds(self, build: Build, player: Player) -> Bool {
+spec fn Floor.holds(self, build: Build, player: Player) -> Bool {
   @way.fits(build, player, @options) and @way.cost.is_floor(build, player, @options)
 }
 
-spec fn Bound.works(self, build: Build, player: Player) -> Bool {
-  @way.fits(build, player, @options) and build.is_safe(@options, player)
-}
-
-fn bound_for(take options: BitSet, build: Build, player: Player) -> Bound {
+fn floor_for(take options: BitSet, build: Build, player: Player) -> Floor {
   claim identical(result.options, old options) and result.holds(build, player)
 
   way = cost.cheapest(build, player, options)
-  Bound { options, way }
+  Floor { options, way }
 }
 
-// The options of `best` are compatible. `patience` is how many more splits it may make.
-type Hunt { best: Bound, to_beat: Cost, patience: Size, splits: Splits = Map() }
+// Settings that the player can really use, and a way to the end with them.
+data Solution { settings: BitSet, way: Crossing }
 
-fn Hunt.explore(edit self, bound: Bound, build: Build, player: Player, menu: Menu) {
-  proved require is_within(bound.options, menu.suitable) and bound.holds(build, player)
+spec fn Solution.works(self, build: Build, player: Player) -> Bool {
+  @way.fits(build, player, @settings) and build.is_safe(@settings, player)
+}
+
+// `patience` is how many more splits it may make.
+type Hunt { best: Solution, to_beat: Cost, patience: Size, splits: Splits = Map() }
+
+fn Hunt.explore(edit self, floor: Floor, build: Build, player: Player, menu: Menu) {
+  proved require is_within(floor.options, menu.suitable) and floor.holds(build, player)
   proved require @best.works(build, player) and every settings: BitSet {
     build.is_safe(settings, player)
       == (is_within(settings, menu.suitable) and menu.is_compatible(settings))
@@ -100,23 +104,23 @@ fn Hunt.explore(edit self, bound: Bound, build: Build, player: Player, menu: Men
   claim not (old @to_beat).is_below(@to_beat)
   claim if old @to_beat == old @best.way.cost { @to_beat == @best.way.cost }
 
-  // Unless its patience ran out, no compatible choice from the bound's options costs less.
+  // Unless its patience ran out, no compatible choice from the floor's options costs less.
   claim @patience == 0 or every settings: BitSet {
-    if is_within(settings, bound.options) and menu.is_compatible(settings) {
+    if is_within(settings, floor.options) and menu.is_compatible(settings) {
       @to_beat.is_floor(build, player, settings)
     }
   }
 
   claim terminates
-  decreases count_among(menu, bound.options)
+  decreases count_among(menu, floor.options)
 
-  proof cost.fewer_options_cost_no_less(bound.way.cost, build, player, bound.options)
-  if not bound.way.cost.is_below(@to_beat) { return }
+  proof cost.fewer_options_cost_no_less(floor.way.cost, build, player, floor.options)
+  if not floor.way.cost.is_below(@to_beat) { return }
 
-  picks = picks_for(bound, build, player, menu)
+  picks = picks_for(floor, build, player, menu)
   option = picks.next_split(menu, @splits) else {
-    @best = Bound { options: picks.settings, way: bound.way }
-    @to_beat = bound.way.cost
+    @best = Solution { settings: picks.settings, way: floor.way }
+    @to_beat = floor.way.cost
     return
   }
 
@@ -124,9 +128,9 @@ fn Hunt.explore(edit self, bound: Bound, build: Build, player: Player, menu: Men
 
   @patience -= 1
   @splits.increment(option)
-  (without_rivals, without_option) = split(option, menu, bound.options)
-  var first = bound_for(without_rivals, build, player)
-  var second = bound_for(without_option, build, player)
+  (without_rivals, without_option) = split(option, menu, floor.options)
+  var first = floor_for(without_rivals, build, player)
+  var second = floor_for(without_option, build, player)
 
   // The better side goes first, since there may be no patience left for the other.
   if second.way.cost.is_below(first.way.cost) { swap(edit first, edit second) }
@@ -136,23 +140,23 @@ fn Hunt.explore(edit self, bound: Bound, build: Build, player: Player, menu: Men
   @explore(second, build, player, menu)
 }
 
-// Picks options that do all that the bound's do on its route. They may clash.
-fn picks_for(bound: Bound, build: Build, player: Player, menu: Menu) -> Picks {
-  proved require bound.way.fits(build, player, bound.options)
-  claim is_within(result.settings, bound.options)
-  claim bound.way.fits(build, player, result.settings)
+// Picks options that do all that the floor's do on its route. They may clash.
+fn picks_for(floor: Floor, build: Build, player: Player, menu: Menu) -> Picks {
+  proved require floor.way.fits(build, player, floor.options)
+  claim is_within(result.settings, floor.options)
+  claim floor.way.fits(build, player, result.settings)
 
-  route = bound.way.route
+  route = floor.way.route
   var picks = Picks {}
   for k in 0..route.size - 1 {
     invariant every j in 0..k {
-      does_as_much(picks.settings, bound.options, route[j], build, player)
+      does_as_much(picks.settings, floor.options, route[j], build, player)
     }
 
-    pick_in(route[k], edit picks, bound.options, build, player, menu)
+    pick_in(route[k], edit picks, floor.options, build, player, menu)
   }
 
-  proof cost.fewer_left(route, build, player, picks.settings, bound.options)
+  proof cost.fewer_left(route, build, player, picks.settings, floor.options)
   picks
 }
 

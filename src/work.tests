@@ -11,19 +11,19 @@ fn checked_list(world: World, abilities: Levels) -> WorkList {
   expect listed.after.verdict is not :blocked
   expect listed.after.cut_short is none or listed.cut_short == some(true)
 
-  route = listed.after.route.map(step => step.scene)
+  route = listed.after.route.map(visit => visit.scene)
   settings = world.options.filter(option => listed.after.settings.has(option.name))
   expect model.may_recommend(settings, abilities)
   expect dropped == world.in_the_way(route, abilities, settings)
-  for step in listed.after.route {
-    expect (step.status is :passable) == world.tested.has(step.scene)
+  for visit in listed.after.route {
+    expect (visit.status is :passable) == world.tested.has(visit.scene)
   }
 
   for entry in listed.work {
     expect entry.demanded == world.tested[entry.scene][entry.ability]
     expect entry.player_has == (abilities.get(entry.ability) else 0)
     expect listed.after.route.any(
-      step => step.scene == entry.scene and step.chapter == entry.chapter
+      visit => visit.scene == entry.scene and visit.chapter == entry.chapter
     )
   }
 
@@ -35,7 +35,7 @@ test "a work list agrees with trying every choice of options on every route" (se
   for world in [model.some_world(edit rng), model.some_tangle(edit rng)] {
     abilities = model.some_levels(edit rng, 3)
     listed = checked_list(world, abilities)
-    untested = world.untested_in(listed.after.route.map(step => step.scene))
+    untested = world.untested_in(listed.after.route.map(visit => visit.scene))
     expect (listed.work.size, untested) == world.least_work(abilities) and listed.cut_short is none
   }
 }

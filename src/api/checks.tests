@@ -141,7 +141,7 @@ test "a saved game is answered as the model answers it" (seed: u64) {
 
       settings = world.options.filter(option => found.settings.has(option.name))
       played = Attempt {
-        scenes: found.route.map(step => step.scene),
+        scenes: found.route.map(visit => visit.scene),
         is_blocked: blocked_at is not none,
       }
 

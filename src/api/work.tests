@@ -27,7 +27,7 @@ fn after_anns_work(producer: TestClient, build: Str) -> Finding {
   json.decode<WorkList>(reply.body).after
 }
 
-fn scenes_of(found: Finding) -> List<Text> { found.route.map(step => step.scene) }
+fn scenes_of(found: Finding) -> List<Text> { found.route.map(visit => visit.scene) }
 
 test "a work list needn't have the scene that blocks the player, and changes nothing" {
   with_server(() => {
@@ -67,7 +67,8 @@ test "an untested scene is never on a work list, and is still unknown after it" 
     expect withdraw_test(pia, build, "lamp").status() == 204
     after = after_anns_work(pia, build)
     expect after.verdict == :unknown
-    expect after.route.filter(step => step.status is :unknown).map(step => step.scene) == ["lamp"]
+    expect after.route.filter(visit => visit.status is :unknown).map(visit => visit.scene)
+      == ["lamp"]
   })
 }
 
