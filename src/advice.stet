@@ -109,13 +109,15 @@ pub spec fn has_no_known_barrier(
   }
 }
 
-// The route also reaches the end of the game, and every scene on it has been tested.
 pub spec fn finishes(build: Build, player: Player, settings: BitSet, route: [Size]) -> Bool {
-  has_no_known_barrier(build, player, settings, route)
-    and stop_of(route) == build.scenes.size
-    and every at in route {
-      at >= build.scenes.size or build.scenes[at].demands is not none
-    }
+  has_no_known_barrier(build, player, settings, route) and is_tested_to_end(build, route)
+}
+
+// The route reaches the end of the game, and every scene on it has been tested.
+pub spec fn is_tested_to_end(build: Build, route: [Size]) -> Bool {
+  stop_of(route) == build.scenes.size and every at in route {
+    at >= build.scenes.size or build.scenes[at].demands is not none
+  }
 }
 
 // The settings are safe, and with them no known barrier keeps the route from the end of the game.
@@ -173,10 +175,7 @@ proof fn same_routes(build: Build, player: Player, seen: Course) {
 }
 
 proof fn best_score_is_verdict(best: Plan, seen: Course, menu: Menu, build: Build, player: Player) {
-  require build.is_seen_as(seen, player) and every settings: BitSet {
-    build.is_safe(settings, player)
-      == (is_within(settings, menu.suitable) and menu.is_compatible(settings))
-  }
+  require build.is_seen_as(seen, player) and build.has_menu(menu, player)
 
   require best.works(seen, menu)
     and search.is_best(seen.ceiling(best.way.score), seen, menu, menu.suitable)

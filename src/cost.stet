@@ -2,7 +2,7 @@
 
 import bitset { BitSet }
 import ./advice
-import ./game { Build, Demand, Player }
+import ./game { Build, Demand, Player, follows_links }
 import ./menu { is_within }
 
 // How many demands would have to be dropped from a route, and how many untested scenes it has.
@@ -22,7 +22,7 @@ pub fn cheapest(build: Build, player: Player, settings: BitSet) -> Crossing {
   proof onward_is_floor(onward, build, player, settings)
   var route: List<Size> = [0], at: Size = 0
   while at < build.scenes.size {
-    invariant follows_links(route, build)
+    invariant follows_links(route, build.scenes)
       and route[route.size - 1] == at
       and at <= build.scenes.size
     invariant drops_on(route[..route.size - 1], build, player, settings) + onward[at].drops
@@ -137,14 +137,8 @@ pub spec fn Cost.is_at_most(self, drops: Int, unknowns: Int) -> Bool {
   @drops < drops or (@drops == drops and @unknowns <= unknowns)
 }
 
-spec fn follows_links(route: [Size], build: Build) -> Bool {
-  route.size > 0 and route[0] == 0 and every k in 1..route.size {
-    route[k - 1] < build.scenes.size and build.scenes[route[k - 1]].next.has(route[k])
-  }
-}
-
 pub spec fn crosses(route: [Size], build: Build) -> Bool {
-  follows_links(route, build) and route[route.size - 1] == build.scenes.size
+  follows_links(route, build.scenes) and route[route.size - 1] == build.scenes.size
 }
 
 // The list has every demand of these scenes that would stop the player.
@@ -242,7 +236,7 @@ proof fn no_start_is_cheaper(
   player: Player,
   settings: BitSet,
 ) {
-  require are_settled(onward, 0, build, player, settings) and follows_links(route, build)
+  require are_settled(onward, 0, build, player, settings) and follows_links(route, build.scenes)
 
   spec passed = route[..route.size - 1]
   spec stop = route[route.size - 1]
@@ -312,7 +306,7 @@ pub proof fn entries_are_needed(
   player: Player,
   settings: BitSet,
 ) {
-  require follows_links(route, build) and covers(dropped, route, build, player, settings)
+  require follows_links(route, build.scenes) and covers(dropped, route, build, player, settings)
   claim drops_on(route, build, player, settings)
     <= dropped.count(demand => demand.at <= route[route.size - 1])
 

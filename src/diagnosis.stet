@@ -192,9 +192,7 @@ spec fn serves(
 }
 
 spec fn is_solution(settings: BitSet, goal: Goal, seen: Course, menu: Menu) -> Bool {
-  is_within(settings, menu.suitable)
-    and menu.is_compatible(settings)
-    and goal.is_met(settings, seen)
+  menu.allows(settings) and goal.is_met(settings, seen)
 }
 
 proof fn same_ways(build: Build, player: Player, seen: Course, at: Size) {

@@ -33,14 +33,8 @@ pub spec fn gain_of(build: Build, player: Player, fix: Fix) -> Gain? {
 spec fn can_finish(build: Build, player: Player, fix: Fix?) -> Bool {
   any settings: BitSet {
     any route: List<Size> {
-      is_playable(build, player, fix, settings, route) and is_tested_to_end(build, route)
+      is_playable(build, player, fix, settings, route) and advice.is_tested_to_end(build, route)
     }
-  }
-}
-
-spec fn is_tested_to_end(build: Build, route: [Size]) -> Bool {
-  advice.stop_of(route) == build.scenes.size and every at in route {
-    at >= build.scenes.size or build.scenes[at].demands is not none
   }
 }
 
@@ -100,10 +94,7 @@ pub spec fn is_view(stages: [Stage], menu: Menu, build: Build, player: Player) -
         and stages[at].is_tested == (scene.demands is not none)
         and build.has_hurdles(stages[at], scene, player)
     })
-    and every settings: BitSet {
-      build.is_safe(settings, player)
-        == (is_within(settings, menu.suitable) and menu.is_compatible(settings))
-    }
+    and build.has_menu(menu, player)
 }
 
 // The score says how far the player can get, and whether they can finish.
@@ -135,7 +126,7 @@ pub proof fn best_score_is_outlook(
 
 spec fn is_no_better(route: [Size], score: Score, build: Build) -> Bool {
   advice.stop_of(route) <= score.stop
-    and (score.unknowns == 0 or not is_tested_to_end(build, route))
+    and (score.unknowns == 0 or not advice.is_tested_to_end(build, route))
 }
 
 proof fn same_routes(seen: Course, menu: Menu, build: Build, player: Player) {
@@ -157,7 +148,7 @@ proof fn same_routes(seen: Course, menu: Menu, build: Build, player: Player) {
 proof fn same_unknowns(seen: Course, menu: Menu, build: Build, player: Player) {
   require is_view(seen.stages, menu, build, player)
   claim every route: List<Size> {
-    is_tested_to_end(build, route)
+    advice.is_tested_to_end(build, route)
       == (advice.stop_of(route) == build.scenes.size
         and route.count(at => seen.is_unknown(at)) == 0)
   }

@@ -248,6 +248,13 @@ pub spec fn Build.is_safe(self, settings: BitSet, player: Player) -> Bool {
     }
 }
 
+// The route starts at the first scene, and goes on only by the scenes' links.
+pub spec fn follows_links(route: [Size], scenes: [Scene]) -> Bool {
+  route.size > 0 and route[0] == 0 and every k in 1..route.size {
+    route[k - 1] < scenes.size and scenes[route[k - 1]].next.has(route[k])
+  }
+}
+
 // The scene is known to demand something that the player can't do, and no setting replaces it.
 pub spec fn Build.blocks(self, scene: Scene, player: Player, settings: BitSet) -> Bool {
   scene.demands is some(demands) and any demand in demands.entry_list() {
@@ -269,11 +276,13 @@ pub spec fn Build.replaces(self, settings: BitSet, scene: Scene, ability: Str) -
 
 // ## The same, as the search sees them
 
+// The menu allows just the settings that are safe for the player.
+pub spec fn Build.has_menu(self, menu: Menu, player: Player) -> Bool {
+  every settings: BitSet { @is_safe(settings, player) == menu.allows(settings) }
+}
+
 pub fn Build.menu_for(self, player: Player) -> Menu {
-  claim every settings: BitSet {
-    @is_safe(settings, player)
-      == (is_within(settings, result.suitable) and result.is_compatible(settings))
-  }
+  claim @has_menu(result, player)
 
   Menu(options_where(@options, option => option.suits(player)), @rivals)
 }

@@ -32,6 +32,11 @@ pub spec fn Menu.is_compatible(self, settings: BitSet) -> Bool {
   }
 }
 
+// Each of the settings suits the player, and no two of them clash.
+pub spec fn Menu.allows(self, settings: BitSet) -> Bool {
+  is_within(settings, @suitable) and @is_compatible(settings)
+}
+
 pub spec fn is_within(part: BitSet, whole: BitSet) -> Bool {
   every option: Int {
     if part.has(option) { whole.has(option) }

@@ -4,7 +4,7 @@
 import bitset { BitSet }
 import ./advice { Advice }
 import ./finding { Finding, Visit }
-import ./game { Build, Levels, Option, Player, Scene }
+import ./game { Build, Levels, Option, Player, Scene, follows_links }
 import ./layout { Chapter, Placed }
 
 // The route plays every required chapter, and the player can do all that it asks.
@@ -219,12 +219,6 @@ proof fn each_chapter_lies_somewhere(placed: [Placed], chapters: [Chapter]) {
 }
 
 // ## What follows from joining them
-
-spec fn follows_links(route: [Size], scenes: [Scene]) -> Bool {
-  route.size > 0 and route[0] == 0 and every k in 1..route.size {
-    route[k - 1] < scenes.size and scenes[route[k - 1]].next.has(route[k])
-  }
-}
 
 // A route stays among the required scenes, and can't get into a chapter or past it by another way
 // than its first scene and one that ends it.

@@ -15,8 +15,7 @@ import ./picks { pick }
 pub data Plan { settings: BitSet, way: Way }
 
 pub spec fn Plan.works(self, course: Course, menu: Menu) -> Bool {
-  is_within(@settings, menu.suitable)
-    and menu.is_compatible(@settings)
+  menu.allows(@settings)
     and course.is_route(@way.route, @settings)
     and course.is_score(@way.score, @way.route)
     and not course.is_open(@way.score.stop, @settings)

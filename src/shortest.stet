@@ -95,10 +95,7 @@ type Hunt { best: Solution, to_beat: Cost, patience: Size, splits: Splits = Map(
 
 fn Hunt.explore(edit self, floor: Floor, build: Build, player: Player, menu: Menu) {
   proved require is_within(floor.options, menu.suitable) and floor.holds(build, player)
-  proved require @best.works(build, player) and every settings: BitSet {
-    build.is_safe(settings, player)
-      == (is_within(settings, menu.suitable) and menu.is_compatible(settings))
-  }
+  proved require @best.works(build, player) and build.has_menu(menu, player)
 
   claim @best.works(build, player) and @patience <= old @patience
   claim not (old @to_beat).is_below(@to_beat)
