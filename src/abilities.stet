@@ -8,6 +8,7 @@ import server/http
 import server/verbs { Verbs }
 import ./access { Member }
 import ./names { Name }
+import ./refusal { invalid }
 
 pub fn add_routes(edit router: http.Router<Text>) {
   router.query("GET /games/:game/abilities", list_abilities)
@@ -43,8 +44,7 @@ fn set_ability(member: Member, edit tx: Tx, ability: Name, new: Ability) {
 pub fn must_be_known(edit tx: Tx, member: Member, field: Str, given: [Text]) {
   known = known_names(edit tx, member)
   name = given.first_where(each => not known.has(each)) else return
-  unknown = error.bad_request("isn't one of this game's abilities", code: "unknown_ability")
-  fail error.with_field(unknown, "{field}.{name}")
+  fail invalid("{field}.{name}", "isn't one of this game's abilities", code: "unknown_ability")
 }
 
 fn known_names(edit tx: Tx, member: Member) -> Set<Text> {

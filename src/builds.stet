@@ -11,6 +11,7 @@ import ./layout { Chapter, Placed }
 import ./names { Name }
 import ./options
 import ./playtests
+import ./refusal { invalid }
 
 pub fn add_routes(edit router: http.Router<Text>) {
   router.query("GET /games/:game/builds", list_builds)
@@ -31,13 +32,11 @@ data NewScene is Row { build: Text, position: Int, placed: Placed }
 
 // Sending the same layout again changes nothing, and copies nothing.
 fn add_build(member: Member, edit tx: Tx, build: Name, new: NewBuild) {
-  if new.from is none and new.chapters is none {
-    fail error.with_field(error.bad_request("is needed"), "chapters")
-  }
+  if new.from is none and new.chapters is none { fail invalid("chapters", "is needed") }
 
   (builds, scenes) = access.editable_layouts(member)
   if new.from is some(older) and (older == build or not exists(edit tx, member, older)) {
-    fail error.with_field(error.bad_request("must be another build of this game"), "from")
+    fail invalid("from", "must be another build of this game")
   }
 
   placed = match new.chapters {

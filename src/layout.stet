@@ -1,10 +1,10 @@
 // How a build's chapters and scenes are laid out, and how they join up into one game.
 
-import error
 import json { Json }
 import sql { Row }
 import ./game { Levels, Scene }
 import ./names { Name }
+import ./refusal { invalid }
 
 const max_scenes = 1_000
 const max_links = 50
@@ -105,10 +105,6 @@ fn place_chapter(chapter: Chapter, field: Str) -> List<Placed> {
   }
 
   placed
-}
-
-fn invalid(field: Str, take reason: error.Sentence) -> error.Error {
-  error.with_field(error.bad_request(reason), field)
 }
 
 // Joins what `place` returned into one game, in which the end of each required chapter leads to the

@@ -1,3 +1,5 @@
+import error
+
 fn read(chapters: Str) -> List<Placed> { place(json.decode<List<Chapter>>(chapters)) }
 
 fn fault_in(chapters: Str) -> Text {

@@ -11,6 +11,7 @@ import ./builds
 import ./carry
 import ./game { Levels, Option }
 import ./names { Name }
+import ./refusal { invalid }
 
 pub fn add_routes(edit router: http.Router<Text>) {
   router.query("GET /games/:game/builds/:build/options", list_options)
@@ -49,11 +50,11 @@ fn Sent.in_place_of(self, recorded: Stored?) -> Design {
 
   if recorded is some(was) {
     if @excludes is none and not was.excludes.is_empty() {
-      fail error.with_field(error.bad_request("is needed, or [] to clear it"), "excludes")
+      fail invalid("excludes", "is needed, or [] to clear it")
     }
 
     if @only_in is none and was.only_in is not none {
-      fail error.with_field(error.bad_request("is needed, or null to clear it"), "only_in")
+      fail invalid("only_in", "is needed, or null to clear it")
     }
   }
 
@@ -89,11 +90,11 @@ fn set_option(member: Member, edit tx: Tx, build: Name, option: Name, sent: Sent
 
   // A misspelled exclusion would let two rivals be recommended together.
   if not others.has_all(new.excludes) {
-    fail error.with_field(error.bad_request("may only name this build's other options"), "excludes")
+    fail invalid("excludes", "may only name this build's other options")
   }
 
   if new.only_in is some(listed) and not scenes.has_all(listed) {
-    fail error.with_field(error.bad_request("may only name this build's scenes"), "only_in")
+    fail invalid("only_in", "may only name this build's scenes")
   }
 
   Design { replaces, introduces, excludes, only_in } = new

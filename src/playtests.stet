@@ -12,6 +12,7 @@ import ./builds
 import ./carry { Carried }
 import ./game { Levels }
 import ./names { Name }
+import ./refusal { invalid }
 
 pub fn add_routes(edit router: http.Router<Text>) {
   router.query("GET /games/:game/builds/:build/scenes", list_scenes)
@@ -31,7 +32,7 @@ fn record_test(member: Member, edit tx: Tx, build: Name, scene: Name, new: NewTe
   ) else fail error.not_found("there's no such scene")
 
   if new.demands.size > max_demands {
-    fail error.with_field(error.bad_request("may name at most {max_demands} abilities"), "demands")
+    fail invalid("demands", "may name at most {max_demands} abilities")
   }
 
   abilities.must_be_known(edit tx, member, "demands", new.demands.keys())
