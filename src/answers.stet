@@ -34,6 +34,17 @@ pub fn add_routes(edit router: http.Router<Text>) {
 
 data Records { scenes: List<Scene>, options: List<Option> }
 
+// Makes the records into a Build, and asks the question of it. `read_records` can't return a Build,
+// since making one matches every demand with every option. That's too long to hold a connection or
+// a core for, so it belongs in `compute`, with the search.
+fn Records.answer<R: Copy + Owned>(
+  self,
+  request: http.Request,
+  question: pure fn(Build) -> R,
+) -> R {
+  request.compute(() => question(Build(@scenes, @options)))
+}
+
 fn read_records(edit tx: Tx, member: Member, build: Str) -> Records {
   placed = builds.layout_of(edit tx, member, build)
   Records {
@@ -62,31 +73,29 @@ fn profile_and_records(member: Member, build: Str, profile: Str) -> (Player, Rec
 
 fn check_player(member: Member, request: http.Request, build: Name, player: Player) -> Finding {
   records = records_for(member, build, player)
-  request.compute(() => finding.find(Build(records.scenes, records.options), player))
+  records.answer(request, joined => finding.find(joined, player))
 }
 
 fn check_profile(member: Member, request: http.Request, build: Name, profile: Name) -> Finding {
   (player, records) = profile_and_records(member, build, profile)
-  request.compute(() => finding.find(Build(records.scenes, records.options), player))
+  records.answer(request, joined => finding.find(joined, player))
 }
 
 fn work_for_player(member: Member, request: http.Request, build: Name, player: Player) -> WorkList {
   records = records_for(member, build, player)
-  request.compute(() => work.list_for(Build(records.scenes, records.options), player))
+  records.answer(request, joined => work.list_for(joined, player))
 }
 
 fn work_for_profile(member: Member, request: http.Request, build: Name, profile: Name) -> WorkList {
   (player, records) = profile_and_records(member, build, profile)
-  request.compute(() => work.list_for(Build(records.scenes, records.options), player))
+  records.answer(request, joined => work.list_for(joined, player))
 }
 
 data Wanted is http.Query { fixes: Size = 20 }
 
 fn show_report(member: Member, request: http.Request, build: Name, wanted: Wanted) -> Report {
   (players, records) = profiles_and_records(member, build)
-  request.compute(
-    () => report.summarize(Build(records.scenes, records.options), players, wanted.fixes)
-  )
+  records.answer(request, joined => report.summarize(joined, players, wanted.fixes))
 }
 
 type StepCount = Int where 1 <= it <= 20
@@ -94,7 +103,5 @@ data Horizon is http.Query { steps: StepCount = 10 }
 
 fn show_roadmap(member: Member, request: http.Request, build: Name, horizon: Horizon) -> Roadmap {
   (players, records) = profiles_and_records(member, build)
-  request.compute(
-    () => roadmap.plan(Build(records.scenes, records.options), players, horizon.steps)
-  )
+  records.answer(request, joined => roadmap.plan(joined, players, horizon.steps))
 }

@@ -28,20 +28,29 @@ fn list_builds(member: Member, edit tx: Tx, paging: owned.Wanted<100>) -> Page<L
 }
 
 data NewBuild is Json { from: Name?, chapters: List<Chapter>? }
+
+// Where a new build's layout comes from: the chapters that were sent, or else the older build.
+type LayoutSource = sent([Chapter]) | same_as(Str)
+
+fn NewBuild.layout_source(self) -> LayoutSource {
+  if @chapters is some(chapters) { return :sent(chapters) }
+  older = @from else fail invalid("chapters", "is needed")
+  :same_as(older)
+}
+
 data NewScene is Row { build: Text, position: Int, placed: Placed }
 
 // Sending the same layout again changes nothing, and copies nothing.
 fn add_build(member: Member, edit tx: Tx, build: Name, new: NewBuild) {
-  if new.from is none and new.chapters is none { fail invalid("chapters", "is needed") }
-
+  source = new.layout_source()
   (builds, scenes) = access.editable_layouts(member)
   if new.from is some(older) and (older == build or not exists(edit tx, member, older)) {
     fail invalid("from", "must be another build of this game")
   }
 
-  placed = match new.chapters {
-    some(chapters) => layout.place(chapters)
-    none => layout_of(edit tx, member, new.from else panic("one of the two was sent"))
+  placed = match source {
+    :sent(chapters) => layout.place(chapters)
+    :same_as(older) => layout_of(edit tx, member, older)
   }
 
   if exists(edit tx, member, build) {
