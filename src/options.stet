@@ -21,21 +21,20 @@ pub fn add_routes(edit router: http.Router<Text>) {
 
 const max_options = 200
 
-data Design is Json {
-  replaces: Set<Text>,
-  introduces: Levels,
-  excludes: Set<Text>,
-  only_in: Set<Text>?,
+// An option as a designer sends it, and as it's listed. `introduces` has no default, so that an
+// option only counts as undemanding if a designer says so. The last two are none if they're left
+// out, and only `only_in` may be null.
+data Design { replaces: Set<Text>, introduces: Levels, excludes: Set<Text>?, only_in: Set<Text>?? }
+Design is Json { null_is_none = false }
+
+fn Design.new(option: Option) -> Design {
+  Option { replaces, introduces, excludes, only_in, .. } = option
+  Design { replaces, introduces, excludes, only_in: only_in.map(scenes => some(scenes)) }
 }
 
-// `introduces` has no default, so that an option only counts as undemanding if a designer says so.
-// The last two are none if they're left out, and only `only_in` may be null.
-data Sent { replaces: Set<Text>, introduces: Levels, excludes: Set<Text>?, only_in: Set<Text>?? }
-Sent is Json { null_is_none = false }
-
-// Returns the design that takes the place of the `recorded` one. Fails with 400 if that would clear
+// Returns the option that takes the place of the `recorded` one. Fails with 400 if that would clear
 // a field that was left out.
-fn Sent.in_place_of(self, recorded: Stored?) -> Design {
+fn Design.in_place_of(self, recorded: Stored?, named: Str) -> Option {
   claim fails
     == (recorded is some(was)
       and ((@excludes is none and was.excludes.size > 0)
@@ -58,7 +57,8 @@ fn Sent.in_place_of(self, recorded: Stored?) -> Design {
     }
   }
 
-  Design {
+  Option {
+    name: named,
     replaces: @replaces,
     introduces: @introduces,
     excludes: @excludes else Set(),
@@ -68,13 +68,10 @@ fn Sent.in_place_of(self, recorded: Stored?) -> Design {
 
 fn list_options(member: Member, edit tx: Tx, build: Name) -> Map<Text, Design> {
   builds.must_exist(edit tx, member, build)
-  Map.of(of_build(edit tx, member, build), option => {
-    Option { name, replaces, introduces, excludes, only_in } = option
-    (name, Design { replaces, introduces, excludes, only_in })
-  })
+  Map.of(of_build(edit tx, member, build), option => (option.name, Design(option)))
 }
 
-fn set_option(member: Member, edit tx: Tx, build: Name, option: Name, sent: Sent) {
+fn set_option(member: Member, edit tx: Tx, build: Name, option: Name, sent: Design) {
   options = access.editable_options(member)
   scenes = Set.of(builds.layout_of(edit tx, member, build).map(scene => scene.name))
   others =
@@ -84,7 +81,7 @@ fn set_option(member: Member, edit tx: Tx, build: Name, option: Name, sent: Sent
   }
 
   recorded = tx.one<Stored>("select * from {options} where build = {build} and name = {option}")
-  new = sent.in_place_of(recorded)
+  new = sent.in_place_of(recorded, named: option)
   abilities.must_be_known(edit tx, member, "replaces", new.replaces.keys())
   abilities.must_be_known(edit tx, member, "introduces", new.introduces.keys())
 
@@ -97,16 +94,8 @@ fn set_option(member: Member, edit tx: Tx, build: Name, option: Name, sent: Sent
     fail invalid("only_in", "may only name this build's scenes")
   }
 
-  Design { replaces, introduces, excludes, only_in } = new
   tx.execute("delete from {options} where build = {build} and name = {option}")
-  tx.insert(options, Stored {
-    build,
-    name: option,
-    replaces,
-    introduces: json.AsText(introduces),
-    excludes,
-    only_in,
-  })
+  tx.insert(options, Stored(build, new))
 }
 
 // An exclusion is never dropped as a side effect, since the option might be added again.
@@ -123,12 +112,8 @@ fn delete_option(member: Member, edit tx: Tx, build: Name, option: Name) {
 
 // Gives a new build, which has these scenes, its own copy of each of the older one's options.
 pub fn carry_over(edit tx: Tx, member: Member, older: Str, build: Str, scenes: Set<Text>) {
-  rows = carry.options(of_build(edit tx, member, older), scenes).map(option => {
-    Option { name, replaces, introduces, excludes, only_in } = option
-    Stored { build, name, replaces, introduces: json.AsText(introduces), excludes, only_in }
-  })
-
-  _ = tx.insert_all(access.editable_options(member), rows)
+  copies = carry.options(of_build(edit tx, member, older), scenes)
+  _ = tx.insert_all(access.editable_options(member), copies.map(option => Stored(build, option)))
 }
 
 data Stored is Row {
@@ -140,14 +125,21 @@ data Stored is Row {
   only_in: Set<Text>?,
 }
 
+fn Stored.new(build: Str, option: Option) -> Stored {
+  Option { name, replaces, introduces, excludes, only_in } = option
+  Stored { build, name, replaces, introduces: json.AsText(introduces), excludes, only_in }
+}
+
+fn Stored.option(self) -> Option {
+  Stored { name, replaces, introduces, excludes, only_in, .. } = self
+  Option { name, replaces, introduces: introduces.value, excludes, only_in }
+}
+
 // Returns the build's options in order of name, whatever the database's collation.
 pub fn of_build(edit tx: Tx, member: Member, build: Str) -> List<Option> {
   rows = tx.all<Stored>("""
     select * from {access.options(member)}
     where build = {build} order by name collate "C"
     """)
-  rows.map(row => {
-    Stored { name, replaces, introduces, excludes, only_in, .. } = row
-    Option { name, replaces, introduces: introduces.value, excludes, only_in }
-  })
+  rows.map(row => row.option())
 }
