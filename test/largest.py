@@ -3,13 +3,11 @@
 import random
 from concurrent.futures import ThreadPoolExecutor
 
+from support.limits import ABILITIES, OPTIONS, PROFILES, SCENES, densest_layout
 from support.service import PORT, add_game, call, put, running, timed
 
 rng = random.Random(1)
-abilities, scenes, options, profiles = (
-    [f"{kind}{number:03}".ljust(64, "x") for number in range(count)]
-    for kind, count in [("ability", 200), ("scene", 1000), ("option", 200), ("profile", 500)]
-)
+abilities = list(ABILITIES)  # Its last name is replaced by the one that wins a race.
 
 
 def race_for_last_place(path, body):
@@ -32,17 +30,12 @@ def fill(path, bodies):
     put(f"{path}/{last}", bodies[last])  # One that's there can still be changed.
 
 
-def chapter(names):
-    outlines = [{"name": name, "next": names[at + 1 : at + 51]} for at, name in enumerate(names)]
-    return {"name": names[0], "scenes": outlines}
-
-
 def design(number):
     return {
         "replaces": rng.sample(abilities, 2),
         "introduces": {name: 2 for name in rng.sample(abilities, 2)},
-        "excludes": options[number - number % 4 : number],  # They come in groups of four rivals.
-        "only_in": rng.sample(scenes, 900),
+        "excludes": OPTIONS[number - number % 4 : number],  # They come in groups of four rivals.
+        "only_in": rng.sample(SCENES, 900),
     }
 
 
@@ -56,15 +49,15 @@ with running(), running(PORT + 1):
     abilities[-1] = race_for_last_place(f"{game}/abilities", {"description": "x"}).split("/")[-1]
 
     build = f"{game}/builds/1.0"
-    put(build, {"chapters": [chapter(scenes[at : at + 100]) for at in range(0, 1000, 100)]})
+    put(build, densest_layout(SCENES, chapter_size=100))
     too_many = {"demands": dict.fromkeys(abilities[:31], 1)}
-    call("PUT", f"{build}/scenes/{scenes[0]}/test", too_many, 400)
-    for scene in scenes:
+    call("PUT", f"{build}/scenes/{SCENES[0]}/test", too_many, 400)
+    for scene in SCENES:
         demands = {name: rng.randint(1, 3) for name in rng.sample(abilities, 30)}
         put(f"{build}/scenes/{scene}/test", {"demands": demands})
 
-    fill(f"{build}/options", {name: design(number) for number, name in enumerate(options)})
-    fill(f"{game}/profiles", {name: player() for name in profiles})
+    fill(f"{build}/options", {name: design(number) for number, name in enumerate(OPTIONS)})
+    fill(f"{game}/profiles", {name: player() for name in PROFILES})
 
     assert len(timed("GET", f"{game}/abilities")) == 200
     assert len(timed("GET", f"{build}/scenes")) == 1000

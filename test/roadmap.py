@@ -2,18 +2,10 @@
 """Asks for a roadmap on the largest game with no rival options, and then carries it out."""
 import random
 
+from support.limits import ABILITIES, PROFILES, SCENES, densest_layout
 from support.service import add_game, call, put, running, timed
 
 rng = random.Random(1)
-abilities, scenes, profiles = (
-    [f"{kind}{number:03}".ljust(64, "x") for number in range(count)]
-    for kind, count in [("ability", 200), ("scene", 1000), ("profile", 500)]
-)
-
-
-def chapter(names):
-    outlines = [{"name": name, "next": names[at + 1 : at + 51]} for at, name in enumerate(names)]
-    return {"name": names[0], "scenes": outlines}
 
 
 def places(entries):
@@ -37,24 +29,24 @@ with running():
     assert [entry["scene"] for entry in listed["work"]] == [f"s{at}" for at in range(40)]
     assert (listed["after"]["verdict"], listed["cut_short"]) == ("can_finish", True)
 
-    game = add_game(abilities)
+    game = add_game(ABILITIES)
     build = f"{game}/builds/1.0"
-    put(build, {"chapters": [chapter(scenes[at : at + 100]) for at in range(0, 1000, 100)]})
+    put(build, densest_layout(SCENES, chapter_size=100))
     demands = {}
-    for scene in scenes:
-        demands[scene] = {name: rng.randint(1, 3) for name in rng.sample(abilities, 30)}
+    for scene in SCENES:
+        demands[scene] = {name: rng.randint(1, 3) for name in rng.sample(ABILITIES, 30)}
         put(f"{build}/scenes/{scene}/test", {"demands": demands[scene]})
     for number in range(200):
-        design = {"replaces": [abilities[number // 2]], "introduces": {rng.choice(abilities): 2}}
-        put(f"{build}/options/o{number}", design | {"only_in": rng.sample(scenes, 900)})
-    for name in profiles:
-        levels = {each: rng.randint(0, 3) for each in abilities}
+        design = {"replaces": [ABILITIES[number // 2]], "introduces": {rng.choice(ABILITIES): 2}}
+        put(f"{build}/options/o{number}", design | {"only_in": rng.sample(SCENES, 900)})
+    for name in PROFILES:
+        levels = {each: rng.randint(0, 3) for each in ABILITIES}
         put(f"{game}/profiles/{name}", {"abilities": levels})
 
     roadmap = timed("GET", f"{build}/roadmap")
     assert len(roadmap["steps"]) == 10 and "cut_short" not in roadmap
     helped = [name for step in roadmap["steps"] for name in step["would_finish"]]
-    assert sorted(helped + roadmap["still_blocked"]) == profiles
+    assert sorted(helped + roadmap["still_blocked"]) == PROFILES
     assert roadmap["still_unknown"] == []
 
     for step in roadmap["steps"]:
