@@ -28,7 +28,7 @@ data Design { replaces: Set<Text>, introduces: Levels, excludes: Set<Text>?, onl
 Design is Json { null_is_none = false }
 
 fn Design.new(option: Option) -> Design {
-  Option { replaces, introduces, excludes, only_in, .. } = option
+  Option { name: _, replaces, introduces, excludes, only_in } = option
   Design { replaces, introduces, excludes, only_in: only_in.map(scenes => some(scenes)) }
 }
 

@@ -1,5 +1,5 @@
 // What each role may see and change, and that games are kept apart.
-import keys
+import keys { KeyChecks }
 import server/access_test { Customer }
 import server/scenarios
 import server/test_db
@@ -12,7 +12,7 @@ import ./service {
 }
 
 with scenarios
-with Keys, keys.KeyChecks = service.secrets()
+with Keys, KeyChecks = service.secrets()
 
 // Returns what each route answers to a member in this role, in a new game.
 fn statuses_for(role: Str) -> List<Int> {

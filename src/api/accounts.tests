@@ -1,8 +1,8 @@
 // Accounts and their tokens.
 import json { Json }
-import keys
+import keys { KeyChecks }
 import random
-import server/db
+import server/db { Db }
 import server/scenarios { TestClient, anonymous }
 import server/test_db
 import ../access { Role, admin_id }
@@ -12,7 +12,7 @@ import ./service {
 }
 
 with scenarios
-with Keys, keys.KeyChecks = service.secrets()
+with Keys, KeyChecks = service.secrets()
 
 test "only staff hand out tokens, and a new token ends the last one" {
   with_server(() => {
@@ -31,7 +31,7 @@ test "the admin has no token but ADMIN_TOKEN" {
     expect post_game(admin()).status() == 201
 
     // Nor does one work that's already stored for the admin's account.
-    with db.Db = test_db.of_scene() {
+    with Db = test_db.of_scene() {
       expect db.execute("delete from account where id = 1") == 1
       expect db.execute("update account set id = 1 where id = 2") == 1
     }

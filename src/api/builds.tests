@@ -1,8 +1,8 @@
 // Adding a build, and starting one from another. carried.tests has the demands that go with it.
 import json { Json }
-import keys
+import keys { KeyChecks }
 import tasks
-import server/db
+import server/db { Db }
 import server/scenarios { TestClient }
 import server/test_db
 import ./sample_games {
@@ -14,7 +14,7 @@ import ./service {
 }
 
 with scenarios
-with Keys, keys.KeyChecks = service.secrets()
+with Keys, KeyChecks = service.secrets()
 
 test "a designer adds a build, whose layout then stays as it is" {
   with_server(() => {
@@ -233,7 +233,7 @@ test "a start that fails at its last write leaves no build behind" {
     pia = add_user("pia").client
     (game, older) = set_up(pia, shore)
     newer = "{game}/builds/1.1"
-    with db.Db = test_db.of_scene() {
+    with Db = test_db.of_scene() {
       _ = db.execute("alter table carried add check (scene <> 'lamp')")
     }
 

@@ -1,6 +1,6 @@
 // The demands that a scene carries from an older build, and the tests that hide them.
 import json
-import keys
+import keys { KeyChecks }
 import random
 import tasks
 import server/scenarios { TestClient }
@@ -13,7 +13,7 @@ import ./service {
 }
 
 with scenarios
-with Keys, keys.KeyChecks = service.secrets()
+with Keys, KeyChecks = service.secrets()
 
 test "a scene shows its carried demands unless it has a test" {
   with_server(() => {

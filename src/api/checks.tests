@@ -1,6 +1,6 @@
 // Checking whether a player can finish.
 import json
-import keys
+import keys { KeyChecks }
 import random
 import server/scenarios { TestClient, kill, start }
 import ../finding { Finding }
@@ -13,7 +13,7 @@ import ./service {
 }
 
 with scenarios
-with Keys, keys.KeyChecks = service.secrets()
+with Keys, KeyChecks = service.secrets()
 
 test "a player is given settings and a route, or else the scene that blocks them" {
   with_server(() => {

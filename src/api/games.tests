@@ -1,5 +1,5 @@
 // Games, with their members, abilities and profiles.
-import keys
+import keys { KeyChecks }
 import tasks
 import server/scenarios { Reply }
 import server/test_db
@@ -10,7 +10,7 @@ import ./service {
 }
 
 with scenarios
-with Keys, keys.KeyChecks = service.secrets()
+with Keys, KeyChecks = service.secrets()
 
 test "a retry doesn't add a game twice, even if a reply is lost" {
   with_server(() => {

@@ -1,6 +1,6 @@
 // Recording, editing and deleting options.
 import json
-import keys
+import keys { KeyChecks }
 import tasks
 import server/scenarios { Reply, TestClient }
 import ./sample_games {
@@ -11,7 +11,7 @@ import ./service {
 }
 
 with scenarios
-with Keys, keys.KeyChecks = service.secrets()
+with Keys, KeyChecks = service.secrets()
 
 // ## Recording and deleting
 

@@ -1,5 +1,5 @@
 // Recording what a scene demands. carried.tests has the scenes that carry older demands.
-import keys
+import keys { KeyChecks }
 import server/scenarios
 import ./sample_games { cove, lighthouse, set_up }
 import ./service {
@@ -7,7 +7,7 @@ import ./service {
 }
 
 with scenarios
-with Keys, keys.KeyChecks = service.secrets()
+with Keys, KeyChecks = service.secrets()
 
 test "a tester records a scene's demands, corrects them and withdraws them" {
   with_server(() => {

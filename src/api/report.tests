@@ -1,13 +1,13 @@
 // The producers' report.
 import json
-import keys
+import keys { KeyChecks }
 import server/scenarios
 import ../report { Report }
 import ./sample_games { cove, fork, hundred_profiles, lighthouse, set_up }
 import ./service { add_user, put_profile, put_test, with_server }
 
 with scenarios
-with Keys, keys.KeyChecks = service.secrets()
+with Keys, KeyChecks = service.secrets()
 
 test "a producer sees who is blocked where, and the best fix works when it's made" {
   with_server(() => {

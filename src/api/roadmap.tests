@@ -1,6 +1,6 @@
 // The producers' roadmap.
 import json
-import keys
+import keys { KeyChecks }
 import server/scenarios
 import ./sample_games { fork, from_first, harbor, hundred_profiles, island, set_up }
 import ./service {
@@ -9,7 +9,7 @@ import ./service {
 }
 
 with scenarios
-with Keys, keys.KeyChecks = service.secrets()
+with Keys, KeyChecks = service.secrets()
 
 const for_cy: Str = `{"for":"cy","drop":[{"chapter":"tower","scene":"bell","ability":"hearing"}],`
 const for_ann: Str = `{"for":"ann","drop":[{"chapter":"shore","scene":"dock","ability":"aim"}],`

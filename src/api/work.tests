@@ -1,6 +1,6 @@
 // Work lists.
 import json
-import keys
+import keys { KeyChecks }
 import server/scenarios { TestClient, anonymous }
 import ../finding { Finding }
 import ../work { WorkList }
@@ -11,7 +11,7 @@ import ./service {
 }
 
 with scenarios
-with Keys, keys.KeyChecks = service.secrets()
+with Keys, KeyChecks = service.secrets()
 
 const dock_aim: Str =
   `{"chapter":"shore","scene":"dock","ability":"aim","demanded":1,"player_has":0}`
